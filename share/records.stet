@@ -1,0 +1,22 @@
+// What people type into the forms. A form shows the message that follows each `where`.
+import ./rates { Rates }
+
+pub type Name = Text
+  where not it.is_blank() and it.char_count() <= 100, "Enter a name of up to 100 characters."
+
+// A machine's tag or a job's number.
+pub type Code = Text
+  where not it.is_blank() and it.char_count() <= 20, "Enter from 1 to 20 characters."
+
+pub table MachineKind | label: Str {
+  generator           | "Generator"
+  compactor           | "Compactor"
+  pump                | "Pump"
+  compressor          | "Compressor"
+  lighting            | "Lighting"
+  heater              | "Heater"
+  lift                | "Lift"
+  other               | "Other"
+}
+
+pub data MachineDetails { tag: Code, name: Name, kind: MachineKind = :generator, rates: Rates }

@@ -1,0 +1,70 @@
+// The accountant's dialogs for adding a machine and changing one.
+import editing { Draft }
+import widgets/dialog
+import ../../share/records { MachineDetails, MachineKind }
+import ../../src/machines { Machine }
+import ./layout { Field }
+
+pub view NewMachineDialog(on.close) {
+  var draft = Draft<MachineDetails>.blank()
+
+  <dialog.Dialog aria-label="New machine" on.close={on.close()}>
+    <form
+      edits={edit @draft}
+      key={1}
+      on.submit={
+        _ = await Server.machines.add(form)
+        on.close()
+      }
+    >
+      <h2>"New machine"</h2>
+      <MachineFields machine={edit @draft}/>
+      <footer>
+        <button type="button" on.click={on.close()}>"Cancel"</button>
+        <button class="primary">"Add"</button>
+      </footer>
+    </form>
+  </dialog.Dialog>
+}
+
+pub view EditMachineDialog(machine: Machine, on.close) {
+  var draft = Draft.of(machine.details)
+
+  <dialog.Dialog aria-label="Change a machine" on.close={on.close()}>
+    <form
+      edits={edit @draft}
+      key={machine.id}
+      on.submit={
+        await Server.machines.update(machine.id, form)
+        on.close()
+      }
+    >
+      <h2>"Change {machine.details.tag}"</h2>
+      <MachineFields machine={edit @draft}/>
+      <p class="muted">"Stays that are already recorded keep the rates that they have."</p>
+      <footer>
+        <button type="button" on.click={on.close()}>"Cancel"</button>
+        <button class="primary">"Save"</button>
+      </footer>
+    </form>
+  </dialog.Dialog>
+}
+
+view MachineFields(edit machine: Draft<MachineDetails>) {
+  <div class="fields">
+    <Field label="Tag" value={edit @machine.tag} placeholder="GEN-01" required/>
+    <label>
+      "Kind"
+      <select value={edit @machine.kind}>
+        for kind in MachineKind.all { <option value={kind.name}>{kind.label}</option> }
+      </select>
+    </label>
+  </div>
+  <Field label="Name" value={edit @machine.name} placeholder="20 kW towable generator" required/>
+  <div class="fields">
+    <Field label="Daily rate" inputmode="decimal" value={edit @machine.rates.day} required/>
+    <Field label="Weekly rate" inputmode="decimal" value={edit @machine.rates.week} required/>
+    <Field label="Monthly rate" inputmode="decimal" value={edit @machine.rates.month} required/>
+  </div>
+  <p class="muted">"The monthly rate covers 28 days."</p>
+}

@@ -1,0 +1,88 @@
+// The fleet, with each machine's rates.
+import fields
+import icons { Icon }
+import extra/data_table { DataTable, column }
+import ../../share/rates { Money }
+import ../../share/records { MachineKind }
+import ../../src/account
+import ../../src/machines { Machine }
+import ./layout { Shell }
+import ./machine_forms { EditMachineDialog, NewMachineDialog }
+import ./machine_label { MachineLabel }
+import ./words { money }
+
+data Row {
+  id: Text,
+  tag: Text,
+  name: Text,
+  kind: MachineKind,
+  day: Money,
+  week: Money,
+  month: Money,
+}
+
+Row is fields.Fields
+
+fn row_of(machine: Machine) -> Row {
+  details = machine.details
+  Row {
+    id: machine.id,
+    tag: details.tag,
+    name: details.name,
+    kind: details.kind,
+    day: details.rates.day,
+    week: details.rates.week,
+    month: details.rates.month,
+  }
+}
+
+fn columns() -> List<data_table.Column> {
+  kinds =
+    MachineKind.all.map(kind => data_table.FilterOption { value: kind.name, label: kind.label })
+  [
+    column("tag", "Machine", also_shows: ["name"]),
+    column("kind", "Type", options: kinds, cell_class: "wide-only"),
+    column("day", "Day"),
+    column("week", "Week"),
+    column("month", "Month"),
+    data_table.actions_column("Change"),
+  ]
+}
+
+view MachinesScreen() at "/machines" in Shell {
+  live fleet = await Server.machines.list()
+  live is_accountant = await Server.account.is_accountant()
+  live table = data_table.table(@fleet.map(row_of), row => row.id, columns(), default_sort: "tag")
+  var is_adding = false
+  var editing_id: Text? = none
+
+  <title>"Machines"</title>
+  <header>
+    <hgroup><h1>"Machines"</h1><p>"A month's rate covers 28 days."</p></hgroup>
+    if @is_accountant {
+      <button class="primary" on.click={@is_adding = true}>
+        <Icon name={icons.plus}/>"Add a machine"
+      </button>
+    }
+  </header>
+  <DataTable table={@table} label="Fleet" empty="No machines have been added yet.">
+    view cell(row, field) {
+      match field {
+        "tag" => <MachineLabel tag={row.tag} name={row.name} kind={row.kind} href="/machines"/>
+        "day" => "{money(row.day)}"
+        "week" => "{money(row.week)}"
+        "month" => "{money(row.month)}"
+        "actions" => if @is_accountant {
+          <button class="ghost icon" aria-label="Change {row.tag}" on.click={@editing_id = row.id}>
+            <Icon name={icons.pencil}/>
+          </button>
+        }
+        else => "{@table.cell_text(row, field)}"
+      }
+    }
+  </DataTable>
+  if @is_adding { <NewMachineDialog on.close={@is_adding = false}/> }
+  if @fleet.first_where(machine => machine.id == @editing_id) is some(machine) {
+    <EditMachineDialog machine={machine} on.close={@editing_id = none}/>
+  }
+}

@@ -1,0 +1,5 @@
+// How amounts and dates are written on the screens.
+import locale
+import ../../share/rates { Money, currency }
+
+pub fn money(amount: Money) -> Text { locale.money(amount, currency) }
