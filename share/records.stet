@@ -20,3 +20,5 @@ pub table MachineKind | label: Str {
 }
 
 pub data MachineDetails { tag: Code, name: Name, kind: MachineKind = :generator, rates: Rates }
+
+pub data JobDetails { number: Code, name: Name, foreman_ids: List<Text> = [] }

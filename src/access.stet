@@ -5,3 +5,30 @@ part of state
 pub fn State.machine(self, id: Str) -> Machine {
   @machines.get(id) else fail calls.not_found("There's no such machine.")
 }
+
+// They may also see each job's name and foremen, so that they know whom to ask for a machine.
+pub fn State.job(self, id: Str) -> Job {
+  @jobs.get(id) else fail calls.not_found("There's no such job.")
+}
+
+// Whether someone may see a job's charges, and record its moves.
+pub fn may_work_on(user: User, job: Job) -> Bool {
+  claim if user.role == Role.foreman.rank() { result == job.details.foreman_ids.has(user.id) }
+
+  user.role >= Role.accountant.rank() or job.details.foreman_ids.has(user.id)
+}
+
+pub fn State.own_job(self, user: User, id: Str) -> Job {
+  job = @job(id)
+  if not may_work_on(user, job) {
+    fail calls.forbidden("You aren't one of that job's foremen.")
+  }
+
+  job
+}
+
+// The jobs that someone may work on, with their ids, in the order of their numbers.
+pub fn State.own_jobs(self, user: User) -> List<(Text, Job)> {
+  all_jobs = @jobs.all_by(it => it.number).map(row => (row.key(), row.value()))
+  all_jobs.filter(((_, job)) => may_work_on(user, job))
+}

@@ -1,6 +1,8 @@
 import server/access_test { Customer }
 import server/scenarios { anonymous }
 import server/two_worlds
+import ../share/records { JobDetails }
+import ./jobs
 import ./account { joined, signed_in }
 import ./main { play }
 import ./people { invited }
@@ -42,14 +44,19 @@ const only_for_admins = """
 // This is called for each of two users, on one server. If the test can't make an export work, it
 // prints a line to add here, and a release waits for that.
 fn set_up_users(name: Str) -> Customer {
-  (user, signed_out, admin) = (joined(name), joined("old-{name}"), signed_in("admin"))
+  ((user, user_id), signed_out, admin) = (invited(name), joined("old-{name}"), signed_in("admin"))
+  job = JobDetails { number: "J-{name}", name: "Job of {name}", foreman_ids: [user_id] }
+  _ = admin.send(Server.jobs.add(job))
   expect signed_out.post("/_calls/sign_out", "").status() == 204
   ((clerk, _), (leaver, leaver_id)) =
     (invited("clerk-{name}", :accountant), invited("left-{name}", :accountant))
   Customer {
     people: [user],
     staff: [copy admin, copy clerk],  // They may see every user's data.
-    staff_only: ["/_calls/people/*", "/_calls/machines/add", "/_calls/machines/update"],
+    staff_only: [
+      "/_calls/people/*", "/_calls/machines/add", "/_calls/machines/update", "/_calls/jobs/add",
+      "/_calls/jobs/update",
+    ],
     refused: [(signed_out, "/_calls/account/my_name"), (clerk, only_for_admins)],
     leavers: [(leaver, admin.new_call(Server.people.set_disabled(leaver_id, true)))],
   }

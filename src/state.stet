@@ -5,10 +5,11 @@ part rules
 
 import calls
 import unicode
+import server/backend { User }
 import server/members
 import server/saved_state
 import server/store
-import ../share/records { MachineDetails, Name }
+import ../share/records { JobDetails, MachineDetails, Name }
 import ./roles { Role }
 
 pub type UserName = Name
@@ -23,10 +24,21 @@ pub MachineIndexes is store.Indexes<Text, Machine> {
   }
 }
 
+pub data Job { details: JobDetails, is_finished: Bool = false }
+
+pub data JobIndexes { number: store.Index<Text> }
+
+pub JobIndexes is store.Indexes<Text, Job> {
+  fn add_keys(edit self, _id: Text, job: Job) {
+    @number.add_unique(unicode.name_key(job.details.number))
+  }
+}
+
 pub type State {
   // By user id. Show these to others, and not email addresses.
   pub names: store.Table<Text, UserName> = store.Table(),
   pub machines: store.Table<Text, Machine, store.InMemory, MachineIndexes> = store.Table(),
+  pub jobs: store.Table<Text, Job, store.InMemory, JobIndexes> = store.Table(),
 }
 
 pub State is store.Tables

@@ -8,9 +8,15 @@ fn a_machine() -> Machine {
   Machine { details: MachineDetails { tag: "GEN-01", name: "Generator", rates: usual_rates } }
 }
 
+fn job_of(foreman_id: Text) -> Job {
+  Job { details: JobDetails { number: "J-{foreman_id}", name: "A job", foreman_ids: [foreman_id] } }
+}
+
 fn starting_state() -> State {
   var db = State {}
   db.machines.insert("generator", a_machine())
+  db.jobs.insert("school", job_of("ann"))
+  db.jobs.insert("bridge", job_of("bo"))
   db
 }
 
@@ -35,4 +41,11 @@ test "only an accountant manages machines" {
   cheaper.details.rates.day = 1
   expect broken_by("cleo", db => db.machines.put("generator", cheaper)) == ""
   expect broken_by("ann", db => db.machines.put("generator", cheaper)).contains("manages machines")
+}
+
+test "a foreman can't put themselves on a job" {
+  var taken_over = job_of("bo")
+  taken_over.details.foreman_ids.push("ann")
+  expect broken_by("cleo", db => db.jobs.put("bridge", taken_over)) == ""
+  expect broken_by("ann", db => db.jobs.put("bridge", taken_over)).contains("and jobs")
 }

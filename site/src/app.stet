@@ -2,6 +2,8 @@
 // import that file here.
 import calls { CallError }
 import site
+import ./jobs_screen
+import ./job_screen
 import ./layout { Lobby, Shell }
 import ./account_screen
 import ./machines_screen

@@ -42,6 +42,7 @@ pub view Shell(children: view()) in Layout {
         <a href="/machines" aria-current={current("machines")}>
           <Icon name={icons.forklift}/>"Machines"
         </a>
+        <a href="/jobs" aria-current={current("jobs")}><Icon name={icons.building_2}/>"Jobs"</a>
       </nav>
       <AccountMenu name={@name} is_accountant={@is_accountant}/>
     </header>

@@ -3,3 +3,7 @@ import locale
 import ../../share/rates { Money, currency }
 
 pub fn money(amount: Money) -> Text { locale.money(amount, currency) }
+
+pub fn foremen(names: [Text]) -> Text {
+  if names.is_empty() { "No foreman" } else { locale.list(names) }
+}

@@ -1,0 +1,41 @@
+// The small contractor that most scenes begin with. A scene starts on Monday, March 1, 2027.
+import server/scenarios { TestClient }
+import ../share/rates { Rates }
+import ../share/records { JobDetails, MachineDetails }
+import ./jobs
+import ./machines { generator }
+import ./people { invited }
+
+// Cleo is the accountant. Ann is the school's foreman, and Bo is the bridge's. The rest are ids.
+pub data Company {
+  cleo: TestClient,
+  ann: TestClient,
+  bo: TestClient,
+  school: Text,
+  bridge: Text,
+  generator: Text,
+  compactor: Text,
+}
+
+pub fn set_up() -> Company {
+  (cleo, _) = invited("cleo", :accountant)
+  ((ann, ann_id), (bo, bo_id)) = (invited("ann"), invited("bo"))
+  school = JobDetails { number: "2701", name: "School", foreman_ids: [ann_id] }
+  bridge = JobDetails { number: "2702", name: "Bridge", foreman_ids: [bo_id] }
+  compactor = MachineDetails {
+    tag: "CMP-01",
+    name: "Plate compactor",
+    kind: :compactor,
+    rates: Rates { day: 45.50, week: 160, month: 480 },
+  }
+
+  Company {
+    school: cleo.send(Server.jobs.add(school)),
+    bridge: cleo.send(Server.jobs.add(bridge)),
+    generator: cleo.send(Server.machines.add(generator())),
+    compactor: cleo.send(Server.machines.add(compactor)),
+    cleo,
+    ann,
+    bo,
+  }
+}
