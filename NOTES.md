@@ -24,7 +24,7 @@ Who may see and do what:
 | | Sees | Does |
 |-|-|-|
 | A visitor | The sign-in form | Nothing. Everyone is invited |
-| A foreman | Every machine, its rates, which job has had it when, and who that job's foremen are. The notes, charges and log of their own jobs only | Takes and releases machines for their own jobs, and corrects or deletes those stays |
+| A foreman | Every machine, its rates, which job has had it when, and who that job's foremen are. The charges and log of their own jobs only | Takes and releases machines for their own jobs, and corrects or deletes those stays |
 | An accountant | Everything | All that, for any job. Adds machines and jobs, sets rates, closes months, and invites or disables foremen |
 | An admin | Everything | All that, and gives out roles |
 

@@ -32,3 +32,9 @@ pub fn State.own_jobs(self, user: User) -> List<(Text, Job)> {
   all_jobs = @jobs.all_by(it => it.number).map(row => (row.key(), row.value()))
   all_jobs.filter(((_, job)) => may_work_on(user, job))
 }
+
+pub fn State.own_stay(self, user: User, id: Str) -> Stay {
+  stay = @stays.get(id) else fail calls.not_found("That stay has been deleted.")
+  _ = @own_job(user, stay.job_id)
+  stay
+}

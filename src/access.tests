@@ -1,11 +1,15 @@
 import server/access_test { Customer }
 import server/scenarios { anonymous }
 import server/two_worlds
-import ../share/records { JobDetails }
+import ./company { record }
+import ./machines { generator }
+import ../share/period { feb }
+import ../share/records { JobDetails, MachineDetails }
 import ./jobs
 import ./account { joined, signed_in }
 import ./main { play }
 import ./people { invited }
+import ./moves
 
 // This fails if a user can see or change what's another's, or use what's only for staff. It finds
 // each export by itself, so keep it when you replace the example. If the app is meant to share
@@ -16,6 +20,7 @@ test "each route keeps users apart" with scenarios {
     :shared("/_calls/account/join"),
     :shared("/_calls/reset/*"),
     :shared("/_calls/machines/list"),
+    :shared_input("/_calls/moves/take_machine", "machine_id"),  // Any job may take any machine.
   ])
 }
 
@@ -46,7 +51,13 @@ const only_for_admins = """
 fn set_up_users(name: Str) -> Customer {
   ((user, user_id), signed_out, admin) = (invited(name), joined("old-{name}"), signed_in("admin"))
   job = JobDetails { number: "J-{name}", name: "Job of {name}", foreman_ids: [user_id] }
-  _ = admin.send(Server.jobs.add(job))
+  job_id = admin.send(Server.jobs.add(job))
+  machine_id =
+    admin.send(Server.machines.add(MachineDetails { ..generator(), tag: "GEN-{name.size}" }))
+  first_stay = record(user, job_id, machine_id, feb(1))
+  user.send(Server.moves.release(calls.Seen.of(first_stay), feb(5)))
+  _ = record(user, job_id, machine_id, feb(20))
+
   expect signed_out.post("/_calls/sign_out", "").status() == 204
   ((clerk, _), (leaver, leaver_id)) =
     (invited("clerk-{name}", :accountant), invited("left-{name}", :accountant))

@@ -1,5 +1,8 @@
 // The small contractor that most scenes begin with. A scene starts on Monday, March 1, 2027.
+import time { Date }
 import server/scenarios { TestClient }
+import ./moves { StayDates }
+import ../share/period { Period }
 import ../share/rates { Rates }
 import ../share/records { JobDetails, MachineDetails }
 import ./jobs
@@ -38,4 +41,16 @@ pub fn set_up() -> Company {
     ann,
     bo,
   }
+}
+
+// Has someone record a stay, and returns what they'd then see of it.
+pub fn record(
+  person: TestClient,
+  job_id: Text,
+  machine_id: Text,
+  first_day: Date,
+  last_day: Date? = none,
+) -> StayDates {
+  period = Period { first_day, last_day }
+  StayDates { id: person.send(Server.moves.take_machine(job_id, machine_id, period)), period }
 }

@@ -4,11 +4,14 @@ part access
 part rules
 
 import calls
+import time { Date }
 import unicode
 import server/backend { User }
 import server/members
 import server/saved_state
 import server/store
+import ./stay { Stay }
+import ./dates
 import ../share/records { JobDetails, MachineDetails, Name }
 import ./roles { Role }
 
@@ -34,11 +37,23 @@ pub JobIndexes is store.Indexes<Text, Job> {
   }
 }
 
+pub data StayIndexes { machine: store.Index<Text>, job: store.Index<Text> }
+
+pub StayIndexes is store.Indexes<Text, Stay> {
+  fn add_keys(edit self, _id: Text, stay: Stay) {
+    @machine.add(stay.machine_id)
+    @job.add(stay.job_id)
+  }
+}
+
 pub type State {
   // By user id. Show these to others, and not email addresses.
   pub names: store.Table<Text, UserName> = store.Table(),
   pub machines: store.Table<Text, Machine, store.InMemory, MachineIndexes> = store.Table(),
   pub jobs: store.Table<Text, Job, store.InMemory, JobIndexes> = store.Table(),
+
+  // The tables from here on are private, so other modules can only read them through access.stet.
+  stays: store.Table<Text, Stay, store.InMemory, StayIndexes> = store.Table(),
 }
 
 pub State is store.Tables
@@ -52,4 +67,34 @@ pub const store_options: saved_state.Options = saved_state.Options {
     names: :confirmed_emails,
     top_role: Role.admin.rank(),  // An admin who leaves can then be removed by another.
   },
+}
+
+pub fn State.add_stay(edit self, id: Str, take stay: Stay) {
+  @check_machine_is_free(id, stay)
+  @stays.insert(id, stay)
+}
+
+pub fn State.replace_stay(edit self, id: Str, take stay: Stay) {
+  @check_machine_is_free(id, stay)
+  @stays.put(id, stay)
+}
+
+fn State.check_machine_is_free(self, id: Str, stay: Stay) {
+  other = @clashes(id, stay).first() else return
+  (tag, job) = (@machine(other.machine_id).details.tag, @job(other.job_id).details.name)
+  since = dates.in_words(other.period.first_day)
+  fail calls.invalid(match other.period.last_day {
+    some(last) => "{tag} is charged to {job} from {since} through {dates.in_words(last)}."
+    none => "{tag} is charged to {job} from {since}, and hasn't been released."
+  })
+}
+
+// The other stays that have this one's machine on any of its days.
+fn State.clashes(self, id: Str, stay: Stay) -> List<Stay> {
+  claim result.is_empty() == every other_id: Text {
+    if @stays.row(other_id) is some(other) and other_id != id { not stay.clashes_with(other) }
+  }
+
+  rows = @stays.all_with_key(it => it.machine, stay.machine_id).to_list()
+  rows.filter(((other_id, other)) => other_id != id and stay.clashes_with(other)).map(row => row.1)
 }

@@ -1,5 +1,6 @@
 // These tests break each rule in rules.stet on purpose. The mutations never do, so nothing else
 // would notice if a rule were weakened or removed.
+import ../share/period { Period, feb, jan }
 import ../share/rates { Rates }
 
 const usual_rates = Rates { day: 100, week: 300, month: 900 }
@@ -12,11 +13,21 @@ fn job_of(foreman_id: Text) -> Job {
   Job { details: JobDetails { number: "J-{foreman_id}", name: "A job", foreman_ids: [foreman_id] } }
 }
 
+fn stay_at(job_id: Text, first_day: Date, last_day: Date?) -> Stay {
+  Stay {
+    machine_id: "generator",
+    job_id,
+    period: Period { first_day, last_day },
+    rates: usual_rates,
+  }
+}
+
 fn starting_state() -> State {
   var db = State {}
   db.machines.insert("generator", a_machine())
   db.jobs.insert("school", job_of("ann"))
   db.jobs.insert("bridge", job_of("bo"))
+  db.stays.insert("first", stay_at("school", jan(25), feb(10)))
   db
 }
 
@@ -48,4 +59,21 @@ test "a foreman can't put themselves on a job" {
   taken_over.details.foreman_ids.push("ann")
   expect broken_by("cleo", db => db.jobs.put("bridge", taken_over)) == ""
   expect broken_by("ann", db => db.jobs.put("bridge", taken_over)).contains("and jobs")
+}
+
+test "a foreman only records their own jobs' moves" {
+  later = stay_at("school", feb(20), none)
+  expect broken_by(each("ann", "cleo"), db => db.stays.put("new", later)) == ""
+  expect broken_by("bo", db => db.stays.put("new", later)).contains("their own jobs")
+  extended = broken_by("bo", db => {
+    _ = db.stays.update("first", stay => { stay.period.last_day = none })
+  })
+
+  expect extended.contains("their own jobs")
+}
+
+test "a machine is charged to only one job on any day" {
+  expect broken_by("bo", db => db.stays.put("new", stay_at("bridge", feb(11), none))) == ""
+  expect broken_by("bo", db => db.stays.put("new", stay_at("bridge", feb(10), none)))
+    .contains("only one job")
 }

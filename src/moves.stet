@@ -1,0 +1,80 @@
+// Taking a machine and releasing it.
+import calls { Seen }
+import time { Date }
+import server/backend { ServerZone, Tx, User }
+import ../share/period { Period }
+import ./dates
+import ./state { State }
+import ./stay { Stay }
+
+const most_days_back = 366
+
+// What someone has in front of them when they decide to release or delete a stay.
+pub data StayDates { key id: Text, period: Period }
+
+// The period may have a last day, for a stay that's recorded after it has ended.
+export mutation take_machine(
+  user: User,
+  zone: ServerZone,
+  edit db: State,
+  edit tx: Tx,
+  job_id: Text,
+  machine_id: Text,
+  period: Period,
+) -> Text {
+  _ = db.own_job(user, job_id)
+  today = dates.today(zone, tx.now)
+  check_first_day(period.first_day, today)
+  if period.last_day is some(last_day) { check_last_day(last_day, today) }
+
+  id = tx.new_id()
+  db.add_stay(id, Stay { machine_id, job_id, period, rates: db.machine(machine_id).details.rates })
+  id
+}
+
+export mutation release(
+  user: User,
+  zone: ServerZone,
+  edit db: State,
+  edit tx: Tx,
+  seen: Seen<StayDates>,
+  last_day: Date,
+) {
+  id = seen.value.id
+  stay = db.own_stay(user, id)
+  if stay.period.last_day is some(day) {
+    fail calls.invalid("It has already been released, as of {dates.in_words(day)}.")
+  }
+
+  seen.check_unchanged(StayDates { id, period: stay.period })
+  first_day = stay.period.first_day
+  if last_day < first_day {
+    fail calls.invalid("This stay only began on {dates.in_words(first_day)}.", field: "last_day")
+  }
+
+  check_last_day(last_day, dates.today(zone, tx.now))
+  db.replace_stay(id, Stay { ..stay, period: Period { first_day, last_day } })
+}
+
+// A stay may begin tomorrow, since today belongs to the job that has just released the machine.
+fn check_first_day(day: Date, today: Date) {
+  if time.days_between(today, day) > 1 {
+    fail calls.invalid("The first day can't be later than tomorrow.", field: "first_day")
+  }
+
+  check_not_too_early(day, today, field: "first_day")
+}
+
+fn check_last_day(day: Date, today: Date) {
+  if day > today {
+    fail calls.invalid("The last day can't be later than today.", field: "last_day")
+  }
+
+  check_not_too_early(day, today, field: "last_day")
+}
+
+fn check_not_too_early(day: Date, today: Date, field: Str) {
+  if time.days_between(day, today) > most_days_back {
+    fail calls.invalid("That's over a year ago. Check the year.", field: field)
+  }
+}
