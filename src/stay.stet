@@ -1,10 +1,82 @@
-// One machine's time on one job.
+// One machine's time on one job, and what it's charged for that.
+import time { Date, YearMonth }
+import ../share/pricing { Mix }
 import ../share/period { Period }
-import ../share/rates { Rates }
+import ../share/rates { Money, Rates }
 
 // `rates` is a copy of the machine's, so that a later change to those leaves the price alone.
-pub data Stay { machine_id: Text, job_id: Text, period: Period, rates: Rates }
+pub data Stay {
+  machine_id: Text,
+  job_id: Text,
+  period: Period,
+  rates: Rates,
+  charges: List<Charge> = [],
+}
+
+// What one month charged. Closing a month adds one to each stay that has days in it.
+pub data Charge { through: Date, amount: Money }
 
 pub fn Stay.clashes_with(self, other: Stay) -> Bool {
   @machine_id == other.machine_id and @period.overlaps(other.period)
+}
+
+pub fn Stay.price_through(self, day: Date) -> Money {
+  pricing.price(@rates, @period.days_through(day))
+}
+
+pub fn Stay.charged(self) -> Money { @charges.sum(charge => charge.amount) }
+
+// Charges the price of all the days so far, less what earlier months have charged.
+pub fn Stay.charge_through(edit self, day: Date) {
+  claim @charged() == @price_through(day)
+
+  amount = @price_through(day) - @charged()
+  @charges.push(Charge { through: day, amount })
+}
+
+// A month's charge with its working. `mix` and `price` are for all the days so far.
+pub data MonthlyCharge {
+  month: YearMonth,
+  days: Int,
+  days_so_far: Int,
+  mix: Mix,
+  price: Money,
+  charged_before: Money,
+  amount: Money,
+  is_closed: Bool,
+}
+
+// The charges of the closed months, followed by what each open month would charge as of today.
+pub fn Stay.monthly_charges(self, today: Date) -> List<MonthlyCharge> {
+  var explained = List<MonthlyCharge>(), charged_before: Money = 0, days_before = 0
+  for i, charge in @with_open_months_charged(today).charges {
+    days_so_far = @period.days_through(charge.through)
+    explained.push(MonthlyCharge {
+      month: charge.through.year_month(),
+      days: days_so_far - days_before,
+      days_so_far,
+      mix: pricing.cheapest_mix(@rates, days_so_far),
+      price: @price_through(charge.through),
+      charged_before,
+      amount: charge.amount,
+      is_closed: i < @charges.size,
+    })
+
+    charged_before += charge.amount
+    days_before = days_so_far
+  }
+
+  explained
+}
+
+fn Stay.with_open_months_charged(self, today: Date) -> Stay {
+  var stay = self
+  end = min(@period.last_day else today, today)
+  if end < @period.first_day { return stay }
+  for month in @period.first_day.year_month().through(end.year_month()) {
+    if @charges.last() is some(last) and month <= last.through.year_month() { continue }
+    stay.charge_through(min(month.last_day(), end))
+  }
+
+  stay
 }
