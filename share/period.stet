@@ -26,3 +26,7 @@ pub fn Period.days_through(self, day: Date) -> Days {
   end = if @last_day is some(last) and last < day { last } else { day }
   time.days_between(@first_day, end) + 1
 }
+
+pub fn day_after(day: Date, days: Int = 1) -> Date {
+  day.plus_days(days) else panic("the app's dates are all close to today")
+}

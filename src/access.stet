@@ -38,3 +38,16 @@ pub fn State.own_stay(self, user: User, id: Str) -> Stay {
   _ = @own_job(user, stay.job_id)
   stay
 }
+
+// ## Only for accountants
+
+pub fn State.all_stays(self, _: Staff) -> List<Stay> { @stays.all().values() }
+
+// The stays that hadn't ended before this day, with their ids.
+pub fn State.stays_since(self, _: Staff, day: Date) -> List<(Text, Stay)> {
+  @stays.all_by(it => it.last_day).from(day).map(row => (row.key(), row.value()))
+}
+
+pub fn State.closing(self, _: Staff, month: time.YearMonth) -> Closing? {
+  @closings.get(month.last_day())
+}

@@ -1,6 +1,8 @@
 // The small contractor that most scenes begin with. A scene starts on Monday, March 1, 2027.
+import calls { Seen }
 import time { Date }
 import server/scenarios { TestClient }
+import ./months
 import ./moves { StayDates }
 import ../share/period { Period }
 import ../share/rates { Rates }
@@ -53,4 +55,10 @@ pub fn record(
 ) -> StayDates {
   period = Period { first_day, last_day }
   StayDates { id: person.send(Server.moves.take_machine(job_id, machine_id, period)), period }
+}
+
+// Closes the month that this day is in.
+pub fn close_month(accountant: TestClient, day: Date) {
+  statement = accountant.send(Server.months.statement(day.year_month()))
+  accountant.send(Server.months.close(Seen.of(statement.totals)))
 }

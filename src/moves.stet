@@ -28,7 +28,7 @@ export mutation take_machine(
   if period.last_day is some(last_day) { check_last_day(last_day, today) }
 
   id = tx.new_id()
-  db.add_stay(id, Stay { machine_id, job_id, period, rates: db.machine(machine_id).details.rates })
+  db.add_stay(id, machine_id, job_id, period)
   id
 }
 
@@ -53,7 +53,7 @@ export mutation release(
   }
 
   check_last_day(last_day, dates.today(zone, tx.now))
-  db.replace_stay(id, Stay { ..stay, period: Period { first_day, last_day } })
+  db.set_period(user, id, Period { first_day, last_day })
 }
 
 // A stay may begin tomorrow, since today belongs to the job that has just released the machine.

@@ -1,6 +1,7 @@
 // The server's routes.
 import server/backend
 import server/http
+import ./months
 import ./moves
 import ./jobs
 import ./account
@@ -22,6 +23,7 @@ pub fn add(edit router: backend.Router) {
   account.add_routes(edit router)
   jobs.add_routes(edit router)
   machines.add_routes(edit router)
+  months.add_routes(edit router)
   moves.add_routes(edit router)
   people.add_routes(edit router)
   reset.add_routes(edit router)

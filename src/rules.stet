@@ -8,7 +8,7 @@ pub State is saved_state.Stored {
   staff_role = Role.accountant.rank()  // The lowest rank for an export that takes `Staff`.
 
   fn rules(before: State, after: State, edit tx: saved_state.Tx) {
-    State { names, machines, jobs, stays } = after
+    State { names, machines, jobs, closed_through, stays, closings } = after
     is_accountant = tx.role >= Role.accountant.rank()
 
     only_own_name = names.all_changes(before.names, (user_id, _, _) => user_id == tx.user_id)
@@ -32,26 +32,98 @@ pub State is saved_state.Stored {
       tx.keeps_rule("a foreman only records their own jobs' moves", is_accountant or only_own_jobs)
     proved require kept_foremen
 
-    // Only the tests that break a rule on purpose skip this.
+    is_closing = closed_through != before.closed_through
+    only_moves_on = closed_through is some(day) and not before.is_closed(day) and is_accountant
+    stays_closed =
+      (not is_closing or only_moves_on) and closings.all_old_rows(before.closings, _ => false)
+    kept_closed =
+      tx.keeps_rule("only an accountant closes a month, and nobody reopens one", stays_closed)
+    proved require kept_closed
+
+    same_closed_moves = stays.all_changes(before.stays, (_, old_stay, new_stay) => {
+      before.closed_moves(old_stay) == before.closed_moves(new_stay)
+    })
+
+    kept_moves = tx.keeps_rule("no move in a closed month is added or changed", same_closed_moves)
+    proved require kept_moves
+
+    charges_are_kept = stays.all_changes(before.stays, (_, old_stay, new_stay) => {
+      keeps_charges(old_stay, new_stay, is_closing)
+    })
+
+    tx.guard_rule("a charge is only made by a close, and never changes", charges_are_kept)
+
+    // Only the tests that break a rule on purpose skip these.
     if not tx.skips_proof {
       proved require if before.charges_no_day_twice() { after.charges_no_day_twice() }
+      proved require if before.charges_add_up() { after.charges_add_up() }
+      proved require if before.charges_add_up() { charges_are_kept }
     }
   }
 
   // These are true of all the rows, and a new release checks them before it starts.
   fn invariants(before: State, after: State, edit checks: saved_state.Checks) {
-    no_clashes = after.stays.all_changes(before.stays, (id, _, new_stay) => {
+    no_clashes = after.stays.all_changes(before.stays, (id, old_stay, new_stay) => {
       stay = new_stay else return true
+      if old_stay is some(was) and was.machine_id == stay.machine_id and was.period == stay.period {
+        return true
+      }
+
       after.clashes(id, stay).is_empty()
     })
 
     kept_apart = checks.keeps_rule("a machine is charged to only one job on any day", no_clashes)
     proved require kept_apart
+
+    add_up = if after.closed_through == before.closed_through {
+      after.stays.all_new_values(before.stays, stay => stay, stay => after.is_fully_charged(stay))
+    } else {
+      after.stays.all().values().all(stay => after.is_fully_charged(stay))
+    }
+
+    checks.guard_rule("a stay's charges add up to its cheapest price", add_up)
   }
 }
 
 fn State.is_foreman(self, user_id: Str, job_id: Str) -> Bool {
   @jobs.get(job_id) is some(job) and job.details.foreman_ids.has(user_id)
+}
+
+// All that the closed months know of a stay. To them, one that's released later is still going on.
+fn State.closed_moves(self, found: Stay?) -> Stay? {
+  var stay = try found
+  if not @is_closed(stay.period.first_day) { return none }
+  if stay.period.last_day is some(day) and not @is_closed(day) { stay.period.last_day = none }
+  Stay { ..stay, charges: [] }
+}
+
+fn keeps_charges(old_stay: Stay?, new_stay: Stay?, is_closing: Bool) -> Bool {
+  (was, now) = (old_stay?.charges else [], new_stay?.charges else [])
+  now == was or (is_closing and now.size == was.size + 1 and now[..was.size] == was)
+}
+
+fn State.is_fully_charged(self, stay: Stay) -> Bool {
+  if @closed_through is some(day) and stay.period.first_day <= day {
+    stay.charges.sum(charge => charge.amount)
+      == pricing.price(stay.rates, stay.period.days_through(day))
+  } else {
+    stay.charges.is_empty()
+  }
+}
+
+spec fn State.charges_add_up(self) -> Bool {
+  every id: Text {
+    if @stays.row(id) is some(stay) { adds_up(stay, @closed_through) }
+  }
+}
+
+spec fn adds_up(stay: Stay, closed_through: Date?) -> Bool {
+  if closed_through is some(day) and stay.period.first_day <= day {
+    stay.charges.sum(charge => charge.amount)
+      == pricing.price(stay.rates, stay.period.days_through(day))
+  } else {
+    stay.charges.is_empty()
+  }
 }
 
 // This is the harm that the rule about clashes is there to prevent, in terms that don't rely on it.
@@ -67,4 +139,6 @@ spec fn pays_for(stay: Stay, day: Date) -> Bool {
   stay.period.first_day <= day <= (stay.period.last_day else day)
 }
 
-pub proof fn a_new_server_starts_right() { claim State {}.charges_no_day_twice() }
+pub proof fn a_new_server_starts_right() {
+  claim State {}.charges_no_day_twice() and State {}.charges_add_up()
+}

@@ -1,5 +1,6 @@
 // These tests break each rule in rules.stet on purpose. The mutations never do, so nothing else
 // would notice if a rule were weakened or removed.
+import ./stay { Charge }
 import ../share/period { Period, feb, jan }
 import ../share/rates { Rates }
 
@@ -22,12 +23,16 @@ fn stay_at(job_id: Text, first_day: Date, last_day: Date?) -> Stay {
   }
 }
 
+const by_cleo = Closing { user_id: "cleo", at: Moment.epoch() }
+
+// January is closed, and has charged for the first week of the school's stay.
 fn starting_state() -> State {
   var db = State {}
   db.machines.insert("generator", a_machine())
   db.jobs.insert("school", job_of("ann"))
   db.jobs.insert("bridge", job_of("bo"))
   db.stays.insert("first", stay_at("school", jan(25), feb(10)))
+  db.close_through(jan(31), by_cleo) catch _ { panic("January was open") }
   db
 }
 
@@ -76,4 +81,43 @@ test "a machine is charged to only one job on any day" {
   expect broken_by("bo", db => db.stays.put("new", stay_at("bridge", feb(11), none))) == ""
   expect broken_by("bo", db => db.stays.put("new", stay_at("bridge", feb(10), none)))
     .contains("only one job")
+}
+
+fn broken_by_editing(make_edit: fn(edit Stay)) -> Text {
+  broken_by("cleo", db => { _ = db.stays.update("first", stay => make_edit(edit stay)) })
+}
+
+test "not even an accountant adds, changes or deletes a move in a closed month" {
+  expect broken_by_editing(stay => { stay.period.last_day = feb(1) }) == ""
+  for broken in [
+    broken_by("cleo", db => db.stays.put("new", stay_at("bridge", jan(2), jan(3)))),
+    broken_by("cleo", db => db.stays.remove("first")),
+    broken_by_editing(stay => { stay.period.first_day = jan(26) }),
+    broken_by_editing(stay => { stay.period.last_day = jan(31) }),
+    broken_by_editing(stay => { stay.job_id = "bridge" }),
+    broken_by_editing(stay => { stay.rates.month = 800 }),
+  ] {
+    expect broken.contains("no move in a closed month")
+  }
+}
+
+test "a charge is only made by a close, and never changes" {
+  expect broken_by_editing(stay => { stay.charges[0].through = jan(30) }).contains("never changes")
+  expect broken_by_editing(stay => stay.charges.push(Charge { through: feb(28), amount: 0 }))
+    .contains("never changes")
+}
+
+fn close_february(edit db: State) {
+  db.close_through(feb(28), by_cleo) catch _ { panic("February was open") }
+}
+
+test "only an accountant closes a month, and nobody reopens one" {
+  expect broken_by("cleo", close_february) == ""
+  expect broken_by("ann", close_february).contains("only an accountant closes")
+  expect broken_by("cleo", db => { db.closed_through = each(none, some(jan(1))) })
+    .contains("nobody reopens")
+}
+
+test "a close can't leave out a stay" {
+  expect broken_by("cleo", db => { db.closed_through = feb(28) }).contains("add up")
 }

@@ -28,7 +28,9 @@ pub fn Stay.charged(self) -> Money { @charges.sum(charge => charge.amount) }
 
 // Charges the price of all the days so far, less what earlier months have charged.
 pub fn Stay.charge_through(edit self, day: Date) {
-  claim @charged() == @price_through(day)
+  claim @charges.sum(charge => charge.amount) == @price_through(day)
+  claim @charges.size == (old @charges).size + 1 and @charges[..@charges.size - 1] == old @charges
+  claim identical(self, Stay { ..old self, charges: @charges })
 
   amount = @price_through(day) - @charged()
   @charges.push(Charge { through: day, amount })

@@ -1,0 +1,87 @@
+// The only ways in which stays change. Each says what's wrong if the change would break a rule.
+part of state
+
+pub fn State.add_stay(edit self, id: Str, machine_id: Str, job_id: Str, period: Period) {
+  stay = Stay { machine_id, job_id, period, rates: @machine(machine_id).details.rates }
+  @check_is_open(period.first_day, field: "first_day")
+  @check_machine_is_free(id, stay)
+  @stays.insert(id, stay)
+}
+
+pub fn State.set_period(edit self, user: User, id: Str, period: Period) {
+  var stay = @own_stay(user, id)
+  @check_can_move(stay.period.first_day, period.first_day, field: "first_day")
+  @check_can_move(stay.period.last_day, period.last_day, field: "last_day")
+  stay.period = period
+  @check_machine_is_free(id, stay)
+  @stays.put(id, stay)
+}
+
+// Charges every stay that has days between the last close and `last_day`, and locks those days.
+pub fn State.close_through(edit self, last_day: Date, take closing: Closing) {
+  claim if succeeds and (old self).charges_add_up() { @charges_add_up() }
+
+  @check_is_open(last_day)
+  spec earlier = @stays
+  ids = @stays.keys_in(:all)
+  for done, id in ids {
+    invariant every key: Text {
+      if ids[..done].has(key) {
+        earlier.row(key) is some(was)
+          and @stays.row(key) is some(now)
+          and was_closed(was, now, @closed_through, last_day)
+      } else {
+        identical(@stays.row(key), earlier.row(key))
+      }
+    }
+
+    var stay = @stays.get(id) else continue
+    is_settled = stay.period.last_day is some(day) and @is_closed(day)
+    if is_settled or last_day < stay.period.first_day { continue }
+    stay.charge_through(last_day)
+    @stays.put(id, stay)
+  }
+
+  @closings.insert(last_day, closing)
+  @closed_through = last_day
+}
+
+// What a close does to one stay.
+spec fn was_closed(was: Stay, now: Stay, last_close: Date?, last_day: Date) -> Bool {
+  identical(now, Stay { ..was, charges: now.charges })
+    and keeps_charges(was, now, is_closing: true)
+    and (if adds_up(was, last_close) { adds_up(now, last_day) })
+}
+
+// A move can be neither taken out of a closed month nor put into one.
+fn State.check_can_move(self, was: Date?, wanted: Date?, field: Str) {
+  if was == wanted { return }
+  if was is some(day) { @check_is_open(day, field: field) }
+  if wanted is some(day) { @check_is_open(day, field: field) }
+}
+
+fn State.check_is_open(self, day: Date, field: Str? = none) {
+  if not @is_closed(day) { return }
+  month = dates.month_in_words(day.year_month())
+  fail calls.invalid("{month} is closed, so no move in it can be added or changed.", field: field)
+}
+
+fn State.check_machine_is_free(self, id: Str, stay: Stay) {
+  other = @clashes(id, stay).first() else return
+  (tag, job) = (@machine(other.machine_id).details.tag, @job(other.job_id).details.name)
+  since = dates.in_words(other.period.first_day)
+  fail calls.invalid(match other.period.last_day {
+    some(last) => "{tag} is charged to {job} from {since} through {dates.in_words(last)}."
+    none => "{tag} is charged to {job} from {since}, and hasn't been released."
+  })
+}
+
+// The other stays that have this one's machine on any of its days.
+fn State.clashes(self, id: Str, stay: Stay) -> List<Stay> {
+  claim result.is_empty() == every other_id: Text {
+    if @stays.row(other_id) is some(other) and other_id != id { not stay.clashes_with(other) }
+  }
+
+  rows = @stays.all_with_key(it => it.machine, stay.machine_id).to_list()
+  rows.filter(((other_id, other)) => other_id != id and stay.clashes_with(other)).map(row => row.1)
+}

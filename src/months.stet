@@ -1,0 +1,124 @@
+// Each month's statement, and closing it.
+import calls { Seen }
+import time { Date, YearMonth }
+import server/backend { Now, ServerZone, Staff, Tx }
+import ../share/period { Period }
+import ../share/rates { Money }
+import ./account
+import ./dates
+import ./state { Closing, State }
+import ./stay { MonthlyCharge }
+
+// A month that has ended is `waiting` while an earlier one is still open.
+pub type MonthStatus = running | waiting | ready | closed
+
+pub data StatementLine {
+  key stay_id: Text,
+  job_id: Text,
+  job_number: Text,
+  job_name: Text,
+  tag: Text,
+  machine_name: Text,
+  period: Period,
+  charge: MonthlyCharge,
+}
+
+pub data JobTotal { key job_id: Text, days: Int, amount: Money }
+
+// What an accountant agrees to by closing a month.
+pub data Totals { month: YearMonth, jobs: List<JobTotal> }
+
+pub data Statement {
+  totals: Totals,
+  lines: List<StatementLine>,
+  status: MonthStatus,
+  closed_by: Signature?,
+}
+
+pub data Signature { name: Text, at: Moment }
+
+export query statement(
+  staff: Staff,
+  zone: ServerZone,
+  now: Now,
+  db: State,
+  month: YearMonth,
+) -> Statement {
+  today = dates.today(zone, now)
+  lines = lines_of(db, staff, month, today)
+  closed_by = db.closing(staff, month)
+    .map(it => Signature { name: account.name_of(db, it.user_id), at: it.at })
+  status = status_of(db, month, first_open_month(db, staff, today), today)
+  Statement { totals: totals_of(month, lines), lines, status, closed_by }
+}
+
+export mutation close(
+  staff: Staff,
+  zone: ServerZone,
+  edit db: State,
+  edit tx: Tx,
+  seen: Seen<Totals>,
+) {
+  (month, today) = (seen.value.month, dates.today(zone, tx.now))
+  (name, first_open) = (dates.month_in_words(month), first_open_month(db, staff, today))
+  match status_of(db, month, first_open, today) {
+    :closed => fail calls.invalid("{name} has already been closed.")
+    :running => fail calls.invalid("{name} can't be closed until it has ended.")
+    :waiting => fail calls.invalid("The next month to close is {dates.month_in_words(first_open)}.")
+    :ready => {}
+  }
+
+  seen.check_unchanged(
+    totals_of(month, lines_of(db, staff, month, today)),
+    message: "{name}'s charges have changed since you saw them. Check them, and close it again.",
+  )
+  db.close_through(month.last_day(), Closing { user_id: staff.id, at: tx.now })
+}
+
+// Until a month has been closed, the books begin with the earliest stay.
+fn first_open_month(db: State, staff: Staff, today: Date) -> YearMonth {
+  if db.closed_through is some(day) { return period.day_after(day).year_month() }
+  earliest = db.all_stays(staff).map(stay => stay.period.first_day).min() else today
+  min(earliest, today).year_month()
+}
+
+fn status_of(db: State, month: YearMonth, first_open: YearMonth, today: Date) -> MonthStatus {
+  if db.is_closed(month.last_day()) { return :closed }
+  if today <= month.last_day() { return :running }
+  if month == first_open { :ready } else { :waiting }
+}
+
+pub fn lines_of(db: State, staff: Staff, month: YearMonth, today: Date) -> List<StatementLine> {
+  var lines = List<StatementLine>()
+  for (stay_id, stay) in db.stays_since(staff, month.first_day()) {
+    if month.last_day() < stay.period.first_day { continue }
+    charges = stay.monthly_charges(today)
+    charge = charges.first_where(it => it.month == month) else continue
+    (job, machine) = (db.job(stay.job_id).details, db.machine(stay.machine_id).details)
+    lines.push(StatementLine {
+      stay_id,
+      job_id: stay.job_id,
+      job_number: job.number,
+      job_name: job.name,
+      tag: machine.tag,
+      machine_name: machine.name,
+      period: stay.period,
+      charge,
+    })
+  }
+
+  lines.sort_by(line => (line.job_number[..], line.tag[..], line.period.first_day))
+  lines
+}
+
+fn totals_of(month: YearMonth, lines: [StatementLine]) -> Totals {
+  var jobs = Map<Text, JobTotal>()
+  for line in lines {
+    edit total =
+      jobs.get_or_insert(line.job_id, JobTotal { job_id: line.job_id, days: 0, amount: 0 })
+    total.days += line.charge.days
+    total.amount += line.charge.amount
+  }
+
+  Totals { month, jobs: jobs.values() }
+}

@@ -1,0 +1,96 @@
+import tasks
+import server/scenarios { TestClient, kill, start }
+import ../share/period { feb, jan, mar }
+import ./company { close_month, record, set_up }
+import ./main { play, play_in }
+import ./moves
+
+with scenarios
+
+fn statement_for(accountant: TestClient, day: Date) -> Statement {
+  accountant.send(Server.months.statement(day.year_month()))
+}
+
+fn amounts_in(accountant: TestClient, day: Date) -> List<Money> {
+  statement_for(accountant, day).lines.map(line => line.charge.amount)
+}
+
+test "a stay's charges add up to its cheapest price, through two closes and a crash" {
+  play(() => {
+    co = set_up()
+    stay = record(co.ann, co.school, co.generator, jan(29))
+    _ = record(co.bo, co.bridge, co.compactor, jan(30), jan(31))
+    close_month(co.cleo, jan(1))
+    close_month(co.cleo, feb(1))
+    kill()
+    start([])
+    co.ann.send(Server.moves.release(Seen.of(stay), mar(1)))
+
+    // The generator's 32 days are a month and a week, which cost 1,350.
+    expect amounts_in(co.cleo, jan(1)) == [300, 91]
+    expect amounts_in(co.cleo, feb(1)) == [1000]
+    expect amounts_in(co.cleo, mar(1)) == [50]
+    expect statement_for(co.cleo, feb(1)).status is :closed
+  })
+}
+
+test "months are closed in order, once each, and only by an accountant" {
+  play(() => {
+    co = set_up()
+    _ = record(co.ann, co.school, co.generator, jan(29))
+    january = Seen.of(statement_for(co.cleo, jan(1)).totals)
+    expect statement_for(co.ann, jan(1)) fails e and e.kind is :forbidden
+    expect co.ann.send(Server.months.close(january)) fails e and e.kind is :forbidden
+    expect close_month(co.cleo, feb(1)) fails e
+      and e.message == "The next month to close is January 2027."
+    close_month(co.cleo, jan(1))
+    expect close_month(co.cleo, jan(1)) fails e
+      and e.message == "January 2027 has already been closed."
+  })
+}
+
+test "a month can't be closed on its last day" {
+  play_in("HST10", () => {
+    co = set_up()
+    _ = record(co.ann, co.school, co.generator, feb(1))
+    expect close_month(co.cleo, feb(1)) fails e
+      and e.message == "February 2027 can't be closed until it has ended."
+  })
+}
+
+test "nobody takes or releases a machine in a closed month" {
+  play(() => {
+    co = set_up()
+    stay = Seen.of(record(co.ann, co.school, co.generator, jan(29)))
+    close_month(co.cleo, jan(1))
+    refusal = "January 2027 is closed, so no move in it can be added or changed."
+    for person in [copy co.ann, copy co.cleo] {
+      expect record(person, co.school, co.compactor, jan(31)) fails e and e.message == refusal
+      expect person.send(Server.moves.release(stay, jan(31))) fails e and e.message == refusal
+    }
+
+    _ = record(co.ann, co.school, co.compactor, feb(1))
+    co.ann.send(Server.moves.release(stay, feb(1)))
+  })
+}
+
+test "if a move races with a close, just one of them is saved" {
+  play(() => {
+    simulate(only: [], () => {
+      co = set_up()
+      stay = Seen.of(record(co.ann, co.school, co.generator, feb(20)))
+      seen = Seen.of(statement_for(co.cleo, feb(1)).totals)
+      replies = tasks.map_index(2, i => {
+        if i == 0 {
+          co.cleo.post_call(Server.months.close(seen))
+        } else {
+          co.ann.post_call(Server.moves.release(stay, feb(21)))
+        }
+      })
+
+      is_closed = statement_for(co.cleo, feb(1)).status is :closed
+      expect replies.map(reply => reply.status() == 200) == [is_closed, not is_closed]
+      expect amounts_in(co.cleo, feb(1)) == [if is_closed { 550 } else { 200 }]
+    })
+  })
+}
