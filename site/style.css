@@ -28,3 +28,7 @@ form.short { max-width: 30rem }
 .machine-label a:hover { text-decoration: underline }
 .machine-label small { display: block; color: var(--muted-foreground); font-weight: 400; white-space: normal }
 .kind-icon { display: grid; place-items: center; flex: none; width: 2.25rem; height: 2.25rem; border-radius: var(--radius); background: color-mix(in srgb, #f5b301 22%, transparent) }
+
+.stay-cards { display: grid; grid-template-columns: repeat(auto-fill, minmax(min(21rem, 100%), 1fr)); gap: 1rem }
+h2 > a { color: inherit; text-decoration: none }
+h2 > a:hover { text-decoration: underline }

@@ -39,6 +39,12 @@ pub fn State.own_stay(self, user: User, id: Str) -> Stay {
   stay
 }
 
+// A job's stays, with their ids.
+pub fn State.own_stays(self, user: User, job_id: Str) -> List<(Text, Stay)> {
+  _ = @own_job(user, job_id)
+  @stays.all_with_key(it => it.job, job_id).to_list()
+}
+
 // ## Only for accountants
 
 pub fn State.all_stays(self, _: Staff) -> List<Stay> { @stays.all().values() }

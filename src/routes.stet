@@ -1,4 +1,5 @@
 // The server's routes.
+import ./stays
 import server/backend
 import server/http
 import ./months
@@ -27,6 +28,7 @@ pub fn add(edit router: backend.Router) {
   moves.add_routes(edit router)
   people.add_routes(edit router)
   reset.add_routes(edit router)
+  stays.add_routes(edit router)
   backend.add_sign_out(edit router, database)
   router.background(() => account_mail.send_codes(database))
   router.background(() => account_mail.send_links(database))

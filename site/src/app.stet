@@ -1,10 +1,11 @@
 // The page. Each screen is a view with an address. To add one, write it in a file of its own and
 // import that file here.
+import ./on_site_screen
 import calls { CallError }
 import site
 import ./jobs_screen
 import ./job_screen
-import ./layout { Lobby, Shell }
+import ./layout { Lobby }
 import ./account_screen
 import ./machines_screen
 import ./people_screen
@@ -25,5 +26,3 @@ view ErrorPage(error: CallError) at else in Lobby {
     <a href="/">"Go to the start"</a>
   }
 }
-
-view Home() at "/" in Shell { <h1>"Welcome"</h1> }

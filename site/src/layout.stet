@@ -39,6 +39,7 @@ pub view Shell(children: view()) in Layout {
     <header>
       <Brand/>
       <nav>
+        <a href="/" aria-current={current("")}><Icon name={icons.construction}/>"On site"</a>
         <a href="/machines" aria-current={current("machines")}>
           <Icon name={icons.forklift}/>"Machines"
         </a>

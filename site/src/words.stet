@@ -1,4 +1,6 @@
 // How amounts and dates are written on the screens.
+import time { Date }
+import ../../share/pricing { Mix }
 import locale
 import ../../share/rates { Money, currency }
 
@@ -7,3 +9,21 @@ pub fn money(amount: Money) -> Text { locale.money(amount, currency) }
 pub fn foremen(names: [Text]) -> Text {
   if names.is_empty() { "No foreman" } else { locale.list(names) }
 }
+
+// Leaves the cents off a whole amount, for where there's little room.
+pub fn short_money(amount: Money) -> Text {
+  if amount.units % 100 == 0 { locale.money(amount, currency, decimals: 0) } else { money(amount) }
+}
+
+// As in "1 month + 2 days".
+pub fn mix(periods: Mix) -> Text {
+  var parts = List<Text>()
+  if periods.months > 0 { parts.push(periods.months.with_noun("month", "months")) }
+  if periods.weeks > 0 { parts.push(periods.weeks.with_noun("week", "weeks")) }
+  if periods.days > 0 or parts.is_empty() { parts.push(periods.days.with_noun("day", "days")) }
+  parts.join(" + ")
+}
+
+pub fn day(date: Date) -> Text { locale.date(date, :month_and_day) }
+
+pub fn weekday_and_day(date: Date) -> Text { "{locale.date(date, :short_weekday)}, {day(date)}" }

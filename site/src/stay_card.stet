@@ -1,0 +1,65 @@
+// A machine that's on site, with what it has cost and what keeping it would add.
+import locale
+import time { Date }
+import ../../share/outlook { Outlook }
+import ../../share/period { day_after }
+import ../../src/stays { Stay }
+import ./machine_label { MachineLabel }
+import ./words { money }
+
+pub view StayCard(stay: Stay, today: Date) {
+  live days = stay.period.days_through(today)
+  live ahead = outlook.after_days(stay.rates, @days)
+  live machine = stay.machine
+
+  <article class="card stay-card">
+    <header>
+      <MachineLabel tag={@machine.tag} name={@machine.name} kind={@machine.kind} href="/machines"/>
+      <p class="so-far"><strong>{money(@ahead.price_so_far)}</strong> " " <small>"so far"</small></p>
+    </header>
+    <WeekAhead ahead={@ahead} today={today}/>
+    <footer>
+      <p class="muted">
+        if @days == 0 { "Starts tomorrow" } else { "Day {@days}, priced as {words.mix(@ahead.mix)}" }
+      </p>
+    </footer>
+  </article>
+}
+
+pub view WeekAhead(ahead: Outlook, today: Date) {
+  <dl class="outlook">
+    <div>
+      <dt>"Already paid for"</dt>
+      if ahead.paid_days_left == 0 {
+        <dd>"No more days"</dd>
+      } else {
+        <dd class="success">{ahead.paid_days_left.with_noun("more day", "more days")}</dd>
+      }
+      <dd class="muted">
+        if ahead.paid_days_left == 0 {
+          "Tomorrow adds {money(ahead.next_days[0])}"
+        } else {
+          "Through {words.weekday_and_day(day_after(today, days: ahead.paid_days_left))}"
+        }
+      </dd>
+    </div>
+    <div>
+      <dt>"Another week"</dt>
+      if ahead.another_week == 0 {
+        <dd class="success">"Nothing more"</dd>
+      } else {
+        <dd>"+{money(ahead.another_week)}"</dd>
+      }
+      <dd class="muted">"Through {words.weekday_and_day(day_after(today, days: 7))}"</dd>
+    </div>
+  </dl>
+  <ol class="next-days" aria-label="What each of the next seven days adds">
+    for i, extra in ahead.next_days key i {
+      <li class.paid={i < ahead.paid_days_left} class.costs={extra > 0}>
+        <span>{locale.date(day_after(today, days: i + 1), :short_weekday)}</span>
+        " "
+        <b>if i < ahead.paid_days_left { "Paid" } else { "{words.short_money(extra)}" }</b>
+      </li>
+    }
+  </ol>
+}

@@ -1,0 +1,40 @@
+// A job's stays, as its foremen and the accountant see them.
+import time { Date }
+import server/backend { Now, ServerZone, User }
+import ../share/period { Period }
+import ../share/rates { Rates }
+import ../share/records { MachineDetails }
+import ./dates
+import ./jobs { Job }
+import ./state { State }
+import ./stay
+
+// `rates` are those that it's priced at, and the ones in `machine` are for new stays.
+pub data Stay {
+  key id: Text,
+  machine_id: Text,
+  machine: MachineDetails,
+  period: Period,
+  rates: Rates,
+}
+
+pub data Site { job: Job, stays: List<Stay> }
+pub data OnSite { today: Date, sites: List<Site> }
+
+// Each of the caller's active jobs, with the machines that it hasn't released.
+export query on_site(user: User, zone: ServerZone, now: Now, db: State) -> OnSite {
+  var sites = List<Site>()
+  for (job_id, job) in db.own_jobs(user) {
+    if job.is_finished { continue }
+    held = db.own_stays(user, job_id).filter(((_, saved)) => saved.period.last_day is none)
+    stays = held.map(((id, saved)) => shown(db, id, saved)).sorted_by(it => it.machine.tag[..])
+    sites.push(Site { job: jobs.shown(db, job_id, job), stays })
+  }
+
+  OnSite { today: dates.today(zone, now), sites }
+}
+
+fn shown(db: State, id: Str, saved: stay.Stay) -> Stay {
+  machine = db.machine(saved.machine_id).details
+  Stay { id, machine_id: saved.machine_id, machine, period: saved.period, rates: saved.rates }
+}
