@@ -32,3 +32,9 @@ form.short { max-width: 30rem }
 .stay-cards { display: grid; grid-template-columns: repeat(auto-fill, minmax(min(21rem, 100%), 1fr)); gap: 1rem }
 h2 > a { color: inherit; text-decoration: none }
 h2 > a:hover { text-decoration: underline }
+
+.two-lines small { display: block; color: var(--muted-foreground); font-weight: 400 }
+
+/* Choosing a machine to take */
+.machine-picker [role=listbox] { max-height: min(26rem, 55dvh); overflow-y: auto }
+.machine-option { display: flex; align-items: center; gap: .7rem; width: 100% }

@@ -11,6 +11,18 @@ pub fn State.job(self, id: Str) -> Job {
   @jobs.get(id) else fail calls.not_found("There's no such job.")
 }
 
+// The part of a stay that everyone may see.
+pub data Whereabouts { stay_id: Text, machine_id: Text, job_id: Text, period: Period }
+
+// The stays that hadn't ended before this day.
+pub fn State.whereabouts_since(self, day: Date) -> List<Whereabouts> {
+  @stays.all_by(it => it.last_day).from(day).map(row => whereabouts(row.key(), row.value()))
+}
+
+fn whereabouts(stay_id: Str, stay: Stay) -> Whereabouts {
+  Whereabouts { stay_id, machine_id: stay.machine_id, job_id: stay.job_id, period: stay.period }
+}
+
 // Whether someone may see a job's charges, and record its moves.
 pub fn may_work_on(user: User, job: Job) -> Bool {
   claim if user.role == Role.foreman.rank() { result == job.details.foreman_ids.has(user.id) }

@@ -15,8 +15,11 @@ export query list(user: User, db: State) -> List<Job> {
 export query one(user: User, db: State, id: Text) -> Job { shown(db, id, db.own_job(user, id)) }
 
 pub fn shown(db: State, id: Str, saved: state.Job) -> Job {
-  foremen = saved.details.foreman_ids.map(user_id => account.name_of(db, user_id))
-  Job { id, details: saved.details, foremen, is_finished: saved.is_finished }
+  Job { id, details: saved.details, foremen: foremen_of(db, saved), is_finished: saved.is_finished }
+}
+
+pub fn foremen_of(db: State, job: state.Job) -> List<Text> {
+  job.details.foreman_ids.map(user_id => account.name_of(db, user_id))
 }
 
 export mutation add(_: Staff, edit db: State, edit tx: Tx, details: JobDetails) -> Text {

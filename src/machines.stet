@@ -1,18 +1,29 @@
 // The fleet and its rates.
 import calls { Edit }
+import time { Date }
 import unicode
-import server/backend { Staff, Tx, User }
+import server/backend { Now, ServerZone, Staff, Tx, User }
+import ./bookings { Booking }
+import ./dates
 import ../share/records { MachineDetails }
 import ./state { State }
 
-pub data Machine { key id: Text, details: MachineDetails, is_retired: Bool }
+// `booking` is its latest stay, unless that ended before today.
+pub data Machine { key id: Text, details: MachineDetails, is_retired: Bool, booking: Booking? }
 
-export query list(_user: User, db: State) -> List<Machine> {
-  db.machines.all_by(it => it.tag).map(row => shown(row.key(), row.value()))
+pub data Fleet { today: Date, machines: List<Machine> }
+
+export query list(user: User, zone: ServerZone, now: Now, db: State) -> Fleet {
+  today = dates.today(zone, now)
+  current = bookings.by_machine(db, user, db.whereabouts_since(today))
+  machines = db.machines
+    .all_by(it => it.tag)
+    .map(row => shown(row.key(), row.value(), current.get(row.key())?.last()))
+  Fleet { today, machines }
 }
 
-fn shown(id: Str, saved: state.Machine) -> Machine {
-  Machine { id, details: saved.details, is_retired: saved.is_retired }
+fn shown(id: Str, saved: state.Machine, booking: Booking?) -> Machine {
+  Machine { id, details: saved.details, is_retired: saved.is_retired, booking }
 }
 
 export mutation add(_: Staff, edit db: State, edit tx: Tx, details: MachineDetails) -> Text {

@@ -30,12 +30,14 @@ test "an accountant adds a machine, and changes its rates" with test_tabs {
     tab.click("Add a machine")
     fill_in(tab, "CMP-01", "45.50", "160", "480")
     tab.click("Add")
-    expect tab.texts(css("tbody tr")) == ["CMP-01 Plate compactor Compactor $45.50 $160.00 $480.00"]
+    expect tab.texts(css("tbody tr"))
+      == ["CMP-01 Plate compactor Compactor In the yard $45.50 $160.00 $480.00"]
 
     tab.click("Change CMP-01")
     tab.type("Weekly rate", "175")
     tab.click("Save")
-    expect tab.texts(css("tbody tr")) == ["CMP-01 Plate compactor Compactor $45.50 $175.00 $480.00"]
+    expect tab.texts(css("tbody tr"))
+      == ["CMP-01 Plate compactor Compactor In the yard $45.50 $175.00 $480.00"]
   })
 }
 
@@ -54,7 +56,7 @@ test "a mistake in a new machine is explained" with test_tabs {
     fill_in(tab, " gen-01", "45", "160", "480")
     tab.click("Add")
     expect tab.is_visible("20 kW generator already has that tag.")
-    expect admin.send(Server.machines.list()).size == 1
+    expect admin.send(Server.machines.list()).machines.size == 1
   })
 }
 

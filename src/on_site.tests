@@ -1,5 +1,5 @@
 // The first screen, where foremen do their work.
-import test_tabs { css }
+import test_tabs { BrowserTab, css }
 import server/scenarios { wait }
 import ../share/period { feb, mar }
 import ./account { joined, signed_in }
@@ -48,5 +48,67 @@ test "someone with no jobs is told what to do" {
   play(() => {
     expect joined("ann").open_tab("/").has_text(css("main"), "Ask the accountant")
     expect signed_in("admin").open_tab("/").is_visible("Getting started")
+  })
+}
+
+fn choose(tab: BrowserTab, job: Str, search: Str) {
+  tab.click("Take a machine for {job}")
+  tab.type("Find a machine", search)
+  tab.click(css("[role=option]"))
+}
+
+test "a machine is taken, released, and taken by the next job from tomorrow" {
+  play(() => {
+    co = set_up()
+    (ann, bo) = (co.ann.open_tab("/"), co.bo.open_tab("/machines"))
+    choose(ann, "School", "gen")
+    expect ann.value("First day") == "2027-03-01"
+    ann.type("First day", "2027-02-21")
+    ann.click("Take it")
+    expect ann.is_visible("Day 9, priced as 1 week + 2 days")
+    wait(5s)
+    expect bo.texts(css("tbody .two-lines")) == ["In the yard", "School From Feb 21 · ann"]
+
+    ann.click("Release GEN-01")
+    expect ann.is_visible("A stay of 9 days comes to $550.00, priced as 1 week + 2 days.")
+    ann.type("Last day", "2027-02-24")
+    expect ann.is_visible("A stay of 4 days comes to $350.00, priced as 1 week.")
+    ann.type("Last day", "2027-03-01")
+    ann.click("Release it")
+    expect ann.is_visible("This job has no machines.")
+      and ann.is_visible("GEN-01 has been released.")
+
+    bo.click("On site")
+    choose(bo, "Bridge", "gen")
+    expect bo.is_visible("Today is charged to School, so your stay starts tomorrow.")
+    bo.click("Take it")
+    expect bo.is_visible("Starts tomorrow") and bo.is_visible("$0.00")
+  })
+}
+
+test "a foreman whose screen is out of date is told who has the machine" {
+  play(() => {
+    co = set_up()
+    tab = co.ann.open_tab("/")
+    choose(tab, "School", "gen")
+    _ = record(co.bo, co.bridge, co.generator, mar(1))
+    tab.click("Take it")
+    expect tab.is_visible(
+      "GEN-01 is charged to Bridge from March 1, 2027, and hasn't been released."
+    )
+    tab.click("Back")
+    expect tab.texts(css("[role=option] small"))
+      == ["$45.50 a day · $160 a week · $480 a month", "At Bridge · From Mar 1 · bo"]
+  })
+}
+
+test "a machine is taken once, whatever the network does" {
+  play(() => {
+    tab = set_up().ann.open_tab("/")
+    choose(tab, "School", "gen")
+    tab.set_network(each(:lost_request(1), :lost_reply(1), :repeat(5s)))
+    tab.click("Take it")
+    wait(45s)
+    expect tab.count(css(".stay-card")) == 1 and not tab.is_visible("Take it")
   })
 }

@@ -1,7 +1,7 @@
 // The server's routes.
-import ./stays
 import server/backend
 import server/http
+import ./stays
 import ./months
 import ./moves
 import ./jobs

@@ -1,8 +1,8 @@
 // The page. Each screen is a view with an address. To add one, write it in a file of its own and
 // import that file here.
-import ./on_site_screen
 import calls { CallError }
 import site
+import ./on_site_screen
 import ./jobs_screen
 import ./job_screen
 import ./layout { Lobby }

@@ -1,4 +1,4 @@
-// The fleet, with each machine's rates.
+// The fleet, with where each machine is and what it costs.
 import fields
 import icons { Icon }
 import extra/data_table { DataTable, column }
@@ -16,6 +16,8 @@ data Row {
   tag: Text,
   name: Text,
   kind: MachineKind,
+  place: Text,
+  booking_note: Text,
   day: Money,
   week: Money,
   month: Money,
@@ -30,6 +32,8 @@ fn row_of(machine: Machine) -> Row {
     tag: details.tag,
     name: details.name,
     kind: details.kind,
+    place: machine.booking?.job_name else "In the yard",
+    booking_note: machine.booking.map(words.booking_note) else "",
     day: details.rates.day,
     week: details.rates.week,
     month: details.rates.month,
@@ -42,6 +46,7 @@ fn columns() -> List<data_table.Column> {
   [
     column("tag", "Machine", also_shows: ["name"]),
     column("kind", "Type", options: kinds, cell_class: "wide-only"),
+    column("place", "Where", filter: true, also_shows: ["booking_note"]),
     column("day", "Day"),
     column("week", "Week"),
     column("month", "Month"),
@@ -52,7 +57,8 @@ fn columns() -> List<data_table.Column> {
 view MachinesScreen() at "/machines" in Shell {
   live fleet = await Server.machines.list()
   live is_accountant = await Server.account.is_accountant()
-  live table = data_table.table(@fleet.map(row_of), row => row.id, columns(), default_sort: "tag")
+  live table =
+    data_table.table(@fleet.machines.map(row_of), row => row.id, columns(), default_sort: "tag")
   var is_adding = false
   var editing_id: Text? = none
 
@@ -69,6 +75,17 @@ view MachinesScreen() at "/machines" in Shell {
     view cell(row, field) {
       match field {
         "tag" => <MachineLabel tag={row.tag} name={row.name} kind={row.kind} href="/machines"/>
+        "place" => <div class="two-lines">
+          <span
+            class="status"
+            class.success={row.booking_note.is_empty()}
+            class.warning={not row.booking_note.is_empty()}
+          >
+            {row.place}
+          </span>
+          " "
+          <small>{row.booking_note}</small>
+        </div>
         "day" => "{money(row.day)}"
         "week" => "{money(row.week)}"
         "month" => "{money(row.month)}"
@@ -82,7 +99,7 @@ view MachinesScreen() at "/machines" in Shell {
     }
   </DataTable>
   if @is_adding { <NewMachineDialog on.close={@is_adding = false}/> }
-  if @fleet.first_where(machine => machine.id == @editing_id) is some(machine) {
+  if @fleet.machines.first_where(machine => machine.id == @editing_id) is some(machine) {
     <EditMachineDialog machine={machine} on.close={@editing_id = none}/>
   }
 }

@@ -1,6 +1,8 @@
 // The first screen: the machines that each job has, and what it would cost to keep them.
+import icons { Icon }
 import locale
 import time { Date }
+import ./take_dialog { TakeDialog }
 import ../../src/account
 import ../../src/stays { Site }
 import ./layout { Shell }
@@ -24,7 +26,10 @@ view NoJobs(is_accountant: Bool) {
     <div class="card stack">
       <h2>"Getting started"</h2>
       <ol>
-        <li><a href="/machines">"Add your machines"</a> ", each with a daily, a weekly and a monthly rate."</li>
+        <li>
+          <a href="/machines">"Add your machines"</a>
+          ", each with a daily, a weekly and a monthly rate."
+        </li>
         <li><a href="/people">"Invite your foremen"</a> "."</li>
         <li><a href="/jobs">"Add your jobs"</a> ", and say who runs each."</li>
       </ol>
@@ -36,6 +41,7 @@ view NoJobs(is_accountant: Bool) {
 
 view SiteSection(site: Site, today: Date) {
   live details = site.job.details
+  var is_taking = false
 
   <section aria-label="Machines at {@details.name}">
     <header>
@@ -43,7 +49,17 @@ view SiteSection(site: Site, today: Date) {
         <h2><a href="/jobs/{site.job.id}">{@details.name}</a></h2>
         <p>"Job {@details.number} · {words.foremen(site.job.foremen)}"</p>
       </hgroup>
+      <button
+        class="primary"
+        aria-label="Take a machine for {@details.name}"
+        on.click={@is_taking = true}
+      >
+        <Icon name={icons.plus}/>"Take a machine"
+      </button>
     </header>
+    if @is_taking {
+      <TakeDialog job={site.job} on.close={@is_taking = false}/>
+    }
     if site.stays.is_empty() {
       <p class="empty">"This job has no machines."</p>
     } else {

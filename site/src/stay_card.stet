@@ -1,6 +1,7 @@
 // A machine that's on site, with what it has cost and what keeping it would add.
 import locale
 import time { Date }
+import ./release_dialog { ReleaseButton }
 import ../../share/outlook { Outlook }
 import ../../share/period { day_after }
 import ../../src/stays { Stay }
@@ -15,13 +16,20 @@ pub view StayCard(stay: Stay, today: Date) {
   <article class="card stay-card">
     <header>
       <MachineLabel tag={@machine.tag} name={@machine.name} kind={@machine.kind} href="/machines"/>
-      <p class="so-far"><strong>{money(@ahead.price_so_far)}</strong> " " <small>"so far"</small></p>
+      <p class="so-far">
+        <strong>{money(@ahead.price_so_far)}</strong> " " <small>"so far"</small>
+      </p>
     </header>
     <WeekAhead ahead={@ahead} today={today}/>
     <footer>
       <p class="muted">
-        if @days == 0 { "Starts tomorrow" } else { "Day {@days}, priced as {words.mix(@ahead.mix)}" }
+        if @days == 0 {
+          "Starts tomorrow"
+        } else {
+          "Day {@days}, priced as {words.mix(@ahead.mix)}"
+        }
       </p>
+      if @days > 0 { <ReleaseButton stay={stay} today={today}/> }
     </footer>
   </article>
 }
@@ -58,7 +66,9 @@ pub view WeekAhead(ahead: Outlook, today: Date) {
       <li class.paid={i < ahead.paid_days_left} class.costs={extra > 0}>
         <span>{locale.date(day_after(today, days: i + 1), :short_weekday)}</span>
         " "
-        <b>if i < ahead.paid_days_left { "Paid" } else { "{words.short_money(extra)}" }</b>
+        <b>
+          if i < ahead.paid_days_left { "Paid" } else { "{words.short_money(extra)}" }
+        </b>
       </li>
     }
   </ol>

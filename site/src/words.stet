@@ -1,8 +1,9 @@
 // How amounts and dates are written on the screens.
-import time { Date }
-import ../../share/pricing { Mix }
 import locale
-import ../../share/rates { Money, currency }
+import time { Date }
+import ../../src/bookings { Booking }
+import ../../share/pricing { Mix }
+import ../../share/rates { Money, Rates, currency }
 
 pub fn money(amount: Money) -> Text { locale.money(amount, currency) }
 
@@ -13,6 +14,10 @@ pub fn foremen(names: [Text]) -> Text {
 // Leaves the cents off a whole amount, for where there's little room.
 pub fn short_money(amount: Money) -> Text {
   if amount.units % 100 == 0 { locale.money(amount, currency, decimals: 0) } else { money(amount) }
+}
+
+pub fn all_rates(of: Rates) -> Text {
+  "{short_money(of.day)} a day · {short_money(of.week)} a week · {short_money(of.month)} a month"
 }
 
 // As in "1 month + 2 days".
@@ -27,3 +32,9 @@ pub fn mix(periods: Mix) -> Text {
 pub fn day(date: Date) -> Text { locale.date(date, :month_and_day) }
 
 pub fn weekday_and_day(date: Date) -> Text { "{locale.date(date, :short_weekday)}, {day(date)}" }
+
+// Says when a machine will be free, or else whom to ask for it.
+pub fn booking_note(booking: Booking) -> Text {
+  if booking.period.last_day is not none { return "Released, and free from tomorrow" }
+  "From {day(booking.period.first_day)} · {foremen(booking.foremen)}"
+}

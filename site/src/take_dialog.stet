@@ -1,0 +1,118 @@
+// Taking a machine for a job: first which machine, and then for which days.
+import text_search
+import time { Date }
+import widgets/combobox { Combobox }
+import widgets/dialog
+import widgets/toasts
+import ../../share/period { day_after }
+import ../../src/jobs { Job }
+import ../../src/machines { Machine }
+import ../../src/moves
+import ./layout { Field }
+import ./machine_label { KindIcon }
+import ./words
+
+pub view TakeDialog(job: Job, on.close) {
+  live fleet = Server.machines.list()
+  var chosen: Machine? = none
+
+  <dialog.Dialog aria-label="Taking a machine" class="machine-picker" on.close={on.close()}>
+    if @fleet is some(fleet) {
+      if @chosen is some(machine) {
+        <TakeForm
+          job={job}
+          machine={machine}
+          today={fleet.today}
+          on.back={@chosen = none}
+          on.close={on.close()}
+        />
+      } else {
+        <div class="stack">
+          <h2>"Take a machine for {job.details.name}"</h2>
+          <MachinePicker fleet={fleet.machines} on.pick={@chosen = value}/>
+          <div class="row"><button class="end" on.click={on.close()}>"Cancel"</button></div>
+        </div>
+      }
+    } else {
+      <p class="muted">"Looking for machines…"</p>
+    }
+  </dialog.Dialog>
+}
+
+fn is_held(machine: Machine) -> Bool {
+  machine.booking is some(booking) and booking.period.last_day is none
+}
+
+fn is_found_by(machine: Machine, search: Str) -> Bool {
+  details = machine.details
+  text_search.contains("{details.tag} {details.name} {details.kind.label}", search)
+}
+
+// A machine that a job still has is offered last, since an earlier stay may need recording.
+view MachinePicker(fleet: List<Machine>, on.pick: Machine) {
+  var search = ""
+  live matches =
+    fleet.filter(it => not it.is_retired and is_found_by(it, @search)).sorted_by(is_held)
+
+  <Combobox
+    aria-label="Find a machine"
+    placeholder="Search by tag, name or kind"
+    mode={:always_open}
+    no_options="No machines were found."
+    text={@search}
+    options={@matches}
+    on.input={@search = value}
+    on.pick={on.pick(value)}
+  >
+    view row(machine) {
+      <div class="machine-option" class.muted={is_held(machine)}>
+        <KindIcon kind={machine.details.kind}/>
+        <div class="two-lines">
+          <b>{machine.details.tag}</b> " {machine.details.name} "
+          <small>
+            if machine.booking is some(booking) {
+              "At {booking.job_name} · {words.booking_note(booking)}"
+            } else {
+              "{words.all_rates(machine.details.rates)}"
+            }
+          </small>
+        </div>
+      </div>
+    }
+  </Combobox>
+}
+
+view TakeForm(job: Job, machine: Machine, today: Date, on.back, on.close) {
+  live first_free_day = machine.booking?.period.last_day.map(day => day_after(day)) else today
+
+  <form
+    on.submit={
+      _ = await Server.moves.take_machine(job.id, machine.id, form)
+      toasts.show("{machine.details.tag} is charged to {job.details.name}.", kind: :success)
+      on.close()
+    }
+  >
+    <h2>"Take {machine.details.tag} for {job.details.name}"</h2>
+    <p class="two-lines">
+      {machine.details.name} " " <small>{words.all_rates(machine.details.rates)}</small>
+    </p>
+    if machine.booking is some(booking) {
+      <p class="alert warning">
+        if is_held(machine) {
+          "{booking.job_name} hasn't released it, so you can only record a stay that ended before {words.day(booking.period.first_day)}."
+        } else {
+          "Today is charged to {booking.job_name}, so your stay starts tomorrow."
+        }
+      </p>
+    }
+    <div class="fields">
+      <Field label="First day" name="first_day" type="date" value={@first_free_day} required/>
+      <Field label="Last day" name="last_day" type="date"/>
+    </div>
+    <p class="muted">"Leave the last day blank unless the machine has already gone."</p>
+    <footer>
+      <button type="button" on.click={on.back()}>"Back"</button>
+      <button class="primary" autofocus>"Take it"</button>
+    </footer>
+  </form>
+}
