@@ -20,6 +20,7 @@ fieldset[name=code] { display: contents }
 
 /* Forms */
 .fields { display: grid; grid-auto-flow: column; grid-auto-columns: minmax(0, 1fr); gap: .75rem; align-items: start }
+dialog form > p, .card > footer > p { margin: 0 }
 form.short { max-width: 30rem }
 
 /* A machine's icon, tag and name */
@@ -36,5 +37,7 @@ h2 > a:hover { text-decoration: underline }
 .two-lines small { display: block; color: var(--muted-foreground); font-weight: 400 }
 
 /* Choosing a machine to take */
+.machine-picker { width: 32rem }
 .machine-picker [role=listbox] { max-height: min(26rem, 55dvh); overflow-y: auto }
-.machine-option { display: flex; align-items: center; gap: .7rem; width: 100% }
+.machine-option { display: flex; align-items: center; gap: .7rem; padding-block: .35rem; white-space: normal }
+.machine-option.muted .kind-icon { background: var(--muted) }

@@ -63,6 +63,7 @@ test "a machine is taken, released, and taken by the next job from tomorrow" {
     (ann, bo) = (co.ann.open_tab("/"), co.bo.open_tab("/machines"))
     choose(ann, "School", "gen")
     expect ann.value("First day") == "2027-03-01"
+    expect not ann.screen().contains("may not have been saved")
     ann.type("First day", "2027-02-21")
     ann.click("Take it")
     expect ann.is_visible("Day 9, priced as 1 week + 2 days")

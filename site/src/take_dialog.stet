@@ -1,7 +1,7 @@
 // Taking a machine for a job: first which machine, and then for which days.
 import text_search
 import time { Date }
-import widgets/combobox { Combobox }
+import widgets/combobox
 import widgets/dialog
 import widgets/toasts
 import ../../share/period { day_after }
@@ -53,17 +53,19 @@ view MachinePicker(fleet: List<Machine>, on.pick: Machine) {
   var search = ""
   live matches =
     fleet.filter(it => not it.is_retired and is_found_by(it, @search)).sorted_by(is_held)
+  live list = combobox.choices(@matches, mode: :always_open, on.pick: on.pick(value))
 
-  <Combobox
+  <input
+    type="search"
     aria-label="Find a machine"
     placeholder="Search by tag, name or kind"
-    mode={:always_open}
-    no_options="No machines were found."
-    text={@search}
-    options={@matches}
-    on.input={@search = value}
-    on.pick={on.pick(value)}
-  >
+    aria-controls={@list.id}
+    aria-activedescendant={@list.active_id}
+    value={edit @search}
+    on.input={@list.start_over()}
+    on.keydown={_ = @list.press(event)}
+  />
+  <combobox.Listbox list={@list} no_options="No machines were found.">
     view row(machine) {
       <div class="machine-option" class.muted={is_held(machine)}>
         <KindIcon kind={machine.details.kind}/>
@@ -79,12 +81,13 @@ view MachinePicker(fleet: List<Machine>, on.pick: Machine) {
         </div>
       </div>
     }
-  </Combobox>
+  </combobox.Listbox>
 }
 
 view TakeForm(job: Job, machine: Machine, today: Date, on.back, on.close) {
   live first_free_day = machine.booking?.period.last_day.map(day => day_after(day)) else today
 
+  // allow(unchecked-edit): This adds a stay, and only suggests its first day.
   <form
     on.submit={
       _ = await Server.moves.take_machine(job.id, machine.id, form)
