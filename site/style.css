@@ -41,3 +41,5 @@ h2 > a:hover { text-decoration: underline }
 .machine-picker [role=listbox] { max-height: min(26rem, 55dvh); overflow-y: auto }
 .machine-option { display: flex; align-items: center; gap: .7rem; padding-block: .35rem; white-space: normal }
 .machine-option.muted .kind-icon { background: var(--muted) }
+
+.week-ahead { max-width: 34rem }

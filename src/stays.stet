@@ -7,7 +7,7 @@ import ../share/records { MachineDetails }
 import ./dates
 import ./jobs { Job }
 import ./state { State }
-import ./stay
+import ./stay { MonthlyCharge }
 
 // `rates` are those that it's priced at, and the ones in `machine` are for new stays.
 pub data Stay {
@@ -32,6 +32,33 @@ export query on_site(user: User, zone: ServerZone, now: Now, db: State) -> OnSit
   }
 
   OnSite { today: dates.today(zone, now), sites }
+}
+
+pub data ChargedStay { stay: Stay, charges: List<MonthlyCharge> }
+
+export query of_job(
+  user: User,
+  zone: ServerZone,
+  now: Now,
+  db: State,
+  job_id: Text,
+) -> List<ChargedStay> {
+  today = dates.today(zone, now)
+  db.own_stays(user, job_id).map(((id, saved)) => {
+    ChargedStay { stay: shown(db, id, saved), charges: saved.monthly_charges(today) }
+  })
+}
+
+pub data StayDetails { stay: Stay, charges: List<MonthlyCharge>, job: Job, today: Date }
+
+export query one(user: User, zone: ServerZone, now: Now, db: State, id: Text) -> StayDetails {
+  (saved, today) = (db.own_stay(user, id), dates.today(zone, now))
+  StayDetails {
+    stay: shown(db, id, saved),
+    charges: saved.monthly_charges(today),
+    job: jobs.shown(db, saved.job_id, db.job(saved.job_id)),
+    today,
+  }
 }
 
 fn shown(db: State, id: Str, saved: stay.Stay) -> Stay {

@@ -2,6 +2,7 @@
 // import that file here.
 import calls { CallError }
 import site
+import ./stay_screen
 import ./on_site_screen
 import ./jobs_screen
 import ./job_screen

@@ -1,12 +1,21 @@
-// One job.
+// One job, with what it has been charged for each stay and in each month.
+import widgets/tabs
+import ../../src/stays { ChargedStay }
+import ./job_tables { MonthsTable, StaysTable }
 import ../../src/account
 import ../../src/jobs
 import ./job_forms { EditJobDialog }
 import ./layout { Shell }
-import ./words
+import ./words { money }
 
-view JobScreen(id: Text) at "/jobs/{id}" in Shell {
+table Tab | label: Str {
+  stays   | "By stay"
+  months  | "By month"
+}
+
+view JobScreen(id: Text, edit tab: Tab = :stays) at "/jobs/{id}" in Shell {
   live job = await Server.jobs.one(id)
+  live job_stays = await Server.stays.of_job(id)
   live is_accountant = await Server.account.is_accountant()
   var is_editing = false
 
@@ -20,7 +29,32 @@ view JobScreen(id: Text) at "/jobs/{id}" in Shell {
       <button on.click={@is_editing = true}>"Change"</button>
     }
   </header>
+  <JobTotals job_stays={@job_stays}/>
+  <tabs.Tabs id="job" aria-label="Charges" items={Tab.all} selected={@tab} on.select={@tab = value}>
+    view label(item) { {item.label} }
+  </tabs.Tabs>
+  <tabs.Panel id="job">
+    match @tab {
+      :stays => <StaysTable job_stays={@job_stays}/>
+      :months => <MonthsTable job_stays={@job_stays}/>
+    }
+  </tabs.Panel>
   if @is_editing {
     <EditJobDialog job={@job} on.close={@is_editing = false}/>
   }
+}
+
+view JobTotals(job_stays: List<ChargedStay>) {
+  live charges = job_stays.flat_map(it => it.charges)
+  live total = @charges.sum(it => it.amount)
+  live closed = @charges.filter(it => it.is_closed).sum(it => it.amount)
+
+  <dl class="stats">
+    <div><dt>"Equipment cost so far"</dt><dd>{money(@total)}</dd></div>
+    <div><dt>"In closed months"</dt><dd>{money(@closed)}</dd></div>
+    <div><dt>"In open months"</dt><dd>{money(@total - @closed)}</dd></div>
+    <div>
+      <dt>"Machines on site"</dt><dd>"{job_stays.count(it => it.stay.period.last_day is none)}"</dd>
+    </div>
+  </dl>
 }

@@ -2,6 +2,7 @@
 .stay-card > :is(header, footer) { display: flex; flex-wrap: nowrap; justify-content: space-between; gap: .75rem; margin: 0 }
 .stay-card > header { align-items: start }
 .stay-card > footer { align-items: center; font-size: .875rem }
+.stay-card > footer > .row { flex: none; gap: .25rem }
 
 .so-far { text-align: end; flex: none }
 .so-far strong { font-size: 1.125rem }

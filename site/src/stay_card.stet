@@ -15,7 +15,12 @@ pub view StayCard(stay: Stay, today: Date) {
 
   <article class="card stay-card">
     <header>
-      <MachineLabel tag={@machine.tag} name={@machine.name} kind={@machine.kind} href="/machines"/>
+      <MachineLabel
+        tag={@machine.tag}
+        name={@machine.name}
+        kind={@machine.kind}
+        href="/stays/{stay.id}"
+      />
       <p class="so-far">
         <strong>{money(@ahead.price_so_far)}</strong> " " <small>"so far"</small>
       </p>
@@ -29,7 +34,12 @@ pub view StayCard(stay: Stay, today: Date) {
           "Day {@days}, priced as {words.mix(@ahead.mix)}"
         }
       </p>
-      if @days > 0 { <ReleaseButton stay={stay} today={today}/> }
+      <div class="row">
+        <a class="button ghost" href="/stays/{stay.id}" aria-label="Details of {@machine.tag}">
+          "Details"
+        </a>
+        if @days > 0 { <ReleaseButton stay={stay} today={today}/> }
+      </div>
     </footer>
   </article>
 }

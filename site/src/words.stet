@@ -1,6 +1,7 @@
 // How amounts and dates are written on the screens.
 import locale
-import time { Date }
+import time { Date, YearMonth }
+import ../../share/period { Period }
 import ../../src/bookings { Booking }
 import ../../share/pricing { Mix }
 import ../../share/rates { Money, Rates, currency }
@@ -37,4 +38,15 @@ pub fn weekday_and_day(date: Date) -> Text { "{locale.date(date, :short_weekday)
 pub fn booking_note(booking: Booking) -> Text {
   if booking.period.last_day is not none { return "Released, and free from tomorrow" }
   "From {day(booking.period.first_day)} · {foremen(booking.foremen)}"
+}
+
+pub fn month(of: YearMonth) -> Text { locale.date(of.first_day(), :month_and_year) }
+
+// As in "Feb 3 – Mar 1, 2027", or "From Feb 3, 2027".
+pub fn dates(of: Period) -> Text {
+  first = of.first_day
+  last = of.last_day else return "From {locale.date(first)}"
+  if first == last { return locale.date(first) }
+  start = if first.year == last.year { day(first) } else { locale.date(first) }
+  "{start} – {locale.date(last)}"
 }
