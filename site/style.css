@@ -43,3 +43,7 @@ h2 > a:hover { text-decoration: underline }
 .machine-option.muted .kind-icon { background: var(--muted) }
 
 .week-ahead { max-width: 34rem }
+
+/* An alert with a button at its end */
+.alert.notice { display: flex; flex-wrap: wrap; align-items: center; justify-content: space-between; gap: .5rem 1rem }
+.alert.notice > * { margin: 0 }

@@ -46,10 +46,12 @@ pub fn State.own_jobs(self, user: User) -> List<(Text, Job)> {
 }
 
 pub fn State.own_stay(self, user: User, id: Str) -> Stay {
-  stay = @stays.get(id) else fail calls.not_found("That stay has been deleted.")
+  stay = @stays.get(id) else fail no_such_stay()
   _ = @own_job(user, stay.job_id)
   stay
 }
+
+fn no_such_stay() -> calls.CallError { calls.not_found("That stay has been deleted.") }
 
 // A job's stays, with their ids.
 pub fn State.own_stays(self, user: User, job_id: Str) -> List<(Text, Stay)> {
@@ -58,6 +60,8 @@ pub fn State.own_stays(self, user: User, job_id: Str) -> List<(Text, Stay)> {
 }
 
 // ## Only for accountants
+
+pub fn State.stay(self, _: Staff, id: Str) -> Stay { @stays.get(id) else fail no_such_stay() }
 
 pub fn State.all_stays(self, _: Staff) -> List<Stay> { @stays.all().values() }
 

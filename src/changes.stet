@@ -17,6 +17,21 @@ pub fn State.set_period(edit self, user: User, id: Str, period: Period) {
   @stays.put(id, stay)
 }
 
+pub fn State.remove_stay(edit self, user: User, id: Str) {
+  @check_is_open(@own_stay(user, id).period.first_day)
+  @stays.remove(id)
+}
+
+pub fn State.use_current_rates(edit self, staff: Staff, id: Str) {
+  var stay = @stay(staff, id)
+  if @is_closed(stay.period.first_day) {
+    fail calls.invalid("A closed month has charged this stay, so its rates can't change.")
+  }
+
+  stay.rates = @machine(stay.machine_id).details.rates
+  @stays.put(id, stay)
+}
+
 // Charges every stay that has days between the last close and `last_day`, and locks those days.
 pub fn State.close_through(edit self, last_day: Date, take closing: Closing) {
   claim if succeeds and (old self).charges_add_up() { @charges_add_up() }

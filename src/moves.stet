@@ -1,7 +1,8 @@
-// Taking a machine and releasing it.
-import calls { Seen }
+// Taking a machine, releasing it, and correcting mistakes.
+import calls { Edit, Seen }
 import time { Date }
-import server/backend { ServerZone, Tx, User }
+import server/backend { ServerZone, Staff, Tx, User }
+import ../share/rates { Rates }
 import ../share/period { Period }
 import ./dates
 import ./state { State }
@@ -54,6 +55,36 @@ export mutation release(
 
   check_last_day(last_day, dates.today(zone, tx.now))
   db.set_period(user, id, Period { first_day, last_day })
+}
+
+// Clearing the last day undoes a release.
+export mutation correct(
+  user: User,
+  zone: ServerZone,
+  edit db: State,
+  edit tx: Tx,
+  id: Text,
+  change: Edit<Period>,
+) -> Period {
+  was = db.own_stay(user, id).period
+  (period, today) = (change.over(was), dates.today(zone, tx.now))
+  if period == was { return period }
+  if period.first_day != was.first_day { check_first_day(period.first_day, today) }
+  if period.last_day is some(day) and day != was.last_day { check_last_day(day, today) }
+  db.set_period(user, id, period)
+  period
+}
+
+export mutation delete(user: User, edit db: State, seen: Seen<StayDates>) {
+  id = seen.value.id
+  seen.check_unchanged(StayDates { id, period: db.own_stay(user, id).period })
+  db.remove_stay(user, id)
+}
+
+// This is for a stay that was recorded while its machine had the wrong rates.
+export mutation reprice(staff: Staff, edit db: State, id: Text, current_rates: Seen<Rates>) {
+  current_rates.check_unchanged(db.machine(db.stay(staff, id).machine_id).details.rates)
+  db.use_current_rates(staff, id)
 }
 
 // A stay may begin tomorrow, since today belongs to the job that has just released the machine.

@@ -32,6 +32,16 @@ pub State is saved_state.Stored {
       tx.keeps_rule("a foreman only records their own jobs' moves", is_accountant or only_own_jobs)
     proved require kept_foremen
 
+    right_rates = stays.all_changes(before.stays, (_, old_stay, new_stay) => {
+      stay = new_stay else return true
+      stay.rates
+        == (old_stay?.rates else machines.get(stay.machine_id)?.details.rates else return false)
+    })
+
+    kept_rates =
+      tx.keeps_rule("a foreman can't choose a stay's rates", is_accountant or right_rates)
+    proved require kept_rates
+
     is_closing = closed_through != before.closed_through
     only_moves_on = closed_through is some(day) and not before.is_closed(day) and is_accountant
     stays_closed =

@@ -121,3 +121,9 @@ test "only an accountant closes a month, and nobody reopens one" {
 test "a close can't leave out a stay" {
   expect broken_by("cleo", db => { db.closed_through = feb(28) }).contains("add up")
 }
+
+test "a foreman can't choose a stay's rates" {
+  var cheap = stay_at("school", feb(20), none)
+  cheap.rates.day = 1
+  expect broken_by("ann", db => db.stays.put("new", cheap)).contains("a stay's rates")
+}

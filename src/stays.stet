@@ -49,7 +49,14 @@ export query of_job(
   })
 }
 
-pub data StayDetails { stay: Stay, charges: List<MonthlyCharge>, job: Job, today: Date }
+pub data StayDetails {
+  stay: Stay,
+  charges: List<MonthlyCharge>,
+  job: Job,
+  today: Date,
+  is_start_closed: Bool,
+  is_end_closed: Bool,
+}
 
 export query one(user: User, zone: ServerZone, now: Now, db: State, id: Text) -> StayDetails {
   (saved, today) = (db.own_stay(user, id), dates.today(zone, now))
@@ -58,6 +65,8 @@ export query one(user: User, zone: ServerZone, now: Now, db: State, id: Text) ->
     charges: saved.monthly_charges(today),
     job: jobs.shown(db, saved.job_id, db.job(saved.job_id)),
     today,
+    is_start_closed: db.is_closed(saved.period.first_day),
+    is_end_closed: saved.period.last_day is some(day) and db.is_closed(day),
   }
 }
 

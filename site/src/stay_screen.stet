@@ -2,6 +2,8 @@
 import fields
 import time { Date }
 import extra/data_table { column }
+import ./stay_corrections { Corrections, NewRatesNotice }
+import ../../src/account
 import ../../share/outlook
 import ../../share/rates { Money }
 import ../../src/stay { MonthlyCharge }
@@ -14,6 +16,7 @@ import ./words { money }
 
 view StayScreen(id: Text) at "/stays/{id}" in Shell {
   live details = await Server.stays.one(id)
+  live is_accountant = await Server.account.is_accountant()
   live shown = @details.stay
   live days = @shown.period.days_through(@details.today)
   live ahead = outlook.after_days(@shown.rates, @days)
@@ -29,9 +32,13 @@ view StayScreen(id: Text) at "/stays/{id}" in Shell {
       </p>
     </hgroup>
     <div class="row">
+      <Corrections details={@details}/>
       if @is_on_site and @days > 0 { <ReleaseButton stay={@shown} today={@details.today}/> }
     </div>
   </header>
+  if @is_accountant and not @details.is_start_closed and @shown.rates != @shown.machine.rates {
+    <NewRatesNotice stay={@shown}/>
+  }
   <dl class="stats">
     <div>
       <dt>

@@ -1,0 +1,125 @@
+import calls { Edit, Seen }
+import test_tabs { BrowserTab, css }
+import server/scenarios { wait }
+import ../share/period { Period, feb, jan, mar }
+import ./company { close_month, record, set_up }
+import ./machines { generator }
+import ./main { play }
+import ./moves
+
+with scenarios, test_tabs
+
+fn price_in(tab: BrowserTab) -> Text { copy tab.texts(css(".stats dd"))[0] }
+
+test "a foreman corrects a stay's dates, undoes its release, and deletes it" {
+  play(() => {
+    co = set_up()
+    _ = record(co.bo, co.bridge, co.generator, feb(1), feb(17))
+    tab = co.ann.open_tab("/stays/{record(co.ann, co.school, co.generator, feb(20), feb(21)).id}")
+    tab.click("Correct the dates")
+    for (day, refusal) in [
+      (feb(22), "can't be before the first"),
+      (feb(17), "is charged to Bridge"),
+    ] {
+      tab.type("First day", "{day}")
+      tab.click("Save")
+      expect tab.has_text(css("dialog"), refusal)
+    }
+
+    tab.type("First day", "2027-02-19")
+    tab.click("Save")
+    expect price_in(tab) == "$300.00"
+    tab.click("Correct the dates")
+    tab.type("Last day", "2027-03-02")
+    tab.click("Save")
+    expect tab.is_visible("The last day can't be later than today.")
+    tab.type("Last day", "")
+    tab.click("Save")
+    expect price_in(tab) == "$700.00" and tab.is_visible("Release GEN-01")
+
+    tab.click("Delete")
+    tab.click("Delete it")
+    expect tab.is_visible("This job hasn't taken a machine yet.")
+    _ = record(co.bo, co.bridge, co.generator, feb(20))
+  })
+}
+
+test "a move can't be changed in a closed month, or moved into or out of one" {
+  play(() => {
+    co = set_up()
+    over = record(co.ann, co.school, co.generator, jan(5), jan(10))
+    across = record(co.ann, co.school, co.generator, jan(29), feb(10))
+    later = record(co.ann, co.school, co.compactor, feb(1))
+    close_month(co.cleo, jan(1))
+
+    person = if each(true, false) { copy co.ann } else { copy co.cleo }
+    for (stay, wanted) in [
+      (copy over, Period { first_day: jan(5), last_day: jan(9) }),
+      (copy over, Period { first_day: jan(5) }),
+      (copy across, Period { first_day: feb(1), last_day: feb(10) }),
+      (copy across, Period { first_day: jan(29), last_day: jan(31) }),
+      (copy later, Period { first_day: jan(31) }),
+    ] {
+      change = Edit.of(stay.period, wanted)
+      expect person.send(Server.moves.correct(stay.id, change)) fails e
+        and e.message.starts_with("January 2027 is closed")
+    }
+
+    expect person.send(Server.moves.delete(Seen.of(across))) fails e
+      and e.message.starts_with("January 2027 is closed")
+    expect not person.open_tab("/stays/{over.id}").is_visible("Correct the dates")
+
+    tab = person.open_tab("/stays/{across.id}")
+    expect not tab.is_visible("Delete")
+    tab.click("Correct the dates")
+    expect tab.is_disabled("First day")
+    tab.type("Last day", "2027-02-01")
+    tab.click("Save")
+    expect tab.texts(css("tbody b")) == ["$300.00", "$50.00"]
+  })
+}
+
+test "a stranger's correction is refused, and so is one that's out of date" {
+  play(() => {
+    co = set_up()
+    stay = record(co.ann, co.school, co.generator, feb(20))
+    correction = Server.moves.correct(stay.id, Edit.of(stay.period, Period { first_day: feb(22) }))
+    deletion = Server.moves.delete(Seen.of(stay))
+    expect co.bo.send(correction) fails e and e.kind is :forbidden
+    expect co.bo.send(deletion) fails e and e.kind is :forbidden
+
+    _ = co.cleo.send(Server.moves.correct(stay.id, Edit.of(stay.period, Period {
+      first_day: feb(21),
+    })))
+
+    expect co.ann.send(correction) fails e and e.message.contains("changed")
+    expect co.ann.send(deletion) fails e and e.message.contains("changed")
+    expect co.ann.send(Server.moves.release(Seen.of(stay), mar(1))) fails e
+      and e.message.contains("changed")
+  })
+}
+
+test "new rates only reach a stay if an accountant asks, and never one that has been charged" {
+  play(() => {
+    co = set_up()
+    charged = record(co.ann, co.school, co.generator, jan(31), feb(1))
+    open = record(co.ann, co.school, co.generator, feb(10), feb(11))
+    close_month(co.cleo, jan(1))
+    var dearer = generator()
+    dearer.rates.day = 120
+    _ = co.cleo.send(Server.machines.update(co.generator, Edit.of(generator(), dearer)))
+
+    (site, office) = (co.ann.open_tab("/stays/{open.id}"), co.cleo.open_tab("/stays/{open.id}"))
+    expect price_in(site) == "$200.00" and not site.is_visible("Use the new rates")
+    seen = Seen.of(dearer.rates)
+    expect co.ann.send(Server.moves.reprice(open.id, seen)) fails e and e.kind is :forbidden
+    office.click("Use the new rates")
+    wait(5s)
+    expect price_in(site) == "$240.00"
+
+    office.visit("/stays/{charged.id}")
+    expect price_in(office) == "$200.00" and not office.is_visible("Use the new rates")
+    expect co.cleo.send(Server.moves.reprice(charged.id, seen)) fails e
+      and e.message.contains("its rates can't change")
+  })
+}
