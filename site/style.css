@@ -47,3 +47,5 @@ h2 > a:hover { text-decoration: underline }
 /* An alert with a button at its end */
 .alert.notice { display: flex; flex-wrap: wrap; align-items: center; justify-content: space-between; gap: .5rem 1rem }
 .alert.notice > * { margin: 0 }
+
+.log p { margin: 0 }

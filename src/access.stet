@@ -59,6 +59,18 @@ pub fn State.own_stays(self, user: User, job_id: Str) -> List<(Text, Stay)> {
   @stays.all_with_key(it => it.job, job_id).to_list()
 }
 
+pub fn State.own_log(
+  self,
+  user: User,
+  job_id: Str,
+) -> store.Iter<(Text, Text), LogEntry, store.InMemory, store.ByKey> {
+  from self
+  claim if succeeds { not result.has_started }
+
+  _ = @own_job(user, job_id)
+  @log_entries.all().under(job_id)
+}
+
 // ## Only for accountants
 
 pub fn State.stay(self, _: Staff, id: Str) -> Stay { @stays.get(id) else fail no_such_stay() }

@@ -56,6 +56,7 @@ fn set_up_users(name: Str) -> Customer {
     admin.send(Server.machines.add(MachineDetails { ..generator(), tag: "GEN-{name.size}" }))
   first_stay = record(user, job_id, machine_id, feb(1))
   user.send(Server.moves.release(calls.Seen.of(first_stay), feb(5)))
+  user.send(Server.moves.delete(calls.Seen.of(record(user, job_id, machine_id, feb(10)))))
   _ = record(user, job_id, machine_id, feb(20))
 
   expect signed_out.post("/_calls/sign_out", "").status() == 204

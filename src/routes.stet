@@ -1,6 +1,7 @@
 // The server's routes.
 import server/backend
 import server/http
+import ./log
 import ./stays
 import ./months
 import ./moves
@@ -23,6 +24,7 @@ pub fn config() -> http.Config {
 pub fn add(edit router: backend.Router) {
   account.add_routes(edit router)
   jobs.add_routes(edit router)
+  log.add_routes(edit router)
   machines.add_routes(edit router)
   months.add_routes(edit router)
   moves.add_routes(edit router)

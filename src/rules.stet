@@ -7,8 +7,26 @@ pub State is saved_state.Stored {
   keeps_jobs = true
   staff_role = Role.accountant.rank()  // The lowest rank for an export that takes `Staff`.
 
+  // The log is written here, so that no mutation can forget it.
+  fn add_to_change(before: State, edit after: State, edit tx: saved_state.Tx) {
+    var entries = List<(Text, LogEntry)>()
+    _ = after.stays.all_changes(before.stays, (_, old_stay, new_stay) => {
+      stay = new_stay else old_stay else return true
+      event = event_between(old_stay, new_stay) else return true
+      entries.push(
+        (
+          stay.job_id,
+          LogEntry { user_id: tx.user_id, at: tx.now, machine_id: stay.machine_id, event },
+        )
+      )
+      true
+    })
+
+    for (job_id, entry) in entries { after.log_entries.insert((job_id, tx.new_id()), entry) }
+  }
+
   fn rules(before: State, after: State, edit tx: saved_state.Tx) {
-    State { names, machines, jobs, closed_through, stays, closings } = after
+    State { names, machines, jobs, closed_through, stays, closings, log_entries } = after
     is_accountant = tx.role >= Role.accountant.rank()
 
     only_own_name = names.all_changes(before.names, (user_id, _, _) => user_id == tx.user_id)
@@ -62,6 +80,12 @@ pub State is saved_state.Stored {
     })
 
     tx.guard_rule("a charge is only made by a close, and never changes", charges_are_kept)
+
+    kept_log = tx.keeps_rule(
+      "the log is never rewritten",
+      log_entries.all_old_rows(before.log_entries, _ => false),
+    )
+    proved require kept_log
 
     // Only the tests that break a rule on purpose skip these.
     if not tx.skips_proof {

@@ -11,6 +11,7 @@ import server/backend { Staff, User }
 import server/members
 import server/saved_state
 import server/store
+import ./log { Event, event_between }
 import ../share/period { Period }
 import ../share/pricing
 import ../share/rates { Money }
@@ -59,6 +60,8 @@ pub StayIndexes is store.Indexes<Text, Stay> {
 
 pub data Closing { user_id: Text, at: Moment }
 
+pub data LogEntry { user_id: Text, at: Moment, machine_id: Text, event: Event }
+
 pub type State {
   // By user id. Show these to others, and not email addresses.
   pub names: store.Table<Text, UserName> = store.Table(),
@@ -69,6 +72,8 @@ pub type State {
   // The tables from here on are private, so other modules can only read them through access.stet.
   stays: store.Table<Text, Stay, store.InMemory, StayIndexes> = store.Table(),
   closings: store.Table<Date, Closing> = store.Table(),  // by the month's last day
+  // by job, with the oldest first
+  log_entries: store.Table<(Text, Text), LogEntry> = store.Table(),
 }
 
 pub State is store.Tables

@@ -32,6 +32,13 @@ fn starting_state() -> State {
   db.jobs.insert("school", job_of("ann"))
   db.jobs.insert("bridge", job_of("bo"))
   db.stays.insert("first", stay_at("school", jan(25), feb(10)))
+  db.log_entries.insert(("school", "1"), LogEntry {
+    user_id: "ann",
+    at: Moment.epoch(),
+    machine_id: "generator",
+    event: :released(feb(10)),
+  })
+
   db.close_through(jan(31), by_cleo) catch _ { panic("January was open") }
   db
 }
@@ -126,4 +133,8 @@ test "a foreman can't choose a stay's rates" {
   var cheap = stay_at("school", feb(20), none)
   cheap.rates.day = 1
   expect broken_by("ann", db => db.stays.put("new", cheap)).contains("a stay's rates")
+}
+
+test "the log is never rewritten" {
+  expect broken_by("cleo", db => db.log_entries.remove(("school", "1"))).contains("the log")
 }

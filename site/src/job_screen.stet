@@ -1,5 +1,6 @@
 // One job, with what it has been charged for each stay and in each month.
 import widgets/tabs
+import ./job_log { JobLog }
 import ../../src/stays { ChargedStay }
 import ./job_tables { MonthsTable, StaysTable }
 import ../../src/account
@@ -11,6 +12,7 @@ import ./words { money }
 table Tab | label: Str {
   stays   | "By stay"
   months  | "By month"
+  log     | "Log"
 }
 
 view JobScreen(id: Text, edit tab: Tab = :stays) at "/jobs/{id}" in Shell {
@@ -36,6 +38,7 @@ view JobScreen(id: Text, edit tab: Tab = :stays) at "/jobs/{id}" in Shell {
   <tabs.Panel id="job">
     match @tab {
       :stays => <StaysTable job_stays={@job_stays}/>
+      :log => <JobLog job_id={id}/>
       :months => <MonthsTable job_stays={@job_stays}/>
     }
   </tabs.Panel>
