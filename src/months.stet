@@ -37,6 +37,31 @@ pub data Statement {
 
 pub data Signature { name: Text, at: Moment }
 
+pub data MonthSummary { month: YearMonth, status: MonthStatus, days: Int = 0, amount: Money = 0 }
+
+// Every month from the earliest stay's to this one.
+export query list(staff: Staff, zone: ServerZone, now: Now, db: State) -> List<MonthSummary> {
+  today = dates.today(zone, now)
+  (first, first_open) = (earliest_month(db, staff, today), first_open_month(db, staff, today))
+  var summaries = first.through(today.year_month()).map(month => {
+    MonthSummary { month, status: status_of(db, month, first_open, today) }
+  })
+
+  for charge in db.all_stays(staff).flat_map(stay => stay.monthly_charges(today)) {
+    edit summary = summaries[first.months_until(charge.month)]
+    summary.days += charge.days
+    summary.amount += charge.amount
+  }
+
+  summaries
+}
+
+export query ready_to_close(staff: Staff, zone: ServerZone, now: Now, db: State) -> YearMonth? {
+  today = dates.today(zone, now)
+  month = first_open_month(db, staff, today)
+  if status_of(db, month, month, today) is :ready { month } else { none }
+}
+
 export query statement(
   staff: Staff,
   zone: ServerZone,
@@ -78,6 +103,10 @@ export mutation close(
 // Until a month has been closed, the books begin with the earliest stay.
 fn first_open_month(db: State, staff: Staff, today: Date) -> YearMonth {
   if db.closed_through is some(day) { return period.day_after(day).year_month() }
+  earliest_month(db, staff, today)
+}
+
+fn earliest_month(db: State, staff: Staff, today: Date) -> YearMonth {
   earliest = db.all_stays(staff).map(stay => stay.period.first_day).min() else today
   min(earliest, today).year_month()
 }

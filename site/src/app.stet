@@ -2,6 +2,8 @@
 // import that file here.
 import calls { CallError }
 import site
+import ./months_screen
+import ./statement_screen
 import ./stay_screen
 import ./on_site_screen
 import ./jobs_screen

@@ -44,6 +44,11 @@ pub view Shell(children: view()) in Layout {
           <Icon name={icons.forklift}/>"Machines"
         </a>
         <a href="/jobs" aria-current={current("jobs")}><Icon name={icons.building_2}/>"Jobs"</a>
+        if @is_accountant {
+          <a href="/months" aria-current={current("months")}>
+            <Icon name={icons.book_check}/>"Months"
+          </a>
+        }
       </nav>
       <AccountMenu name={@name} is_accountant={@is_accountant}/>
     </header>

@@ -2,6 +2,7 @@
 import icons { Icon }
 import locale
 import time { Date }
+import ../../src/months
 import ./take_dialog { TakeDialog }
 import ../../src/account
 import ../../src/stays { Site }
@@ -17,8 +18,20 @@ view OnSiteScreen() at "/" in Shell {
   <header>
     <hgroup><h1>"On site"</h1><p>{locale.date(@on_site.today, :full)}</p></hgroup>
   </header>
+  if @is_accountant { <ClosingReminder/> }
   if @on_site.sites.is_empty() { <NoJobs is_accountant={@is_accountant}/> }
   for site in @on_site.sites key site.job.id { <SiteSection site={site} today={@on_site.today}/> }
+}
+
+view ClosingReminder() {
+  live ready = Server.months.ready_to_close()
+
+  if @ready is some(some(month)) {
+    <div class="alert warning notice">
+      <p>"{words.month(month)} has ended, and is ready to close."</p>
+      <a class="button" href="/months/{month}">"Review it"</a>
+    </div>
+  }
 }
 
 view NoJobs(is_accountant: Bool) {

@@ -1,0 +1,82 @@
+// The accountant's screens.
+import calls { Seen }
+import test_tabs { css }
+import server/scenarios { wait }
+import ../share/period { feb, jan }
+import ./company { Company, close_month, record, set_up }
+import ./main { play }
+import ./moves
+
+with scenarios, test_tabs
+
+fn with_three_stays() -> Company {
+  co = set_up()
+  _ = record(co.ann, co.school, co.generator, jan(29))
+  _ = record(co.bo, co.bridge, co.compactor, jan(27), feb(1))
+  _ = record(co.ann, co.school, co.compactor, feb(28), feb(28))
+  co
+}
+
+test "the accountant is reminded to close each month in turn" {
+  play(() => {
+    tab = with_three_stays().cleo.open_tab("/months/2027-02")
+    expect not tab.is_visible("Close the month")
+    tab.click("On site")
+    tab.click("Review it")
+    tab.click("Close the month")
+    expect tab.is_visible("Close January 2027 at $460.00?")
+    expect tab.has_text(css("dialog"), "1 machine that nobody has released")
+    tab.click("Close it")
+    expect tab.is_visible("Closed by cleo on Mar 1, 2027.")
+      and not tab.is_visible("Close the month")
+
+    tab.click("Months")
+    expect tab.texts(css("tbody tr")) == [
+      "March 2027 Open 1 $50.00",
+      "February 2027 Ready to close 30 $1,045.50",
+      "January 2027 Closed 8 $460.00",
+    ]
+  })
+}
+
+test "a statement shows its working, and reads the same once it's closed" {
+  play(() => {
+    co = with_three_stays()
+    for month in [jan(1), feb(1)][..each(0, 2)] { close_month(co.cleo, month) }
+    tab = co.cleo.open_tab("/months/2027-02")
+    expect tab.texts(css(".stats dd")) == ["$1,045.50", "2", "30"]
+    expect tab.texts(css("tbody b")) == ["$1,045.50", "$0.00"]
+    expect tab.texts(css("tbody tr")).filter(row => row.contains("priced as")) == [
+      "CMP-01 Plate compactor Feb 28, 2027 1 day, priced as 1 day 1 $45.50 $0.00 $45.50",
+      "GEN-01 20 kW generator From Jan 29, 2027 31 days, priced as 1 month + 3 days 28 $1,300.00 $300.00 $1,000.00",
+      "CMP-01 Plate compactor Jan 27 – Feb 1, 2027 6 days, priced as 1 week 1 $160.00 $160.00 $0.00",
+    ]
+  })
+}
+
+test "a month isn't closed on figures that changed while the accountant was being asked" {
+  play(() => {
+    co = set_up()
+    stay = record(co.ann, co.school, co.generator, feb(20))
+    tab = co.cleo.open_tab("/months/2027-02")
+    tab.click("Close the month")
+    co.ann.send(Server.moves.release(Seen.of(stay), feb(21)))
+    wait(5s)
+    tab.click("Close it")
+    expect tab.has_text(css("body"), "changed since") and tab.is_visible("Ready to close.")
+    tab.click("Close the month")
+    expect tab.is_visible("Close February 2027 at $200.00?")
+  })
+}
+
+test "the months begin empty, and are hidden from a foreman" {
+  play(() => {
+    co = set_up()
+    tab = co.cleo.open_tab("/months")
+    expect tab.texts(css("tbody tr")) == ["March 2027 Open 0 $0.00"]
+    tab.click("March 2027")
+    expect tab.is_visible("No machine was on a site in this month.")
+    expect not co.ann.open_tab("/").is_visible("Months")
+    expect co.ann.open_tab("/months").is_visible("You don't have permission to do that.")
+  })
+}
