@@ -1,6 +1,7 @@
 // The server's routes.
 import server/backend
 import server/http
+import ./calendar
 import ./log
 import ./stays
 import ./months
@@ -23,6 +24,7 @@ pub fn config() -> http.Config {
 // A file's add_routes serves its queries and mutations.
 pub fn add(edit router: backend.Router) {
   account.add_routes(edit router)
+  calendar.add_routes(edit router)
   jobs.add_routes(edit router)
   log.add_routes(edit router)
   machines.add_routes(edit router)

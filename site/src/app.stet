@@ -2,6 +2,7 @@
 // import that file here.
 import calls { CallError }
 import site
+import ./calendar_screen
 import ./months_screen
 import ./statement_screen
 import ./stay_screen

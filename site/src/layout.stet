@@ -5,6 +5,7 @@ import router
 import widgets/dialog
 import widgets/menus
 import widgets/toasts
+import widgets/tooltips
 import ../../src/account
 import ./sign_in { SignInAgain }
 
@@ -43,6 +44,9 @@ pub view Shell(children: view()) in Layout {
         <a href="/machines" aria-current={current("machines")}>
           <Icon name={icons.forklift}/>"Machines"
         </a>
+        <a href="/calendar" aria-current={current("calendar")}>
+          <Icon name={icons.calendar_range}/>"Calendar"
+        </a>
         <a href="/jobs" aria-current={current("jobs")}><Icon name={icons.building_2}/>"Jobs"</a>
         if @is_accountant {
           <a href="/months" aria-current={current("months")}>
@@ -56,6 +60,7 @@ pub view Shell(children: view()) in Layout {
   </div>
   <dialog.ConfirmDialog/>
   <toasts.ToastList/>
+  <tooltips.Tooltips/>
 }
 
 fn current(section: Str) -> Literal? {

@@ -1,0 +1,37 @@
+import test_tabs { BrowserTab, css }
+import server/scenarios
+import ../share/period { feb, jan }
+import ./company { record, set_up }
+import ./main { play }
+
+with scenarios, test_tabs
+
+// The first lane has the days' numbers, so the first machine's is lane 2.
+fn bar_attribute(tab: BrowserTab, lane: Int, job: Str, name: Str) -> Text? {
+  tab.attribute(css(".lane:nth-child({lane}) .bar", text: job), name)
+}
+
+test "each stay is drawn over its days, and links to its charges only for its own foremen" {
+  play(() => {
+    co = set_up()
+    stay = record(co.ann, co.school, co.generator, jan(29), feb(3))
+    _ = record(co.bo, co.bridge, co.generator, feb(20))
+    _ = record(co.bo, co.bridge, co.compactor, feb(8), feb(12))
+
+    tab = co.ann.open_tab("/calendar")
+    expect tab.texts(css(".name b")) == ["CMP-01", "GEN-01"]
+      and tab.texts(css(".bar")) == ["Bridge"]
+    expect bar_attribute(tab, 3, "Bridge", "style") == "grid-column: 1 / span 1;"
+
+    tab.click("Earlier")
+    expect tab.is_visible("February 2027") and tab.count(css(".bar")) == 3
+    expect bar_attribute(tab, 2, "Bridge", "style") == "grid-column: 8 / span 5;"
+    expect bar_attribute(tab, 3, "School", "style") == "grid-column: 1 / span 3;"
+    expect bar_attribute(tab, 3, "Bridge", "style") == "grid-column: 20 / span 9;"
+    expect bar_attribute(tab, 3, "School", "href") == "/stays/{stay.id}"
+    expect bar_attribute(tab, 3, "Bridge", "href") is none
+
+    tab.click("Earlier")
+    expect tab.texts(css(".bar")) == ["School"]
+  })
+}
