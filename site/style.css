@@ -25,8 +25,7 @@ form.short { max-width: 30rem }
 
 /* A machine's icon, tag and name */
 .machine-label { display: flex; align-items: center; gap: .7rem; min-width: 0 }
-.machine-label a { font-weight: 650; color: inherit; text-decoration: none }
-.machine-label a:hover { text-decoration: underline }
+.machine-label a, .two-lines a { font-weight: 650; color: inherit }
 .machine-label small { display: block; color: var(--muted-foreground); font-weight: 400; white-space: normal }
 .kind-icon { display: grid; place-items: center; flex: none; width: 2.25rem; height: 2.25rem; border-radius: var(--radius); background: color-mix(in srgb, #f5b301 22%, transparent) }
 

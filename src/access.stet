@@ -19,6 +19,8 @@ pub fn State.whereabouts_since(self, day: Date) -> List<Whereabouts> {
   @stays.all_by(it => it.last_day).from(day).map(row => whereabouts(row.key(), row.value()))
 }
 
+pub fn State.unreleased(self) -> List<Whereabouts> { @whereabouts_since(end_of_time) }
+
 fn whereabouts(stay_id: Str, stay: Stay) -> Whereabouts {
   Whereabouts { stay_id, machine_id: stay.machine_id, job_id: stay.job_id, period: stay.period }
 }

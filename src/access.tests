@@ -67,7 +67,8 @@ fn set_up_users(name: Str) -> Customer {
     people: [user],
     staff: [copy admin, copy clerk],  // They may see every user's data.
     staff_only: [
-      "/_calls/people/*", "/_calls/months/*", "/_calls/moves/reprice", "/_calls/machines/add",
+      "/_calls/people/*", "/_calls/months/*", "/_calls/machines/set_retired",
+      "/_calls/jobs/set_finished", "/_calls/moves/reprice", "/_calls/machines/add",
       "/_calls/machines/update", "/_calls/jobs/add", "/_calls/jobs/update",
     ],
     refused: [(signed_out, "/_calls/account/my_name"), (clerk, only_for_admins)],

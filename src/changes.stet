@@ -4,6 +4,7 @@ part of state
 pub fn State.add_stay(edit self, id: Str, machine_id: Str, job_id: Str, period: Period) {
   stay = Stay { machine_id, job_id, period, rates: @machine(machine_id).details.rates }
   @check_is_open(period.first_day, field: "first_day")
+  @check_both_in_use(stay)
   @check_machine_is_free(id, stay)
   @stays.insert(id, stay)
 }
@@ -13,6 +14,7 @@ pub fn State.set_period(edit self, user: User, id: Str, period: Period) {
   @check_can_move(stay.period.first_day, period.first_day, field: "first_day")
   @check_can_move(stay.period.last_day, period.last_day, field: "last_day")
   stay.period = period
+  if period.last_day is none { @check_both_in_use(stay) }
   @check_machine_is_free(id, stay)
   @stays.put(id, stay)
 }
@@ -79,6 +81,17 @@ fn State.check_is_open(self, day: Date, field: Str? = none) {
   if not @is_closed(day) { return }
   month = dates.month_in_words(day.year_month())
   fail calls.invalid("{month} is closed, so no move in it can be added or changed.", field: field)
+}
+
+fn State.check_both_in_use(self, stay: Stay) {
+  (machine, job) = (@machine(stay.machine_id), @job(stay.job_id))
+  if machine.is_retired {
+    fail calls.invalid("{machine.details.tag} has been retired.")
+  }
+
+  if job.is_finished {
+    fail calls.invalid("{job.details.name} has been marked as finished.")
+  }
 }
 
 fn State.check_machine_is_free(self, id: Str, stay: Stay) {

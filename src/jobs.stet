@@ -37,6 +37,17 @@ export mutation update(_: Staff, edit db: State, id: Text, change: Edit<JobDetai
   job.details
 }
 
+export mutation set_finished(_: Staff, edit db: State, id: Text, is_finished: Bool) {
+  job = db.job(id)
+  held = db.unreleased().filter(stay => stay.job_id == id)
+  if is_finished and not held.is_empty() {
+    tags = held.map(stay => db.machine(stay.machine_id).details.tag).sorted()
+    fail calls.invalid("{job.details.name} has to release {tags.join(", ")} first.")
+  }
+
+  db.jobs.put(id, state.Job { ..job, is_finished })
+}
+
 fn check_details(db: State, id: Str, details: JobDetails) {
   if not details.foreman_ids.all(user_id => db.names.has(user_id)) {
     fail calls.invalid("One of those foremen no longer has an account.")

@@ -1,6 +1,8 @@
 import test_tabs { css }
 import server/scenarios
-import ./company { set_up }
+import ../share/period { feb, mar }
+import ./moves
+import ./company { record, set_up }
 import ./main { play }
 import ./people
 
@@ -55,5 +57,25 @@ test "someone whose invitation is withdrawn leaves their jobs" {
     expect cleo.send(Server.jobs.one(id)).foremen.is_empty()
     expect cleo.send(Server.jobs.add(JobDetails { ..depot, number: "2704" })) fails e
       and e.message == "One of those foremen no longer has an account."
+  })
+}
+
+test "a job is only finished once it has no machines, and then can't take one" with test_tabs {
+  play(() => {
+    co = set_up()
+    stay = record(co.ann, co.school, co.generator, feb(20))
+    tab = co.cleo.open_tab("/jobs/{co.school}")
+    tab.click("Mark as finished")
+    expect tab.has_text(css("body"), "School has to release GEN-01 first.")
+    co.ann.send(Server.moves.release(calls.Seen.of(stay), feb(25)))
+    expect co.ann.send(Server.jobs.set_finished(co.school, true)) fails e and e.kind is :forbidden
+    tab.click("Mark as finished")
+    expect record(co.ann, co.school, co.generator, mar(1)) fails e
+      and e.message == "School has been marked as finished."
+
+    tab.click("Jobs")
+    expect tab.texts(css("tbody tr")) == ["Bridge 2702 bo Active", "School 2701 ann Finished"]
+    tab.click("On site")
+    expect tab.texts(css("h2")) == ["Bridge"]
   })
 }

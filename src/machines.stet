@@ -46,6 +46,17 @@ export mutation update(
   machine.details
 }
 
+export mutation set_retired(_: Staff, edit db: State, id: Text, is_retired: Bool) {
+  machine = db.machine(id)
+  if is_retired and db.unreleased().first_where(it => it.machine_id == id) is some(stay) {
+    fail calls.invalid(
+      "{db.job(stay.job_id).details.name} has to release {machine.details.tag} first."
+    )
+  }
+
+  db.machines.put(id, state.Machine { ..machine, is_retired })
+}
+
 fn check_tag_is_free(db: State, id: Str, tag: Str) {
   (owner_id, owner) = db.machines.find(it => it.tag, unicode.name_key(tag)) else return
   if owner_id != id {

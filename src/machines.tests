@@ -1,5 +1,8 @@
 import test_tabs { BrowserTab, css }
 import server/scenarios { anonymous }
+import ./company { record, set_up }
+import ../share/period { Period, feb, mar }
+import ./moves
 import ../share/rates { Rates }
 import ./account { joined, signed_in }
 import ./main { play }
@@ -33,7 +36,8 @@ test "an accountant adds a machine, and changes its rates" with test_tabs {
     expect tab.texts(css("tbody tr"))
       == ["CMP-01 Plate compactor Compactor In the yard $45.50 $160.00 $480.00"]
 
-    tab.click("Change CMP-01")
+    tab.click("Manage CMP-01")
+    tab.click("Change rates or details")
     tab.type("Weekly rate", "175")
     tab.click("Save")
     expect tab.texts(css("tbody tr"))
@@ -66,10 +70,36 @@ test "a foreman sees the rates but can't set them, and a visitor sees nothing" w
     ann = joined("ann")
     tab = ann.open_tab("/machines")
     expect tab.has_text(css("tbody"), "$350.00")
-    expect not tab.is_visible("Add a machine") and not tab.is_visible("Change GEN-01")
+    expect not tab.is_visible("Add a machine") and not tab.is_visible("Manage GEN-01")
     expect ann.send(Server.machines.add(generator())) fails e and e.kind is :forbidden
     change = Edit.of(generator(), generator())
     expect ann.send(Server.machines.update(id, change)) fails e and e.kind is :forbidden
     expect anonymous().send(Server.machines.list()) fails e and e.kind is :signed_out
+  })
+}
+
+test "a machine is only retired once it's released, and then can't be taken" with test_tabs {
+  play(() => {
+    co = set_up()
+    stay = record(co.ann, co.school, co.generator, feb(20))
+    tab = co.cleo.open_tab("/machines")
+    tab.click("Manage GEN-01")
+    tab.click("Retire")
+    expect tab.has_text(css("body"), "School has to release GEN-01 first.")
+    co.ann.send(Server.moves.release(calls.Seen.of(stay), feb(25)))
+    tab.click("Manage GEN-01")
+    tab.click("Retire")
+    expect tab.texts(css("tbody .status")) == ["In the yard", "Retired"]
+
+    undo = Edit.of(Period { first_day: feb(20), last_day: feb(25) }, stay.period)
+    expect co.ann.send(Server.moves.correct(stay.id, undo)) fails e
+      and e.message == "GEN-01 has been retired."
+    expect record(co.ann, co.school, co.generator, mar(1)) fails e
+      and e.message == "GEN-01 has been retired."
+    expect co.ann.send(Server.machines.set_retired(co.generator, false)) fails e
+      and e.kind is :forbidden
+    tab.click("Manage GEN-01")
+    tab.click("Return to service")
+    _ = record(co.ann, co.school, co.generator, mar(1))
   })
 }

@@ -116,6 +116,13 @@ pub State is saved_state.Stored {
     }
 
     checks.guard_rule("a stay's charges add up to its cheapest price", add_up)
+
+    all_in_use = after.unreleased().all(stay => {
+      after.machines.get(stay.machine_id)?.is_retired == false
+        and after.jobs.get(stay.job_id)?.is_finished == false
+    })
+
+    checks.guard_rule("nothing runs up charges on a retired machine or a finished job", all_in_use)
   }
 }
 

@@ -138,3 +138,14 @@ test "a foreman can't choose a stay's rates" {
 test "the log is never rewritten" {
   expect broken_by("cleo", db => db.log_entries.remove(("school", "1"))).contains("the log")
 }
+
+test "nothing runs up charges on a retired machine or a finished job" {
+  is_retiring = each(true, false)
+  broken = broken_by("cleo", db => {
+    db.stays.put("new", stay_at("school", feb(20), none))
+    db.machines.put("generator", Machine { ..a_machine(), is_retired: is_retiring })
+    db.jobs.put("school", Job { ..job_of("ann"), is_finished: not is_retiring })
+  })
+
+  expect broken.contains("runs up charges")
+}

@@ -25,10 +25,18 @@ view JobScreen(id: Text, edit tab: Tab = :stays) at "/jobs/{id}" in Shell {
   <header>
     <hgroup>
       <h1>{@job.details.name}</h1>
-      <p>"Job {@job.details.number} · {words.foremen(@job.foremen)}"</p>
+      <p>
+        "Job {@job.details.number} · {words.foremen(@job.foremen)}"
+        if @job.is_finished { " · Finished" }
+      </p>
     </hgroup>
     if @is_accountant {
-      <button on.click={@is_editing = true}>"Change"</button>
+      <div class="row">
+        <button class="ghost" on.click={await Server.jobs.set_finished(id, not @job.is_finished)}>
+          if @job.is_finished { "Reopen the job" } else { "Mark as finished" }
+        </button>
+        <button on.click={@is_editing = true}>"Change"</button>
+      </div>
     }
   </header>
   <JobTotals job_stays={@job_stays}/>

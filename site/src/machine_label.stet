@@ -17,9 +17,12 @@ pub view KindIcon(kind: MachineKind) {
   </span>
 }
 
-pub view MachineLabel(tag: Str, name: Str, kind: MachineKind, href: Href) {
+pub view MachineLabel(tag: Str, name: Str, kind: MachineKind, href: Href? = none) {
   <div class="machine-label">
     <KindIcon kind={kind}/>
-    <div><a href={href}>{tag}</a> " " <small>{name}</small></div>
+    <div>
+      if href is some(address) { <a href={address}>{tag}</a> } else { <strong>{tag}</strong> } " "
+      <small>{name}</small>
+    </div>
   </div>
 }

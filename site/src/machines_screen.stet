@@ -2,6 +2,7 @@
 import fields
 import icons { Icon }
 import extra/data_table { DataTable, column }
+import widgets/menus
 import ../../share/rates { Money }
 import ../../share/records { MachineKind }
 import ../../src/account
@@ -16,6 +17,7 @@ data Row {
   tag: Text,
   name: Text,
   kind: MachineKind,
+  is_retired: Bool,
   place: Text,
   booking_note: Text,
   day: Money,
@@ -27,13 +29,15 @@ Row is fields.Fields
 
 fn row_of(machine: Machine) -> Row {
   details = machine.details
+  booking = if machine.is_retired { none } else { machine.booking }
   Row {
     id: machine.id,
     tag: details.tag,
     name: details.name,
     kind: details.kind,
-    place: machine.booking?.job_name else "In the yard",
-    booking_note: machine.booking.map(words.booking_note) else "",
+    is_retired: machine.is_retired,
+    place: if machine.is_retired { "Retired" } else { booking?.job_name else "In the yard" },
+    booking_note: booking.map(words.booking_note) else "",
     day: details.rates.day,
     week: details.rates.week,
     month: details.rates.month,
@@ -50,7 +54,7 @@ fn columns() -> List<data_table.Column> {
     column("day", "Day"),
     column("week", "Week"),
     column("month", "Month"),
-    data_table.actions_column("Change"),
+    data_table.actions_column("Actions"),
   ]
 }
 
@@ -74,25 +78,13 @@ view MachinesScreen() at "/machines" in Shell {
   <DataTable table={@table} label="Fleet" empty="No machines have been added yet.">
     view cell(row, field) {
       match field {
-        "tag" => <MachineLabel tag={row.tag} name={row.name} kind={row.kind} href="/machines"/>
-        "place" => <div class="two-lines">
-          <span
-            class="status"
-            class.success={row.booking_note.is_empty()}
-            class.warning={not row.booking_note.is_empty()}
-          >
-            {row.place}
-          </span>
-          " "
-          <small>{row.booking_note}</small>
-        </div>
+        "tag" => <MachineLabel tag={row.tag} name={row.name} kind={row.kind}/>
+        "place" => <Place row={row}/>
         "day" => "{money(row.day)}"
         "week" => "{money(row.week)}"
         "month" => "{money(row.month)}"
         "actions" => if @is_accountant {
-          <button class="ghost icon" aria-label="Change {row.tag}" on.click={@editing_id = row.id}>
-            <Icon name={icons.pencil}/>
-          </button>
+          <MachineMenu row={row} on.change={@editing_id = row.id}/>
         }
         else => "{@table.cell_text(row, field)}"
       }
@@ -102,4 +94,26 @@ view MachinesScreen() at "/machines" in Shell {
   if @fleet.machines.first_where(machine => machine.id == @editing_id) is some(machine) {
     <EditMachineDialog machine={machine} on.close={@editing_id = none}/>
   }
+}
+
+view Place(row: Row) {
+  live is_out = not row.booking_note.is_empty()
+
+  <div class="two-lines">
+    <span class="status" class.warning={@is_out} class.success={not @is_out and not row.is_retired}>
+      {row.place}
+    </span>
+    " "
+    <small>{row.booking_note}</small>
+  </div>
+}
+
+view MachineMenu(row: Row, on.change) {
+  <menus.Menu class="ghost icon" aria-label="Manage {row.tag}">
+    view label() { <Icon name={icons.ellipsis}/> }
+    <menus.MenuItem on.click={on.change()}>"Change rates or details"</menus.MenuItem>
+    <menus.MenuItem on.click={await Server.machines.set_retired(row.id, not row.is_retired)}>
+      if row.is_retired { "Return to service" } else { "Retire" }
+    </menus.MenuItem>
+  </menus.Menu>
 }
