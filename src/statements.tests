@@ -80,3 +80,27 @@ test "the months begin empty, and are hidden from a foreman" {
     expect co.ann.open_tab("/months").is_visible("You don't have permission to do that.")
   })
 }
+
+test "a statement downloads as a spreadsheet, which is a draft until the month is closed" {
+  play(() => {
+    co = with_three_stays()
+    close_month(co.cleo, jan(1))
+    tab = co.cleo.open_tab("/months/2027-02")
+    tab.click("Download CSV")
+    expect tab.downloads()[0].body.starts_with("\u{feff}")
+
+    // The writer puts quotes around the cells of a row that has a plus sign in it.
+    expect tab.downloads()[0].text().replace(`"`, "").lines() == [
+      "Job number,Job,Tag,Machine,First day,Last day,Days this month,Days so far,Priced as,Price so far,Charged before,Charge",
+      "2701,School,CMP-01,Plate compactor,2027-02-28,2027-02-28,1,1,1 day,45.50,0.00,45.50",
+      "2701,School,GEN-01,20 kW generator,2027-01-29,,28,31,1 month + 3 days,1300.00,300.00,1000.00",
+      "2702,Bridge,CMP-01,Plate compactor,2027-01-27,2027-02-01,1,6,1 week,160.00,160.00,0.00",
+    ]
+
+    tab.click("Months")
+    tab.click("January 2027")
+    tab.click("Download CSV")
+    expect tab.downloads().map(file => file.name)
+      == ["equipment-2027-02-draft.csv", "equipment-2027-01.csv"]
+  })
+}

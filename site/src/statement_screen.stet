@@ -4,6 +4,7 @@ import icons { Icon }
 import locale
 import time { YearMonth }
 import widgets/dialog
+import ./statement_file
 import ../../src/months { Statement }
 import ./layout { Shell }
 import ./statement_table { StatementTable }
@@ -17,6 +18,11 @@ view StatementScreen(month: YearMonth) at "/months/{month}" in Shell {
   <header>
     <hgroup><h1>{words.month(month)}</h1><p>{standing(@statement)}</p></hgroup>
     <div class="row">
+      if not @statement.lines.is_empty() {
+        <button on.click={statement_file.download(@statement)}>
+          <Icon name={icons.download}/>"Download CSV"
+        </button>
+      }
       if @statement.status is :ready { <CloseButton statement={@statement}/> }
     </div>
   </header>
