@@ -8,7 +8,7 @@
 .brand svg { box-sizing: content-box; padding: .3rem; border-radius: 6px; background: #f5b301; color: #1c1917 }
 
 /* Signing in */
-.lobby { max-width: 27rem; padding-top: 10vh }
+.lobby { width: 100%; max-width: 27rem; margin-inline: auto; padding: 10vh 1rem 2rem }
 .lobby .brand { display: flex; align-items: center; gap: .6rem; font-size: 1.25rem; font-weight: 700; color: inherit; text-decoration: none }
 .sign-in { width: 100% }
 .signed-out { visibility: hidden }
@@ -21,6 +21,7 @@ fieldset[name=code] { display: contents }
 /* Forms */
 .fields { display: grid; grid-auto-flow: column; grid-auto-columns: minmax(0, 1fr); gap: .75rem; align-items: start }
 dialog form > p, .card > footer > p { margin: 0 }
+label[for] { margin-bottom: .3rem }
 form.short { max-width: 30rem }
 
 /* A machine's icon, tag and name */
@@ -38,10 +39,13 @@ h2 > a:hover { text-decoration: underline }
 /* Choosing a machine to take */
 .machine-picker { width: 32rem }
 .machine-picker [role=listbox] { max-height: min(26rem, 55dvh); overflow-y: auto }
+.machine-picker [role=option] { flex: none; justify-content: start; background: none; text-align: start }
+.machine-picker [role=option]:is(:hover, [aria-selected=true]) { background: var(--accent) }
 .machine-option { display: flex; align-items: center; gap: .7rem; padding-block: .35rem; white-space: normal }
 .machine-option.muted .kind-icon { background: var(--muted) }
 
-.week-ahead { max-width: 34rem }
+.week-ahead { display: grid; grid-template-columns: repeat(auto-fit, minmax(min(21rem, 100%), 1fr)); align-items: center; gap: 1rem }
+.stats { margin-bottom: 1rem }
 
 /* An alert with a button at its end */
 .alert.notice { display: flex; flex-wrap: wrap; align-items: center; justify-content: space-between; gap: .5rem 1rem }

@@ -9,7 +9,7 @@ import ./stay_screen
 import ./on_site_screen
 import ./jobs_screen
 import ./job_screen
-import ./layout { Lobby }
+import ./layout { Brand, Layout }
 import ./account_screen
 import ./machines_screen
 import ./people_screen
@@ -21,12 +21,18 @@ const config = site.Config {}
 
 // This takes a screen's place if there's no such address, or if a query that the screen awaits is
 // refused.
-view ErrorPage(error: CallError) at else in Lobby {
+view ErrorPage(error: CallError) at else in Layout {
   // If a session has just ended, the layout is already offering a sign-in.
   if error.kind is :signed_out and not Server.session_ended {
-    <SignInForm/>
+    <main class="flow lobby">
+      <Brand/>
+      <p class="muted">"The log of the company's machines, and what each job pays for them."</p>
+      <SignInForm/>
+    </main>
   } else {
-    <h1>{error.message}</h1>
-    <a href="/">"Go to the start"</a>
+    <div class="stack lobby">
+      <h1>{error.message}</h1>
+      <a href="/">"Go to the start"</a>
+    </div>
   }
 }

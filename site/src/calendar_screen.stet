@@ -107,6 +107,6 @@ view Bar(booking: Booking, days: List<Date>, today: Date, hue: Int) {
     data-tip="{booking.job_name}: {words.dates(@period)}"
     style.grid-column="{@days_before + 1} / span {@length}"
   >
-    <span>{booking.job_name}</span>
+    <span class.sr-only={@length == 1}>{booking.job_name}</span>
   </a>
 }

@@ -23,7 +23,7 @@ pub view Layout(children: view()) {
 
 // Goes around the screens that a visitor can see.
 pub view Lobby(children: view()) in Layout {
-  <main class="flow narrow lobby">
+  <main class="flow lobby">
     <Brand/>
     children()
   </main>
@@ -67,7 +67,7 @@ fn current(section: Str) -> Literal? {
   if (router.segments().first() else "") == section { "page" } else { none }
 }
 
-view Brand() {
+pub view Brand() {
   <a class="brand" href="/"><Icon name={icons.hard_hat}/>"Charge It to the Job"</a>
 }
 

@@ -49,7 +49,7 @@ fn columns() -> List<data_table.Column> {
     MachineKind.all.map(kind => data_table.FilterOption { value: kind.name, label: kind.label })
   [
     column("tag", "Machine", also_shows: ["name"]),
-    column("kind", "Type", options: kinds, cell_class: "wide-only"),
+    column("kind", "Kind", options: kinds, cell_class: "wide-only"),
     column("place", "Where", filter: true, also_shows: ["booking_note"]),
     column("day", "Day"),
     column("week", "Week"),

@@ -53,7 +53,7 @@ view StayScreen(id: Text) at "/stays/{id}" in Shell {
     </div>
   </dl>
   if @is_on_site {
-    <div class="card stack week-ahead"><WeekAhead ahead={@ahead} today={@details.today}/></div>
+    <div class="card week-ahead"><WeekAhead ahead={@ahead} today={@details.today}/></div>
   }
   <section>
     <hgroup><h2>"Charges"</h2><p>"At {words.all_rates(@shown.rates)}"</p></hgroup>
