@@ -1,15 +1,15 @@
 import server/access_test { Customer }
 import server/scenarios { anonymous }
 import server/two_worlds
-import ./company { record }
-import ./machines { generator }
 import ../share/period { feb }
 import ../share/records { JobDetails, MachineDetails }
-import ./jobs
 import ./account { joined, signed_in }
+import ./company { record }
+import ./jobs
+import ./machines { generator }
 import ./main { play }
-import ./people { invited }
 import ./moves
+import ./people { invited }
 
 // This fails if a user can see or change what's another's, or use what's only for staff. It finds
 // each export by itself, so keep it when you replace the example. If the app is meant to share

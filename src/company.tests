@@ -2,13 +2,13 @@
 import calls { Seen }
 import time { Date }
 import server/scenarios { TestClient }
-import ./months
-import ./moves { StayDates }
 import ../share/period { Period }
 import ../share/rates { Rates }
 import ../share/records { JobDetails, MachineDetails }
 import ./jobs
 import ./machines { generator }
+import ./months
+import ./moves { StayDates }
 import ./people { invited }
 
 // Cleo is the accountant. Ann is the school's foreman, and Bo is the bridge's. The rest are ids.

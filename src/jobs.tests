@@ -1,9 +1,9 @@
 import test_tabs { css }
 import server/scenarios
 import ../share/period { feb, mar }
-import ./moves
 import ./company { record, set_up }
 import ./main { play }
+import ./moves
 import ./people
 
 with scenarios

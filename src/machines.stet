@@ -3,9 +3,9 @@ import calls { Edit }
 import time { Date }
 import unicode
 import server/backend { Now, ServerZone, Staff, Tx, User }
+import ../share/records { MachineDetails }
 import ./bookings { Booking }
 import ./dates
-import ../share/records { MachineDetails }
 import ./state { State }
 
 // `booking` is its latest stay, unless that ended before today.

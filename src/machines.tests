@@ -1,11 +1,11 @@
 import test_tabs { BrowserTab, css }
 import server/scenarios { anonymous }
-import ./company { record, set_up }
 import ../share/period { Period, feb, mar }
-import ./moves
 import ../share/rates { Rates }
 import ./account { joined, signed_in }
+import ./company { record, set_up }
 import ./main { play }
+import ./moves
 
 with scenarios
 

@@ -2,11 +2,10 @@
 import calls { Edit, Seen }
 import time { Date }
 import server/backend { ServerZone, Staff, Tx, User }
-import ../share/rates { Rates }
 import ../share/period { Period }
+import ../share/rates { Rates }
 import ./dates
 import ./state { State }
-import ./stay { Stay }
 
 const most_days_back = 366
 

@@ -7,10 +7,10 @@
 import server/backend { After, Staff, Tx }
 import server/members
 import server/password_reset
-import ./jobs
 import ./account
 import ./account { UserName }
 import ./account_mail
+import ./jobs
 import ./roles
 import ./roles { Role }
 import ./state { database, State }

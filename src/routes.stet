@@ -1,18 +1,18 @@
 // The server's routes.
 import server/backend
 import server/http
-import ./calendar
-import ./log
-import ./stays
-import ./months
-import ./moves
-import ./jobs
 import ./account
 import ./account_mail
+import ./calendar
+import ./jobs
+import ./log
 import ./machines
+import ./months
+import ./moves
 import ./people
 import ./reset
 import ./state { database }
+import ./stays
 
 // To keep one user from filling the server, add `calls_per_tenant` (`stet doc OVERLOAD`).
 pub fn config() -> http.Config {

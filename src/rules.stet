@@ -13,12 +13,8 @@ pub State is saved_state.Stored {
     _ = after.stays.all_changes(before.stays, (_, old_stay, new_stay) => {
       stay = new_stay else old_stay else return true
       event = event_between(old_stay, new_stay) else return true
-      entries.push(
-        (
-          stay.job_id,
-          LogEntry { user_id: tx.user_id, at: tx.now, machine_id: stay.machine_id, event },
-        )
-      )
+      entry = LogEntry { user_id: tx.user_id, at: tx.now, machine_id: stay.machine_id, event }
+      entries.push((stay.job_id, entry))
       true
     })
 
@@ -37,23 +33,16 @@ pub State is saved_state.Stored {
     kept_managers = tx.keeps_rule("only an accountant manages machines, rates and jobs", may_manage)
     proved require kept_managers
 
-    only_own_jobs = stays.all_old_rows(
-      before.stays,
-      stay => before.is_foreman(tx.user_id, stay.job_id),
-    )
-      and stays.all_new_values(
-        before.stays,
-        stay => stay.job_id,
-        id => before.is_foreman(tx.user_id, id),
-      )
+    only_own_jobs = stays.all_changes(before.stays, (_, old_stay, new_stay) => {
+      before.is_foremans(old_stay, tx.user_id) and before.is_foremans(new_stay, tx.user_id)
+    })
+
     kept_foremen =
       tx.keeps_rule("a foreman only records their own jobs' moves", is_accountant or only_own_jobs)
     proved require kept_foremen
 
     right_rates = stays.all_changes(before.stays, (_, old_stay, new_stay) => {
-      stay = new_stay else return true
-      stay.rates
-        == (old_stay?.rates else machines.get(stay.machine_id)?.details.rates else return false)
+      after.has_given_rates(old_stay, new_stay)
     })
 
     kept_rates =
@@ -124,62 +113,4 @@ pub State is saved_state.Stored {
 
     checks.guard_rule("nothing runs up charges on a retired machine or a finished job", all_in_use)
   }
-}
-
-fn State.is_foreman(self, user_id: Str, job_id: Str) -> Bool {
-  @jobs.get(job_id) is some(job) and job.details.foreman_ids.has(user_id)
-}
-
-// All that the closed months know of a stay. To them, one that's released later is still going on.
-fn State.closed_moves(self, found: Stay?) -> Stay? {
-  var stay = try found
-  if not @is_closed(stay.period.first_day) { return none }
-  if stay.period.last_day is some(day) and not @is_closed(day) { stay.period.last_day = none }
-  Stay { ..stay, charges: [] }
-}
-
-fn keeps_charges(old_stay: Stay?, new_stay: Stay?, is_closing: Bool) -> Bool {
-  (was, now) = (old_stay?.charges else [], new_stay?.charges else [])
-  now == was or (is_closing and now.size == was.size + 1 and now[..was.size] == was)
-}
-
-fn State.is_fully_charged(self, stay: Stay) -> Bool {
-  if @closed_through is some(day) and stay.period.first_day <= day {
-    stay.charges.sum(charge => charge.amount)
-      == pricing.price(stay.rates, stay.period.days_through(day))
-  } else {
-    stay.charges.is_empty()
-  }
-}
-
-spec fn State.charges_add_up(self) -> Bool {
-  every id: Text {
-    if @stays.row(id) is some(stay) { adds_up(stay, @closed_through) }
-  }
-}
-
-spec fn adds_up(stay: Stay, closed_through: Date?) -> Bool {
-  if closed_through is some(day) and stay.period.first_day <= day {
-    stay.charges.sum(charge => charge.amount)
-      == pricing.price(stay.rates, stay.period.days_through(day))
-  } else {
-    stay.charges.is_empty()
-  }
-}
-
-// This is the harm that the rule about clashes is there to prevent, in terms that don't rely on it.
-spec fn State.charges_no_day_twice(self) -> Bool {
-  every id: Text, other_id: Text, day: Date {
-    if @stays.row(id) is some(stay) and @stays.row(other_id) is some(other) and id != other_id {
-      not (stay.machine_id == other.machine_id and pays_for(stay, day) and pays_for(other, day))
-    }
-  }
-}
-
-spec fn pays_for(stay: Stay, day: Date) -> Bool {
-  stay.period.first_day <= day <= (stay.period.last_day else day)
-}
-
-pub proof fn a_new_server_starts_right() {
-  claim State {}.charges_no_day_twice() and State {}.charges_add_up()
 }

@@ -2,7 +2,9 @@
 // the reply is sent. rules.stet says how they may change, and access.stet who may see them.
 part access
 part changes
+part rule_helpers
 part rules
+part specs
 
 import calls
 import time { Date }
@@ -11,14 +13,13 @@ import server/backend { Staff, User }
 import server/members
 import server/saved_state
 import server/store
-import ./log { Event, event_between }
 import ../share/period { Period }
 import ../share/pricing
-import ../share/rates { Money }
-import ./stay { Stay }
-import ./dates
 import ../share/records { JobDetails, MachineDetails, Name }
+import ./dates
+import ./log { Event, event_between }
 import ./roles { Role }
+import ./stay { Stay }
 
 pub type UserName = Name
 
@@ -89,4 +90,9 @@ pub const store_options: saved_state.Options = saved_state.Options {
   },
 }
 
-pub fn State.is_closed(self, day: Date) -> Bool { @closed_through is some(last) and day <= last }
+pub fn State.is_closed(self, day: Date) -> Bool {
+  // The rules and the mutations both call this, so only this claim would notice a mistake in it.
+  claim result != (@closed_through is none or (@closed_through is some(end) and end < day))
+
+  @closed_through is some(last) and day <= last
+}

@@ -1,8 +1,8 @@
 // These tests break each rule in rules.stet on purpose. The mutations never do, so nothing else
 // would notice if a rule were weakened or removed.
-import ./stay { Charge }
 import ../share/period { Period, feb, jan }
 import ../share/rates { Rates }
+import ./stay { Charge }
 
 const usual_rates = Rates { day: 100, week: 300, month: 900 }
 

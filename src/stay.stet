@@ -1,7 +1,7 @@
 // One machine's time on one job, and what it's charged for that.
 import time { Date, YearMonth }
-import ../share/pricing { Mix }
 import ../share/period { Period }
+import ../share/pricing { Mix }
 import ../share/rates { Money, Rates }
 
 // `rates` is a copy of the machine's, so that a later change to those leaves the price alone.

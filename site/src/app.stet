@@ -2,19 +2,19 @@
 // import that file here.
 import calls { CallError }
 import site
-import ./calendar_screen
-import ./months_screen
-import ./statement_screen
-import ./stay_screen
-import ./on_site_screen
-import ./jobs_screen
-import ./job_screen
-import ./layout { Brand, Layout }
 import ./account_screen
+import ./calendar_screen
+import ./job_screen
+import ./jobs_screen
+import ./layout { Brand, Layout }
 import ./machines_screen
+import ./months_screen
+import ./on_site_screen
 import ./people_screen
 import ./reset_screens
 import ./sign_in { SignInForm }
+import ./statement_screen
+import ./stay_screen
 
 // The page's settings, which an ordinary app leaves as they are.
 const config = site.Config {}

@@ -1,11 +1,11 @@
 // One job, with what it has been charged for each stay and in each month.
 import widgets/tabs
-import ./job_log { JobLog }
-import ../../src/stays { ChargedStay }
-import ./job_tables { MonthsTable, StaysTable }
 import ../../src/account
 import ../../src/jobs
+import ../../src/stays { ChargedStay }
 import ./job_forms { EditJobDialog }
+import ./job_log { JobLog }
+import ./job_tables { MonthsTable, StaysTable }
 import ./layout { Shell }
 import ./words { money }
 

@@ -2,12 +2,12 @@
 import icons { Icon }
 import locale
 import time { Date }
-import ../../src/months
-import ./take_dialog { TakeDialog }
 import ../../src/account
+import ../../src/months
 import ../../src/stays { Site }
 import ./layout { Shell }
 import ./stay_card { StayCard }
+import ./take_dialog { TakeDialog }
 import ./words
 
 view OnSiteScreen() at "/" in Shell {

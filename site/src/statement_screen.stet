@@ -4,9 +4,9 @@ import icons { Icon }
 import locale
 import time { YearMonth }
 import widgets/dialog
-import ./statement_file
 import ../../src/months { Statement }
 import ./layout { Shell }
+import ./statement_file
 import ./statement_table { StatementTable }
 import ./words { money }
 

@@ -1,11 +1,11 @@
 // A machine that's on site, with what it has cost and what keeping it would add.
 import locale
 import time { Date }
-import ./release_dialog { ReleaseButton }
 import ../../share/outlook { Outlook }
 import ../../share/period { day_after }
 import ../../src/stays { Stay }
 import ./machine_label { MachineLabel }
+import ./release_dialog { ReleaseButton }
 import ./words { money }
 
 pub view StayCard(stay: Stay, today: Date) {

@@ -2,16 +2,16 @@
 import fields
 import time { Date }
 import extra/data_table { column }
-import ./stay_corrections { Corrections, NewRatesNotice }
-import ../../src/account
 import ../../share/outlook
 import ../../share/rates { Money }
+import ../../src/account
 import ../../src/stay { MonthlyCharge }
 import ../../src/stays
 import ./layout { Shell }
 import ./month_badge { MonthBadge }
 import ./release_dialog { ReleaseButton }
 import ./stay_card { WeekAhead }
+import ./stay_corrections { Corrections, NewRatesNotice }
 import ./words { money }
 
 view StayScreen(id: Text) at "/stays/{id}" in Shell {

@@ -2,9 +2,9 @@
 import locale
 import time { Date, YearMonth }
 import ../../share/period { Period }
-import ../../src/bookings { Booking }
 import ../../share/pricing { Mix }
 import ../../share/rates { Money, Rates, currency }
+import ../../src/bookings { Booking }
 
 pub fn money(amount: Money) -> Text { locale.money(amount, currency) }
 

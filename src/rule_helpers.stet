@@ -1,0 +1,37 @@
+// The longer conditions of the rules in rules.stet. A stay is none before it's added, and after
+// it's deleted.
+part of state
+
+fn State.is_foremans(self, found: Stay?, user_id: Str) -> Bool {
+  stay = found else return true
+  @jobs.get(stay.job_id) is some(job) and job.details.foreman_ids.has(user_id)
+}
+
+// A new stay gets its machine's rates, and any other keeps its own.
+fn State.has_given_rates(self, old_stay: Stay?, new_stay: Stay?) -> Bool {
+  stay = new_stay else return true
+  if old_stay is some(was) { return stay.rates == was.rates }
+  @machines.get(stay.machine_id) is some(machine) and stay.rates == machine.details.rates
+}
+
+// All that the closed months know of a stay. To them, one that's released later is still going on.
+fn State.closed_moves(self, found: Stay?) -> Stay? {
+  var stay = try found
+  if not @is_closed(stay.period.first_day) { return none }
+  if stay.period.last_day is some(day) and not @is_closed(day) { stay.period.last_day = none }
+  Stay { ..stay, charges: [] }
+}
+
+fn keeps_charges(old_stay: Stay?, new_stay: Stay?, is_closing: Bool) -> Bool {
+  (was, now) = (old_stay?.charges else [], new_stay?.charges else [])
+  now == was or (is_closing and now.size == was.size + 1 and now[..was.size] == was)
+}
+
+fn State.is_fully_charged(self, stay: Stay) -> Bool {
+  if @closed_through is some(day) and stay.period.first_day <= day {
+    stay.charges.sum(charge => charge.amount)
+      == pricing.price(stay.rates, stay.period.days_through(day))
+  } else {
+    stay.charges.is_empty()
+  }
+}
