@@ -1,19 +1,20 @@
+import calls { Edit, Seen }
 import server/access_test { Customer }
-import server/scenarios { anonymous }
+import server/scenarios { TestClient, anonymous }
 import server/two_worlds
-import ../share/period { feb }
+import ../share/period { Period, feb }
 import ../share/records { JobDetails, MachineDetails }
 import ./account { joined, signed_in }
-import ./company { record }
+import ./company { record, set_up }
 import ./jobs
 import ./machines { generator }
 import ./main { play }
+import ./months { Totals }
 import ./moves
 import ./people { invited }
 
-// This fails if a user can see or change what's another's, or use what's only for staff. It finds
-// each export by itself, so keep it when you replace the example. If the app is meant to share
-// something, list that here.
+// This fails if a foreman can see or change another job's data, or use what's only for accountants.
+// It finds each export by itself. The fleet, and where each machine has been, are for everyone.
 test "each route keeps users apart" with scenarios {
   set_time_limit(5m)
   access_test.run(play, set_up_users, [
@@ -26,12 +27,12 @@ test "each route keeps users apart" with scenarios {
 }
 
 // The test above lets a `:shared` route send anything. This one plays a scene twice, changing only
-// a secret, and fails if any route then sends an outsider something different. Copy it for each
-// thing that your app hides, such as a private title or a bid.
+// a secret, and fails if any route then sends an outsider something different.
 test "only staff can tell what a member's email address is" with scenarios {
   set_time_limit(5m)
   two_worlds.run(play, worlds => {
     (admin, (bo, _)) = (signed_in("admin"), invited("bo"))
+    try_to_close([copy bo, anonymous()])
     _ = worlds.secretly_either(
       owner: admin,
       outsiders: [bo, anonymous()],
@@ -39,6 +40,33 @@ test "only staff can tell what a member's email address is" with scenarios {
       () => admin.post_call(Server.people.invite("Ann", "amy@example.com", :foreman)),
     )
   })
+}
+
+test "a foreman can't tell which of another job's stays was repriced" with scenarios {
+  set_time_limit(5m)
+  two_worlds.run(play, worlds => {
+    co = set_up()
+    one = record(co.ann, co.school, co.generator, feb(1), feb(2))
+    other = record(co.ann, co.school, co.generator, feb(27))
+    var dearer = generator()
+    dearer.rates.day = 120
+    _ = co.cleo.send(Server.machines.update(co.generator, Edit.of(generator(), dearer)))
+    try_to_close([copy co.bo, anonymous()])
+    _ = worlds.secretly_either(
+      owner: co.cleo,
+      outsiders: [copy co.bo, anonymous()],
+      () => co.cleo.post_call(Server.moves.reprice(one.id, Seen.of(dearer.rates))),
+      () => co.cleo.post_call(Server.moves.reprice(other.id, Seen.of(dearer.rates))),
+    )
+  })
+}
+
+// Those two tests can't make up this call by themselves.
+fn try_to_close(outsiders: [TestClient]) {
+  totals = Totals { month: feb(1).year_month(), jobs: [] }
+  for outsider in outsiders {
+    expect outsider.send(Server.months.close(Seen.of(totals))) fails _
+  }
 }
 
 // List what a lower role may use after `except`, so that a route that's added later is refused too.
@@ -51,18 +79,15 @@ const only_for_admins = """
 // prints a line to add here, and a release waits for that.
 fn set_up_users(name: Str) -> Customer {
   ((user, user_id), signed_out, admin) = (invited(name), joined("old-{name}"), signed_in("admin"))
-  job = JobDetails { number: "J-{name}", name: "Job of {name}", foreman_ids: [user_id] }
-  job_id = admin.send(Server.jobs.add(job))
-  machine_id =
-    admin.send(Server.machines.add(MachineDetails { ..generator(), tag: "GEN-{name.size}" }))
-  first_stay = record(user, job_id, machine_id, feb(1))
-  user.send(Server.moves.release(calls.Seen.of(first_stay), feb(5)))
-  user.send(Server.moves.delete(calls.Seen.of(record(user, job_id, machine_id, feb(10)))))
-  _ = record(user, job_id, machine_id, feb(20))
-
   expect signed_out.post("/_calls/sign_out", "").status() == 204
   ((clerk, _), (leaver, leaver_id)) =
     (invited("clerk-{name}", :accountant), invited("left-{name}", :accountant))
+  job = JobDetails { number: "J-{name}", name: "Job of {name}", foreman_ids: [user_id, leaver_id] }
+  job_id = admin.send(Server.jobs.add(job))
+  _ = admin.send(Server.jobs.update(job_id, Edit.of(job, job)))
+  machine = MachineDetails { ..generator(), tag: "GEN-{name.size}" }
+  make_each_move(user, job_id, admin.send(Server.machines.add(machine)))
+
   Customer {
     people: [user],
     staff: [copy admin, copy clerk],  // They may see every user's data.
@@ -74,4 +99,13 @@ fn set_up_users(name: Str) -> Customer {
     refused: [(signed_out, "/_calls/account/my_name"), (clerk, only_for_admins)],
     leavers: [(leaver, admin.new_call(Server.people.set_disabled(leaver_id, true)))],
   }
+}
+
+fn make_each_move(foreman: TestClient, job_id: Text, machine_id: Text) {
+  foreman.send(Server.moves.release(Seen.of(record(foreman, job_id, machine_id, feb(1))), feb(5)))
+  foreman.send(Server.moves.delete(Seen.of(record(foreman, job_id, machine_id, feb(10)))))
+  stay = record(foreman, job_id, machine_id, feb(20))
+  _ = foreman.send(Server.moves.correct(stay.id, Edit.of(stay.period, Period {
+    first_day: feb(21),
+  })))
 }
