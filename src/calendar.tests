@@ -1,5 +1,6 @@
 import test_tabs { BrowserTab, css }
 import server/scenarios
+import ./machines
 import ../share/period { feb, jan }
 import ./company { record, set_up }
 import ./main { play }
@@ -33,5 +34,17 @@ test "each stay is drawn over its days, and links to its charges only for its ow
 
     tab.click("Earlier")
     expect tab.texts(css(".bar")) == ["School"]
+  })
+}
+
+test "a retired machine is only drawn in a month when it worked, if just on the last day" {
+  play(() => {
+    co = set_up()
+    _ = record(co.ann, co.school, co.generator, feb(28), feb(28))
+    co.cleo.send(Server.machines.set_retired(co.generator, true))
+    tab = co.ann.open_tab("/calendar")
+    expect tab.texts(css(".name b")) == ["CMP-01"]
+    tab.click("Earlier")
+    expect bar_attribute(tab, 3, "School", "style") == "grid-column: 28 / span 1;"
   })
 }

@@ -1,7 +1,7 @@
 import calls { Edit, Seen }
 import test_tabs { BrowserTab, css }
 import server/scenarios { wait }
-import ../share/period { Period, feb, jan, mar }
+import ../share/period { Period, date, feb, jan, mar }
 import ./company { close_month, record, set_up }
 import ./machines { generator }
 import ./main { play }
@@ -20,6 +20,7 @@ test "a foreman corrects a stay's dates, undoes its release, and deletes it" {
     for (day, refusal) in [
       (feb(22), "can't be before the first"),
       (feb(17), "is charged to Bridge"),
+      (date("2017-02-20"), "over a year ago"),
     ] {
       tab.type("First day", "{day}")
       tab.click("Save")
@@ -113,6 +114,8 @@ test "new rates only reach a stay if an accountant asks, and never one that has 
     expect price_in(site) == "$200.00" and not site.is_visible("Use the new rates")
     seen = Seen.of(dearer.rates)
     expect co.ann.send(Server.moves.reprice(open.id, seen)) fails e and e.kind is :forbidden
+    expect co.cleo.send(Server.moves.reprice(open.id, Seen.of(generator().rates))) fails e
+      and e.message.contains("changed")
     office.click("Use the new rates")
     wait(5s)
     expect price_in(site) == "$240.00"

@@ -1,6 +1,7 @@
 // The first screen, where foremen do their work.
 import test_tabs { BrowserTab, css }
 import server/scenarios { wait }
+import ./machines
 import ../share/period { feb, mar }
 import ./account { joined, signed_in }
 import ./company { record, set_up }
@@ -84,6 +85,8 @@ test "a machine is taken, released, and taken by the next job from tomorrow" {
     expect bo.is_visible("Today is charged to School, so your stay starts tomorrow.")
     bo.click("Take it")
     expect bo.is_visible("Starts tomorrow") and bo.is_visible("$0.00")
+    bo.click("Machines")
+    expect bo.texts(css("tbody .two-lines")) == ["In the yard", "Bridge From Mar 2 · bo"]
   })
 }
 
@@ -111,5 +114,15 @@ test "a machine is taken once, whatever the network does" {
     tab.click("Take it")
     wait(45s)
     expect tab.count(css(".stay-card")) == 1 and not tab.is_visible("Take it")
+  })
+}
+
+test "a retired machine isn't offered" {
+  play(() => {
+    co = set_up()
+    co.cleo.send(Server.machines.set_retired(co.generator, true))
+    tab = co.ann.open_tab("/")
+    tab.click("Take a machine for School")
+    expect tab.texts(css("[role=option] b")) == ["CMP-01"]
   })
 }
