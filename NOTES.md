@@ -6,6 +6,7 @@ Each has the answer that the program gives today.
 - **How long is a month's rate good for?** 28 days, as is usual in equipment rental. The months that the accountant closes are calendar months.
 - **Which days count?** Every calendar day, with weekends, the day that a machine is taken and the day that it's released.
 - **Who pays for the day on which a machine changes sites?** The job that releases it. The next job's stay starts the day after.
+- **Is it one stay if a job releases a machine and takes it again the next day?** No, it's two, and each is priced by itself. To carry on with the first, clear its last day.
 - **What does a change of rates do to a stay that has begun?** Nothing. A stay keeps the rates that its machine had when it was recorded. Until a closed month has charged it, an accountant can move it to the current rates.
 - **May the accountant change a closed month, or reopen it?** No. The spec only forbids foremen, but nobody can, since its charges may have been posted elsewhere. So a release that was forgotten until after the close can't be dated before the first open day.
 
@@ -32,6 +33,9 @@ Who may see and do what:
 - A release can't be dated after today, nor a taking after tomorrow. Tomorrow is for a machine that another job released today.
 - A move can't be dated more than 366 days back, which catches a mistyped year.
 - Months are closed in order, each only after it has ended. The first is the month of the earliest stay, and closing it closes all that came before.
+- A stay that's on the wrong job or machine is deleted and recorded again.
+- A month isn't closed if any job's days or total in it have changed since the accountant saw them.
+- A closed statement shows the present names of its jobs and machines, and each stay's last day as it's now known.
 - A rate is from 0.01 to 1,000,000. A week costs at least as much as a day, and a month at least as much as a week.
 - Of two mixes with the same price, the one that covers more days is used.
 - No two machines have the same tag, and no two jobs the same number, whatever their capitals.
