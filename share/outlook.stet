@@ -12,6 +12,7 @@ pub data Outlook {
 
 pub fn after_days(rates: Rates, days: Days) -> Outlook {
   // Keeping the machine costs nothing more for just the days that are said to be paid for.
+  claim result.price_so_far == price(rates, days)
   claim every longer: Days {
     if longer >= days {
       (price(rates, longer) == result.price_so_far) == (longer <= days + result.paid_days_left)

@@ -1,6 +1,15 @@
 // What is proved about prices, for all rates and every length of stay.
 part of pricing
 
+// A price is what some mix that covers the stay really costs. The sums are written out, so that a
+// mistake in Mix's own can't hide here.
+pub proof fn the_price_buys_enough_days(rates: Rates, days: Days) {
+  spec mix = cheapest_mix(rates, days)
+  claim mix.months * 28 + mix.weeks * 7 + mix.days >= days
+  claim price(rates, days)
+    == rates.month * mix.months + rates.week * mix.weeks + rates.day * mix.days
+}
+
 // No months, weeks and days that cover a stay cost less than its price. If they cost the same, they
 // don't last any longer than the chosen mix.
 pub proof fn nothing_is_cheaper(rates: Rates, days: Days, other: Mix) {
