@@ -56,6 +56,20 @@ pub proof fn just_the_covered_days_are_free(rates: Rates, days: Days, longer: Da
   }
 }
 
+// One more day adds no more than the daily rate, and one more week no more than the weekly rate.
+pub proof fn more_days_add_at_most_their_rate(rates: Rates, days: Days, longer: Days) {
+  require days <= longer
+
+  spec extra = price(rates, longer) - price(rates, days)
+  claim extra >= 0
+  claim if longer == days + 1 { extra <= rates.day }
+  claim if longer == days + 7 { extra <= rates.week }
+
+  nothing_is_cheaper(rates, days, cheapest_mix(rates, longer))
+  no_first_period_is_better(rates, longer, 1, rates.day)
+  no_first_period_is_better(rates, longer, 7, rates.week)
+}
+
 // ## Steps toward nothing_is_cheaper
 
 spec fn is_no_worse(mix: Mix, rates: Rates, cents: Int, covered: Int) -> Bool {
