@@ -22,11 +22,39 @@ pub fn Period.overlaps(self, other: Period) -> Bool {
 
 // How many of its days there are, up to and including `day`.
 pub fn Period.days_through(self, day: Date) -> Days {
+  // The charges and their proofs both rely on this count, so it's compared with a list of the
+  // dates.
+  claim result == @first_day.through(min(@last_day else day, day)).size
+
   if day < @first_day { return 0 }
   end = if @last_day is some(last) and last < day { last } else { day }
   time.days_between(@first_day, end) + 1
 }
 
+// The same count, without the library's sums on dates. It starts from nothing, and goes up by one
+// on each of the period's days.
+pub proof fn each_day_counts_once(period: Period, day: Date, next: Date) {
+  require follows(day, next)
+
+  spec is_held = period.first_day <= next <= (period.last_day else next)
+  claim period.days_through(next) == period.days_through(day) + (if is_held { 1 } else { 0 })
+  claim if day < period.first_day { period.days_through(day) == 0 }
+}
+
+// Whether `next` is the next date on a calendar.
+spec fn follows(day: Date, next: Date) -> Bool {
+  (next.year, next.month, next.day)
+    == if day.day < time.days_in_month(day.year, day.month) {
+      (day.year, day.month, day.day + 1)
+    } else if day.month < 12 {
+      (day.year, day.month + 1, 1)
+    } else {
+      (day.year + 1, 1, 1)
+    }
+}
+
 pub fn day_after(day: Date, days: Int = 1) -> Date {
+  claim time.days_between(day, result) == days
+
   day.plus_days(days) else panic("the app's dates are all close to today")
 }
