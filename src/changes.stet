@@ -36,7 +36,11 @@ pub fn State.use_current_rates(edit self, staff: Staff, id: Str) {
 
 // Charges every stay that has days between the last close and `last_day`, and locks those days.
 pub fn State.close_through(edit self, last_day: Date, take closing: Closing) {
+  claim if succeeds { @closed_through == last_day }
   claim if succeeds and (old self).charges_add_up() { @charges_add_up() }
+  claim if succeeds and (old self).has_right_charges() and (old self).is_next_close(last_day) {
+    @has_right_charges()
+  }
 
   @check_is_open(last_day)
   spec earlier = @stays
@@ -61,13 +65,6 @@ pub fn State.close_through(edit self, last_day: Date, take closing: Closing) {
 
   @closings.insert(last_day, closing)
   @closed_through = last_day
-}
-
-// What a close does to one stay.
-spec fn was_closed(was: Stay, now: Stay, last_close: Date?, last_day: Date) -> Bool {
-  identical(now, Stay { ..was, charges: now.charges })
-    and keeps_charges(was, now, is_closing: true)
-    and (if adds_up(was, last_close) { adds_up(now, last_day) })
 }
 
 // A move can be neither taken out of a closed month nor put into one.

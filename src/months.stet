@@ -84,6 +84,10 @@ export mutation close(
   edit tx: Tx,
   seen: Seen<Totals>,
 ) {
+  // It closes the month that was asked for, and only after that month has ended.
+  claim if succeeds { db.closed_through == seen.value.month.last_day() }
+  claim if succeeds { seen.value.month.last_day() < dates.today(zone, tx.now) }
+
   (month, today) = (seen.value.month, dates.today(zone, tx.now))
   (name, first_open) = (dates.month_in_words(month), first_open_month(db, staff, today))
   match status_of(db, month, first_open, today) {
@@ -107,6 +111,8 @@ fn first_open_month(db: State, staff: Staff, today: Date) -> YearMonth {
 }
 
 fn earliest_month(db: State, staff: Staff, today: Date) -> YearMonth {
+  claim db.has_no_stay_before(result)
+
   earliest = db.all_stays(staff).map(stay => stay.period.first_day).min() else today
   min(earliest, today).year_month()
 }

@@ -22,9 +22,11 @@ fn State.closed_moves(self, found: Stay?) -> Stay? {
   Stay { ..stay, charges: [] }
 }
 
-fn keeps_charges(old_stay: Stay?, new_stay: Stay?, is_closing: Bool) -> Bool {
+// `closing` is the last day of the month that this change closes, if it closes one.
+fn keeps_charges(old_stay: Stay?, new_stay: Stay?, closing: Date?) -> Bool {
   (was, now) = (old_stay?.charges else [], new_stay?.charges else [])
-  now == was or (is_closing and now.size == was.size + 1 and now[..was.size] == was)
+  now == was
+    or (now.size == was.size + 1 and now[..was.size] == was and now[was.size].through == closing)
 }
 
 fn State.is_fully_charged(self, stay: Stay) -> Bool {

@@ -65,7 +65,7 @@ pub State is saved_state.Stored {
     proved require kept_moves
 
     charges_are_kept = stays.all_changes(before.stays, (_, old_stay, new_stay) => {
-      keeps_charges(old_stay, new_stay, is_closing)
+      keeps_charges(old_stay, new_stay, if is_closing { closed_through } else { none })
     })
 
     tx.guard_rule("a charge is only made by a close, and never changes", charges_are_kept)
@@ -80,6 +80,11 @@ pub State is saved_state.Stored {
     if not tx.skips_proof {
       proved require if before.charges_no_day_twice() { after.charges_no_day_twice() }
       proved require if before.charges_add_up() { after.charges_add_up() }
+      proved require if before.has_right_charges() { after.has_right_charges() }
+      proved require if before.has_right_charges() and is_closing {
+        closed_through is some(day) and before.is_next_close(day)
+      }
+
       proved require if before.charges_add_up() { charges_are_kept }
     }
   }

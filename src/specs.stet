@@ -16,6 +16,28 @@ spec fn adds_up(stay: Stay, closed_through: Date?) -> Bool {
   }
 }
 
+// Each closed month has charged each stay just what was due for that month.
+pub spec fn State.has_right_charges(self) -> Bool {
+  @charges_add_up() and (if @closed_through is some(day) { ends_a_month(day) }) and every id: Text {
+    if @stays.row(id) is some(stay) { stay.is_charged_monthly(@closed_through) }
+  }
+}
+
+// Closing through `last_day` skips no month.
+pub spec fn State.is_next_close(self, last_day: Date) -> Bool {
+  month = last_day.year_month()
+  ends_a_month(last_day) and match @closed_through {
+    some(day) => day.year_month().months_until(month) == 1
+    none => @has_no_stay_before(month)
+  }
+}
+
+pub spec fn State.has_no_stay_before(self, month: time.YearMonth) -> Bool {
+  every id: Text {
+    if @stays.row(id) is some(stay) { month <= stay.period.first_day.year_month() }
+  }
+}
+
 // This is the harm that the rule about clashes is there to prevent, in terms that don't rely on it.
 spec fn State.charges_no_day_twice(self) -> Bool {
   every id: Text, other_id: Text, day: Date {
@@ -30,5 +52,5 @@ spec fn pays_for(stay: Stay, day: Date) -> Bool {
 }
 
 pub proof fn a_new_server_starts_right() {
-  claim State {}.charges_no_day_twice() and State {}.charges_add_up()
+  claim State {}.charges_no_day_twice() and State {}.has_right_charges()
 }

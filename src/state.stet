@@ -2,6 +2,7 @@
 // the reply is sent. rules.stet says how they may change, and access.stet who may see them.
 part access
 part changes
+part closing_proofs
 part rule_helpers
 part rules
 part specs
@@ -19,7 +20,7 @@ import ../share/records { JobDetails, MachineDetails, Name }
 import ./dates
 import ./log { Event, event_between }
 import ./roles { Role }
-import ./stay { Stay }
+import ./stay { Stay, ends_a_month }
 
 pub type UserName = Name
 

@@ -1,6 +1,6 @@
 // These tests break each rule in rules.stet on purpose. The mutations never do, so nothing else
 // would notice if a rule were weakened or removed.
-import ../share/period { Period, feb, jan }
+import ../share/period { Period, feb, jan, mar }
 import ../share/rates { Rates }
 import ./stay { Charge }
 
@@ -123,6 +123,15 @@ test "only an accountant closes a month, and nobody reopens one" {
   expect broken_by("ann", close_february).contains("only an accountant closes")
   expect broken_by("cleo", db => { db.closed_through = each(none, some(jan(1))) })
     .contains("nobody reopens")
+}
+
+test "a close can't put its charge in another month" {
+  broken = broken_by("cleo", db => {
+    close_february(edit db)
+    _ = db.stays.update("first", stay => { stay.charges[1].through = each(jan(31), mar(31)) })
+  })
+
+  expect broken.contains("only made by a close")
 }
 
 test "a close can't leave out a stay" {

@@ -1,7 +1,9 @@
 // One machine's time on one job, and what it's charged for that.
+part stay_specs
+
 import time { Date, YearMonth }
 import ../share/period { Period }
-import ../share/pricing { Mix }
+import ../share/pricing { Days, Mix }
 import ../share/rates { Money, Rates }
 
 // `rates` is a copy of the machine's, so that a later change to those leaves the price alone.
@@ -30,6 +32,7 @@ pub fn Stay.charged(self) -> Money { @charges.sum(charge => charge.amount) }
 pub fn Stay.charge_through(edit self, day: Date) {
   claim @charges.sum(charge => charge.amount) == @price_through(day)
   claim @charges.size == (old @charges).size + 1 and @charges[..@charges.size - 1] == old @charges
+  claim @charges[@charges.size - 1].through == day
   claim identical(self, Stay { ..old self, charges: @charges })
 
   amount = @price_through(day) - @charged()

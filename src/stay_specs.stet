@@ -1,0 +1,47 @@
+// What each calendar month ought to charge for a stay. None of this is run.
+part of stay
+
+// This depends only on the stay's days and rates, and not on what it has been charged.
+pub spec fn Stay.due_for(self, month: YearMonth) -> Money {
+  pricing.price(@rates, @period.days_through(month.last_day()))
+    - pricing.price(@rates, @days_before(month))
+}
+
+pub spec fn Stay.days_before(self, month: YearMonth) -> Days {
+  earlier = month.plus_months(-1) else return 0
+  @period.days_through(earlier.last_day())
+}
+
+// The month in which it begins is number 0.
+pub spec fn Stay.month_number(self, month: YearMonth) -> Int {
+  @period.first_day.year_month().months_until(month)
+}
+
+// How many calendar months it has days in, up to and including `day`.
+pub spec fn Stay.months_through(self, day: Date) -> Int {
+  if day < @period.first_day { return 0 }
+  @month_number(min(@period.last_day else day, day).year_month()) + 1
+}
+
+// It has one charge for each closed month that it has days in, and no others.
+pub spec fn Stay.is_charged_monthly(self, closed_through: Date?) -> Bool {
+  @charges.size == (if closed_through is some(day) { @months_through(day) } else { 0 })
+    and every i, charge in @charges { @is_right_charge(i, charge) }
+}
+
+pub spec fn Stay.is_right_charge(self, number: Int, charge: Charge) -> Bool {
+  month = charge.through.year_month()
+  @month_number(month) == number
+    and charge.through == month.last_day()
+    and charge.amount == @due_for(month)
+}
+
+pub spec fn ends_a_month(day: Date) -> Bool { day == day.year_month().last_day() }
+
+// Closing through `last_day` covers no more than one of its months.
+pub spec fn Stay.is_next_close(self, last_close: Date?, last_day: Date) -> Bool {
+  ends_a_month(last_day) and match last_close {
+    some(day) => ends_a_month(day) and day.year_month().months_until(last_day.year_month()) == 1
+    none => @month_number(last_day.year_month()) <= 0
+  }
+}
