@@ -57,8 +57,9 @@ pub State is saved_state.Stored {
       tx.keeps_rule("only an accountant closes a month, and nobody reopens one", stays_closed)
     proved require kept_closed
 
+    // This goes by `after`, so that a close can't bring a move of its own into the month.
     same_closed_moves = stays.all_changes(before.stays, (_, old_stay, new_stay) => {
-      before.closed_moves(old_stay) == before.closed_moves(new_stay)
+      after.closed_moves(old_stay) == after.closed_moves(new_stay)
     })
 
     kept_moves = tx.keeps_rule("no move in a closed month is added or changed", same_closed_moves)
@@ -86,6 +87,9 @@ pub State is saved_state.Stored {
       }
 
       proved require if before.charges_add_up() { charges_are_kept }
+      proved require if before.charges_add_up() {
+        harms_no_stay(before, after, tx.user_id, tx.role)
+      }
     }
   }
 

@@ -54,3 +54,7 @@ spec fn pays_for(stay: Stay, day: Date) -> Bool {
 pub proof fn a_new_server_starts_right() {
   claim State {}.charges_no_day_twice() and State {}.has_right_charges()
 }
+
+pub proof fn the_check_of_sums_is_exact(db: State, stay: Stay) {
+  claim if db.is_fully_charged(stay) returns passes { passes == adds_up(stay, db.closed_through) }
+}

@@ -1,6 +1,7 @@
 // What the server saves. Rows are held in memory, and each change is synced to a log on disk before
 // the reply is sent. rules.stet says how they may change, and access.stet who may see them.
 part access
+part change_specs
 part changes
 part closing_proofs
 part rule_helpers
@@ -16,6 +17,7 @@ import server/saved_state
 import server/store
 import ../share/period { Period }
 import ../share/pricing
+import ../share/rates { Rates }
 import ../share/records { JobDetails, MachineDetails, Name }
 import ./dates
 import ./log { Event, event_between }

@@ -1,7 +1,6 @@
 // These tests break each rule in rules.stet on purpose. The mutations never do, so nothing else
 // would notice if a rule were weakened or removed.
 import ../share/period { Period, feb, jan, mar }
-import ../share/rates { Rates }
 import ./stay { Charge }
 
 const usual_rates = Rates { day: 100, week: 300, month: 900 }
@@ -84,6 +83,14 @@ test "a foreman only records their own jobs' moves" {
   expect extended.contains("their own jobs")
 }
 
+test "a foreman can't give a stay to another job, or take one from it" {
+  broken = broken_by(each("ann", "bo"), db => {
+    _ = db.stays.update("first", stay => { stay.job_id = "bridge" })
+  })
+
+  expect broken.contains("their own jobs")
+}
+
 test "a machine is charged to only one job on any day" {
   expect broken_by("bo", db => db.stays.put("new", stay_at("bridge", feb(11), none))) == ""
   expect broken_by("bo", db => db.stays.put("new", stay_at("bridge", feb(10), none)))
@@ -132,6 +139,21 @@ test "a close can't put its charge in another month" {
   })
 
   expect broken.contains("only made by a close")
+}
+
+test "a close can't bring in a move of its own" {
+  broken = broken_by("cleo", db => {
+    db.stays.put("new", stay_at("bridge", feb(20), none))
+    close_february(edit db)
+  })
+
+  expect broken.contains("no move in a closed month")
+}
+
+test "the record of who closed a month never changes" {
+  by_ann = Closing { ..by_cleo, user_id: "ann" }
+  expect broken_by("cleo", db => db.closings.put(jan(31), by_ann)).contains("nobody reopens")
+  expect broken_by("cleo", db => db.closings.remove(jan(31))).contains("nobody reopens")
 }
 
 test "a close can't leave out a stay" {

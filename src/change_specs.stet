@@ -1,0 +1,96 @@
+// The harm that no change may do to a stay, in terms that don't rely on rule_helpers.stet. None of
+// this is run. Each lemma ties a check there to its spec, so that loosening the check fails a proof
+// even while no mutation takes advantage of it.
+part of state
+
+// A stay is none before it's added, and after it's deleted.
+spec fn harms_no_stay(before: State, after: State, user_id: Str, role: Int) -> Bool {
+  every id: Text {
+    (was, now) = (before.stays.row(id), after.stays.row(id))
+    keeps_closed_days(was, now, after.closed_through)
+      and keeps_the_books(was, now, before.closed_through, after.closed_through)
+      and (if role == Role.foreman.rank() and was != now {
+        before.answers_to(was, user_id)
+          and before.answers_to(now, user_id)
+          and not after.has_chosen_rates(was, now)
+      })
+  }
+}
+
+// ## Closed months
+
+// Where a stay had its machine on one day, at what rates, and whether it was moved on that day.
+spec data DayRecord {
+  machine_id: Text,
+  job_id: Text,
+  rates: Rates,
+  is_taken: Bool,
+  is_released: Bool,
+}
+
+spec fn record_of(found: Stay?, day: Date) -> DayRecord? {
+  stay = try found
+  if not pays_for(stay, day) { return none }
+  DayRecord {
+    machine_id: stay.machine_id,
+    job_id: stay.job_id,
+    rates: stay.rates,
+    is_taken: stay.period.first_day == day,
+    is_released: stay.period.last_day == day,
+  }
+}
+
+// Every closed day reads just as it did.
+spec fn keeps_closed_days(was: Stay?, now: Stay?, closed_through: Date?) -> Bool {
+  end = closed_through else return true
+  every day: Date {
+    if day <= end { record_of(was, day) == record_of(now, day) }
+  }
+}
+
+pub proof fn the_check_of_moves_is_exact(db: State, was: Stay?, now: Stay?) {
+  claim (db.closed_moves(was) == db.closed_moves(now))
+    == keeps_closed_days(was, now, db.closed_through)
+}
+
+// ## Charges
+
+// Each charge stays as it was, and the only new one is for the month that has just been closed.
+spec fn keeps_the_books(was: Stay?, now: Stay?, last_close: Date?, closed_through: Date?) -> Bool {
+  (old_charges, charges) = (was?.charges else [], now?.charges else [])
+  (every i, charge in old_charges { charges.get(i) == charge })
+    and every i in old_charges.size..charges.size {
+      i == old_charges.size
+        and charges[i].through == closed_through
+        and closed_through != last_close
+    }
+}
+
+pub proof fn the_check_of_charges_is_exact(was: Stay?, now: Stay?, last_close: Date?, day: Date) {
+  claim keeps_charges(was, now, closing: none) == keeps_the_books(was, now, last_close, last_close)
+  claim if last_close != day {
+    keeps_charges(was, now, closing: day) == keeps_the_books(was, now, last_close, day)
+  }
+}
+
+// ## Foremen
+
+spec fn State.answers_to(self, found: Stay?, user_id: Str) -> Bool {
+  if found is some(stay) {
+    @jobs.row(stay.job_id) is some(job) and any id in job.details.foreman_ids { id == user_id }
+  }
+}
+
+// Its rates are neither the ones that it had nor, if it's new, its machine's.
+spec fn State.has_chosen_rates(self, was: Stay?, now: Stay?) -> Bool {
+  match (was, now) {
+    (some(earlier), some(stay)) => stay.rates != earlier.rates
+    (none, some(stay)) => @machines.row(stay.machine_id)?.details.rates != stay.rates
+    (_, none) => false
+  }
+}
+
+pub proof fn the_checks_of_foremen_are_exact(db: State, was: Stay?, now: Stay?, user_id: Str) {
+  claim db.is_foremans(now, user_id) == db.answers_to(now, user_id)
+  claim db.has_given_rates(was, now) != db.has_chosen_rates(was, now)
+}
