@@ -53,8 +53,29 @@ pub data MonthlyCharge {
 
 // The charges of the closed months, followed by what each open month would charge as of today.
 pub fn Stay.monthly_charges(self, today: Date) -> List<MonthlyCharge> {
-  var explained = List<MonthlyCharge>(), charged_before: Money = 0, days_before = 0
-  for i, charge in @with_open_months_charged(today).charges {
+  claim if @has_right_charges() {
+    result.size == max(@charges.size, @months_through(today)) and every i, charge in result {
+      @month_number(charge.month) == i
+        and charge.is_closed == (i < @charges.size)
+        and @is_explained_by(charge, today)
+    }
+  }
+
+  var explained = List<MonthlyCharge>(), charged_before: Money = 0, days_before: Days = 0
+  charges = @with_open_months_charged(today).charges
+  for i, charge in charges {
+    invariant explained.size == i
+    invariant days_before == if i == 0 { 0 } else { @period.days_through(charges[i - 1].through) }
+    invariant if @has_right_charges() { charged_before == pricing.price(@rates, days_before) }
+    invariant if @has_right_charges() {
+      every j, done in explained {
+        @month_number(done.month) == j
+          and done.is_closed == (j < @charges.size)
+          and @is_explained_by(done, today)
+      }
+    }
+
+    prove if @has_right_charges() { days_before == @days_before(charge.through.year_month()) }
     days_so_far = @period.days_through(charge.through)
     explained.push(MonthlyCharge {
       month: charge.through.year_month(),
@@ -75,12 +96,35 @@ pub fn Stay.monthly_charges(self, today: Date) -> List<MonthlyCharge> {
 }
 
 fn Stay.with_open_months_charged(self, today: Date) -> Stay {
+  claim result.charges.size == max(@charges.size, @months_through(today))
+  claim result.charges[..@charges.size] == @charges
+  claim if @has_right_charges() {
+    every i in @charges.size..result.charges.size { @is_right_draft(i, result.charges[i], today) }
+  }
+
   var stay = self
   end = min(@period.last_day else today, today)
   if end < @period.first_day { return stay }
-  for month in @period.first_day.year_month().through(end.year_month()) {
-    if @charges.last() is some(last) and month <= last.through.year_month() { continue }
-    stay.charge_through(min(month.last_day(), end))
+  first_month = @period.first_day.year_month()
+  for number in @charges.size..first_month.months_until(end.year_month()) + 1 {
+    invariant identical(stay, Stay { ..self, charges: stay.charges })
+    invariant stay.charges.size == number and stay.charges[..@charges.size] == @charges
+    invariant if number > @charges.size {
+      stay.charges.sum(charge => charge.amount) == @price_through(stay.charges[number - 1].through)
+    }
+
+    invariant if @has_right_charges() {
+      every i in @charges.size..number { @is_right_draft(i, stay.charges[i], today) }
+    }
+
+    month = first_month.plus_months(number) else panic("it's no later than today")
+    prove if @has_right_charges() {
+      stay.charges.sum(charge => charge.amount) == pricing.price(@rates, @days_before(month))
+    } by {
+      if number == @charges.size { charges_come_to_the_price(self, number, month) }
+    }
+
+    stay.charge_through(min(month.last_day(), today))
   }
 
   stay

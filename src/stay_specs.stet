@@ -26,7 +26,11 @@ pub spec fn Stay.months_through(self, day: Date) -> Int {
 // It has one charge for each closed month that it has days in, and no others.
 pub spec fn Stay.is_charged_monthly(self, closed_through: Date?) -> Bool {
   @charges.size == (if closed_through is some(day) { @months_through(day) } else { 0 })
-    and every i, charge in @charges { @is_right_charge(i, charge) }
+    and @has_right_charges()
+}
+
+pub spec fn Stay.has_right_charges(self) -> Bool {
+  every i, charge in @charges { @is_right_charge(i, charge) }
 }
 
 pub spec fn Stay.is_right_charge(self, number: Int, charge: Charge) -> Bool {
@@ -43,5 +47,37 @@ pub spec fn Stay.is_next_close(self, last_close: Date?, last_day: Date) -> Bool 
   ends_a_month(last_day) and match last_close {
     some(day) => ends_a_month(day) and day.year_month().months_until(last_day.year_month()) == 1
     none => @month_number(last_day.year_month()) <= 0
+  }
+}
+
+// Each figure is the one that its days and rates give. An open month stops at today.
+pub spec fn Stay.is_explained_by(self, charge: MonthlyCharge, today: Date) -> Bool {
+  end = if charge.is_closed { charge.month.last_day() } else { min(charge.month.last_day(), today) }
+  (before, so_far) = (@days_before(charge.month), @period.days_through(end))
+  charge.days == so_far - before
+    and charge.days_so_far == so_far
+    and charge.mix == pricing.cheapest_mix(@rates, so_far)
+    and charge.price == pricing.price(@rates, so_far)
+    and charge.charged_before == pricing.price(@rates, before)
+    and charge.amount == charge.price - charge.charged_before
+}
+
+// A charge for an open month is like a closed one's, but only for the days through today.
+spec fn Stay.is_right_draft(self, number: Int, charge: Charge, today: Date) -> Bool {
+  month = charge.through.year_month()
+  @month_number(month) == number
+    and charge.through == min(month.last_day(), today)
+    and charge.amount == @price_through(charge.through) - pricing.price(@rates, @days_before(month))
+}
+
+// Each month takes off what the ones before it charged, so together they come to the price so far.
+proof fn charges_come_to_the_price(stay: Stay, count: Int, next: YearMonth) {
+  require stay.has_right_charges() and 0 <= count <= stay.charges.size
+  require stay.month_number(next) == count
+  claim stay.charges[..count].sum(charge => charge.amount)
+    == pricing.price(stay.rates, stay.days_before(next))
+
+  if count > 0 {
+    charges_come_to_the_price(stay, count - 1, stay.charges[count - 1].through.year_month())
   }
 }
