@@ -16,7 +16,10 @@ pub data Whereabouts { stay_id: Text, machine_id: Text, job_id: Text, period: Pe
 
 // The stays that hadn't ended before this day.
 pub fn State.whereabouts_since(self, day: Date) -> List<Whereabouts> {
-  @stays.all_by(it => it.last_day).from(day).map(row => whereabouts(row.key(), row.value()))
+  @stays
+    .all_by(it => it.last_day)
+    .from(day.day_number())
+    .map(row => whereabouts(row.key(), row.value()))
 }
 
 pub fn State.unreleased(self) -> List<Whereabouts> { @whereabouts_since(end_of_time) }
@@ -79,9 +82,14 @@ pub fn State.stay(self, _: Staff, id: Str) -> Stay { @stays.get(id) else fail no
 
 pub fn State.all_stays(self, _: Staff) -> List<Stay> { @stays.all().values() }
 
-// The stays that hadn't ended before this day, with their ids.
-pub fn State.stays_since(self, _: Staff, day: Date) -> List<(Text, Stay)> {
-  @stays.all_by(it => it.last_day).from(day).map(row => (row.key(), row.value()))
+// The stays that hadn't ended before this day, by their ids.
+pub fn State.stays_since(self, _: Staff, day: Date) -> Map<Text, Stay> {
+  claim every id, stay in result { identical(@stay_row(id), some(stay)) }
+  claim every id: Text {
+    if @stay_row(id) is some(stay) and day <= (stay.period.last_day else day) { result.has(id) }
+  }
+
+  @stays.all_by(it => it.last_day).from(day.day_number()).to_map()
 }
 
 pub fn State.closing(self, _: Staff, month: time.YearMonth) -> Closing? {

@@ -1,4 +1,6 @@
 // Each month's statement, and closing it.
+part month_specs
+
 import calls { Seen }
 import time { Date, YearMonth }
 import server/backend { Now, ServerZone, Staff, Tx }
@@ -7,7 +9,7 @@ import ../share/rates { Money }
 import ./account
 import ./dates
 import ./state { Closing, State }
-import ./stay { MonthlyCharge }
+import ./stay { MonthlyCharge, Stay, ends_a_month }
 
 // A month that has ended is `waiting` while an earlier one is still open.
 pub type MonthStatus = running | waiting | ready | closed
@@ -69,6 +71,14 @@ export query statement(
   db: State,
   month: YearMonth,
 ) -> Statement {
+  claim if succeeds and db.has_right_charges() {
+    is_statement_of(result.lines, db, month, dates.today(zone, now))
+  }
+
+  claim if succeeds {
+    result.totals.month == month and are_totals_of(result.totals.jobs, result.lines)
+  }
+
   today = dates.today(zone, now)
   lines = lines_of(db, staff, month, today)
   closed_by = db.closing(staff, month)
@@ -124,11 +134,24 @@ fn status_of(db: State, month: YearMonth, first_open: YearMonth, today: Date) ->
 }
 
 pub fn lines_of(db: State, staff: Staff, month: YearMonth, today: Date) -> List<StatementLine> {
+  claim if succeeds and db.has_right_charges() { is_statement_of(result, db, month, today) }
+
   var lines = List<StatementLine>()
-  for (stay_id, stay) in db.stays_since(staff, month.first_day()) {
-    if month.last_day() < stay.period.first_day { continue }
-    charges = stay.monthly_charges(today)
-    charge = charges.first_where(it => it.month == month) else continue
+  stays = db.stays_since(staff, month.first_day())
+  for stay_id, stay in stays {
+    invariant if db.has_right_charges() {
+      every line in lines { is_right_line(line, db, month, today) }
+    }
+
+    invariant if db.has_right_charges() {
+      every id: Text {
+        is_listed =
+          stays.get(id) is some(it) and not _rest.has(id) and belongs_in(it, db, month, today)
+        lines.count(line => line.stay_id == id) == if is_listed { 1 } else { 0 }
+      }
+    }
+
+    charge = charge_in(db, stay, month, today) else continue
     (job, machine) = (db.job(stay.job_id).details, db.machine(stay.machine_id).details)
     lines.push(StatementLine {
       stay_id,
@@ -146,9 +169,39 @@ pub fn lines_of(db: State, staff: Staff, month: YearMonth, today: Date) -> List<
   lines
 }
 
+fn charge_in(db: State, stay: Stay, month: YearMonth, today: Date) -> MonthlyCharge? {
+  claim if db.has_right_charges() and stay.is_charged_monthly(db.closed_through) {
+    (result is not none) == belongs_in(stay, db, month, today)
+      and (if result is some(charge) { is_right_charge(charge, stay, db, month, today) })
+  }
+
+  if month.last_day() < stay.period.first_day { return none }
+  charges = stay.monthly_charges(today)
+  spec number = stay.month_number(month)
+  prove if db.has_right_charges() and stay.is_charged_monthly(db.closed_through) {
+    belongs_in(stay, db, month, today) == (0 <= number < charges.size)
+      and (if 0 <= number < charges.size {
+        is_right_charge(charges[number], stay, db, month, today)
+      })
+  } by {
+    belongs_by_its_number(stay, db, month, today)
+  }
+
+  charges.first_where(it => it.month == month)
+}
+
 fn totals_of(month: YearMonth, lines: [StatementLine]) -> Totals {
+  claim result.month == month and are_totals_of(result.jobs, lines)
+
   var jobs = Map<Text, JobTotal>()
-  for line in lines {
+  for at, line in lines {
+    invariant every done in lines[..at] { jobs.has(done.job_id) }
+    invariant every id, job in jobs { job.job_id == id and is_total_of(job, lines[..at]) }
+
+    prove if not jobs.has(line.job_id) {
+      is_total_of(JobTotal { job_id: line.job_id, days: 0, amount: 0 }, lines[..at])
+    }
+
     edit total =
       jobs.get_or_insert(line.job_id, JobTotal { job_id: line.job_id, days: 0, amount: 0 })
     total.days += line.charge.days

@@ -1,6 +1,9 @@
 // What's proved to be true of all the stays at once. None of this is run.
 part of state
 
+// This lets other modules' claims read a stay, though their code can't.
+pub spec fn State.stay_row(self, id: Text) -> Stay? { @stays.row(id) }
+
 spec fn State.charges_add_up(self) -> Bool {
   every id: Text {
     if @stays.row(id) is some(stay) { adds_up(stay, @closed_through) }

@@ -49,7 +49,7 @@ pub JobIndexes is store.Indexes<Text, Job> {
 pub data StayIndexes {
   machine: store.Index<Text>,
   job: store.Index<Text>,
-  last_day: store.Index<Date>,
+  last_day: store.Index<Int>,  // a day number, since a proof can't follow a walk by dates
 }
 
 const end_of_time = Date { year: 9999, month: 12, day: 31 }
@@ -58,7 +58,7 @@ pub StayIndexes is store.Indexes<Text, Stay> {
   fn add_keys(edit self, _id: Text, stay: Stay) {
     @machine.add(stay.machine_id)
     @job.add(stay.job_id)
-    @last_day.add(stay.period.last_day else end_of_time)
+    @last_day.add((stay.period.last_day else end_of_time).day_number())
   }
 }
 
