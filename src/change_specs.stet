@@ -5,10 +5,9 @@ part of state
 
 // A stay is none before it's added, and after it's deleted.
 spec fn harms_no_stay(before: State, after: State, user_id: Str, role: Int) -> Bool {
-  every id: Text {
+  keeps_the_past(before, after) and every id: Text {
     (was, now) = (before.stays.row(id), after.stays.row(id))
-    keeps_closed_days(was, now, after.closed_through)
-      and keeps_the_books(was, now, before.closed_through, after.closed_through)
+    keeps_the_books(was, now, before.closed_through, after.closed_through)
       and (if role == Role.foreman.rank() and was != now {
         before.answers_to(was, user_id)
           and before.answers_to(now, user_id)
@@ -18,6 +17,14 @@ spec fn harms_no_stay(before: State, after: State, user_id: Str, role: Int) -> B
 }
 
 // ## Closed months
+
+// No month is reopened, and no closed day changes, even in a month that this change closes.
+pub spec fn keeps_the_past(before: State, after: State) -> Bool {
+  (if before.closed_through is some(was) { after.closed_through is some(now) and was <= now })
+    and every id: Text {
+      keeps_closed_days(before.stays.row(id), after.stays.row(id), after.closed_through)
+    }
+}
 
 // Where a stay had its machine on one day, at what rates, and whether it was moved on that day.
 spec data DayRecord {
@@ -41,7 +48,7 @@ spec fn record_of(found: Stay?, day: Date) -> DayRecord? {
 }
 
 // Every closed day reads just as it did.
-spec fn keeps_closed_days(was: Stay?, now: Stay?, closed_through: Date?) -> Bool {
+pub spec fn keeps_closed_days(was: Stay?, now: Stay?, closed_through: Date?) -> Bool {
   end = closed_through else return true
   every day: Date {
     if day <= end { record_of(was, day) == record_of(now, day) }
@@ -51,6 +58,16 @@ spec fn keeps_closed_days(was: Stay?, now: Stay?, closed_through: Date?) -> Bool
 pub proof fn the_check_of_moves_is_exact(db: State, was: Stay?, now: Stay?) {
   claim (db.closed_moves(was) == db.closed_moves(now))
     == keeps_closed_days(was, now, db.closed_through)
+}
+
+pub proof fn closed_days_fix_the_stay(was: Stay?, now: Stay?, end: Date) {
+  require keeps_closed_days(was, now, end)
+  claim if was is some(stay) and stay.period.first_day <= end {
+    now is some(kept)
+      and (kept.job_id, kept.rates) == (stay.job_id, stay.rates)
+      and kept.period.first_day == stay.period.first_day
+      and min(kept.period.last_day else end, end) == min(stay.period.last_day else end, end)
+  }
 }
 
 // ## Charges
@@ -70,6 +87,17 @@ pub proof fn the_check_of_charges_is_exact(was: Stay?, now: Stay?, last_close: D
   claim keeps_charges(was, now, closing: none) == keeps_the_books(was, now, last_close, last_close)
   claim if last_close != day {
     keeps_charges(was, now, closing: day) == keeps_the_books(was, now, last_close, day)
+  }
+}
+
+pub spec fn only_adds_charges(before: State, after: State) -> Bool {
+  every id: Text {
+    match (before.stays.row(id), after.stays.row(id)) {
+      (some(was), some(now)) => now == Stay { ..was, charges: now.charges }
+        and was.charges.size <= now.charges.size
+        and now.charges[..was.charges.size] == was.charges
+      (was, now) => was == now
+    }
   }
 }
 

@@ -36,7 +36,10 @@ pub fn State.use_current_rates(edit self, staff: Staff, id: Str) {
 
 // Charges every stay that has days between the last close and `last_day`, and locks those days.
 pub fn State.close_through(edit self, last_day: Date, take closing: Closing) {
-  claim if succeeds { @closed_through == last_day }
+  claim if succeeds {
+    @closed_through == last_day and only_adds_charges(old self, self)
+  }
+
   claim if succeeds and (old self).charges_add_up() { @charges_add_up() }
   claim if succeeds and (old self).has_right_charges() and (old self).is_next_close(last_day) {
     @has_right_charges()

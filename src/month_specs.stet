@@ -17,8 +17,11 @@ spec fn belongs_in(stay: Stay, db: State, month: YearMonth, today: Date) -> Bool
 
 spec fn is_right_line(line: StatementLine, db: State, month: YearMonth, today: Date) -> Bool {
   stay = db.stay_row(line.stay_id) else return false
+  job = db.jobs.row(stay.job_id)?.details else return false
+  machine = db.machines.row(stay.machine_id)?.details else return false
   belongs_in(stay, db, month, today)
-    and line.job_id == stay.job_id
+    and (line.job_id, line.job_number, line.job_name) == (stay.job_id, job.number, job.name)
+    and (line.tag, line.machine_name, line.period) == (machine.tag, machine.name, stay.period)
     and is_right_charge(line.charge, stay, db, month, today)
 }
 
@@ -49,6 +52,93 @@ spec fn is_total_of(job: JobTotal, lines: [StatementLine]) -> Bool {
   job.days == lines.sum(line => if line.job_id == job.job_id { line.charge.days } else { 0 })
     and job.amount.units
       == lines.sum(line => if line.job_id == job.job_id { line.charge.amount.units } else { 0 })
+}
+
+// Each line has become its stay's charge for the month, and no other stay has changed.
+spec fn saves_just(lines: [StatementLine], before: State, after: State, month: YearMonth) -> Bool {
+  (every line in lines { was_saved(line, before, after, month) }) and every id: Text {
+    if lines.count(line => line.stay_id == id) == 0 { after.stay_row(id) == before.stay_row(id) }
+  }
+}
+
+spec fn was_saved(line: StatementLine, before: State, after: State, month: YearMonth) -> Bool {
+  was = before.stay_row(line.stay_id) else return false
+  now = after.stay_row(line.stay_id) else return false
+  now.charges == was.charges + [Charge { through: month.last_day(), amount: line.charge.amount }]
+}
+
+// A closed month's statement has the same stays, jobs and figures after any change, and on any day.
+// The rules prove `keeps_the_past` of every change.
+pub proof fn a_closed_statement_never_changes(
+  before: State,
+  after: State,
+  month: YearMonth,
+  lines: [StatementLine],
+  today: Date,
+  later_lines: [StatementLine],
+  later_day: Date,
+) {
+  require before.is_closed(month.last_day()) and state.keeps_the_past(before, after)
+  require is_statement_of(lines, before, month, today)
+  require is_statement_of(later_lines, after, month, later_day)
+
+  claim every line in lines { is_among(line, later_lines) } by {
+    line_is_in_both(before, after, month, line, today, later_lines, later_day)
+  }
+
+  claim every line in later_lines { is_among(line, lines) } by {
+    line_is_in_both(after, before, month, line, later_day, lines, today)
+  }
+}
+
+spec fn is_among(line: StatementLine, lines: [StatementLine]) -> Bool {
+  any other in lines {
+    (other.stay_id, other.job_id, other.charge) == (line.stay_id, line.job_id, line.charge)
+  }
+}
+
+// ## Steps toward those claims
+
+proof fn line_is_in_both(
+  db: State,
+  other_db: State,
+  month: YearMonth,
+  line: StatementLine,
+  today: Date,
+  other_lines: [StatementLine],
+  other_day: Date,
+) {
+  spec (id, end) = (line.stay_id, month.last_day())
+
+  require db.is_closed(end) and other_db.is_closed(end)
+  require state.keeps_closed_days(db.stay_row(id), other_db.stay_row(id), end)
+  require is_right_line(line, db, month, today)
+  require is_statement_of(other_lines, other_db, month, other_day)
+
+  claim is_among(line, other_lines)
+
+  state.closed_days_fix_the_stay(db.stay_row(id), other_db.stay_row(id), end)
+  prove other_db.stay_row(id) is some(stay) and belongs_in(stay, other_db, month, other_day)
+  prove other_lines.count(other => other.stay_id == id) == 1
+  prove other_lines.first_where(other => other.stay_id == id) is some(other)
+    and other.charge == line.charge
+    and other.job_id == line.job_id
+}
+
+proof fn a_close_saves_its_statement(
+  lines: [StatementLine],
+  before: State,
+  after: State,
+  month: YearMonth,
+  today: Date,
+) {
+  require before.has_right_charges() and after.has_right_charges()
+  require before.is_next_close(month.last_day()) and after.closed_through == month.last_day()
+  require state.only_adds_charges(before, after)
+  require month.last_day() < today and is_statement_of(lines, before, month, today)
+  claim saves_just(lines, before, after, month)
+
+  prove every line in lines { was_saved(line, before, after, month) }
 }
 
 // Which of a stay's months a statement has to show, and which of those have been charged.

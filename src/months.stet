@@ -9,7 +9,7 @@ import ../share/rates { Money }
 import ./account
 import ./dates
 import ./state { Closing, State }
-import ./stay { MonthlyCharge, Stay, ends_a_month }
+import ./stay { Charge, MonthlyCharge, Stay, ends_a_month }
 
 // A month that has ended is `waiting` while an earlier one is still open.
 pub type MonthStatus = running | waiting | ready | closed
@@ -98,6 +98,13 @@ export mutation close(
   claim if succeeds { db.closed_through == seen.value.month.last_day() }
   claim if succeeds { seen.value.month.last_day() < dates.today(zone, tx.now) }
 
+  // It saves just what the statement shows, and that has the totals which the accountant saw.
+  claim if succeeds and (old db).has_right_charges() {
+    if lines_of(old db, staff, seen.value.month, dates.today(zone, tx.now)) returns shown {
+      are_totals_of(seen.value.jobs, shown) and saves_just(shown, old db, db, seen.value.month)
+    }
+  }
+
   (month, today) = (seen.value.month, dates.today(zone, tx.now))
   (name, first_open) = (dates.month_in_words(month), first_open_month(db, staff, today))
   match status_of(db, month, first_open, today) {
@@ -107,11 +114,15 @@ export mutation close(
     :ready => {}
   }
 
+  lines = lines_of(db, staff, month, today)
   seen.check_unchanged(
-    totals_of(month, lines_of(db, staff, month, today)),
+    totals_of(month, lines),
     message: "{name}'s charges have changed since you saw them. Check them, and close it again.",
   )
   db.close_through(month.last_day(), Closing { user_id: staff.id, at: tx.now })
+  prove if (old db).has_right_charges() { saves_just(lines, old db, db, month) } by {
+    a_close_saves_its_statement(lines, old db, db, month, today)
+  }
 }
 
 // Until a month has been closed, the books begin with the earliest stay.
