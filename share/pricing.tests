@@ -18,7 +18,7 @@ test "a rate that's no bargain is never used" {
 }
 
 // The price of each length of stay, found by trying all three ways to pay for its last days.
-fn prices_by_search(rates: Rates, longest: Int) -> List<Money> {
+pub fn prices_by_search(rates: Rates, longest: Int) -> List<Money> {
   var prices: List<Money> = [0]
   for days in 1..=longest {
     by_day = prices[days - 1] + rates.day

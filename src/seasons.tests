@@ -1,0 +1,368 @@
+// A few months of random work on the real server, with two machines and two jobs. Each call has to
+// be accepted just when the wall calendar allows it, and the two have to agree after every step.
+import calls { CallError, Edit, Seen }
+import random { Rng }
+import time { Date, YearMonth }
+import server/scenarios { TestClient, kill, start, wait }
+import ../share/period { Period }
+import ../share/rates { Money, Rates }
+import ../share/records { MachineDetails }
+import ./account { signed_in }
+import ./calendar
+import ./company { set_up }
+import ./jobs
+import ./log { Event }
+import ./machines
+import ./main { play }
+import ./months { MonthStatus }
+import ./moves { StayDates }
+import ./stay { MonthlyCharge }
+import ./stays
+import ./wall { Bill, Entry, Wall, month_of, month_starts }
+
+with scenarios
+
+type Step =
+  | take_machine
+  | release
+  | correct
+  | delete
+  | set_rates
+  | reprice
+  | retire
+  | finish
+  | close
+  | pass_days
+  | crash
+
+// A step that's listed more often is drawn more often.
+const deck: List<Step> = Step.all.list()
+  + [:take_machine, :take_machine, :take_machine, :release, :correct, :correct, :pass_days]
+
+test "the server agrees with a wall calendar" (seed: u32) {
+  set_time_limit(5m)
+  play(() => { _ = play_season(seed, step_count: 60) })
+}
+
+// This keeps the drawing honest: it fails if some kind of step stops getting through.
+test "a long season has each kind of call both accepted and refused" {
+  set_time_limit(5m)
+  play(() => {
+    outcomes = play_season(1, step_count: 250)
+    for step in Step.all {
+      expect outcomes.has((step, true))
+      expect outcomes.has((step, false)) or step is :set_rates | :pass_days | :crash
+    }
+  })
+}
+
+// Person 0 is job 0's foreman, and person 1 is job 1's.
+const names: List<Text> = ["ann", "bo", "cleo"]
+const accountant = 2
+
+type Season {
+  rng: Rng,
+  wall: Wall,
+  people: List<TestClient>,
+  job_ids: List<Text>,
+  machine_ids: List<Text>,
+  logs: List<List<(Text, Event)>> = [[], []],  // by job, with who did what
+}
+
+// Returns each step, and whether it was accepted.
+fn play_season(seed: Int, step_count: Int) -> List<(Step, Bool)> {
+  co = set_up()
+  fleet = co.cleo.send(Server.machines.list()).machines
+  var season = Season {
+    rng: random.new(seed),
+    wall: Wall { today: month_starts[2], rates: fleet.map(it => it.details.rates) },
+    people: [co.ann, co.bo, co.cleo],
+    job_ids: [co.school, co.bridge],
+    machine_ids: fleet.map(it => it.id),
+  }
+
+  var outcomes = List<(Step, Bool)>()
+  for _ in 0..step_count {
+    step = deck[season.rng.below(deck.size)]
+    is_accepted = season.try_step(step) else continue
+    outcomes.push((step, is_accepted))
+    for job in 0..2 { season.compare_job(job) }
+    season.compare_months()
+    month = season.any_month()
+    season.compare_month(month)
+  }
+
+  for month in 0..=month_of(season.wall.today) { season.compare_month(month) }
+  outcomes
+}
+
+// ## The steps
+
+// Returns whether the step was accepted, or none if there's no stay to try it on.
+fn Season.try_step(edit self, step: Step) -> Bool? {
+  match step {
+    :take_machine => @take_machine()
+    :release => @release(try @any_entry())
+    :correct => @correct(try @any_entry())
+    :delete => @delete(try @any_entry())
+    :set_rates => @set_rates()
+    :reprice => @reprice(try @any_entry())
+    :retire => @retire()
+    :finish => @finish()
+    :close => @close()
+    :pass_days => @pass_days()
+    :crash => {
+      kill()
+      start([])
+      true
+    }
+  }
+}
+
+fn Season.take_machine(edit self) -> Bool {
+  (job, machine, first) = (@rng.below(2), @rng.below(2), @any_day())
+  last = @any_last_day(first)
+  var entry = Entry { id: "", job, machine, first, last, rates: @wall.rates[machine] }
+  who = @any_person(job)
+  call = Server.moves.take_machine(@job_ids[job], @machine_ids[machine], period_of(entry))
+  is_accepted = accepts(() => { entry.id = @people[who].send(call) })
+  expect is_accepted == (may_record(who, job) and @wall.allows(none, entry))
+  if not is_accepted { return false }
+  @logs[job].push((names[who], :took(period_of(entry))))
+  @wall.entries.push(entry)
+  true
+}
+
+fn Season.release(edit self, at: Int) -> Bool {
+  was = copy @wall.entries[at]
+  (who, last) = (@any_person(was.job), @any_day())
+  wanted = Entry { ..was, last }
+  is_accepted = accepts(() => @people[who].send(Server.moves.release(seen(was), on(last))))
+  expect is_accepted
+    == (may_record(who, was.job) and was.last is none and @wall.allows(was, wanted))
+  if not is_accepted { return false }
+  @logs[was.job].push((names[who], :released(on(last))))
+  @wall.entries[at] = wanted
+  true
+}
+
+fn Season.correct(edit self, at: Int) -> Bool {
+  was = copy @wall.entries[at]
+  who = @any_person(was.job)
+  first = if @rng.below(2) == 0 { was.first } else { @any_day() }
+  wanted = Entry { ..was, first, last: @any_last_day(first) }
+  call = Server.moves.correct(was.id, Edit.of(period_of(was), period_of(wanted)))
+  is_accepted = accepts(() => { _ = @people[who].send(call) })
+  expect is_accepted == (may_record(who, was.job) and @wall.allows(was, wanted))
+  if not is_accepted { return false }
+  if wanted.last is some(last) and was.last is none and first == was.first {
+    @logs[was.job].push((names[who], :released(on(last))))
+  } else if wanted != was {
+    @logs[was.job].push((names[who], :corrected(period_of(was), period_of(wanted))))
+  }
+
+  @wall.entries[at] = wanted
+  true
+}
+
+fn Season.delete(edit self, at: Int) -> Bool {
+  was = copy @wall.entries[at]
+  who = @any_person(was.job)
+  is_accepted = accepts(() => @people[who].send(Server.moves.delete(seen(was))))
+  expect is_accepted == (may_record(who, was.job) and @wall.allows(was, none))
+  if not is_accepted { return false }
+  @logs[was.job].push((names[who], :deleted(period_of(was))))
+  @wall.entries.remove(at)
+  true
+}
+
+fn Season.set_rates(edit self) -> Bool {
+  machine = @rng.below(2)
+  day = Money.units(1 + @rng.below(10_000))
+  week = day + Money.units(@rng.below(day.units * 8))
+  rates = Rates { day, week, month: week + Money.units(@rng.below(week.units * 4)) }
+  was = @people[accountant].send(Server.machines.list()).machines[machine].details
+  change = Edit.of(was, MachineDetails { ..was, rates })
+  _ = @people[accountant].send(Server.machines.update(@machine_ids[machine], change))
+  @wall.rates[machine] = rates
+  true
+}
+
+fn Season.reprice(edit self, at: Int) -> Bool {
+  was = copy @wall.entries[at]
+  (who, rates) = (@any_person(accountant), @wall.rates[was.machine])
+  is_accepted = accepts(() => @people[who].send(Server.moves.reprice(was.id, Seen.of(rates))))
+  expect is_accepted == (who == accountant and not @wall.is_closed(was.first))
+  if not is_accepted { return false }
+  if rates != was.rates { @logs[was.job].push((names[who], :repriced(rates))) }
+  @wall.entries[at].rates = rates
+  true
+}
+
+// This and `finish` first undo what they did before, so that there's usually work going on.
+fn Season.retire(edit self) -> Bool {
+  machine = @wall.is_retired.find(true) else @rng.below(2)
+  wanted = not @wall.is_retired[machine]
+  call = Server.machines.set_retired(@machine_ids[machine], wanted)
+  is_accepted = accepts(() => @people[accountant].send(call))
+  expect is_accepted != @wall.entries.any(it => it.machine == machine and it.last is none)
+  if is_accepted { @wall.is_retired[machine] = wanted }
+  is_accepted
+}
+
+fn Season.finish(edit self) -> Bool {
+  job = @wall.is_finished.find(true) else @rng.below(2)
+  wanted = not @wall.is_finished[job]
+  call = Server.jobs.set_finished(@job_ids[job], wanted)
+  is_accepted = accepts(() => @people[accountant].send(call))
+  expect is_accepted != @wall.entries.any(it => it.job == job and it.last is none)
+  if is_accepted { @wall.is_finished[job] = wanted }
+  is_accepted
+}
+
+fn Season.close(edit self) -> Bool {
+  (who, drawn) = (@any_person(accountant), @any_month())
+  month = if @rng.below(2) == 0 { @wall.month_to_close() else drawn } else { drawn }
+  totals = @people[accountant].send(Server.months.statement(named(month))).totals
+  is_accepted = accepts(() => @people[who].send(Server.months.close(Seen.of(totals))))
+  expect is_accepted == (who == accountant and @wall.month_to_close() == month)
+  if is_accepted { @wall.months_closed = month + 1 }
+  is_accepted
+}
+
+fn Season.pass_days(edit self) -> Bool {
+  // It stops on each month's last day, which is when a close would be just too early.
+  days = min(1 + @rng.below(12), month_starts[month_of(@wall.today + 1) + 1] - 1 - @wall.today)
+  if month_of(@wall.today + days) == 11 { return true }  // The wall only has room for 2027.
+  wait(24h * days, jumps: 1)
+  @wall.today += days
+  @people = names.map(name => signed_in(name))  // A session only lasts for 30 days.
+  true
+}
+
+// A refusal has to come from the mutation, and not from a broken rule or a panic.
+fn accepts(call: fn() fails CallError) -> Bool {
+  call() catch e {
+    expect e.kind is :invalid | :forbidden
+    return false
+  }
+
+  true
+}
+
+fn may_record(who: Int, job: Int) -> Bool { who == job or who == accountant }
+
+// ## Drawing
+
+// Half of these are on or beside a day at which some rule changes its answer.
+fn Season.any_day(edit self) -> Int {
+  if @rng.below(2) == 0 { return max(0, @wall.today + 2 - @rng.below(60)) }
+  var edges: List<Int> = [@wall.today, @wall.today + 1, month_starts[@wall.months_closed]]
+  if @wall.entries.last() is some(entry) { edges += [entry.first, entry.last else @wall.today] }
+  max(0, edges[@rng.below(edges.size)] + @rng.below(3) - 1)
+}
+
+fn Season.any_last_day(edit self, first: Int) -> Int? {
+  match @rng.below(3) {
+    0 => none
+    1 => first + @rng.below(5)
+    else => max(first, @any_day())
+  }
+}
+
+fn Season.any_month(edit self) -> Int { @rng.below(month_of(@wall.today) + 1) }
+
+fn Season.any_person(edit self, usual: Int) -> Int {
+  if @rng.below(3) == 0 { @rng.below(names.size) } else { usual }
+}
+
+// Returns a position on the wall. Half the time it's the newest stay that's still going.
+fn Season.any_entry(edit self) -> Int? {
+  if @wall.entries.is_empty() { return none }
+  drawn = @rng.below(@wall.entries.size)
+  if @rng.below(2) == 0 { return drawn }
+  @wall.entries.find_last_where(it => it.last is none) else drawn
+}
+
+// ## Comparing
+
+fn Season.compare_job(self, job: Int) {
+  (foreman, entries) = (@people[job], @wall.entries.filter(it => it.job == job))
+  shown = foreman.send(Server.stays.of_job(@job_ids[job]))
+  expect shown.map(it => (it.stay.id, it.stay.machine_id, it.stay.period, it.stay.rates))
+    == entries.map(it => (it.id, @machine_ids[it.machine], period_of(it), it.rates))
+  expect shown.flat_map(it => it.charges.map(charge => bill_of(it.stay.id, charge)))
+    == entries.flat_map(it => @wall.bills_for(it))
+
+  held = foreman.send(Server.stays.on_site()).sites.flat_map(site => site.stays.map(it => it.id))
+  expect held.sorted() == entries.filter(it => it.last is none).map(it => it.id)
+
+  newest = foreman.send(Server.log.newest(@job_ids[job], none)).entries
+  expect newest.map(it => (it.person, it.event))
+    == @logs[job].reversed()[..min(30, @logs[job].size)]
+}
+
+fn Season.compare_months(self) {
+  listed = @people[accountant].send(Server.months.list())
+  expect listed.size == month_of(@wall.today) - @wall.first_month() + 1
+  bills = @wall.entries.flat_map(it => @wall.bills_for(it))
+  for i, summary in listed {
+    month = @wall.first_month() + i
+    expect summary.month == named(month) and summary.status == @status_of(month)
+    expect (summary.days, summary.amount) == total(bills.filter(it => it.month == month))
+  }
+}
+
+fn Season.compare_month(self, month: Int) {
+  statement = @people[accountant].send(Server.months.statement(named(month)))
+  expect statement.status == @status_of(month)
+  for job, job_id in @job_ids {
+    entries = @wall.entries.filter(it => it.job == job)
+    bills = entries.flat_map(it => @wall.bills_for(it)).filter(it => it.month == month)
+    lines = statement.lines.filter(it => it.job_id == job_id).sorted_by(it => it.stay_id[..])
+    expect lines.map(it => bill_of(it.stay_id, it.charge)) == bills
+    found = statement.totals.jobs.first_where(it => it.job_id == job_id)
+    expect (found?.days else 0, found?.amount else 0) == total(bills)
+  }
+
+  lanes = @people[0].send(Server.calendar.of_month(named(month))).lanes
+  for machine, machine_id in @machine_ids {
+    entries = @wall.entries.filter(it => {
+      it.machine == machine
+        and month_of(it.first) <= month <= month_of(it.last else @wall.today + 31)
+    })
+
+    bookings = lanes.filter(it => it.machine_id == machine_id).flat_map(it => it.bookings)
+    expect bookings.map(it => it.period) == entries.sorted_by(it => it.first).map(period_of)
+  }
+}
+
+fn Season.status_of(self, month: Int) -> MonthStatus {
+  if month < @wall.months_closed { return :closed }
+  if @wall.month_to_close() == month { return :ready }
+  if month == month_of(@wall.today) { :running } else { :waiting }
+}
+
+fn total(bills: [Bill]) -> (Int, Money) { (bills.sum(it => it.days), bills.sum(it => it.amount)) }
+
+// ## From the wall's terms to the server's, and back
+
+fn on(day: Int) -> Date {
+  month = month_of(day)
+  Date { year: 2027, month: month + 1, day: day - month_starts[month] + 1 }
+}
+
+fn named(month: Int) -> YearMonth { YearMonth { year: 2027, month: month + 1 } }
+
+fn period_of(entry: Entry) -> Period {
+  Period { first_day: on(entry.first), last_day: entry.last.map(on) }
+}
+
+fn seen(entry: Entry) -> Seen<StayDates> {
+  Seen.of(StayDates { id: entry.id, period: period_of(entry) })
+}
+
+fn bill_of(stay_id: Text, charge: MonthlyCharge) -> Bill {
+  MonthlyCharge { month, days, amount, is_closed, .. } = charge
+  Bill { stay_id, month: named(0).months_until(month), days, amount, is_closed }
+}
