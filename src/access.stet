@@ -51,15 +51,25 @@ pub fn State.own_jobs(self, user: User) -> List<(Text, Job)> {
 }
 
 pub fn State.own_stay(self, user: User, id: Str) -> Stay {
+  claim if succeeds { @stays.row(id) == result and @may_see(user, result) }
+
   stay = @stays.get(id) else fail no_such_stay()
   _ = @own_job(user, stay.job_id)
   stay
+}
+
+spec fn State.may_see(self, user: User, stay: Stay) -> Bool {
+  if user.role == Role.foreman.rank() { @answers_to(stay, user.id) }
 }
 
 fn no_such_stay() -> calls.CallError { calls.not_found("That stay has been deleted.") }
 
 // A job's stays, with their ids.
 pub fn State.own_stays(self, user: User, job_id: Str) -> List<(Text, Stay)> {
+  claim if succeeds {
+    every row in result { row.1.job_id == job_id and @may_see(user, row.1) }
+  }
+
   _ = @own_job(user, job_id)
   @stays.all_with_key(it => it.job, job_id).to_list()
 }

@@ -5,7 +5,7 @@ import server/two_worlds
 import ../share/period { Period, feb }
 import ../share/records { JobDetails, MachineDetails }
 import ./account { joined, signed_in }
-import ./company { record, set_up }
+import ./company { close_month, record, set_up }
 import ./jobs
 import ./machines { generator }
 import ./main { play }
@@ -58,6 +58,14 @@ test "a foreman can't tell which of another job's stays was repriced" with scena
       () => co.cleo.post_call(Server.moves.reprice(one.id, Seen.of(dearer.rates))),
       () => co.cleo.post_call(Server.moves.reprice(other.id, Seen.of(dearer.rates))),
     )
+
+    // Each of these refusals describes one of those stays, and the test can't make up such dates.
+    for day in [feb(2), feb(28)] {
+      expect record(co.bo, co.bridge, co.generator, day, day) fails e
+        and e.message.contains("School")
+    }
+
+    close_month(co.cleo, feb(1))  // so that the saved charges differ too
   })
 }
 

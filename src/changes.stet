@@ -10,9 +10,12 @@ pub fn State.add_stay(edit self, id: Str, machine_id: Str, job_id: Str, period: 
 }
 
 pub fn State.set_period(edit self, user: User, id: Str, period: Period) {
+  claim if succeeds and (old self).has_right_charges() { @has_right_charges() }
+
   var stay = @own_stay(user, id)
   @check_can_move(stay.period.first_day, period.first_day, field: "first_day")
   @check_can_move(stay.period.last_day, period.last_day, field: "last_day")
+  proof open_days_leave_charges_right(stay, period, @closed_through)
   stay.period = period
   if period.last_day is none { @check_both_in_use(stay) }
   @check_machine_is_free(id, stay)

@@ -22,7 +22,7 @@ import ../share/records { JobDetails, MachineDetails, Name }
 import ./dates
 import ./log { Event, event_between }
 import ./roles { Role }
-import ./stay { Stay, ends_a_month }
+import ./stay { Stay, ends_a_month, open_days_leave_charges_right }
 
 pub type UserName = Name
 

@@ -81,3 +81,18 @@ proof fn charges_come_to_the_price(stay: Stay, count: Int, next: YearMonth) {
     charges_come_to_the_price(stay, count - 1, stay.charges[count - 1].through.year_month())
   }
 }
+
+// Moving a stay's last day among the open days doesn't change what the closed months were due.
+pub proof fn open_days_leave_charges_right(stay: Stay, period: Period, closed_through: Date?) {
+  claim if closed_through is some(day) and ends_a_month(day) and stay.is_charged_monthly(day) {
+    if period.first_day == stay.period.first_day
+        and goes_past(period, day)
+        and goes_past(stay.period, day) {
+      Stay { ..stay, period }.is_charged_monthly(day)
+    }
+  }
+}
+
+spec fn goes_past(period: Period, day: Date) -> Bool {
+  if period.last_day is some(last) { day < last }
+}

@@ -1,7 +1,8 @@
 // A wall calendar, on which each machine has one square for each day. It's written from SPEC.md and
 // NOTES.md, and shares none of the server's sums on days or money. seasons.tests compares the two.
 //
-// Days are counted from January 1, 2027, and months from that January. Jobs and machines are 0 or 1.
+// Days are counted from January 1, 2027, and months from that January. Jobs and machines are 0
+// or 1.
 import ../share/pricing { prices_by_search }
 import ../share/rates { Money, Rates }
 
