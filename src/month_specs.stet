@@ -140,16 +140,3 @@ proof fn a_close_saves_its_statement(
 
   prove every line in lines { was_saved(line, before, after, month) }
 }
-
-// Which of a stay's months a statement has to show, and which of those have been charged.
-proof fn belongs_by_its_number(stay: Stay, db: State, month: YearMonth, today: Date) {
-  require stay.is_charged_monthly(db.closed_through)
-  require if db.closed_through is some(day) { ends_a_month(day) }
-
-  spec number = stay.month_number(month)
-  claim belongs_in(stay, db, month, today)
-    == (0 <= number < max(stay.charges.size, stay.months_through(today)))
-  claim if belongs_in(stay, db, month, today) {
-    db.is_closed(month.last_day()) == (number < stay.charges.size)
-  }
-}

@@ -9,7 +9,7 @@ import ../share/rates { Money }
 import ./account
 import ./dates
 import ./state { Closing, State }
-import ./stay { Charge, MonthlyCharge, Stay, ends_a_month }
+import ./stay { Charge, MonthlyCharge, Stay }
 
 // A month that has ended is `waiting` while an earlier one is still open.
 pub type MonthStatus = running | waiting | ready | closed
@@ -194,8 +194,6 @@ fn charge_in(db: State, stay: Stay, month: YearMonth, today: Date) -> MonthlyCha
       and (if 0 <= number < charges.size {
         is_right_charge(charges[number], stay, db, month, today)
       })
-  } by {
-    belongs_by_its_number(stay, db, month, today)
   }
 
   charges.first_where(it => it.month == month)

@@ -107,7 +107,6 @@ fn Stay.with_open_months_charged(self, today: Date) -> Stay {
   if end < @period.first_day { return stay }
   first_month = @period.first_day.year_month()
   for number in @charges.size..first_month.months_until(end.year_month()) + 1 {
-    invariant identical(stay, Stay { ..self, charges: stay.charges })
     invariant stay.charges.size == number and stay.charges[..@charges.size] == @charges
     invariant if number > @charges.size {
       stay.charges.sum(charge => charge.amount) == @price_through(stay.charges[number - 1].through)
