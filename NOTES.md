@@ -13,12 +13,14 @@ Each has the answer that the program gives today.
 ## Rules that must always hold
 1. A machine is charged to only one job on any day.
 2. A stay's price is that of the cheapest mix of days, weeks and months that covers it.
-3. A stay's charges add up to its price for all of its days in closed months. Each month charges the price so far, less what earlier months charged.
+3. A stay's charges add up to its price for all of its days in closed months. Each closed month that it has days in charges it once: the price so far, less what earlier months charged.
 4. Once a month is closed, nobody can add, change or delete a move within it. A move is a taking or a release.
 5. A charge is never changed or removed, and a closed month is never reopened.
 6. Only an accountant sets rates, manages machines and jobs, and closes a month.
 7. Only a job's own foremen, or an accountant, record its moves.
 8. The log of moves is never rewritten.
+9. A month's statement has every stay with days in it. A close saves just those charges, and the statement keeps its figures from then on.
+10. What a foreman is told about another week, and about the days already paid for, is what the job would be charged at the stay's rates.
 
 Who may see and do what:
 
@@ -34,7 +36,7 @@ Who may see and do what:
 - A move can't be dated more than 366 days back, which catches a mistyped year.
 - Months are closed in order, each only after it has ended. The first is the month of the earliest stay, and closing it closes all that came before.
 - A stay that's on the wrong job or machine is deleted and recorded again.
-- A month isn't closed if any job's days or total in it have changed since the accountant saw them.
+- A month isn't closed if any job's days or total in it have changed since the accountant saw them. A change that leaves both the same, such as swapping a stay to a machine with the same rates, doesn't stop it.
 - A closed statement shows the present names of its jobs and machines, and each stay's last day as it's now known.
 - A rate is from 0.01 to 1,000,000. A week costs at least as much as a day, and a month at least as much as a week.
 - Of two mixes with the same price, the one that covers more days is used.

@@ -15,26 +15,47 @@ Sign in at http://127.0.0.1:8081, and the first screen says what to set up. Ever
 
 ## What's proved
 
-For all rates and every length of stay (share/pricing_proofs.stet and share/outlook.stet):
+**Prices,** for all rates and every length of stay (share/pricing_proofs.stet, share/period.stet and share/outlook.stet):
+- Each calendar day of a stay is counted once, including the first and the last.
 - The chosen mix covers the stay, and no mix that covers it costs less.
 - Releasing a machine sooner never costs more.
 - The days that are called paid for are exactly those that add nothing to the price.
+- Another week, and each of its days, is quoted at just what it would add. That's never a refund, and never more than the weekly or daily rate.
 
-For every change that the server can save (src/rules.stet and src/specs.stet). These are also checked before each save.
+**Every change that the server can save** (src/rules.stet, with src/specs.stet and src/change_specs.stet). These are also checked before each save:
 - No two stays of a machine share a day.
-- A stay's charges add up to the cheapest price for its days in closed months. Counting those days is only tested.
-- No move in a closed month is added, changed or deleted. No charge or log entry is changed, and no month is reopened.
-- Only an accountant or an admin changes machines, rates or jobs, or closes a month. A foreman changes only their own jobs' stays.
+- A stay's charges add up to the cheapest price for its days in closed months.
+- No move in a closed month is added, changed or deleted, and on each closed day a stay keeps its job, machine and rates. No charge or log entry is changed or removed, and no month is reopened.
+- Only an accountant or an admin changes machines, rates or jobs, or closes a month. A foreman changes only their own jobs' stays, and can't choose their rates.
 
-The proofs take Stet's store and sign-in on trust.
+These two aren't checked again:
+- A stay has one charge for each closed month that it has days in, and no others. Each is the price at the end of that month, less the price at the end of the one before.
+- Months are closed whole and in order, and the first close skips no month that has a stay.
 
-## What's only tested
+**Statements** (src/months.stet and src/stay.stet, with src/month_specs.stet and src/stay_specs.stet):
+- A statement has one line for each stay with days in its month, and no others. Each line has its stay's job and machine, and the figures that its days and rates give. An open month stops at today. A job's total is the sum of its lines.
+- A month is only closed after its last day. The close saves just the charges on its statement at that moment, and each job's days and total are the ones that the accountant saw.
+- A closed statement keeps its stays, their jobs and their figures, whatever is done later. Names and last days are shown as they're now known.
 
-That a valid move is accepted, and logged; that months close in order, and only after they've ended; the limits on dates; retiring a machine and finishing a job; the figures for open months; who can see what; and everything on the screens and in the spreadsheet. Rates and dates are open to every foreman, so one could work out roughly what another job pays.
+**Where the proofs stop:**
+- They take Stet's store, sign-in and dates on trust, and don't cover finding today's date in the company's time zone.
+- They say nothing of a call that's refused or panics, so they don't show that a valid one is accepted.
+- They end at the server's replies and the functions in share/. What a screen passes to those, and then draws, is only tested.
+- They start from an empty store. If another release saved the data, a start checks that no day is shared and that charges add up. It doesn't check that each charge is in the right month, which the proofs about statements rely on.
+
+## What's only checked or tested
+
+Two rules are checked before each save, and not proved: that no stay is still going on a retired machine or a finished job, and that only an accountant sets someone else's name.
+
+src/seasons.tests plays months of random takings, releases, corrections, deletions, new rates, closes and crashes on the real server, with two machines and two jobs. After each step it compares the server with the wall calendar in src/wall.tests. That tests that a valid move or close is accepted, that a move is saved as it was asked for and logged, retiring and finishing, the list of months, a job's list of stays, and the calendar.
+
+Examples test the 366-day limit, time zones, people who act at the same time, and everything on the screens and in the spreadsheet.
+
+Who can see what is tested in src/access.tests, which includes that no reply or refusal to a foreman changes when another job's stay is repriced. Only the two functions that fetch whole stays for a foreman are proved to give just their own jobs'. Rates and dates are open to every foreman, so one could work out roughly what another job pays.
 
 ## The code
 
-Start with share/pricing.stet and src/stay.stet, which work out the charges. src/state.stet has the saved data, src/changes.stet the ways that stays change, and src/access.stet who may see them. The other files in src/ are what the screens in site/src/ call. Run `stet accept` after changing a saved type. Amounts are shown in the currency that share/rates.stet names.
+Start with share/pricing.stet and src/stay.stet, which work out the charges. src/state.stet has the saved data, src/changes.stet the ways that stays change, and src/access.stet who may see them. The files named for specs and proofs are never run. The other files in src/ are what the screens in site/src/ call. Run `stet accept` after changing a saved type. Amounts are shown in the currency that share/rates.stet names.
 
 The page uses Stet's look, data tables, dialogs, menus, tabs, toasts, tooltips and combobox. The calendar isn't an extra/data_table, since its bars span columns. The machine picker has the combobox's list under a search field of its own, since the page warns of unsaved typing when a whole `Combobox` is removed.
 
