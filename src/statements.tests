@@ -1,8 +1,8 @@
 // The accountant's screens.
-import calls { Seen }
+import calls { Edit, Seen }
 import test_tabs { css }
 import server/scenarios { wait }
-import ../share/period { feb, jan }
+import ../share/period { Period, feb, jan }
 import ./company { Company, close_month, record, set_up }
 import ./main { play }
 import ./moves
@@ -66,6 +66,25 @@ test "a month isn't closed on figures that changed while the accountant was bein
     expect tab.has_text(css("body"), "changed since") and tab.is_visible("Ready to close.")
     tab.click("Close the month")
     expect tab.is_visible("Close February 2027 at $200.00?")
+  })
+}
+
+test "a month isn't closed if a release in it was undone while the accountant was being asked" {
+  play(() => {
+    co = set_up()
+    stay = record(co.ann, co.school, co.generator, feb(26), feb(28))
+    tab = co.cleo.open_tab("/months/2027-02")
+    tab.click("Close the month")
+    expect not tab.has_text(css("dialog"), "nobody has released")
+
+    // February has the same days and total either way.
+    undo = Edit.of(stay.period, Period { first_day: feb(26) })
+    _ = co.ann.send(Server.moves.correct(stay.id, undo))
+    wait(5s)
+    tab.click("Close it")
+    expect tab.has_text(css("body"), "changed since") and tab.is_visible("Ready to close.")
+    tab.click("Close the month")
+    expect tab.has_text(css("dialog"), "1 machine that nobody has released")
   })
 }
 
