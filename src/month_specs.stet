@@ -67,6 +67,33 @@ spec fn was_saved(line: StatementLine, before: State, after: State, month: YearM
   now.charges == was.charges + [Charge { through: month.last_day(), amount: line.charge.amount }]
 }
 
+// Two statements that a close can't tell apart have the same stays, with the same moves in the
+// month and the same charges. So it locks nothing that the accountant didn't see.
+pub proof fn a_close_notices_any_change(
+  month: YearMonth,
+  seen_lines: [StatementLine],
+  lines: [StatementLine],
+) {
+  claim if totals_of(month, seen_lines) returns seen and totals_of(month, lines) returns current {
+    if seen == current {
+      (every line in lines { has_match(line, seen_lines, month) })
+        and every line in seen_lines { has_match(line, lines, month) }
+    }
+  }
+}
+
+spec fn has_match(line: StatementLine, lines: [StatementLine], month: YearMonth) -> Bool {
+  any other in lines {
+    (other.stay_id, other.charge.amount) == (line.stay_id, line.charge.amount)
+      and other.period.first_day == line.period.first_day
+      and every day: Date {
+        if day <= month.last_day() {
+          (other.period.last_day == day) == (line.period.last_day == day)
+        }
+      }
+  }
+}
+
 // A closed month's statement has the same stays, jobs and figures after any change, and on any day.
 // The rules prove `keeps_the_past` of every change.
 pub proof fn a_closed_statement_never_changes(

@@ -1,7 +1,10 @@
+import calls { Edit }
 import tasks
 import server/scenarios { TestClient, kill, start }
 import ../share/period { feb, jan, mar }
+import ../share/records { MachineDetails }
 import ./company { close_month, record, set_up }
+import ./machines { generator }
 import ./main { play, play_in }
 import ./moves
 
@@ -71,6 +74,41 @@ test "nobody takes or releases a machine in a closed month" {
 
     _ = record(co.ann, co.school, co.compactor, feb(1))
     co.ann.send(Server.moves.release(stay, feb(1)))
+  })
+}
+
+// Most of these give February the same days and the same total.
+fn any_period() -> Period {
+  each(
+    Period { first_day: feb(26), last_day: feb(28) },
+    Period { first_day: feb(26), last_day: mar(1) },
+    Period { first_day: feb(26) },
+    Period { first_day: feb(10), last_day: feb(12) },
+    Period { first_day: feb(27) },
+  )
+}
+
+fn moves_in_february(period: Period) -> List<Date> {
+  [some(period.first_day), period.last_day].filter_map(day => day).filter(day => day.month == 2)
+}
+
+test "a month is closed just when its moves are the ones that the accountant saw" {
+  set_time_limit(2m)
+  play(() => {
+    co = set_up()
+    (was, now) = (any_period(), any_period())
+    stay = record(co.ann, co.school, co.generator, was.first_day, was.last_day)
+    seen = Seen.of(statement_for(co.cleo, feb(1)).totals)
+    _ = co.ann.send(Server.moves.correct(stay.id, Edit.of(was, now)))
+    is_swapped = was == now and each(false, true)
+    if is_swapped {
+      twin = co.cleo.send(Server.machines.add(MachineDetails { ..generator(), tag: "GEN-02" }))
+      co.ann.send(Server.moves.delete(Seen.of(stay)))
+      _ = record(co.ann, co.school, twin, now.first_day, now.last_day)
+    }
+
+    is_closed = co.cleo.post_call(Server.months.close(seen)).status() == 200
+    expect is_closed == (moves_in_february(was) == moves_in_february(now) and not is_swapped)
   })
 }
 
