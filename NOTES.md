@@ -36,7 +36,7 @@ Who may see and do what:
 - A move can't be dated more than 366 days back, which catches a mistyped year.
 - Months are closed in order, each only after it has ended. The first is the month of the earliest stay, and closing it closes all that came before.
 - A stay that's on the wrong job or machine is deleted and recorded again.
-- A month isn't closed if any job's days or total in it have changed since the accountant saw them. A change that leaves both the same, such as swapping a stay to a machine with the same rates, doesn't stop it.
+- A month isn't closed if any of its stays, moves or charges have changed since the accountant saw them. A release in a later month doesn't stop it.
 - A closed statement shows the present names of its jobs and machines, and each stay's last day as it's now known.
 - A rate is from 0.01 to 1,000,000. A week costs at least as much as a day, and a month at least as much as a week.
 - Of two mixes with the same price, the one that covers more days is used.

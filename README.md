@@ -34,7 +34,7 @@ These two aren't checked again:
 
 **Statements** (src/months.stet and src/stay.stet, with src/month_specs.stet and src/stay_specs.stet):
 - A statement has one line for each stay with days in its month, and no others. Each line has its stay's job and machine, and the figures that its days and rates give. An open month stops at today. A job's total is the sum of its lines.
-- A month is only closed after its last day. The close saves just the charges on its statement at that moment, and each job's days and total are the ones that the accountant saw.
+- A month is only closed after its last day. The close saves just the charges on its statement at that moment, and the month's stays, moves, charges and totals are the ones that the accountant saw.
 - A closed statement keeps its stays, their jobs and their figures, whatever is done later. Names and last days are shown as they're now known.
 
 **Where the proofs stop:**

@@ -9,7 +9,7 @@ import ./company { close_month, record, set_up }
 import ./jobs
 import ./machines { generator }
 import ./main { play }
-import ./months { Totals }
+import ./months { Review }
 import ./moves
 import ./people { invited }
 
@@ -71,9 +71,9 @@ test "a foreman can't tell which of another job's stays was repriced" with scena
 
 // Those two tests can't make up this call by themselves.
 fn try_to_close(outsiders: [TestClient]) {
-  totals = Totals { month: feb(1).year_month(), jobs: [] }
+  review = Review { month: feb(1).year_month(), jobs: [], stays: [] }
   for outsider in outsiders {
-    expect outsider.send(Server.months.close(Seen.of(totals))) fails _
+    expect outsider.send(Server.months.close(Seen.of(review))) fails _
   }
 }
 

@@ -60,5 +60,5 @@ pub fn record(
 // Closes the month that this day is in.
 pub fn close_month(accountant: TestClient, day: Date) {
   statement = accountant.send(Server.months.statement(day.year_month()))
-  accountant.send(Server.months.close(Seen.of(statement.totals)))
+  accountant.send(Server.months.close(Seen.of(statement.review)))
 }

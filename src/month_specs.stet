@@ -74,7 +74,7 @@ pub proof fn a_close_notices_any_change(
   seen_lines: [StatementLine],
   lines: [StatementLine],
 ) {
-  claim if totals_of(month, seen_lines) returns seen and totals_of(month, lines) returns current {
+  claim if review_of(month, seen_lines) returns seen and review_of(month, lines) returns current {
     if seen == current {
       (every line in lines { has_match(line, seen_lines, month) })
         and every line in seen_lines { has_match(line, lines, month) }

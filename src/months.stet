@@ -27,11 +27,14 @@ pub data StatementLine {
 
 pub data JobTotal { key job_id: Text, days: Int, amount: Money }
 
+// A stay as one month knows it. Its period has no last day if it was released in a later month.
+pub data StayInMonth { key stay_id: Text, period: Period, amount: Money }
+
 // What an accountant agrees to by closing a month.
-pub data Totals { month: YearMonth, jobs: List<JobTotal> }
+pub data Review { month: YearMonth, jobs: List<JobTotal>, stays: List<StayInMonth> }
 
 pub data Statement {
-  totals: Totals,
+  review: Review,
   lines: List<StatementLine>,
   status: MonthStatus,
   closed_by: Signature?,
@@ -76,7 +79,7 @@ export query statement(
   }
 
   claim if succeeds {
-    result.totals.month == month and are_totals_of(result.totals.jobs, result.lines)
+    result.review.month == month and are_totals_of(result.review.jobs, result.lines)
   }
 
   today = dates.today(zone, now)
@@ -84,7 +87,7 @@ export query statement(
   closed_by = db.closing(staff, month)
     .map(it => Signature { name: account.name_of(db, it.user_id), at: it.at })
   status = status_of(db, month, first_open_month(db, staff, today), today)
-  Statement { totals: totals_of(month, lines), lines, status, closed_by }
+  Statement { review: review_of(month, lines), lines, status, closed_by }
 }
 
 export mutation close(
@@ -92,16 +95,18 @@ export mutation close(
   zone: ServerZone,
   edit db: State,
   edit tx: Tx,
-  seen: Seen<Totals>,
+  seen: Seen<Review>,
 ) {
   // It closes the month that was asked for, and only after that month has ended.
   claim if succeeds { db.closed_through == seen.value.month.last_day() }
   claim if succeeds { seen.value.month.last_day() < dates.today(zone, tx.now) }
 
-  // It saves just what the statement shows, and that has the totals which the accountant saw.
+  // It saves just what the statement shows, and that is what the accountant saw.
   claim if succeeds and (old db).has_right_charges() {
     if lines_of(old db, staff, seen.value.month, dates.today(zone, tx.now)) returns shown {
-      are_totals_of(seen.value.jobs, shown) and saves_just(shown, old db, db, seen.value.month)
+      are_totals_of(seen.value.jobs, shown)
+        and seen.value.stays == shown.map(line => stay_in(seen.value.month, line))
+        and saves_just(shown, old db, db, seen.value.month)
     }
   }
 
@@ -116,8 +121,8 @@ export mutation close(
 
   lines = lines_of(db, staff, month, today)
   seen.check_unchanged(
-    totals_of(month, lines),
-    message: "{name}'s charges have changed since you saw them. Check them, and close it again.",
+    review_of(month, lines),
+    message: "{name}'s statement has changed since you saw it. Check it, and close it again.",
   )
   db.close_through(month.last_day(), Closing { user_id: staff.id, at: tx.now })
   prove if (old db).has_right_charges() { saves_just(lines, old db, db, month) } by {
@@ -199,8 +204,9 @@ fn charge_in(db: State, stay: Stay, month: YearMonth, today: Date) -> MonthlyCha
   charges.first_where(it => it.month == month)
 }
 
-fn totals_of(month: YearMonth, lines: [StatementLine]) -> Totals {
+fn review_of(month: YearMonth, lines: [StatementLine]) -> Review {
   claim result.month == month and are_totals_of(result.jobs, lines)
+  claim result.stays == lines.map(line => stay_in(month, line))
 
   var jobs = Map<Text, JobTotal>()
   for at, line in lines {
@@ -217,5 +223,11 @@ fn totals_of(month: YearMonth, lines: [StatementLine]) -> Totals {
     total.amount += line.charge.amount
   }
 
-  Totals { month, jobs: jobs.values() }
+  Review { month, jobs: jobs.values(), stays: lines.map(line => stay_in(month, line)) }
+}
+
+fn stay_in(month: YearMonth, line: StatementLine) -> StayInMonth {
+  var period = line.period
+  if period.last_day is some(day) and month.last_day() < day { period.last_day = none }
+  StayInMonth { stay_id: line.stay_id, period, amount: line.charge.amount }
 }

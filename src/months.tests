@@ -41,7 +41,7 @@ test "months are closed in order, once each, and only by an accountant" {
   play(() => {
     co = set_up()
     _ = record(co.ann, co.school, co.generator, jan(29))
-    january = Seen.of(statement_for(co.cleo, jan(1)).totals)
+    january = Seen.of(statement_for(co.cleo, jan(1)).review)
     expect statement_for(co.ann, jan(1)) fails e and e.kind is :forbidden
     expect co.ann.send(Server.months.close(january)) fails e and e.kind is :forbidden
     expect close_month(co.cleo, feb(1)) fails e
@@ -98,7 +98,7 @@ test "a month is closed just when its moves are the ones that the accountant saw
     co = set_up()
     (was, now) = (any_period(), any_period())
     stay = record(co.ann, co.school, co.generator, was.first_day, was.last_day)
-    seen = Seen.of(statement_for(co.cleo, feb(1)).totals)
+    seen = Seen.of(statement_for(co.cleo, feb(1)).review)
     _ = co.ann.send(Server.moves.correct(stay.id, Edit.of(was, now)))
     is_swapped = was == now and each(false, true)
     if is_swapped {
@@ -112,12 +112,23 @@ test "a month is closed just when its moves are the ones that the accountant saw
   })
 }
 
+test "a close isn't too large to send if 1,000 machines each had a new stay on every day" {
+  play(() => {
+    co = set_up()
+    _ = record(co.ann, co.school, co.generator, jan(30), jan(31))
+    var review = statement_for(co.cleo, jan(1)).review
+    review.stays = List.filled(31_000, copy review.stays[0])
+    expect co.cleo.send(Server.months.close(Seen.of(review))) fails e
+      and e.message.contains("changed since")
+  })
+}
+
 test "if a move races with a close, just one of them is saved" {
   play(() => {
     simulate(only: [], () => {
       co = set_up()
       stay = Seen.of(record(co.ann, co.school, co.generator, feb(20)))
-      seen = Seen.of(statement_for(co.cleo, feb(1)).totals)
+      seen = Seen.of(statement_for(co.cleo, feb(1)).review)
       replies = tasks.map_index(2, i => {
         if i == 0 {
           co.cleo.post_call(Server.months.close(seen))

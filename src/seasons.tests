@@ -223,8 +223,8 @@ fn Season.finish(edit self) -> Bool {
 fn Season.close(edit self) -> Bool {
   (who, drawn) = (@any_person(accountant), @any_month())
   month = if @rng.below(2) == 0 { @wall.month_to_close() else drawn } else { drawn }
-  totals = @people[accountant].send(Server.months.statement(named(month))).totals
-  is_accepted = accepts(() => @people[who].send(Server.months.close(Seen.of(totals))))
+  review = @people[accountant].send(Server.months.statement(named(month))).review
+  is_accepted = accepts(() => @people[who].send(Server.months.close(Seen.of(review))))
   expect is_accepted == (who == accountant and @wall.month_to_close() == month)
   if is_accepted { @wall.months_closed = month + 1 }
   is_accepted
@@ -321,7 +321,7 @@ fn Season.compare_month(self, month: Int) {
     bills = entries.flat_map(it => @wall.bills_for(it)).filter(it => it.month == month)
     lines = statement.lines.filter(it => it.job_id == job_id).sorted_by(it => it.stay_id[..])
     expect lines.map(it => bill_of(it.stay_id, it.charge)) == bills
-    found = statement.totals.jobs.first_where(it => it.job_id == job_id)
+    found = statement.review.jobs.first_where(it => it.job_id == job_id)
     expect (found?.days else 0, found?.amount else 0) == total(bills)
   }
 

@@ -17,7 +17,7 @@ pub fn download(statement: Statement) {
   // Excel needs the byte-order mark to read letters outside ASCII.
   text = "\u{feff}{sheet.take_text()}"
   suffix = if statement.status is :closed { "" } else { "-draft" }
-  Files.download(File([text], "equipment-{statement.totals.month}{suffix}.csv"))
+  Files.download(File([text], "equipment-{statement.review.month}{suffix}.csv"))
 }
 
 fn cells(line: StatementLine) -> List<Text> {

@@ -12,7 +12,7 @@ import ./words { money }
 
 view StatementScreen(month: YearMonth) at "/months/{month}" in Shell {
   live statement = await Server.months.statement(month)
-  live job_totals = @statement.totals.jobs
+  live job_totals = @statement.review.jobs
 
   <title>{words.month(month)}</title>
   <header>
@@ -45,13 +45,13 @@ fn standing(statement: Statement) -> Text {
 }
 
 view CloseButton(statement: Statement) {
-  live decision = calls.deciding_on(statement.totals)
+  live decision = calls.deciding_on(statement.review)
 
   <button
     class="primary"
     on.click={
-      total = money(statement.totals.jobs.sum(job => job.amount))
-      question = "Close {words.month(statement.totals.month)} at {total}?"
+      total = money(statement.review.jobs.sum(job => job.amount))
+      question = "Close {words.month(statement.review.month)} at {total}?"
       if await dialog.confirm(question, detail: warning(statement), accept: "Close it") {
         await Server.months.close(@decision.seen)
       }
