@@ -90,6 +90,20 @@ test "a machine is taken, released, and taken by the next job from tomorrow" {
   })
 }
 
+test "a release that's begun before midnight and sent after it costs what was quoted" {
+  play(() => {
+    co = set_up()
+    stay = record(co.ann, co.school, co.generator, feb(28))
+    wait(14h + 50m)
+    tab = co.ann.open_tab("/stays/{stay.id}")
+    tab.click("Release GEN-01")
+    wait(20m)
+    expect tab.is_visible("A stay of 2 days comes to $200.00, priced as 2 days.")
+    tab.click("Release it")
+    expect tab.texts(css(".stats dd"))[..2] == ["$200.00", "2"]
+  })
+}
+
 test "a foreman whose screen is out of date is told who has the machine" {
   play(() => {
     co = set_up()
