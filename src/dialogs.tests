@@ -1,0 +1,61 @@
+// A foreman's dialog can stay open for hours. Whatever happens meanwhile, it has to say what
+// sending it would do.
+import calls { Edit, Seen }
+import test_tabs { css }
+import server/scenarios { wait }
+import ../share/period { Period, feb }
+import ./company { Company, record, set_up }
+import ./machines { generator }
+import ./main { play }
+import ./moves { StayDates }
+import ./stays
+
+with scenarios, test_tabs
+
+type Meanwhile = nothing | midnight | new_rates | correction
+
+fn let_happen(event: Meanwhile, co: Company, stay: StayDates) {
+  match event {
+    :nothing => {}
+    :midnight => wait(20m)
+    :new_rates => {
+      var dearer = generator()
+      dearer.rates.day = 110
+      _ = co.cleo.send(Server.machines.update(co.generator, Edit.of(generator(), dearer)))
+      co.cleo.send(Server.moves.reprice(stay.id, Seen.of(dearer.rates)))
+    }
+    :correction => {
+      change = Edit.of(stay.period, Period { first_day: feb(27) })
+      _ = co.cleo.send(Server.moves.correct(stay.id, change))
+    }
+  }
+
+  wait(5s)
+}
+
+// The school has had the generator since yesterday, and it's ten to midnight.
+fn late_at_night() -> (Company, StayDates) {
+  co = set_up()
+  stay = record(co.ann, co.school, co.generator, feb(28))
+  wait(14h + 50m)
+  (co, stay)
+}
+
+test "a release is saved at the date and the price that its dialog shows" {
+  set_time_limit(2m)
+  play(() => {
+    (co, stay) = late_at_night()
+    tab = co.ann.open_tab("/stays/{stay.id}")
+    tab.click("Release GEN-01")
+    if each(false, true) { tab.type("Last day", "2027-02-28") }
+    event = each(Meanwhile.nothing, :midnight, :new_rates, :correction)
+    let_happen(event, co, stay)
+    if event is :correction { tab.click("Release it") }  // This press is stopped, to tell her.
+
+    (last_day, quote) = (tab.value("Last day"), copy tab.texts(css("dialog p.alert"))[0])
+    tab.click("Release it")
+    saved = co.ann.send(Server.stays.one(stay.id))
+    expect saved.stay.period.last_day.map(day => "{day}") == last_day
+    expect quote.contains("comes to ${saved.charges.sum(charge => charge.amount)},")
+  })
+}
