@@ -27,14 +27,7 @@ pub view ReleaseButton(stay: Stay, today: Date) {
         }
       >
         <h2>"When did you last have {stay.machine.tag}?"</h2>
-        <Field
-          label="Last day"
-          name="last_day"
-          type="date"
-          value="{today}"
-          required
-          on.input={@typed_day = Date.parse(value)}
-        />
+        <Field label="Last day" name="last_day" type="date" value={edit @typed_day} required/>
         if @typed_day is some(last_day) and stay.period.first_day <= last_day <= today {
           <FinalPrice stay={stay} last_day={last_day}/>
         }
