@@ -1,7 +1,8 @@
 // The first screen, where foremen do their work.
+import calls { Edit }
 import test_tabs { BrowserTab, css }
 import server/scenarios { wait }
-import ./machines
+import ./machines { generator }
 import ../share/period { feb, mar }
 import ./account { joined, signed_in }
 import ./company { record, set_up }
@@ -117,6 +118,21 @@ test "a foreman whose screen is out of date is told who has the machine" {
     tab.click("Back")
     expect tab.texts(css("[role=option] small"))
       == ["$45.50 a day · $160 a week · $480 a month", "At Bridge · From Mar 1 · bo"]
+  })
+}
+
+test "a foreman who is taking a machine sees a change to its rates" {
+  play(() => {
+    co = set_up()
+    tab = co.ann.open_tab("/")
+    choose(tab, "School", "gen")
+    var dearer = generator()
+    dearer.rates.day = 300
+    _ = co.cleo.send(Server.machines.update(co.generator, Edit.of(generator(), dearer)))
+    wait(5s)
+    expect tab.has_text(css("dialog"), "$300 a day")
+    tab.click("Take it")
+    expect tab.texts(css(".so-far strong")) == ["$300.00"]
   })
 }
 
