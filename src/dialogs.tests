@@ -3,16 +3,17 @@
 import calls { Edit, Seen }
 import test_tabs { css }
 import server/scenarios { wait }
-import ../share/period { Period, feb }
+import ../share/period { Period, feb, mar }
 import ./company { Company, record, set_up }
 import ./machines { generator }
 import ./main { play }
 import ./moves { StayDates }
+import ./on_site { choose }
 import ./stays
 
 with scenarios, test_tabs
 
-type Meanwhile = nothing | midnight | new_rates | correction
+type Meanwhile = nothing | midnight | new_rates | correction | release
 
 fn let_happen(event: Meanwhile, co: Company, stay: StayDates) {
   match event {
@@ -28,6 +29,7 @@ fn let_happen(event: Meanwhile, co: Company, stay: StayDates) {
       change = Edit.of(stay.period, Period { first_day: feb(27) })
       _ = co.cleo.send(Server.moves.correct(stay.id, change))
     }
+    :release => co.cleo.send(Server.moves.release(Seen.of(stay), mar(1)))
   }
 
   wait(5s)
@@ -57,5 +59,21 @@ test "a release is saved at the date and the price that its dialog shows" {
     saved = co.ann.send(Server.stays.one(stay.id))
     expect saved.stay.period.last_day.map(day => "{day}") == last_day
     expect quote.contains("comes to ${saved.charges.sum(charge => charge.amount)},")
+  })
+}
+
+test "a form for taking a machine reads the same as one that has just been opened" {
+  set_time_limit(2m)
+  play(() => {
+    (co, stay) = late_at_night()
+    earlier = co.bo.open_tab("/")
+    choose(earlier, "Bridge", "gen")
+    let_happen(each(Meanwhile.nothing, :new_rates, :correction, :release), co, stay)
+    let_happen(each(Meanwhile.nothing, :midnight), co, stay)
+
+    later = co.bo.open_tab("/")
+    choose(later, "Bridge", "gen")
+    expect earlier.texts(css("dialog")) == later.texts(css("dialog"))
+    expect earlier.value("First day") == later.value("First day")
   })
 }

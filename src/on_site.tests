@@ -53,7 +53,7 @@ test "someone with no jobs is told what to do" {
   })
 }
 
-fn choose(tab: BrowserTab, job: Str, search: Str) {
+pub fn choose(tab: BrowserTab, job: Str, search: Str) {
   tab.click("Take a machine for {job}")
   tab.type("Find a machine", search)
   tab.click(css("[role=option]"))
