@@ -77,3 +77,14 @@ test "a form for taking a machine reads the same as one that has just been opene
     expect earlier.value("First day") == later.value("First day")
   })
 }
+
+test "a first day that has been typed stays when the form suggests another" {
+  play(() => {
+    (co, stay) = late_at_night()
+    tab = co.bo.open_tab("/")
+    choose(tab, "Bridge", "gen")
+    tab.type("First day", "2027-02-10")
+    let_happen(each(Meanwhile.midnight, :release), co, stay)
+    expect tab.value("First day") == "2027-02-10"
+  })
+}

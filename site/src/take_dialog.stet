@@ -14,22 +14,22 @@ import ./words
 
 pub view TakeDialog(job: Job, on.close) {
   live fleet = Server.machines.list()
-  var chosen: Machine? = none
+  var chosen_id: Text? = none
 
   <dialog.Dialog aria-label="Taking a machine" class="machine-picker" on.close={on.close()}>
     if @fleet is some(fleet) {
-      if @chosen is some(machine) {
+      if fleet.machines.first_where(it => it.id == @chosen_id) is some(machine) {
         <TakeForm
           job={job}
           machine={machine}
           today={fleet.today}
-          on.back={@chosen = none}
+          on.back={@chosen_id = none}
           on.close={on.close()}
         />
       } else {
         <div class="stack">
           <h2>"Take a machine for {job.details.name}"</h2>
-          <MachinePicker fleet={fleet.machines} on.pick={@chosen = value}/>
+          <MachinePicker fleet={fleet.machines} on.pick={@chosen_id = value.id}/>
           <div class="row"><button class="end" on.click={on.close()}>"Cancel"</button></div>
         </div>
       }
