@@ -1,5 +1,5 @@
 import test_tabs { BrowserTab, css }
-import server/scenarios
+import server/scenarios { wait }
 import ./machines
 import ../share/period { feb, jan }
 import ./company { record, set_up }
@@ -46,5 +46,18 @@ test "a retired machine is only drawn in a month when it worked, if just on the 
     expect tab.texts(css(".name b")) == ["CMP-01"]
     tab.click("Earlier")
     expect bar_attribute(tab, 3, "School", "style") == "grid-column: 28 / span 1;"
+  })
+}
+
+test "a foreman with only a keyboard can read which job had a machine for one day" {
+  play(() => {
+    co = set_up()
+    _ = record(co.bo, co.bridge, co.generator, feb(8), feb(8))
+    tab = co.ann.open_tab("/calendar?month=2027-02")
+    tab.press_in("Later", "tab")
+    tab.press("tab")
+    wait(1s)
+    expect tab.is_focused(css(".bar"))
+    expect tab.has_text(css("[role=tooltip]"), "Bridge: Feb 8, 2027")
   })
 }
