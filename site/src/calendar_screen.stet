@@ -104,6 +104,7 @@ view Bar(booking: Booking, days: List<Date>, today: Date, hue: Int) {
     class="bar badge hue-{hue}"
     class.goes-on={@period.last_day is none or not days.has(@end)}
     href={if booking.may_open { "/stays/{booking.stay_id}" }}
+    tabindex="0"
     data-tip="{booking.job_name}: {words.dates(@period)}"
     style.grid-column="{@days_before + 1} / span {@length}"
   >
