@@ -2,7 +2,9 @@ import test_tabs { BrowserTab, css }
 import server/scenarios { wait }
 import ./machines
 import ../share/period { feb, jan }
+import ../share/records { JobDetails }
 import ./company { record, set_up }
+import ./jobs
 import ./main { play }
 
 with scenarios, test_tabs
@@ -59,5 +61,18 @@ test "a foreman with only a keyboard can read which job had a machine for one da
     wait(1s)
     expect tab.is_focused(css(".bar"))
     expect tab.has_text(css("[role=tooltip]"), "Bridge: Feb 8, 2027")
+  })
+}
+
+test "two jobs with one name are told apart" {
+  play(() => {
+    co = set_up()
+    namesake = co.cleo.send(Server.jobs.add(JobDetails { number: "2703", name: "School" }))
+    _ = record(co.ann, co.school, co.generator, feb(8), feb(12))
+    _ = record(co.cleo, namesake, co.compactor, feb(8), feb(12))
+    tab = co.cleo.open_tab("/calendar?month=2027-02")
+    expect tab.texts(css(".row > .badge")) == ["2701 · School", "2703 · School"]
+    expect tab.count(css(".bar.hue-1")) == 1 and tab.count(css(".bar.hue-2")) == 1
+    expect bar_attribute(tab, 2, "School", "data-tip") == "2703 · School: Feb 8 – Feb 12, 2027"
   })
 }

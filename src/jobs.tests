@@ -79,3 +79,14 @@ test "a job is only finished once it has no machines, and then can't take one" w
     expect tab.texts(css("h2")) == ["Bridge"]
   })
 }
+
+test "an accountant can tell two foremen with one name apart" with test_tabs {
+  play(() => {
+    cleo = set_up().cleo
+    cleo.send(Server.people.invite("bo", "bo.junior@example.com", :foreman))
+    tab = cleo.open_tab("/jobs")
+    tab.click("Add a job")
+    tab.type("Its foremen", "bo")
+    expect tab.texts(css("[role=option]")) == ["bo (bo@example.com)", "bo (bo.junior@example.com)"]
+  })
+}
