@@ -6,6 +6,7 @@ import ./state { State, Whereabouts }
 
 pub data Booking {
   key stay_id: Text,
+  job_number: Text,
   job_name: Text,
   foremen: List<Text>,
   period: Period,
@@ -16,6 +17,7 @@ pub fn shown(db: State, user: User, found: Whereabouts) -> Booking {
   job = db.job(found.job_id)
   Booking {
     stay_id: found.stay_id,
+    job_number: job.details.number,
     job_name: job.details.name,
     foremen: jobs.foremen_of(db, job),
     period: found.period,

@@ -16,7 +16,7 @@ test "an accountant adds a job with a foreman, and then gives it another" with t
     tab.type("Job number", "2701")
     tab.type("Name", "Depot")
     tab.type("Its foremen", "bo")
-    tab.click(css("[role=option]", text: "bo"))
+    tab.click(css("[role=option]", text: "bo (bo@example.com)"))
     tab.click("Add")
     expect tab.is_visible("School already has that number.")
     tab.type("Job number", "2703")
@@ -27,7 +27,7 @@ test "an accountant adds a job with a foreman, and then gives it another" with t
     tab.click("Depot")
     tab.click("Change")
     tab.type("Its foremen", "ann")
-    tab.click(css("[role=option]", text: "ann"))
+    tab.click(css("[role=option]", text: "ann (ann@example.com)"))
     tab.click("Save")
     expect tab.is_visible("Job 2703 · bo and ann")
   })

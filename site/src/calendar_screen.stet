@@ -43,10 +43,12 @@ view CalendarScreen(month: YearMonth? = none) at "/calendar" in Shell {
   }
 }
 
+fn job_of(booking: Booking) -> Text { words.job(booking.job_number, booking.job_name) }
+
 fn jobs_in(shown: Calendar) -> List<Text> {
   var names = List<Text>()
   for booking in shown.lanes.flat_map(lane => lane.bookings) {
-    if not names.has(booking.job_name) { names.push(booking.job_name) }
+    if not names.has(job_of(booking)) { names.push(job_of(booking)) }
   }
 
   names.sorted()
@@ -86,7 +88,7 @@ view MachineLane(lane: Lane, days: List<Date>, today: Date, job_names: List<Text
     <div class="track">
       <DayColumns days={days} today={today}/>
       for booking in lane.bookings {
-        position = job_names.find(booking.job_name) else continue
+        position = job_names.find(job_of(booking)) else continue
         <Bar booking={booking} days={days} today={today} hue={position % color_count + 1}/>
       }
     </div>
@@ -105,7 +107,7 @@ view Bar(booking: Booking, days: List<Date>, today: Date, hue: Int) {
     class.goes-on={@period.last_day is none or not days.has(@end)}
     href={if booking.may_open { "/stays/{booking.stay_id}" }}
     tabindex="0"
-    data-tip="{booking.job_name}: {words.dates(@period)}"
+    data-tip="{job_of(booking)}: {words.dates(@period)}"
     style.grid-column="{@days_before + 1} / span {@length}"
   >
     <span class.sr-only={@length == 1}>{booking.job_name}</span>

@@ -86,4 +86,6 @@ view ForemanPicker(everyone: List<Person>, chosen_ids: List<Text>, on.change: Li
   </div>
 }
 
-fn option_for(person: Person) -> Option { Option { value: person.id, label: person.name } }
+fn option_for(person: Person) -> Option {
+  Option { value: person.id, label: "{person.name} ({person.email})" }
+}

@@ -24,7 +24,7 @@ fn row_of(line: StatementLine) -> Row {
   charge = line.charge
   Row {
     id: line.stay_id,
-    job: "{line.job_number} · {line.job_name}",
+    job: words.job(line.job_number, line.job_name),
     tag: line.tag,
     name: line.machine_name,
     dates: words.dates(line.period),

@@ -8,6 +8,9 @@ import ../../src/bookings { Booking }
 
 pub fn money(amount: Money) -> Text { locale.money(amount, currency) }
 
+// Two jobs may have the same name, but not the same number.
+pub fn job(number: Str, name: Str) -> Text { "{number} · {name}" }
+
 pub fn foremen(names: [Text]) -> Text {
   if names.is_empty() { "No foreman" } else { locale.list(names) }
 }
