@@ -19,7 +19,7 @@ Each has the answer that the program gives today.
 6. Only an accountant sets rates, manages machines and jobs, and closes a month.
 7. Only a job's own foremen, or an accountant, record its moves.
 8. The log of moves is never rewritten.
-9. A month's statement has every stay with days in it. A close saves just those charges, and the statement keeps its figures from then on.
+9. A month's statement has every stay with days in it. A close saves just those charges, and the statement keeps its figures from then on. So no machine or job is ever removed.
 10. What a foreman is told about another week, and about the days already paid for, is what the job would be charged at the stay's rates.
 
 Who may see and do what:

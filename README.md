@@ -25,7 +25,7 @@ Sign in at http://127.0.0.1:8081, and the first screen says what to set up. Ever
 **Every change that the server can save** (src/rules.stet, with src/specs.stet and src/change_specs.stet). These are also checked before each save:
 - No two stays of a machine share a day.
 - A stay's charges add up to the cheapest price for its days in closed months.
-- No move in a closed month is added, changed or deleted, and on each closed day a stay keeps its job, machine and rates. No charge or log entry is changed or removed, and no month is reopened.
+- No move in a closed month is added, changed or deleted, and on each closed day a stay keeps its job, machine and rates. No charge or log entry is changed or removed, no machine or job is removed, and no month is reopened.
 - Only an accountant or an admin changes machines, rates or jobs, or closes a month. A foreman changes only their own jobs' stays, and can't choose their rates.
 
 These two aren't checked again:

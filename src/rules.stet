@@ -33,6 +33,12 @@ pub State is saved_state.Stored {
     kept_managers = tx.keeps_rule("only an accountant manages machines, rates and jobs", may_manage)
     proved require kept_managers
 
+    // A closed month's statement couldn't be shown without them.
+    none_removed = machines.all_changes(before.machines, (_, _, machine) => machine is not none)
+      and jobs.all_changes(before.jobs, (_, _, job) => job is not none)
+    kept_rows = tx.keeps_rule("machines and jobs are never removed", none_removed)
+    proved require kept_rows
+
     only_own_jobs = stays.all_changes(before.stays, (_, old_stay, new_stay) => {
       before.is_foremans(old_stay, tx.user_id) and before.is_foremans(new_stay, tx.user_id)
     })

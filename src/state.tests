@@ -72,6 +72,11 @@ test "a foreman can't put themselves on a job" {
   expect broken_by("ann", db => db.jobs.put("bridge", taken_over)).contains("and jobs")
 }
 
+test "not even an accountant removes a machine or a job" {
+  expect broken_by("cleo", db => db.machines.remove("generator")).contains("never removed")
+  expect broken_by("cleo", db => db.jobs.remove("school")).contains("never removed")
+}
+
 test "a foreman only records their own jobs' moves" {
   later = stay_at("school", feb(20), none)
   expect broken_by(each("ann", "cleo"), db => db.stays.put("new", later)) == ""
