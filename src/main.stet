@@ -11,9 +11,13 @@ import server/config
 import server/earlier_pages
 import server/http
 import server/saved_state
+import ./months
 import ./people
 import ./routes
 import ./state { database }
+
+// Only this export is proved to wait for a month's end, and to close just what the accountant saw.
+claim never uses state.State.close_through except [months.close]
 
 fn main() {
   system.private_file_modes()  // so that this machine's other users can't read what it saves
