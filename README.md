@@ -25,12 +25,11 @@ Sign in at http://127.0.0.1:8081, and the first screen says what to set up. Ever
 **Every change that the server can save** (src/rules.stet, with src/specs.stet and src/change_specs.stet). These are also checked before each save:
 - No two stays of a machine share a day.
 - A stay's charges add up to the cheapest price for its days in closed months.
+- A stay has one charge for each closed month that it has days in, and no others. Each is the price at the end of that month, less the price at the end of the one before.
 - No move in a closed month is added, changed or deleted, and on each closed day a stay keeps its job, machine and rates. No charge or log entry is changed or removed, no machine or job is removed, and no month is reopened.
 - Only an accountant or an admin changes machines, rates or jobs, or closes a month. A foreman changes only their own jobs' stays, and can't choose their rates.
 
-These two aren't checked again:
-- A stay has one charge for each closed month that it has days in, and no others. Each is the price at the end of that month, less the price at the end of the one before.
-- Months are closed whole and in order, and the first close skips no month that has a stay.
+It's also proved that months are closed whole and in order, and that the first close skips no month that has a stay.
 
 **Statements** (src/months.stet and src/stay.stet, with src/month_specs.stet and src/stay_specs.stet):
 - A statement has one line for each stay with days in its month, and no others. Each line has its stay's job and machine, and the figures that its days and rates give. An open month stops at today. A job's total is the sum of its lines.
@@ -41,7 +40,7 @@ These two aren't checked again:
 - They take Stet's store, sign-in and dates on trust, and don't cover finding today's date in the company's time zone.
 - They say nothing of a call that's refused or panics, so they don't show that a valid one is accepted.
 - They end at the server's replies and the functions in share/. What a screen passes to those, and then draws, is only tested.
-- They start from an empty store. If another release saved the data, a start checks that no day is shared and that charges add up. It doesn't check that each charge is in the right month, which the proofs about statements rely on.
+- They start from an empty store. If another release saved the data, a start checks that no day is shared, that charges add up, and that each is in its own month. It can't tell whether that release changed a closed month.
 
 ## What's only checked or tested
 

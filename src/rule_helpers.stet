@@ -29,6 +29,15 @@ fn keeps_charges(old_stay: Stay?, new_stay: Stay?, closing: Date?) -> Bool {
     or (now.size == was.size + 1 and now[..was.size] == was and now[was.size].through == closing)
 }
 
+// A close affects every stay, and any other change just those that it edits.
+fn all_affected_stays(before: State, after: State, is_right: fn(Stay) -> Bool) -> Bool {
+  if after.closed_through == before.closed_through {
+    after.stays.all_new_values(before.stays, stay => stay, stay => is_right(stay))
+  } else {
+    after.stays.all().values().all(stay => is_right(stay))
+  }
+}
+
 fn State.is_fully_charged(self, stay: Stay) -> Bool {
   if @closed_through is some(day) and stay.period.first_day <= day {
     stay.charges.sum(charge => charge.amount)

@@ -113,13 +113,11 @@ pub State is saved_state.Stored {
     kept_apart = checks.keeps_rule("a machine is charged to only one job on any day", no_clashes)
     proved require kept_apart
 
-    add_up = if after.closed_through == before.closed_through {
-      after.stays.all_new_values(before.stays, stay => stay, stay => after.is_fully_charged(stay))
-    } else {
-      after.stays.all().values().all(stay => after.is_fully_charged(stay))
-    }
-
+    add_up = all_affected_stays(before, after, stay => after.is_fully_charged(stay))
     checks.guard_rule("a stay's charges add up to its cheapest price", add_up)
+
+    as_due = all_affected_stays(before, after, stay => stay.is_charged_as_due(after.closed_through))
+    checks.guard_rule("each charge is in its own month", as_due)
 
     all_in_use = after.unreleased().all(stay => {
       after.machines.get(stay.machine_id)?.is_retired == false

@@ -165,6 +165,16 @@ test "a close can't leave out a stay" {
   expect broken_by("cleo", db => { db.closed_through = feb(28) }).contains("add up")
 }
 
+// The charges still add up after each of these. A start checks the same of another release's rows.
+test "a close can't skip a month, or stop partway through one" {
+  last_day = each(mar(31), feb(20))
+  broken = broken_by("cleo", db => {
+    db.close_through(last_day, by_cleo) catch _ { panic("that day was open") }
+  })
+
+  expect broken.contains("in its own month")
+}
+
 test "a foreman can't choose a stay's rates" {
   var cheap = stay_at("school", feb(20), none)
   cheap.rates.day = 1

@@ -95,6 +95,17 @@ pub fn Stay.monthly_charges(self, today: Date) -> List<MonthlyCharge> {
   explained
 }
 
+// Whether it has just the charges that closing each month in turn would have given it.
+pub fn Stay.is_charged_as_due(self, closed_through: Date?) -> Bool {
+  claim result
+    == (@is_charged_monthly(closed_through)
+      and (if closed_through is some(end) { ends_a_month(end) }))
+
+  day = closed_through else return @charges.is_empty()
+  day == day.year_month().last_day()
+    and @charges == Stay { ..self, charges: [] }.with_open_months_charged(day).charges
+}
+
 fn Stay.with_open_months_charged(self, today: Date) -> Stay {
   claim result.charges.size == max(@charges.size, @months_through(today))
   claim result.charges[..@charges.size] == @charges
