@@ -86,10 +86,13 @@ const only_for_admins = """
 // This is called for each of two users, on one server. If the test can't make an export work, it
 // prints a line to add here, and a release waits for that.
 fn set_up_users(name: Str) -> Customer {
-  ((user, user_id), signed_out, admin) = (invited(name), joined("old-{name}"), signed_in("admin"))
+  ((newcomer, user_id), signed_out, admin) =
+    (invited(name), joined("old-{name}"), signed_in("admin"))
   expect signed_out.post("/_calls/sign_out", "").status() == 204
   ((clerk, _), (leaver, leaver_id)) =
     (invited("clerk-{name}", :accountant), invited("left-{name}", :accountant))
+  change = Server.account.change_password("a-password", "a-password")
+  user = newcomer.with_login(newcomer.post_call(change))
   job = JobDetails { number: "J-{name}", name: "Job of {name}", foreman_ids: [user_id, leaver_id] }
   job_id = admin.send(Server.jobs.add(job))
   _ = admin.send(Server.jobs.update(job_id, Edit.of(job, job)))
