@@ -82,6 +82,10 @@ export query statement(
     result.review.month == month and are_totals_of(result.review.jobs, result.lines)
   }
 
+  claim if succeeds {
+    result.review.stays == result.lines.map(line => stay_in(month, line))
+  }
+
   today = dates.today(zone, now)
   lines = lines_of(db, staff, month, today)
   closed_by = db.closing(staff, month)
