@@ -27,7 +27,7 @@ Sign in at http://127.0.0.1:8081, and the first screen says what to set up. Ever
 - A stay's charges add up to the cheapest price for its days in closed months.
 - A stay has one charge for each closed month that it has days in, and no others. Each is the price at the end of that month, less the price at the end of the one before.
 - No move in a closed month is added, changed or deleted, and on each closed day a stay keeps its job, machine and rates. No charge or log entry is changed or removed, no machine or job is removed, and no month is reopened.
-- Only an accountant or an admin changes machines, rates or jobs, or closes a month. A foreman changes only their own jobs' stays, and can't choose their rates.
+- Only an accountant or an admin changes machines, rates or jobs, or closes a month. A foreman changes only their own jobs' stays. One that they record gets its machine's rates at that moment, and they can't change the rates on it. That doesn't stop them deleting an open stay and recording it again at newer rates, or moving one with older rates to new dates.
 
 It's also proved that months are closed whole and in order, and that the first close skips no month that has a stay.
 
@@ -48,9 +48,9 @@ Two rules are checked before each save, and not proved: that no stay is still go
 
 src/seasons.tests plays months of random takings, releases, corrections, deletions, new rates, closes and crashes on the real server, with two machines and two jobs. After each step it compares the server with the wall calendar in src/wall.tests. That tests that a valid move or close is accepted, that a move is saved as it was asked for and logged, retiring and finishing, the list of months, a job's list of stays, and the calendar.
 
-Examples test the 366-day limit, time zones, people who act at the same time, and everything on the screens and in the spreadsheet.
+Examples test the 366-day limit, time zones, people who act at the same time, and everything on the screens and in the spreadsheet. That includes a dialog that's left open while things change, jobs and people who share a name, and reaching each tooltip by keyboard.
 
-Who can see what is tested in src/access.tests, which includes that no reply or refusal to a foreman changes when another job's stay is repriced. Only the two functions that fetch whole stays for a foreman are proved to give just their own jobs'. Rates and dates are open to every foreman, so one could work out roughly what another job pays.
+Who can see what is tested in src/access.tests, which includes that no reply or refusal to a foreman changes when another job's stay is repriced. Only the two functions that fetch whole stays for a foreman are proved to give just their own jobs'. Rates and dates are open to every foreman, so one could work out what another job pays, to the cent unless the rates have changed.
 
 ## The code
 

@@ -6,7 +6,8 @@ pub fn State.machine(self, id: Str) -> Machine {
   @machines.get(id) else fail calls.not_found("There's no such machine.")
 }
 
-// They may also see each job's name and foremen, so that they know whom to ask for a machine.
+// They may also see each job's number, name and foremen, so that they know whom to ask for a
+// machine.
 pub fn State.job(self, id: Str) -> Job {
   @jobs.get(id) else fail calls.not_found("There's no such job.")
 }
