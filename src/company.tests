@@ -1,15 +1,16 @@
 // The small contractor that most scenes begin with. A scene starts on Monday, March 1, 2027.
-import calls { Seen }
+import calls { Edit, Seen }
 import time { Date }
-import server/scenarios { TestClient }
+import server/scenarios { TestClient, move_clock }
 import ../share/period { Period }
-import ../share/rates { Rates }
+import ../share/rates { Money, Rates }
 import ../share/records { JobDetails, MachineDetails }
 import ./jobs
 import ./machines { generator }
 import ./months
 import ./moves { StayDates }
 import ./people { invited }
+import ./stays
 
 // Cleo is the accountant. Ann is the school's foreman, and Bo is the bridge's. The rest are ids.
 pub data Company {
@@ -45,6 +46,12 @@ pub fn set_up() -> Company {
   }
 }
 
+// The same company, on January 8, 2027.
+pub fn set_up_in_january() -> Company {
+  move_clock(-24h * 52)
+  set_up()
+}
+
 // Has someone record a stay, and returns what they'd then see of it.
 pub fn record(
   person: TestClient,
@@ -55,6 +62,23 @@ pub fn record(
 ) -> StayDates {
   period = Period { first_day, last_day }
   StayDates { id: person.send(Server.moves.take_machine(job_id, machine_id, period)), period }
+}
+
+pub fn Company.cost_of(self, stay: StayDates) -> Money {
+  @cleo.send(Server.stays.one(stay.id)).charges.sum(charge => charge.amount)
+}
+
+// Has someone correct a stay's dates, and returns what they'd then see of it.
+pub fn correct(person: TestClient, stay: StayDates, first_day: Date, last_day: Date?) -> StayDates {
+  change = Edit.of(stay.period, Period { first_day, last_day })
+  StayDates { id: stay.id, period: person.send(Server.moves.correct(stay.id, change)) }
+}
+
+// Has the accountant change the generator's rates.
+pub fn Company.set_rates(self, rates: Rates) {
+  fleet = @cleo.send(Server.machines.list()).machines
+  was = (fleet.first_where(it => it.id == @generator) else panic("it's in the fleet")).details
+  _ = @cleo.send(Server.machines.update(@generator, Edit.of(was, MachineDetails { ..was, rates })))
 }
 
 // Closes the month that this day is in.
