@@ -28,7 +28,6 @@ type Step =
   | correct
   | delete
   | set_rates
-  | reprice
   | retire
   | finish
   | close
@@ -75,7 +74,10 @@ fn play_season(seed: Int, step_count: Int) -> List<(Step, Bool)> {
   fleet = co.cleo.send(Server.machines.list()).machines
   var season = Season {
     rng: random.new(seed),
-    wall: Wall { today: month_starts[2], rates: fleet.map(it => it.details.rates) },
+    wall: Wall {
+      today: month_starts[2],
+      rates: fleet.map(it => List.filled(365, it.details.rates)),
+    },
     people: [co.ann, co.bo, co.cleo],
     job_ids: [co.school, co.bridge],
     machine_ids: fleet.map(it => it.id),
@@ -106,7 +108,6 @@ fn Season.try_step(edit self, step: Step) -> Bool? {
     :correct => @correct(try @any_entry())
     :delete => @delete(try @any_entry())
     :set_rates => @set_rates()
-    :reprice => @reprice(try @any_entry())
     :retire => @retire()
     :finish => @finish()
     :close => @close()
@@ -122,7 +123,7 @@ fn Season.try_step(edit self, step: Step) -> Bool? {
 fn Season.take_machine(edit self) -> Bool {
   (job, machine, first) = (@rng.below(2), @rng.below(2), @any_day())
   last = @any_last_day(first)
-  var entry = Entry { id: "", job, machine, first, last, rates: @wall.rates[machine] }
+  var entry = Entry { id: "", job, machine, first, last }
   who = @any_person(job)
   call = Server.moves.take_machine(@job_ids[job], @machine_ids[machine], period_of(entry))
   is_accepted = accepts(() => { entry.id = @people[who].send(call) })
@@ -184,18 +185,13 @@ fn Season.set_rates(edit self) -> Bool {
   was = @people[accountant].send(Server.machines.list()).machines[machine].details
   change = Edit.of(was, MachineDetails { ..was, rates })
   _ = @people[accountant].send(Server.machines.update(@machine_ids[machine], change))
-  @wall.rates[machine] = rates
-  true
-}
+  earlier = copy @wall
+  @wall.set_rates(machine, earlier.today, rates)
+  for entry in earlier.entries {
+    if @wall.rates_for(entry) == earlier.rates_for(entry) { continue }
+    @logs[entry.job].push((names[accountant], :repriced(rates)))
+  }
 
-fn Season.reprice(edit self, at: Int) -> Bool {
-  was = copy @wall.entries[at]
-  (who, rates) = (@any_person(accountant), @wall.rates[was.machine])
-  is_accepted = accepts(() => @people[who].send(Server.moves.reprice(was.id, Seen.of(rates))))
-  expect is_accepted == (who == accountant and not @wall.is_closed(was.first))
-  if not is_accepted { return false }
-  if rates != was.rates { @logs[was.job].push((names[who], :repriced(rates))) }
-  @wall.entries[at].rates = rates
   true
 }
 
@@ -290,7 +286,7 @@ fn Season.compare_job(self, job: Int) {
   (foreman, entries) = (@people[job], @wall.entries.filter(it => it.job == job))
   shown = foreman.send(Server.stays.of_job(@job_ids[job]))
   expect shown.map(it => (it.stay.id, it.stay.machine_id, it.stay.period, it.stay.rates))
-    == entries.map(it => (it.id, @machine_ids[it.machine], period_of(it), it.rates))
+    == entries.map(it => (it.id, @machine_ids[it.machine], period_of(it), @wall.rates_for(it)))
   expect shown.flat_map(it => it.charges.map(charge => bill_of(it.stay.id, charge)))
     == entries.flat_map(it => @wall.bills_for(it))
 

@@ -10,7 +10,7 @@ pub const month_starts: List<Int> = [0, 31, 59, 90, 120, 151, 181, 212, 243, 273
 
 pub fn month_of(day: Int) -> Int { month_starts.count(start => start <= day) - 1 }
 
-pub data Entry { id: Text, job: Int, machine: Int, first: Int, last: Int?, rates: Rates }
+pub data Entry { id: Text, job: Int, machine: Int, first: Int, last: Int? }
 
 pub fn Entry.has(self, day: Int) -> Bool { @first <= day <= (@last else day) }
 
@@ -19,7 +19,7 @@ pub data Bill { stay_id: Text, month: Int, days: Int, amount: Money, is_closed: 
 
 pub data Wall {
   today: Int,
-  rates: List<Rates>,
+  rates: List<List<Rates>>,  // by machine, and then by day
   entries: List<Entry> = [],
   months_closed: Int = 0,
   is_retired: List<Bool> = [false, false],
@@ -62,9 +62,16 @@ pub fn Wall.month_to_close(self) -> Int? {
   if month < month_of(@today) { month } else { none }
 }
 
+// A stay has no rates of its own here. They're read from the square on which it begins.
+pub fn Wall.rates_for(self, entry: Entry) -> Rates { @rates[entry.machine][entry.first] }
+
+pub fn Wall.set_rates(edit self, machine: Int, first_day: Int, rates: Rates) {
+  for day in first_day..365 { @rates[machine][day] = rates }
+}
+
 // Goes through a stay's days, and bills each one's month for what that day adds to the price.
 pub fn Wall.bills_for(self, entry: Entry) -> List<Bill> {
-  prices = prices_by_search(entry.rates, @today + 1)
+  prices = prices_by_search(@rates_for(entry), @today + 1)
   var bills = Map<Int, Bill>(), days = 0
   for day in 0..=@today {
     if not entry.has(day) { continue }
