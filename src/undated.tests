@@ -1,0 +1,59 @@
+// Data from before rates had dates. undated_store/ is the data folder that the last such release
+// left after this scene, on January 7, 2027, in the company of company.tests:
+// - Ann recorded the school's stays that are listed below, and Cleo closed November.
+// - Cleo then doubled the generator's rates, and moved just the stay of December 20 to them.
+// - The server ran on into January 8, so that it forgot the keys of the scene's calls.
+import server/scenarios { move_clock }
+import ../share/period { dec, jan, nov }
+import ./account { signed_in }
+import ./company { Company }
+import ./jobs
+import ./machines
+import ./main { play_in }
+import ./months
+import ./stays
+
+with scenarios
+
+const saved_files = embed "undated_store/"
+
+pub fn play_undated(scene: fn()) {
+  paths = saved_files.map(file => Text("data/{file.0}"))
+  play_in("UTC0", files: List.filled_by(paths.size, i => (paths[i][..], saved_files[i].1)), scene)
+}
+
+pub fn undated_company() -> Company {
+  move_clock(-24h * 52 + 7h)
+  cleo = signed_in("cleo")
+  (all_jobs, fleet) = (cleo.send(Server.jobs.list()), cleo.send(Server.machines.list()).machines)
+  Company {
+    cleo,
+    ann: signed_in("ann"),
+    bo: signed_in("bo"),
+    school: all_jobs[0].id,
+    bridge: all_jobs[1].id,
+    generator: fleet[1].id,
+    compactor: fleet[0].id,
+  }
+}
+
+test "data from before rates had dates opens with the same statements" {
+  play_undated(() => {
+    co = undated_company()
+    statements = [nov(1), dec(1), jan(1)].map(day => {
+      co.cleo.send(Server.months.statement(day.year_month()))
+    })
+
+    expect statements.map(it => it.status) == [:closed, :ready, :running]
+    lines = statements.flat_map(it => it.lines)
+    expect lines.map(it => (it.tag, it.period.first_day, it.charge.amount)) == [
+      ("CMP-01", nov(25), 160),
+      ("GEN-01", nov(20), 200),
+      ("CMP-01", nov(25), 136.50),
+      ("GEN-01", dec(1), 200),
+      ("GEN-01", dec(10), 200),
+      ("GEN-01", dec(20), 400),
+      ("GEN-01", jan(8), 100),
+    ]
+  })
+}

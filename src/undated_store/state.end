@@ -1,0 +1,2 @@
+
+108460721 18032 5 3 15639
