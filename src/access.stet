@@ -54,7 +54,7 @@ pub fn State.own_jobs(self, user: User) -> List<(Text, Job)> {
 pub fn State.own_stay(self, user: User, id: Str) -> Stay {
   claim if succeeds { @stays.row(id) == result and @may_see(user, result) }
 
-  stay = @stays.get(id) else fail no_such_stay()
+  stay = @stays.get(id) else fail calls.not_found("That stay has been deleted.")
   _ = @own_job(user, stay.job_id)
   stay
 }
@@ -62,8 +62,6 @@ pub fn State.own_stay(self, user: User, id: Str) -> Stay {
 spec fn State.may_see(self, user: User, stay: Stay) -> Bool {
   if user.role == Role.foreman.rank() { @answers_to(stay, user.id) }
 }
-
-fn no_such_stay() -> calls.CallError { calls.not_found("That stay has been deleted.") }
 
 // A job's stays, with their ids.
 pub fn State.own_stays(self, user: User, job_id: Str) -> List<(Text, Stay)> {
@@ -88,8 +86,6 @@ pub fn State.own_log(
 }
 
 // ## Only for accountants
-
-pub fn State.stay(self, _: Staff, id: Str) -> Stay { @stays.get(id) else fail no_such_stay() }
 
 pub fn State.all_stays(self, _: Staff) -> List<Stay> { @stays.all().values() }
 

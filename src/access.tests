@@ -1,17 +1,18 @@
 import calls { Edit, Seen }
 import server/access_test { Customer }
-import server/scenarios { TestClient, anonymous }
+import server/scenarios { Reply, TestClient, anonymous }
 import server/two_worlds
-import ../share/period { Period, feb }
+import ../share/period { Period, dec, feb }
 import ../share/records { JobDetails, MachineDetails }
 import ./account { joined, signed_in }
-import ./company { close_month, record, set_up }
+import ./company { close_month, correct, record }
 import ./jobs
 import ./machines { generator }
 import ./main { play }
 import ./months { Review }
-import ./moves
+import ./moves { StayDates }
 import ./people { invited }
+import ./undated { play_undated, undated_company }
 
 // This fails if a foreman can see or change another job's data, or use what's only for accountants.
 // It finds each export by itself. The fleet, and where each machine has been, are for everyone.
@@ -42,31 +43,35 @@ test "only staff can tell what a member's email address is" with scenarios {
   })
 }
 
-test "a foreman can't tell which of another job's stays was repriced" with scenarios {
+// Any other stay's rates follow from its first day and its machine's, which every foreman sees.
+test "a foreman can't tell which of another job's older stays was repriced" with scenarios {
   set_time_limit(5m)
-  two_worlds.run(play, worlds => {
-    co = set_up()
-    one = record(co.ann, co.school, co.generator, feb(1), feb(2))
-    other = record(co.ann, co.school, co.generator, feb(27))
-    var dearer = generator()
-    dearer.rates.day = 120
-    _ = co.cleo.send(Server.machines.update(co.generator, Edit.of(generator(), dearer)))
+  two_worlds.run(play_undated, worlds => {
+    co = undated_company()
+    (one, other) = (co.stay_from(dec(1)), co.stay_from(dec(10)))
     try_to_close([copy co.bo, anonymous()])
+    _ = invited("di")  // so that the test learns how a password is set
     _ = worlds.secretly_either(
       owner: co.cleo,
       outsiders: [copy co.bo, anonymous()],
-      () => co.cleo.post_call(Server.moves.reprice(one.id, Seen.of(dearer.rates))),
-      () => co.cleo.post_call(Server.moves.reprice(other.id, Seen.of(dearer.rates))),
+      () => move_and_put_back(co.cleo, one),
+      () => move_and_put_back(co.cleo, other),
     )
 
     // Each of these refusals describes one of those stays, and the test can't make up such dates.
-    for day in [feb(2), feb(28)] {
+    for day in [dec(2), dec(11)] {
       expect record(co.bo, co.bridge, co.generator, day, day) fails e
         and e.message.contains("School")
     }
 
-    close_month(co.cleo, feb(1))  // so that the saved charges differ too
+    close_month(co.cleo, dec(1))  // so that the saved charges differ too
   })
+}
+
+// This leaves a stay with the same dates, and with its first day's rates.
+fn move_and_put_back(person: TestClient, stay: StayDates) -> Reply {
+  moved = correct(person, stay, dec(15), dec(15))
+  person.post_call(Server.moves.correct(stay.id, Edit.of(moved.period, stay.period)))
 }
 
 // Those two tests can't make up this call by themselves.
@@ -104,7 +109,7 @@ fn set_up_users(name: Str) -> Customer {
     staff: [copy admin, copy clerk],  // They may see every user's data.
     staff_only: [
       "/_calls/people/*", "/_calls/months/*", "/_calls/machines/set_retired",
-      "/_calls/jobs/set_finished", "/_calls/moves/reprice", "/_calls/machines/add",
+      "/_calls/jobs/set_finished", "/_calls/machines/add",
       "/_calls/machines/update", "/_calls/jobs/add", "/_calls/jobs/update",
     ],
     refused: [(signed_out, "/_calls/account/my_name"), (clerk, only_for_admins)],

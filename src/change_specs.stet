@@ -101,6 +101,15 @@ pub spec fn only_adds_charges(before: State, after: State) -> Bool {
   }
 }
 
+// ## Rates
+
+// What a change of rates makes of any one stay.
+spec fn repriced(found: Stay?, machine_id: Str, since: Date, rates: Rates) -> Stay? {
+  stay = try found
+  is_covered = stay.machine_id == machine_id and not stay.period.first_day < since
+  if is_covered { Stay { ..stay, rates } } else { stay }
+}
+
 // ## Foremen
 
 spec fn State.answers_to(self, found: Stay?, user_id: Str) -> Bool {
@@ -109,12 +118,13 @@ spec fn State.answers_to(self, found: Stay?, user_id: Str) -> Bool {
   }
 }
 
-// Its rates are neither the ones that it had nor, if it's new, its machine's.
+// It still begins on the same day but has other rates, or else it hasn't got its first day's.
 spec fn State.has_chosen_rates(self, was: Stay?, now: Stay?) -> Bool {
-  match (was, now) {
-    (some(earlier), some(stay)) => stay.rates != earlier.rates
-    (none, some(stay)) => @machines.row(stay.machine_id)?.details.rates != stay.rates
-    (_, none) => false
+  stay = now else return false
+  if was?.period.first_day == stay.period.first_day {
+    was?.rates != stay.rates
+  } else {
+    @machines.row(stay.machine_id)?.rates_on(stay.period.first_day) != stay.rates
   }
 }
 

@@ -2,7 +2,8 @@
 part of state
 
 pub fn State.add_stay(edit self, id: Str, machine_id: Str, job_id: Str, period: Period) {
-  stay = Stay { machine_id, job_id, period, rates: @machine(machine_id).details.rates }
+  rates = @machine(machine_id).rates_on(period.first_day)
+  stay = Stay { machine_id, job_id, period, rates }
   @check_is_open(period.first_day, field: "first_day")
   @check_both_in_use(stay)
   @check_machine_is_free(id, stay)
@@ -16,6 +17,10 @@ pub fn State.set_period(edit self, user: User, id: Str, period: Period) {
   @check_can_move(stay.period.first_day, period.first_day, field: "first_day")
   @check_can_move(stay.period.last_day, period.last_day, field: "last_day")
   proof open_days_leave_charges_right(stay, period, @closed_through)
+  if period.first_day != stay.period.first_day {
+    stay.rates = @machine(stay.machine_id).rates_on(period.first_day)
+  }
+
   stay.period = period
   if period.last_day is none { @check_both_in_use(stay) }
   @check_machine_is_free(id, stay)
@@ -27,14 +32,36 @@ pub fn State.remove_stay(edit self, user: User, id: Str) {
   @stays.remove(id)
 }
 
-pub fn State.use_current_rates(edit self, staff: Staff, id: Str) {
-  var stay = @stay(staff, id)
-  if @is_closed(stay.period.first_day) {
-    fail calls.invalid("A closed month has charged this stay, so its rates can't change.")
+// Gives a machine these rates from a day on, along with its stays that begin on that day or later.
+pub fn State.change_rates(edit self, _: Staff, machine_id: Str, since: Date, rates: Rates) {
+  claim if succeeds {
+    every id: Text {
+      @stays.row(id) == repriced((old @stays).row(id), machine_id, since, rates)
+    }
   }
 
-  stay.rates = @machine(stay.machine_id).details.rates
-  @stays.put(id, stay)
+  if @is_closed(since) {
+    month = dates.month_in_words(since.year_month())
+    fail calls.invalid("{month} is closed, so its rates can't change.")
+  }
+
+  var machine = @machine(machine_id)
+  machine.set_rates(since, rates)
+  @machines.put(machine_id, machine)
+  spec earlier = @stays
+  ids = @stays.all_with_key(it => it.machine, machine_id).keys()
+  for done, id in ids {
+    invariant every key: Text {
+      was = earlier.row(key)
+      identical(
+        @stays.row(key),
+        if ids[..done].has(key) { repriced(was, machine_id, since, rates) } else { was },
+      )
+    }
+
+    stay = @stays.get(id) else continue
+    if since <= stay.period.first_day { @stays.put(id, Stay { ..stay, rates }) }
+  }
 }
 
 // Charges every stay that has days between the last close and `last_day`, and locks those days.

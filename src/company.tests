@@ -64,6 +64,13 @@ pub fn record(
   StayDates { id: person.send(Server.moves.take_machine(job_id, machine_id, period)), period }
 }
 
+// Finds the school's stay that begins on this day.
+pub fn Company.stay_from(self, first_day: Date) -> StayDates {
+  all_stays = @ann.send(Server.stays.of_job(@school)).map(it => it.stay)
+  found = all_stays.first_where(it => it.period.first_day == first_day) else panic("it has none")
+  StayDates { id: found.id, period: found.period }
+}
+
 pub fn Company.cost_of(self, stay: StayDates) -> Money {
   @cleo.send(Server.stays.one(stay.id)).charges.sum(charge => charge.amount)
 }

@@ -1,9 +1,8 @@
 import calls { Edit, Seen }
 import test_tabs { BrowserTab, css }
-import server/scenarios { wait }
+import server/scenarios
 import ../share/period { Period, date, feb, jan, mar }
 import ./company { close_month, record, set_up }
-import ./machines { generator }
 import ./main { play }
 import ./moves
 
@@ -97,32 +96,5 @@ test "a stranger's correction is refused, and so is one that's out of date" {
     expect co.ann.send(deletion) fails e and e.message.contains("changed")
     expect co.ann.send(Server.moves.release(Seen.of(stay), mar(1))) fails e
       and e.message.contains("changed")
-  })
-}
-
-test "new rates only reach a stay if an accountant asks, and never one that has been charged" {
-  play(() => {
-    co = set_up()
-    charged = record(co.ann, co.school, co.generator, jan(31), feb(1))
-    open = record(co.ann, co.school, co.generator, feb(10), feb(11))
-    close_month(co.cleo, jan(1))
-    var dearer = generator()
-    dearer.rates.day = 120
-    _ = co.cleo.send(Server.machines.update(co.generator, Edit.of(generator(), dearer)))
-
-    (site, office) = (co.ann.open_tab("/stays/{open.id}"), co.cleo.open_tab("/stays/{open.id}"))
-    expect price_in(site) == "$200.00" and not site.is_visible("Use the new rates")
-    seen = Seen.of(dearer.rates)
-    expect co.ann.send(Server.moves.reprice(open.id, seen)) fails e and e.kind is :forbidden
-    expect co.cleo.send(Server.moves.reprice(open.id, Seen.of(generator().rates))) fails e
-      and e.message.contains("changed")
-    office.click("Use the new rates")
-    wait(5s)
-    expect price_in(site) == "$240.00"
-
-    office.visit("/stays/{charged.id}")
-    expect price_in(office) == "$200.00" and not office.is_visible("Use the new rates")
-    expect co.cleo.send(Server.moves.reprice(charged.id, seen)) fails e
-      and e.message.contains("its rates can't change")
   })
 }

@@ -23,7 +23,6 @@ fn let_happen(event: Meanwhile, co: Company, stay: StayDates) {
       var dearer = generator()
       dearer.rates.day = 110
       _ = co.cleo.send(Server.machines.update(co.generator, Edit.of(generator(), dearer)))
-      co.cleo.send(Server.moves.reprice(stay.id, Seen.of(dearer.rates)))
     }
     :correction => {
       change = Edit.of(stay.period, Period { first_day: feb(27) })

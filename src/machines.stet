@@ -34,16 +34,22 @@ export mutation add(_: Staff, edit db: State, edit tx: Tx, details: MachineDetai
 }
 
 export mutation update(
-  _: Staff,
+  staff: Staff,
+  zone: ServerZone,
   edit db: State,
+  edit tx: Tx,
   id: Text,
   change: Edit<MachineDetails>,
 ) -> MachineDetails {
-  var machine = db.machine(id)
-  machine.details = change.over(machine.details)
-  check_tag_is_free(db, id, machine.details.tag)
-  db.machines.put(id, machine)
-  machine.details
+  was = db.machine(id).details
+  details = change.over(was)
+  check_tag_is_free(db, id, details.tag)
+  if details.rates != was.rates {
+    db.change_rates(staff, id, dates.today(zone, tx.now), details.rates)
+  }
+
+  db.machines.put(id, state.Machine { ..db.machine(id), details })
+  details
 }
 
 export mutation set_retired(_: Staff, edit db: State, id: Text, is_retired: Bool) {

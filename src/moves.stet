@@ -1,9 +1,8 @@
 // Taking a machine, releasing it, and correcting mistakes.
 import calls { Edit, Seen }
 import time { Date }
-import server/backend { ServerZone, Staff, Tx, User }
+import server/backend { ServerZone, Tx, User }
 import ../share/period { Period }
-import ../share/rates { Rates }
 import ./dates
 import ./state { State }
 
@@ -78,12 +77,6 @@ export mutation delete(user: User, edit db: State, seen: Seen<StayDates>) {
   id = seen.value.id
   seen.check_unchanged(StayDates { id, period: db.own_stay(user, id).period })
   db.remove_stay(user, id)
-}
-
-// This is for a stay that was recorded while its machine had the wrong rates.
-export mutation reprice(staff: Staff, edit db: State, id: Text, current_rates: Seen<Rates>) {
-  current_rates.check_unchanged(db.machine(db.stay(staff, id).machine_id).details.rates)
-  db.use_current_rates(staff, id)
 }
 
 // A stay may begin tomorrow, since today belongs to the job that has just released the machine.

@@ -7,11 +7,28 @@ fn State.is_foremans(self, found: Stay?, user_id: Str) -> Bool {
   @jobs.get(stay.job_id) is some(job) and job.details.foreman_ids.has(user_id)
 }
 
-// A new stay gets its machine's rates, and any other keeps its own.
+// A stay that's new, or has a new first day, gets that day's rates. Any other keeps its own.
 fn State.has_given_rates(self, old_stay: Stay?, new_stay: Stay?) -> Bool {
   stay = new_stay else return true
-  if old_stay is some(was) { return stay.rates == was.rates }
-  @machines.get(stay.machine_id) is some(machine) and stay.rates == machine.details.rates
+  if old_stay is some(was) and was.period.first_day == stay.period.first_day {
+    return stay.rates == was.rates
+  }
+
+  @has_first_days_rates(stay)
+}
+
+fn State.has_first_days_rates(self, found: Stay?) -> Bool {
+  stay = found else return true
+  @machines.get(stay.machine_id)?.rates_on(stay.period.first_day) == stay.rates
+}
+
+// Each of a machine's stays has followed any change to the rates of its first day.
+fn State.has_repriced(self, machine_id: Str, was: Machine?, now: Machine?) -> Bool {
+  (some(earlier), some(machine)) = (was, now) else return true
+  @stays.all_with_key(it => it.machine, machine_id).values().all(stay => {
+    rates = machine.rates_on(stay.period.first_day)
+    rates == stay.rates or rates == earlier.rates_on(stay.period.first_day)
+  })
 }
 
 // All that the closed months know of a stay. To them, one that's released later is still going on.

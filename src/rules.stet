@@ -71,6 +71,15 @@ pub State is saved_state.Stored {
     kept_moves = tx.keeps_rule("no move in a closed month is added or changed", same_closed_moves)
     proved require kept_moves
 
+    by_first_day = stays.all_changes(before.stays, (_, old_stay, new_stay) => {
+      after.has_given_rates(old_stay, new_stay) or after.has_first_days_rates(new_stay)
+    })
+
+    all_repriced =
+      machines.all_changes(before.machines, (id, was, now) => after.has_repriced(id, was, now))
+    kept_prices = tx.keeps_rule("a stay is priced by its first day", by_first_day and all_repriced)
+    proved require kept_prices
+
     charges_are_kept = stays.all_changes(before.stays, (_, old_stay, new_stay) => {
       keeps_charges(old_stay, new_stay, if is_closing { closed_through } else { none })
     })

@@ -17,7 +17,7 @@ import server/saved_state
 import server/store
 import ../share/period { Period }
 import ../share/pricing
-import ../share/rates { Rates }
+import ../share/rates { EarlierRates, Rates, rates_on }
 import ../share/records { JobDetails, MachineDetails, Name }
 import ./dates
 import ./log { Event, event_between }
@@ -26,7 +26,26 @@ import ./stay { Stay, ends_a_month, open_days_leave_charges_right }
 
 pub type UserName = Name
 
-pub data Machine { details: MachineDetails, is_retired: Bool = false }
+// `details` has its present rates.
+pub data Machine {
+  details: MachineDetails,
+  is_retired: Bool = false,
+  earlier_rates: List<EarlierRates> = [],
+}
+
+pub fn Machine.rates_on(self, day: Date) -> Rates { rates_on(day, @earlier_rates, @details.rates) }
+
+fn Machine.set_rates(edit self, since: Date, rates: Rates) {
+  claim every day: Date {
+    @rates_on(day) == if day < since { (old self).rates_on(day) } else { rates }
+  }
+
+  kept = @earlier_rates.find_where(it => since <= it.replaced_on) else @earlier_rates.size
+  replaced = @earlier_rates.get(kept)?.rates else @details.rates
+  @earlier_rates.truncate(kept)
+  @earlier_rates.push(EarlierRates { replaced_on: since, rates: replaced })
+  @details.rates = rates
+}
 
 pub data MachineIndexes { tag: store.Index<Text> }
 

@@ -60,7 +60,7 @@ test "only an accountant sets someone else's name" {
 
 test "only an accountant manages machines" {
   var cheaper = a_machine()
-  cheaper.details.rates.day = 1
+  cheaper.set_rates(mar(1), Rates { ..usual_rates, day: 1 })
   expect broken_by("cleo", db => db.machines.put("generator", cheaper)) == ""
   expect broken_by("ann", db => db.machines.put("generator", cheaper)).contains("manages machines")
 }
@@ -179,6 +179,34 @@ test "a foreman can't choose a stay's rates" {
   var cheap = stay_at("school", feb(20), none)
   cheap.rates.day = 1
   expect broken_by("ann", db => db.stays.put("new", cheap)).contains("a stay's rates")
+}
+
+const dearer = Rates { ..usual_rates, day: 120 }
+
+// The school also has a stay from February 20, and the generator's rates go up on that day.
+fn raise_rates(edit db: State, stays_rates: Rates) {
+  db.stays.put("later", Stay { ..stay_at("school", feb(20), none), rates: stays_rates })
+  _ = db.machines.update("generator", machine => machine.set_rates(feb(20), dearer))
+}
+
+test "not even an accountant gives a stay other rates than its first day's" {
+  expect broken_by("cleo", db => raise_rates(edit db, dearer)) == ""
+  expect broken_by("cleo", db => raise_rates(edit db, usual_rates)).contains("by its first day")
+  too_early = Stay { ..stay_at("school", feb(19), feb(19)), rates: dearer }
+  broken = broken_by("cleo", db => {
+    raise_rates(edit db, dearer)
+    db.stays.put("new", too_early)
+  })
+
+  expect broken.contains("by its first day")
+}
+
+test "a change of rates can't leave out a stay that it covers" {
+  broken = broken_by("cleo", db => {
+    _ = db.machines.update("generator", machine => machine.set_rates(jan(25), dearer))
+  })
+
+  expect broken.contains("by its first day")
 }
 
 test "the log is never rewritten" {

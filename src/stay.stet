@@ -6,7 +6,7 @@ import ../share/period { Period }
 import ../share/pricing { Days, Mix }
 import ../share/rates { Money, Rates }
 
-// `rates` is a copy of the machine's, so that a later change to those leaves the price alone.
+// `rates` are its machine's on its first day, unless it was saved before rates had dates.
 pub data Stay {
   machine_id: Text,
   job_id: Text,

@@ -9,7 +9,7 @@ import ./jobs { Job }
 import ./state { State }
 import ./stay { MonthlyCharge }
 
-// `rates` are those that it's priced at, and the ones in `machine` are for new stays.
+// `rates` are those that it's priced at, and the ones in `machine` are today's.
 pub data Stay {
   key id: Text,
   machine_id: Text,

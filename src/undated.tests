@@ -6,12 +6,11 @@
 import server/scenarios { move_clock }
 import ../share/period { dec, jan, nov }
 import ./account { signed_in }
-import ./company { Company }
+import ./company { Company, correct }
 import ./jobs
 import ./machines
 import ./main { play_in }
 import ./months
-import ./stays
 
 with scenarios
 
@@ -55,5 +54,16 @@ test "data from before rates had dates opens with the same statements" {
       ("GEN-01", dec(20), 400),
       ("GEN-01", jan(8), 100),
     ]
+  })
+}
+
+test "a saved stay keeps its rates until its first day is corrected" {
+  play_undated(() => {
+    co = undated_company()
+    stay = co.stay_from(dec(1))
+    expect co.cost_of(stay) == 200
+    longer = correct(co.ann, stay, dec(1), dec(3))
+    expect co.cost_of(longer) == 300
+    expect co.cost_of(correct(co.ann, longer, dec(2), dec(3))) == 400
   })
 }

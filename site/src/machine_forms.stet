@@ -41,7 +41,7 @@ pub view EditMachineDialog(machine: Machine, on.close) {
     >
       <h2>"Change {machine.details.tag}"</h2>
       <MachineFields machine={edit @draft}/>
-      <p class="muted">"Stays that are already recorded keep the rates that they have."</p>
+      <p class="muted">"New rates hold from today. Stays that began earlier keep theirs."</p>
       <footer>
         <button type="button" on.click={on.close()}>"Cancel"</button>
         <button class="primary">"Save"</button>

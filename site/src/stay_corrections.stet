@@ -8,7 +8,6 @@ import ../../src/moves { StayDates }
 import ../../src/stays { Stay, StayDetails }
 import ./layout { Field }
 import ./month_badge { MonthBadge }
-import ./words
 
 pub view Corrections(details: StayDetails) {
   var is_editing = false
@@ -73,7 +72,11 @@ view DatesDialog(details: StayDetails, on.close) {
         <Field label="Last day" type="date" value={edit @draft.last_day}/>
       </div>
       <p class="muted">
-        if details.is_start_closed { "The first day is in a closed month, so it can't change. " }
+        if details.is_start_closed {
+          "The first day is in a closed month, so it can't change. "
+        } else {
+          "A new first day gives the stay that day's rates. "
+        }
         "Leave the last day blank if the machine is still on site."
       </p>
       <footer>
@@ -82,15 +85,4 @@ view DatesDialog(details: StayDetails, on.close) {
       </footer>
     </form>
   </dialog.Dialog>
-}
-
-pub view NewRatesNotice(stay: Stay) {
-  live decision = calls.deciding_on(stay.machine.rates)
-
-  <div class="alert notice">
-    <p>"This stay has older rates. The machine's are now {words.all_rates(stay.machine.rates)}."</p>
-    <button on.click={await Server.moves.reprice(stay.id, @decision.seen)}>
-      "Use the new rates"
-    </button>
-  </div>
 }

@@ -4,19 +4,17 @@ import time { Date }
 import extra/data_table { column }
 import ../../share/outlook
 import ../../share/rates { Money }
-import ../../src/account
 import ../../src/stay { MonthlyCharge }
 import ../../src/stays
 import ./layout { Shell }
 import ./month_badge { MonthBadge }
 import ./release_dialog { ReleaseButton }
 import ./stay_card { WeekAhead }
-import ./stay_corrections { Corrections, NewRatesNotice }
+import ./stay_corrections { Corrections }
 import ./words { money }
 
 view StayScreen(id: Text) at "/stays/{id}" in Shell {
   live details = await Server.stays.one(id)
-  live is_accountant = await Server.account.is_accountant()
   live shown = @details.stay
   live days = @shown.period.days_through(@details.today)
   live ahead = outlook.after_days(@shown.rates, @days)
@@ -36,9 +34,6 @@ view StayScreen(id: Text) at "/stays/{id}" in Shell {
       if @is_on_site and @days > 0 { <ReleaseButton stay={@shown} today={@details.today}/> }
     </div>
   </header>
-  if @is_accountant and not @details.is_start_closed and @shown.rates != @shown.machine.rates {
-    <NewRatesNotice stay={@shown}/>
-  }
   <dl class="stats">
     <div>
       <dt>
