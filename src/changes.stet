@@ -42,7 +42,7 @@ pub fn State.change_rates(edit self, _: Staff, machine_id: Str, since: Date, rat
 
   if @is_closed(since) {
     month = dates.month_in_words(since.year_month())
-    fail calls.invalid("{month} is closed, so its rates can't change.")
+    fail calls.invalid("{month} is closed, so its rates can't change.", field: "rates_from")
   }
 
   var machine = @machine(machine_id)

@@ -82,10 +82,11 @@ pub fn correct(person: TestClient, stay: StayDates, first_day: Date, last_day: D
 }
 
 // Has the accountant change the generator's rates.
-pub fn Company.set_rates(self, rates: Rates) {
+pub fn Company.set_rates(self, rates: Rates, since: Date? = none) {
   fleet = @cleo.send(Server.machines.list()).machines
   was = (fleet.first_where(it => it.id == @generator) else panic("it's in the fleet")).details
-  _ = @cleo.send(Server.machines.update(@generator, Edit.of(was, MachineDetails { ..was, rates })))
+  change = Edit.of(was, MachineDetails { ..was, rates })
+  _ = @cleo.send(Server.machines.update(@generator, change, since))
 }
 
 // Closes the month that this day is in.

@@ -1,8 +1,17 @@
 // The company's calendar. Its time zone is the server's, which the setting TZ chooses.
+import calls
 import time { Date }
 import zone { Zone }
 
+const most_days_back = 366
+
 pub fn today(company_zone: Zone, now: Moment) -> Date { company_zone.to_local(now).date }
+
+pub fn check_not_too_early(day: Date, today: Date, field: Str) {
+  if time.days_between(day, today) > most_days_back {
+    fail calls.invalid("That's over a year ago. Check the year.", field: field)
+  }
+}
 
 // A day as it's written in a refusal, such as "March 1, 2027".
 pub fn in_words(day: Date) -> Text { "{time.month_names[day.month - 1]} {day.day}, {day.year}" }

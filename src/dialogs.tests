@@ -4,6 +4,7 @@ import calls { Edit, Seen }
 import test_tabs { css }
 import server/scenarios { wait }
 import ../share/period { Period, feb, mar }
+import ../share/rates { Rates }
 import ./company { Company, record, set_up }
 import ./machines { generator }
 import ./main { play }
@@ -19,11 +20,7 @@ fn let_happen(event: Meanwhile, co: Company, stay: StayDates) {
   match event {
     :nothing => {}
     :midnight => wait(20m)
-    :new_rates => {
-      var dearer = generator()
-      dearer.rates.day = 110
-      _ = co.cleo.send(Server.machines.update(co.generator, Edit.of(generator(), dearer)))
-    }
+    :new_rates => co.set_rates(Rates { ..generator().rates, day: 110 }, since: feb(28))
     :correction => {
       change = Edit.of(stay.period, Period { first_day: feb(27) })
       _ = co.cleo.send(Server.moves.correct(stay.id, change))

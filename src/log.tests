@@ -1,7 +1,7 @@
 import calls { Edit, Seen }
 import test_tabs { css }
 import server/scenarios
-import ../share/period { feb, jan, mar }
+import ../share/period { feb, jan }
 import ./company { close_month, record, set_up }
 import ./machines { generator }
 import ./main { play }
@@ -20,10 +20,7 @@ test "a job's log has every change to its stays, and no other job's" {
       first_day: feb(1),
     })))
 
-    _ = record(co.ann, co.school, co.generator, mar(1))
-    var dearer = generator()
-    dearer.rates.day = 120
-    _ = co.cleo.send(Server.machines.update(co.generator, Edit.of(generator(), dearer)))
+    co.set_rates(Rates { ..generator().rates, day: 120 }, since: feb(1))
     co.ann.send(
       Server.moves.delete(Seen.of(record(co.ann, co.school, co.compactor, feb(5), feb(5))))
     )
@@ -36,7 +33,6 @@ test "a job's log has every change to its stays, and no other job's" {
       "ann deleted a stay of CMP-01 (Feb 5, 2027)",
       "ann took CMP-01 (Feb 5, 2027)",
       "cleo repriced GEN-01 at $120 a day · $350 a week · $1,000 a month",
-      "ann took GEN-01 (From Mar 1, 2027)",
       "cleo corrected GEN-01: Feb 2 – Feb 9, 2027 → Feb 1 – Feb 9, 2027",
       "ann released GEN-01 as of Feb 9, 2027",
       "ann took GEN-01 (From Feb 2, 2027)",

@@ -33,6 +33,9 @@ export mutation add(_: Staff, edit db: State, edit tx: Tx, details: MachineDetai
   id
 }
 
+// New rates hold from today, unless `rates_from` gives a day. Giving one counts as a change of
+// rates even if they're the present ones, since that's how a change that was dated too late is put
+// right.
 export mutation update(
   staff: Staff,
   zone: ServerZone,
@@ -40,12 +43,20 @@ export mutation update(
   edit tx: Tx,
   id: Text,
   change: Edit<MachineDetails>,
+  rates_from: Date?,
 ) -> MachineDetails {
   was = db.machine(id).details
   details = change.over(was)
   check_tag_is_free(db, id, details.tag)
-  if details.rates != was.rates {
-    db.change_rates(staff, id, dates.today(zone, tx.now), details.rates)
+  if details.rates != was.rates or rates_from is not none {
+    today = dates.today(zone, tx.now)
+    since = rates_from else today
+    if since > today {
+      fail calls.invalid("New rates can't begin later than today.", field: "rates_from")
+    }
+
+    dates.check_not_too_early(since, today, field: "rates_from")
+    db.change_rates(staff, id, since, details.rates)
   }
 
   db.machines.put(id, state.Machine { ..db.machine(id), details })

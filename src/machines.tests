@@ -73,7 +73,7 @@ test "a foreman sees the rates but can't set them, and a visitor sees nothing" w
     expect not tab.is_visible("Add a machine") and not tab.is_visible("Manage GEN-01")
     expect ann.send(Server.machines.add(generator())) fails e and e.kind is :forbidden
     change = Edit.of(generator(), generator())
-    expect ann.send(Server.machines.update(id, change)) fails e and e.kind is :forbidden
+    expect ann.send(Server.machines.update(id, change, none)) fails e and e.kind is :forbidden
     expect anonymous().send(Server.machines.list()) fails e and e.kind is :signed_out
   })
 }

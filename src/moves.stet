@@ -6,8 +6,6 @@ import ../share/period { Period }
 import ./dates
 import ./state { State }
 
-const most_days_back = 366
-
 // What someone has in front of them when they decide to release or delete a stay.
 pub data StayDates { key id: Text, period: Period }
 
@@ -85,7 +83,7 @@ fn check_first_day(day: Date, today: Date) {
     fail calls.invalid("The first day can't be later than tomorrow.", field: "first_day")
   }
 
-  check_not_too_early(day, today, field: "first_day")
+  dates.check_not_too_early(day, today, field: "first_day")
 }
 
 fn check_last_day(day: Date, today: Date) {
@@ -93,11 +91,5 @@ fn check_last_day(day: Date, today: Date) {
     fail calls.invalid("The last day can't be later than today.", field: "last_day")
   }
 
-  check_not_too_early(day, today, field: "last_day")
-}
-
-fn check_not_too_early(day: Date, today: Date, field: Str) {
-  if time.days_between(day, today) > most_days_back {
-    fail calls.invalid("That's over a year ago. Check the year.", field: field)
-  }
+  dates.check_not_too_early(day, today, field: "last_day")
 }

@@ -1,14 +1,21 @@
 // A stay is priced at the rates that hold on its first day. The generator's first rates are 100 a
 // day, 350 a week and 1,000 a month, and today is January 8, 2027.
-import calls { Seen }
+import calls { Edit, Seen }
+import tasks
+import test_tabs { BrowserTab }
+import time { Date }
 import server/scenarios
-import ../share/period { dec, jan }
-import ../share/rates { Rates }
-import ./company { correct, record, set_up_in_january }
+import ../share/period { date, dec, jan, nov }
+import ../share/rates { Money, Rates }
+import ../share/records { MachineDetails }
+import ./company { Company, close_month, correct, record, set_up_in_january }
+import ./log
+import ./machines { generator }
 import ./main { play }
+import ./months
 import ./moves
 
-with scenarios
+with scenarios, test_tabs
 
 const doubled = Rates { day: 200, week: 700, month: 2000 }
 const halved = Rates { day: 50, week: 175, month: 500 }
@@ -40,5 +47,129 @@ test "correcting a stay's first day gives it that day's rates" {
     moved = correct(co.ann, stay, jan(8), jan(8))
     expect co.cost_of(moved) == 200
     expect co.cost_of(correct(co.ann, moved, jan(6), jan(8))) == 300
+  })
+}
+
+pub fn open_generators_form(co: Company) -> BrowserTab {
+  tab = co.cleo.open_tab("/machines")
+  tab.click("Manage GEN-01")
+  tab.click("Change rates or details")
+  tab
+}
+
+fn type_rates(tab: BrowserTab, rates: Rates) {
+  tab.type("Daily rate", "{rates.day}")
+  tab.type("Weekly rate", "{rates.week}")
+  tab.type("Monthly rate", "{rates.month}")
+}
+
+fn amounts_in(co: Company, day: Date) -> List<Money> {
+  co.cleo.send(Server.months.statement(day.year_month())).lines.map(line => line.charge.amount)
+}
+
+test "a change of rates reaches back to the first open day, and only to stays that begin since" {
+  play(() => {
+    co = set_up_in_january()
+    _ = record(co.ann, co.school, co.generator, nov(25), dec(4))
+    _ = record(co.ann, co.school, co.generator, dec(10), dec(16))
+    close_month(co.cleo, nov(1))
+
+    tab = open_generators_form(co)
+    type_rates(tab, doubled)
+    for (day, refusal) in [
+      (nov(30), "November 2026 is closed, so its rates can't change."),
+      (jan(9), "New rates can't begin later than today."),
+    ] {
+      tab.type("These rates hold from", "{day}")
+      tab.click("Save")
+      expect tab.is_visible(refusal)
+      expect amounts_in(co, dec(1)) == [300, 350]
+    }
+
+    tab.type("These rates hold from", "2026-12-01")
+    tab.click("Save")
+    expect amounts_in(co, nov(1)) == [350] and amounts_in(co, dec(1)) == [300, 700]
+    entries = co.ann.send(Server.log.newest(co.school, none)).entries
+    expect entries.map(it => it.person) == ["cleo", "ann", "ann"]
+    expect entries[0].event == :repriced(doubled)
+  })
+}
+
+test "a change of rates can be dated 366 days back, and no further" {
+  play(() => {
+    co = set_up_in_january()
+    expect co.set_rates(doubled, since: date("2026-01-06")) fails e
+      and e.message.contains("over a year ago")
+    co.set_rates(doubled, since: date("2026-01-07"))
+  })
+}
+
+test "a change of rates replaces any later one, and a new name changes nothing" {
+  play(() => {
+    co = set_up_in_january()
+    both = [
+      record(co.ann, co.school, co.generator, dec(10), dec(11)),
+      record(co.ann, co.school, co.generator, jan(6), jan(7)),
+    ]
+
+    co.set_rates(doubled, since: jan(5))
+    expect both.map(stay => co.cost_of(stay)) == [200, 400]
+    tab = open_generators_form(co)
+    tab.type("Name", "Big generator")
+    tab.click("Save")
+    expect tab.is_visible("Big generator") and both.map(stay => co.cost_of(stay)) == [200, 400]
+
+    co.set_rates(Rates { day: 120, week: 420, month: 1200 }, since: dec(1))
+    expect both.map(stay => co.cost_of(stay)) == [240, 240]
+  })
+}
+
+test "a change that was dated too late is put right by entering just the day" {
+  play(() => {
+    co = set_up_in_january()
+    stay = record(co.ann, co.school, co.generator, dec(10), dec(11))
+    co.set_rates(doubled)
+    tab = open_generators_form(co)
+    tab.type("These rates hold from", "2026-12-10")
+    tab.click("Save")
+    expect co.cost_of(stay) == 400
+  })
+}
+
+test "a stay that's recorded while the rates change gets the same price in either order" {
+  play(() => {
+    simulate(only: [], () => {
+      co = set_up_in_january()
+      _ = tasks.map_index(2, i => {
+        if i == 0 {
+          co.set_rates(doubled, since: dec(1))
+        } else {
+          _ = record(co.ann, co.school, co.generator, dec(1), dec(2))
+        }
+      })
+
+      expect co.cost_of(co.stay_from(dec(1))) == 400
+    })
+  })
+}
+
+test "if a change of rates races with a close, just one of them is saved" {
+  play(() => {
+    simulate(only: [], () => {
+      co = set_up_in_january()
+      _ = record(co.ann, co.school, co.generator, dec(1), dec(2))
+      seen = Seen.of(co.cleo.send(Server.months.statement(dec(1).year_month())).review)
+      change = Edit.of(generator(), MachineDetails { ..generator(), rates: doubled })
+      are_saved = tasks.map_index(2, i => {
+        if i == 0 {
+          co.cleo.post_call(Server.months.close(seen)).status() == 200
+        } else {
+          co.cleo.post_call(Server.machines.update(co.generator, change, dec(1))).status() == 200
+        }
+      })
+
+      expect are_saved[0] != are_saved[1]
+      expect amounts_in(co, dec(1)) == [if are_saved[0] { 200 } else { 400 }]
+    })
   })
 }

@@ -35,8 +35,9 @@ type Step =
   | crash
 
 // A step that's listed more often is drawn more often.
-const deck: List<Step> = Step.all.list()
-  + [:take_machine, :take_machine, :take_machine, :release, :correct, :correct, :pass_days]
+const deck: List<Step> = Step.all.list() + [
+  :take_machine, :take_machine, :take_machine, :release, :correct, :correct, :set_rates, :pass_days,
+]
 
 test "the server agrees with a wall calendar" (seed: u32) {
   set_time_limit(5m)
@@ -50,7 +51,7 @@ test "a long season has each kind of call both accepted and refused" {
     outcomes = play_season(1, step_count: 250)
     for step in Step.all {
       expect outcomes.has((step, true))
-      expect outcomes.has((step, false)) or step is :set_rates | :pass_days | :crash
+      expect outcomes.has((step, false)) or step is :pass_days | :crash
     }
   })
 }
@@ -178,18 +179,21 @@ fn Season.delete(edit self, at: Int) -> Bool {
 }
 
 fn Season.set_rates(edit self) -> Bool {
-  machine = @rng.below(2)
-  day = Money.units(1 + @rng.below(10_000))
-  week = day + Money.units(@rng.below(day.units * 8))
-  rates = Rates { day, week, month: week + Money.units(@rng.below(week.units * 4)) }
+  (who, machine) = (@any_person(accountant), @rng.below(2))
   was = @people[accountant].send(Server.machines.list()).machines[machine].details
+  rates = if @rng.below(4) == 0 { was.rates } else { @any_rates() }
+  entered = if @rng.below(4) == 0 { none } else { some(@any_day()) }
+  since = entered else @wall.today
   change = Edit.of(was, MachineDetails { ..was, rates })
-  _ = @people[accountant].send(Server.machines.update(@machine_ids[machine], change))
+  call = Server.machines.update(@machine_ids[machine], change, entered.map(on))
+  is_accepted = accepts(() => { _ = @people[who].send(call) })
+  expect is_accepted == (who == accountant and since <= @wall.today and not @wall.is_closed(since))
+  if not is_accepted { return false }
   earlier = copy @wall
-  @wall.set_rates(machine, earlier.today, rates)
+  @wall.set_rates(machine, since, rates)
   for entry in earlier.entries {
     if @wall.rates_for(entry) == earlier.rates_for(entry) { continue }
-    @logs[entry.job].push((names[accountant], :repriced(rates)))
+    @logs[entry.job].push((names[who], :repriced(rates)))
   }
 
   true
@@ -264,6 +268,12 @@ fn Season.any_last_day(edit self, first: Int) -> Int? {
     1 => first + @rng.below(5)
     else => max(first, @any_day())
   }
+}
+
+fn Season.any_rates(edit self) -> Rates {
+  day = Money.units(1 + @rng.below(10_000))
+  week = day + Money.units(@rng.below(day.units * 8))
+  Rates { day, week, month: week + Money.units(@rng.below(week.units * 4)) }
 }
 
 fn Season.any_month(edit self) -> Int { @rng.below(month_of(@wall.today) + 1) }

@@ -3,14 +3,17 @@
 // - Ann recorded the school's stays that are listed below, and Cleo closed November.
 // - Cleo then doubled the generator's rates, and moved just the stay of December 20 to them.
 // - The server ran on into January 8, so that it forgot the keys of the scene's calls.
+import test_tabs
 import server/scenarios { move_clock }
 import ../share/period { dec, jan, nov }
+import ../share/rates { Rates }
 import ./account { signed_in }
 import ./company { Company, correct }
 import ./jobs
 import ./machines
 import ./main { play_in }
 import ./months
+import ./rate_changes { open_generators_form }
 
 with scenarios
 
@@ -65,5 +68,22 @@ test "a saved stay keeps its rates until its first day is corrected" {
     longer = correct(co.ann, stay, dec(1), dec(3))
     expect co.cost_of(longer) == 300
     expect co.cost_of(correct(co.ann, longer, dec(2), dec(3))) == 400
+  })
+}
+
+test "a saved stay keeps its rates until a change of rates covers it" with test_tabs {
+  play_undated(() => {
+    co = undated_company()
+    saved = [nov(20), dec(1), dec(10), dec(20), jan(8)].map(day => co.stay_from(day))
+    tab = open_generators_form(co)
+    tab.type("Tag", "GEN-99")
+    tab.type("Name", "Big generator")
+    tab.type("Kind", "other")
+    tab.click("Save")
+    expect tab.is_visible("GEN-99")
+    expect saved.map(stay => co.cost_of(stay)) == [200, 200, 200, 400, 100]
+
+    co.set_rates(Rates { day: 120, week: 420, month: 1200 }, since: dec(10))
+    expect saved.map(stay => co.cost_of(stay)) == [200, 200, 240, 240, 120]
   })
 }

@@ -41,7 +41,11 @@ pub view EditMachineDialog(machine: Machine, on.close) {
     >
       <h2>"Change {machine.details.tag}"</h2>
       <MachineFields machine={edit @draft}/>
-      <p class="muted">"New rates hold from today. Stays that began earlier keep theirs."</p>
+      <Field label="These rates hold from" name="rates_from" type="date"/>
+      <p class="muted">
+        "Leave that blank for today. Stays that begin on that day or later move to the new rates, "
+        "and earlier ones keep theirs."
+      </p>
       <footer>
         <button type="button" on.click={on.close()}>"Cancel"</button>
         <button class="primary">"Save"</button>
