@@ -84,3 +84,37 @@ test "a first day that has been typed stays when the form suggests another" {
     expect tab.value("First day") == "2027-02-10"
   })
 }
+
+test "a stay is saved at the rates that its form shows, however its first day got there" {
+  set_time_limit(2m)
+  play(() => {
+    co = set_up()
+    co.set_rates(Rates { ..generator().rates, day: 110 }, since: feb(20))
+    tab = co.ann.open_tab("/")
+    choose(tab, "School", "gen")
+    tab.type("First day", "2027-02-10")
+    wait(2s)
+    match each("retype", "back", "reload", "new rates") {
+      "retype" => {
+        tab.type("First day", "")
+        expect tab.count(css(".field-error, .form-error")) == 0
+        tab.type("First day", "2027-02-20")
+      }
+      "back" => {
+        tab.click("Back")
+        tab.click(css("[role=option]", showing: "GEN-01"))
+      }
+      "reload" => {
+        tab.reload()
+        choose(tab, "School", "gen")
+      }
+      else => co.set_rates(Rates { ..generator().rates, day: 120 }, since: feb(10))
+    }
+
+    wait(5s)
+    quote = copy tab.texts(css("dialog .two-lines small"))[0]
+    tab.click("Take it")
+    saved = co.ann.send(Server.stays.of_job(co.school))[0].stay
+    expect quote.starts_with("${saved.rates.day.units / 100} a day")
+  })
+}

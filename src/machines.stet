@@ -3,13 +3,20 @@ import calls { Edit }
 import time { Date }
 import unicode
 import server/backend { Now, ServerZone, Staff, Tx, User }
+import ../share/rates { EarlierRates }
 import ../share/records { MachineDetails }
 import ./bookings { Booking }
 import ./dates
 import ./state { State }
 
 // `booking` is its latest stay, unless that ended before today.
-pub data Machine { key id: Text, details: MachineDetails, is_retired: Bool, booking: Booking? }
+pub data Machine {
+  key id: Text,
+  details: MachineDetails,
+  earlier_rates: List<EarlierRates>,
+  is_retired: Bool,
+  booking: Booking?,
+}
 
 pub data Fleet { today: Date, machines: List<Machine> }
 
@@ -23,7 +30,8 @@ export query list(user: User, zone: ServerZone, now: Now, db: State) -> Fleet {
 }
 
 fn shown(id: Str, saved: state.Machine, booking: Booking?) -> Machine {
-  Machine { id, details: saved.details, is_retired: saved.is_retired, booking }
+  state.Machine { details, earlier_rates, is_retired } = saved
+  Machine { id, details, earlier_rates, is_retired, booking }
 }
 
 export mutation add(_: Staff, edit db: State, edit tx: Tx, details: MachineDetails) -> Text {

@@ -2,7 +2,7 @@
 // day, 350 a week and 1,000 a month, and today is January 8, 2027.
 import calls { Edit, Seen }
 import tasks
-import test_tabs { BrowserTab }
+import test_tabs { BrowserTab, css }
 import time { Date }
 import server/scenarios
 import ../share/period { date, dec, jan, nov }
@@ -14,6 +14,7 @@ import ./machines { generator }
 import ./main { play }
 import ./months
 import ./moves
+import ./on_site { choose }
 
 with scenarios, test_tabs
 
@@ -24,7 +25,14 @@ test "a stay that's recorded late gets the rates of its first day" {
   play(() => {
     co = set_up_in_january()
     co.set_rates(doubled)
-    expect co.cost_of(record(co.ann, co.school, co.generator, dec(1), dec(2))) == 200
+    tab = co.ann.open_tab("/")
+    choose(tab, "School", "gen")
+    expect tab.is_visible("$200 a day · $700 a week · $2,000 a month")
+    tab.type("First day", "2026-12-01")
+    tab.type("Last day", "2026-12-02")
+    expect tab.is_visible("$100 a day · $350 a week · $1,000 a month")
+    tab.click("Take it")
+    expect co.cost_of(co.stay_from(dec(1))) == 200
     expect co.cost_of(record(co.ann, co.school, co.generator, jan(8), jan(8))) == 200
   })
 }
@@ -121,6 +129,31 @@ test "a change of rates replaces any later one, and a new name changes nothing" 
 
     co.set_rates(Rates { day: 120, week: 420, month: 1200 }, since: dec(1))
     expect both.map(stay => co.cost_of(stay)) == [240, 240]
+    expect open_generators_form(co).texts(css("dialog li")) == [
+      "First rates $100 a day · $350 a week · $1,000 a month",
+      "From Dec 1, 2026 $120 a day · $420 a week · $1,200 a month",
+    ]
+  })
+}
+
+test "each set of rates holds from its own day, and a second change on a day replaces the first" {
+  play(() => {
+    co = set_up_in_january()
+    co.set_rates(halved, since: dec(10))
+    co.set_rates(Rates { ..doubled, day: 20 }, since: jan(5))
+    co.set_rates(doubled, since: jan(5))
+    expect open_generators_form(co).texts(css("dialog li")) == [
+      "First rates $100 a day · $350 a week · $1,000 a month",
+      "From Dec 10, 2026 $50 a day · $175 a week · $500 a month",
+      "From Jan 5, 2027 $200 a day · $700 a week · $2,000 a month",
+    ]
+
+    tab = co.ann.open_tab("/")
+    choose(tab, "School", "gen")
+    for (day, rate) in [(dec(9), 100), (dec(10), 50), (jan(4), 50), (jan(5), 200)] {
+      tab.type("First day", "{day}")
+      expect tab.has_text(css("dialog"), "${rate} a day")
+    }
   })
 }
 

@@ -1,9 +1,11 @@
 // The accountant's dialogs for adding a machine and changing one.
 import editing { Draft }
+import locale
 import widgets/dialog
 import ../../share/records { MachineDetails, MachineKind }
 import ../../src/machines { Machine }
 import ./layout { Field }
+import ./words
 
 pub view NewMachineDialog(on.close) {
   var draft = Draft<MachineDetails>.blank()
@@ -46,12 +48,35 @@ pub view EditMachineDialog(machine: Machine, on.close) {
         "Leave that blank for today. Stays that begin on that day or later move to the new rates, "
         "and earlier ones keep theirs."
       </p>
+      <RateHistory machine={machine}/>
       <footer>
         <button type="button" on.click={on.close()}>"Cancel"</button>
         <button class="primary">"Save"</button>
       </footer>
     </form>
   </dialog.Dialog>
+}
+
+// Each set of rates began on the day when the one before it was replaced.
+view RateHistory(machine: Machine) {
+  live all_rates = machine.earlier_rates.map(it => it.rates) + [machine.details.rates]
+
+  <h3>"Rates so far"</h3>
+  <ul class="list">
+    for i, rates in @all_rates key i {
+      <li>
+        <div>
+          if i == 0 {
+            "First rates"
+          } else {
+            "From {locale.date(machine.earlier_rates[i - 1].replaced_on)}"
+          }
+          " "
+          <small>{words.all_rates(rates)}</small>
+        </div>
+      </li>
+    }
+  </ul>
 }
 
 view MachineFields(edit machine: Draft<MachineDetails>) {

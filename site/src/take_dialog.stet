@@ -5,6 +5,7 @@ import widgets/combobox
 import widgets/dialog
 import widgets/toasts
 import ../../share/period { day_after }
+import ../../share/rates { rates_on }
 import ../../src/jobs { Job }
 import ../../src/machines { Machine }
 import ../../src/moves
@@ -86,6 +87,9 @@ view MachinePicker(fleet: List<Machine>, on.pick: Machine) {
 
 view TakeForm(job: Job, machine: Machine, today: Date, on.back, on.close) {
   live first_free_day = machine.booking?.period.last_day.map(day => day_after(day)) else today
+  var typed_day: Date? = none
+  live rates =
+    rates_on(@typed_day else @first_free_day, machine.earlier_rates, machine.details.rates)
 
   // allow(unchecked-edit): This adds a stay, and only suggests its first day.
   <form
@@ -97,7 +101,7 @@ view TakeForm(job: Job, machine: Machine, today: Date, on.back, on.close) {
   >
     <h2>"Take {machine.details.tag} for {job.details.name}"</h2>
     <p class="two-lines">
-      {machine.details.name} " " <small>{words.all_rates(machine.details.rates)}</small>
+      {machine.details.name} " " <small>{words.all_rates(@rates)}</small>
     </p>
     if machine.booking is some(booking) {
       <p class="alert warning">
@@ -109,7 +113,14 @@ view TakeForm(job: Job, machine: Machine, today: Date, on.back, on.close) {
       </p>
     }
     <div class="fields">
-      <Field label="First day" name="first_day" type="date" value={@first_free_day} required/>
+      <Field
+        label="First day"
+        name="first_day"
+        type="date"
+        value={@first_free_day}
+        on.input={@typed_day = value}
+        required
+      />
       <Field label="Last day" name="last_day" type="date"/>
     </div>
     <p class="muted">"Leave the last day blank unless the machine has already gone."</p>
