@@ -11,15 +11,16 @@ pub type Event =
   | took(Period)
   | released(Date)
   | corrected(was: Period, now: Period)
-  | repriced(Rates)
+  | repriced(Rates)  // only in entries from before rates had dates
   | deleted(Period)
+  | repriced_stay(Period, Rates)
 
 // Says what a change did to a stay. A close only adds a charge, which isn't logged.
 pub fn event_between(old_stay: Stay?, new_stay: Stay?) -> Event? {
   was = old_stay else return :took((try new_stay).period)
   now = new_stay else return :deleted(was.period)
   if was.period == now.period {
-    return if was.rates == now.rates { none } else { :repriced(now.rates) }
+    return if was.rates == now.rates { none } else { :repriced_stay(now.period, now.rates) }
   }
 
   if now.period.last_day is some(day) and was.period == Period { first_day: now.period.first_day } {

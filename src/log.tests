@@ -32,7 +32,7 @@ test "a job's log has every change to its stays, and no other job's" {
     expect tab.texts(css(".log p")) == [
       "ann deleted a stay of CMP-01 (Feb 5, 2027)",
       "ann took CMP-01 (Feb 5, 2027)",
-      "cleo repriced GEN-01 at $120 a day · $350 a week · $1,000 a month",
+      "cleo repriced GEN-01 (Feb 1 – Feb 9, 2027) at $120 a day · $350 a week · $1,000 a month",
       "cleo corrected GEN-01: Feb 2 – Feb 9, 2027 → Feb 1 – Feb 9, 2027",
       "ann released GEN-01 as of Feb 9, 2027",
       "ann took GEN-01 (From Feb 2, 2027)",

@@ -9,7 +9,6 @@ import ../share/period { date, dec, jan, nov }
 import ../share/rates { Money, Rates }
 import ../share/records { MachineDetails }
 import ./company { Company, close_month, correct, record, set_up_in_january }
-import ./log
 import ./machines { generator }
 import ./main { play }
 import ./months
@@ -97,9 +96,11 @@ test "a change of rates reaches back to the first open day, and only to stays th
     tab.type("These rates hold from", "2026-12-01")
     tab.click("Save")
     expect amounts_in(co, nov(1)) == [350] and amounts_in(co, dec(1)) == [300, 700]
-    entries = co.ann.send(Server.log.newest(co.school, none)).entries
-    expect entries.map(it => it.person) == ["cleo", "ann", "ann"]
-    expect entries[0].event == :repriced(doubled)
+    expect co.ann.open_tab("/jobs/{co.school}?tab=log").texts(css(".log p")) == [
+      "cleo repriced GEN-01 (Dec 10 – Dec 16, 2026) at $200 a day · $700 a week · $2,000 a month",
+      "ann took GEN-01 (Dec 10 – Dec 16, 2026)",
+      "ann took GEN-01 (Nov 25 – Dec 4, 2026)",
+    ]
   })
 }
 

@@ -193,7 +193,7 @@ fn Season.set_rates(edit self) -> Bool {
   @wall.set_rates(machine, since, rates)
   for entry in earlier.entries {
     if @wall.rates_for(entry) == earlier.rates_for(entry) { continue }
-    @logs[entry.job].push((names[who], :repriced(rates)))
+    @logs[entry.job].push((names[who], :repriced_stay(period_of(entry), rates)))
   }
 
   true

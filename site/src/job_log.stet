@@ -36,6 +36,8 @@ fn deed(entry: Entry) -> Text {
     :released(day) => "released {tag} as of {locale.date(day)}"
     :corrected(was, now) => "corrected {tag}: {words.dates(was)} → {words.dates(now)}"
     :repriced(rates) => "repriced {tag} at {words.all_rates(rates)}"
+    :repriced_stay(period, rates) =>
+      "repriced {tag} ({words.dates(period)}) at {words.all_rates(rates)}"
     :deleted(period) => "deleted a stay of {tag} ({words.dates(period)})"
   }
 }
