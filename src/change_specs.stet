@@ -103,6 +103,50 @@ pub spec fn only_adds_charges(before: State, after: State) -> Bool {
 
 // ## Rates
 
+// The only stay that lacks its first day's rates is one that lacked them already, and it still has
+// the same machine, first day and rates. So only another release can have saved it.
+spec fn misprices_no_stay(before: State, after: State) -> Bool {
+  every id: Text {
+    if after.stays.row(id) is some(now) and after.is_mispriced(now) {
+      before.stays.row(id) is some(was)
+        and before.is_mispriced(was)
+        and (was.machine_id, was.period.first_day, was.rates)
+          == (now.machine_id, now.period.first_day, now.rates)
+    }
+  }
+}
+
+spec fn State.is_mispriced(self, stay: Stay) -> Bool {
+  @rates_of(stay.machine_id, stay.period.first_day) != stay.rates
+}
+
+spec fn State.rates_of(self, machine_id: Str, day: Date) -> Rates? {
+  @machines.row(machine_id)?.rates_on(day)
+}
+
+pub spec fn keeps_all_rates(before: State, after: State, machine_id: Str) -> Bool {
+  (every id: Text { after.stays.row(id) == before.stays.row(id) }) and every day: Date {
+    after.rates_of(machine_id, day) == before.rates_of(machine_id, day)
+  }
+}
+
+pub spec fn has_new_rates(
+  before: State,
+  after: State,
+  machine_id: Str,
+  since: Date,
+  rates: Rates,
+) -> Bool {
+  not after.is_closed(since)
+    and (every id: Text {
+      after.stays.row(id) == repriced(before.stays.row(id), machine_id, since, rates)
+    })
+    and every day: Date {
+      after.rates_of(machine_id, day)
+        == if day < since { before.rates_of(machine_id, day) } else { some(rates) }
+    }
+}
+
 // What a change of rates makes of any one stay.
 spec fn repriced(found: Stay?, machine_id: Str, since: Date, rates: Rates) -> Stay? {
   stay = try found
@@ -124,7 +168,7 @@ spec fn State.has_chosen_rates(self, was: Stay?, now: Stay?) -> Bool {
   if was?.period.first_day == stay.period.first_day {
     was?.rates != stay.rates
   } else {
-    @machines.row(stay.machine_id)?.rates_on(stay.period.first_day) != stay.rates
+    @is_mispriced(stay)
   }
 }
 

@@ -53,6 +53,15 @@ export mutation update(
   change: Edit<MachineDetails>,
   rates_from: Date?,
 ) -> MachineDetails {
+  // A new tag, name or kind reprices nothing. New rates hold from their day, and not before it.
+  claim if succeeds {
+    if rates_from is none and result.rates == (old db).machines.row(id)?.details.rates {
+      state.keeps_all_rates(old db, db, id)
+    } else {
+      state.has_new_rates(old db, db, id, rates_from else dates.today(zone, tx.now), result.rates)
+    }
+  }
+
   was = db.machine(id).details
   details = change.over(was)
   check_tag_is_free(db, id, details.tag)

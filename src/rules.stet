@@ -101,6 +101,7 @@ pub State is saved_state.Stored {
         closed_through is some(day) and before.is_next_close(day)
       }
 
+      proved require misprices_no_stay(before, after)
       proved require if before.charges_add_up() { charges_are_kept }
       proved require if before.charges_add_up() {
         harms_no_stay(before, after, tx.user_id, tx.role)
