@@ -12,6 +12,8 @@ spec fn harms_no_stay(before: State, after: State, user_id: Str, role: Int) -> B
         before.answers_to(was, user_id)
           and before.answers_to(now, user_id)
           and not after.has_chosen_rates(was, now)
+          and not before.is_wound_up(was)
+          and not before.is_wound_up(now)
       })
   }
 }
@@ -160,6 +162,12 @@ spec fn State.answers_to(self, found: Stay?, user_id: Str) -> Bool {
   if found is some(stay) {
     @jobs.row(stay.job_id) is some(job) and any id in job.details.foreman_ids { id == user_id }
   }
+}
+
+// Its job is finished, or its machine is retired.
+spec fn State.is_wound_up(self, found: Stay?) -> Bool {
+  stay = found else return false
+  @jobs.row(stay.job_id)?.is_finished == true or @machines.row(stay.machine_id)?.is_retired == true
 }
 
 // It still begins on the same day but has other rates, or else it hasn't got its first day's.

@@ -128,7 +128,7 @@ fn Season.take_machine(edit self) -> Bool {
   who = @any_person(job)
   call = Server.moves.take_machine(@job_ids[job], @machine_ids[machine], period_of(entry))
   is_accepted = accepts(() => { entry.id = @people[who].send(call) })
-  expect is_accepted == (may_record(who, job) and @wall.allows(none, entry))
+  expect is_accepted == (@may_change(who, entry) and @wall.allows(none, entry))
   if not is_accepted { return false }
   @logs[job].push((names[who], :took(period_of(entry))))
   @wall.entries.push(entry)
@@ -140,8 +140,7 @@ fn Season.release(edit self, at: Int) -> Bool {
   (who, last) = (@any_person(was.job), @any_day())
   wanted = Entry { ..was, last }
   is_accepted = accepts(() => @people[who].send(Server.moves.release(seen(was), on(last))))
-  expect is_accepted
-    == (may_record(who, was.job) and was.last is none and @wall.allows(was, wanted))
+  expect is_accepted == (@may_change(who, was) and was.last is none and @wall.allows(was, wanted))
   if not is_accepted { return false }
   @logs[was.job].push((names[who], :released(on(last))))
   @wall.entries[at] = wanted
@@ -155,7 +154,7 @@ fn Season.correct(edit self, at: Int) -> Bool {
   wanted = Entry { ..was, first, last: @any_last_day(first) }
   call = Server.moves.correct(was.id, Edit.of(period_of(was), period_of(wanted)))
   is_accepted = accepts(() => { _ = @people[who].send(call) })
-  expect is_accepted == (may_record(who, was.job) and @wall.allows(was, wanted))
+  expect is_accepted == (@may_change(who, was) and @wall.allows(was, wanted))
   if not is_accepted { return false }
   if wanted.last is some(last) and was.last is none and first == was.first {
     @logs[was.job].push((names[who], :released(on(last))))
@@ -171,7 +170,7 @@ fn Season.delete(edit self, at: Int) -> Bool {
   was = copy @wall.entries[at]
   who = @any_person(was.job)
   is_accepted = accepts(() => @people[who].send(Server.moves.delete(seen(was))))
-  expect is_accepted == (may_record(who, was.job) and @wall.allows(was, none))
+  expect is_accepted == (@may_change(who, was) and @wall.allows(was, none))
   if not is_accepted { return false }
   @logs[was.job].push((names[who], :deleted(period_of(was))))
   @wall.entries.remove(at)
@@ -250,7 +249,9 @@ fn accepts(call: fn() fails CallError) -> Bool {
   true
 }
 
-fn may_record(who: Int, job: Int) -> Bool { who == job or who == accountant }
+fn Season.may_change(self, who: Int, entry: Entry) -> Bool {
+  who == accountant or (who == entry.job and @wall.is_in_use(entry))
+}
 
 // ## Drawing
 

@@ -30,12 +30,15 @@ pub data Wall {
 pub fn Wall.allows(self, was: Entry?, wanted: Entry?) -> Bool {
   if @closed_moves(was) != @closed_moves(wanted) { return false }
   entry = wanted else return true
-  is_in_use = not @is_retired[entry.machine] and not @is_finished[entry.job]
   entry.first <= @today + 1
     and (entry.last else @today) <= @today
     and entry.first <= (entry.last else entry.first)
-    and (is_in_use or (was is not none and entry.last is not none))
+    and (@is_in_use(entry) or (was is not none and entry.last is not none))
     and @has_room_for(entry)
+}
+
+pub fn Wall.is_in_use(self, entry: Entry) -> Bool {
+  not @is_retired[entry.machine] and not @is_finished[entry.job]
 }
 
 fn Wall.closed_moves(self, entry: Entry?) -> List<Int> {
