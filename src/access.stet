@@ -59,6 +59,19 @@ pub fn State.own_stay(self, user: User, id: Str) -> Stay {
   stay
 }
 
+pub fn State.stay_to_change(self, user: User, id: Str) -> Stay {
+  stay = @own_stay(user, id)
+  if @why_locked(user, stay) is some(reason) { fail calls.forbidden(reason) }
+  stay
+}
+
+// Says why someone may not correct or delete one of their own stays, or gives none if they may.
+pub fn State.why_locked(self, user: User, stay: Stay) -> Text? {
+  if user.role >= Role.accountant.rank() { return none }
+  reason = try @why_not_in_use(stay)
+  "{reason}, so only an accountant can change this stay."
+}
+
 spec fn State.may_see(self, user: User, stay: Stay) -> Bool {
   if user.role == Role.foreman.rank() { @answers_to(stay, user.id) }
 }

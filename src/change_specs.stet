@@ -182,5 +182,6 @@ spec fn State.has_chosen_rates(self, was: Stay?, now: Stay?) -> Bool {
 
 pub proof fn the_checks_of_foremen_are_exact(db: State, was: Stay?, now: Stay?, user_id: Str) {
   claim db.is_foremans(now, user_id) == db.answers_to(now, user_id)
+  claim db.is_in_use(now) != db.is_wound_up(now)
   claim db.has_given_rates(was, now) != db.has_chosen_rates(was, now)
 }

@@ -13,7 +13,7 @@ pub fn State.add_stay(edit self, id: Str, machine_id: Str, job_id: Str, period: 
 pub fn State.set_period(edit self, user: User, id: Str, period: Period) {
   claim if succeeds and (old self).has_right_charges() { @has_right_charges() }
 
-  var stay = @own_stay(user, id)
+  var stay = @stay_to_change(user, id)
   @check_can_move(stay.period.first_day, period.first_day, field: "first_day")
   @check_can_move(stay.period.last_day, period.last_day, field: "last_day")
   proof open_days_leave_charges_right(stay, period, @closed_through)
@@ -28,7 +28,7 @@ pub fn State.set_period(edit self, user: User, id: Str, period: Period) {
 }
 
 pub fn State.remove_stay(edit self, user: User, id: Str) {
-  @check_is_open(@own_stay(user, id).period.first_day)
+  @check_is_open(@stay_to_change(user, id).period.first_day)
   @stays.remove(id)
 }
 
@@ -114,14 +114,14 @@ fn State.check_is_open(self, day: Date, field: Str? = none) {
 }
 
 fn State.check_both_in_use(self, stay: Stay) {
-  (machine, job) = (@machine(stay.machine_id), @job(stay.job_id))
-  if machine.is_retired {
-    fail calls.invalid("{machine.details.tag} has been retired.")
-  }
+  if @why_not_in_use(stay) is some(reason) { fail calls.invalid("{reason}.") }
+}
 
-  if job.is_finished {
-    fail calls.invalid("{job.details.name} has been marked as finished.")
-  }
+fn State.why_not_in_use(self, stay: Stay) -> Text? {
+  (machine, job) = (@machine(stay.machine_id), @job(stay.job_id))
+  if machine.is_retired { return "{machine.details.tag} has been retired" }
+  if job.is_finished { return "{job.details.name} has been marked as finished" }
+  none
 }
 
 fn State.check_machine_is_free(self, id: Str, stay: Stay) {

@@ -93,6 +93,8 @@ test "a machine is only retired once it's released, and then can't be taken" wit
 
     undo = Edit.of(Period { first_day: feb(20), last_day: feb(25) }, stay.period)
     expect co.ann.send(Server.moves.correct(stay.id, undo)) fails e
+      and e.message == "GEN-01 has been retired, so only an accountant can change this stay."
+    expect co.cleo.send(Server.moves.correct(stay.id, undo)) fails e
       and e.message == "GEN-01 has been retired."
     expect record(co.ann, co.school, co.generator, mar(1)) fails e
       and e.message == "GEN-01 has been retired."

@@ -62,7 +62,7 @@ export mutation correct(
   id: Text,
   change: Edit<Period>,
 ) -> Period {
-  was = db.own_stay(user, id).period
+  was = db.stay_to_change(user, id).period
   (period, today) = (change.over(was), dates.today(zone, tx.now))
   if period == was { return period }
   if period.first_day != was.first_day { check_first_day(period.first_day, today) }

@@ -7,6 +7,11 @@ fn State.is_foremans(self, found: Stay?, user_id: Str) -> Bool {
   @jobs.get(stay.job_id) is some(job) and job.details.foreman_ids.has(user_id)
 }
 
+fn State.is_in_use(self, found: Stay?) -> Bool {
+  stay = found else return true
+  @jobs.get(stay.job_id)?.is_finished != true and @machines.get(stay.machine_id)?.is_retired != true
+}
+
 // A stay that's new, or has a new first day, gets that day's rates. Any other keeps its own.
 fn State.has_given_rates(self, old_stay: Stay?, new_stay: Stay?) -> Bool {
   stay = new_stay else return true

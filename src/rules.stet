@@ -47,6 +47,16 @@ pub State is saved_state.Stored {
       tx.keeps_rule("a foreman only records their own jobs' moves", is_accountant or only_own_jobs)
     proved require kept_foremen
 
+    only_in_use = stays.all_changes(before.stays, (_, old_stay, new_stay) => {
+      before.is_in_use(old_stay) and before.is_in_use(new_stay)
+    })
+
+    kept_still = tx.keeps_rule(
+      "a foreman can't change a finished job's or a retired machine's stays",
+      is_accountant or only_in_use,
+    )
+    proved require kept_still
+
     right_rates = stays.all_changes(before.stays, (_, old_stay, new_stay) => {
       after.has_given_rates(old_stay, new_stay)
     })

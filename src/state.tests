@@ -45,8 +45,11 @@ fn starting_state() -> State {
 // Returns the name of the rule that this edit breaks, or "" if it's allowed. Cleo is the
 // accountant.
 fn broken_by(user_id: Str, make_edit: fn(edit State)) -> Text {
+  broken_from(starting_state(), user_id, make_edit)
+}
+
+fn broken_from(before: State, user_id: Str, make_edit: fn(edit State)) -> Text {
   role = if user_id == "cleo" { Role.accountant } else { Role.foreman }
-  before = starting_state()
   var after = copy before, tx = saved_state.fake_tx(user_id, Moment.epoch(), role.rank())
   make_edit(edit after)
   saved_state.run_rules(before, after, edit tx)
@@ -222,4 +225,21 @@ test "nothing runs up charges on a retired machine or a finished job" {
   })
 
   expect broken.contains("runs up charges")
+}
+
+test "a foreman can't change a finished job's or a retired machine's stays" {
+  is_retired = each(true, false)
+  var before = starting_state()
+  before.stays.put("later", stay_at("school", feb(20), feb(21)))
+  before.machines.put("generator", Machine { ..a_machine(), is_retired })
+  before.jobs.put("school", Job { ..job_of("ann"), is_finished: not is_retired })
+
+  (user_id, id, wanted) =
+    (each("ann", "cleo"), each("later", "new"), stay_at("school", feb(25), feb(26)))
+  for broken in [
+    broken_from(before, user_id, db => db.stays.put(id, wanted)),
+    broken_from(before, user_id, db => db.stays.remove("later")),
+  ] {
+    expect if user_id == "ann" { broken.contains("a finished job's") } else { broken == "" }
+  }
 }

@@ -56,6 +56,7 @@ pub data StayDetails {
   today: Date,
   is_start_closed: Bool,
   is_end_closed: Bool,
+  why_locked: Text?,
 }
 
 export query one(user: User, zone: ServerZone, now: Now, db: State, id: Text) -> StayDetails {
@@ -67,6 +68,7 @@ export query one(user: User, zone: ServerZone, now: Now, db: State, id: Text) ->
     today,
     is_start_closed: db.is_closed(saved.period.first_day),
     is_end_closed: saved.period.last_day is some(day) and db.is_closed(day),
+    why_locked: db.why_locked(user, saved),
   }
 }
 

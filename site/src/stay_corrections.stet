@@ -12,12 +12,12 @@ import ./month_badge { MonthBadge }
 pub view Corrections(details: StayDetails) {
   var is_editing = false
 
-  if not details.is_start_closed {
+  if not details.is_start_closed and details.why_locked is none {
     <DeleteButton stay={details.stay} job_id={details.job.id}/>
   }
   if details.is_end_closed {
     <MonthBadge is_closed={true}/>
-  } else {
+  } else if details.why_locked is none {
     <button on.click={@is_editing = true}>"Correct the dates"</button>
   }
   if @is_editing {

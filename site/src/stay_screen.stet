@@ -34,6 +34,9 @@ view StayScreen(id: Text) at "/stays/{id}" in Shell {
       if @is_on_site and @days > 0 { <ReleaseButton stay={@shown} today={@details.today}/> }
     </div>
   </header>
+  if not @details.is_end_closed and @details.why_locked is some(reason) {
+    <p class="alert">{reason}</p>
+  }
   <dl class="stats">
     <div>
       <dt>
