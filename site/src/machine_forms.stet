@@ -48,12 +48,12 @@ pub view EditMachineDialog(machine: Machine, on.close) {
         "Leave that blank for today. Stays that begin on that day or later move to the new rates, "
         "and earlier ones keep theirs."
       </p>
-      <RateHistory machine={machine}/>
       <footer>
         <button type="button" on.click={on.close()}>"Cancel"</button>
         <button class="primary">"Save"</button>
       </footer>
     </form>
+    <RateHistory machine={machine}/>
   </dialog.Dialog>
 }
 
