@@ -1,17 +1,23 @@
 # Charge It to the Job
 
-A contractor's log of its own machines on building sites. Each stay is charged to its job at the cheapest mix of daily, weekly and monthly (28-day) rates.
+A contractor's log of its own machines on building sites. Each stay is charged to its job at the cheapest mix of daily, weekly and monthly (28-day) rates, as they stood on its first day.
 
 - **Foremen** take and release machines, and see how many more days are paid for and what another week would add. A calendar shows which job has had each machine, and each job has a log of who recorded what.
-- **The accountant** sets the rates, checks each month's statement, closes it, and downloads it as a spreadsheet.
+- **The accountant** sets the rates and the day from which they hold, checks each month's statement, closes it, and downloads it as a spreadsheet.
 
-[NOTES.md](NOTES.md) has the rules, and the questions that the brief left open.
+[NOTES.md](NOTES.md) has the rules.
 
 ## Starting it
 
     ADMIN_EMAIL=you@example.com ADMIN_PASSWORD='a long password' stet run --watch
 
 Sign in at http://127.0.0.1:8081, and the first screen says what to set up. Everyone else is invited, and `stet run` prints the mail that it would send. An admin can do all that an accountant can, and can demote or disable another admin. That command and `stet test` need Node 22.15 or later.
+
+## Data from before rates had dates
+
+In such data, a machine's present rates count as its first, since its earlier ones weren't saved. A saved stay keeps the rates that it has until its first day is corrected or a change of rates covers it. So it may cost more or less than it would if it were deleted and recorded again, which a foreman can do while its first month is open. To bring a machine's open stays into line, enter its rates again with the days from which they held, oldest first.
+
+Once rates have been changed, a release from before they had dates won't start on the data.
 
 ## What's proved
 
@@ -27,9 +33,14 @@ Sign in at http://127.0.0.1:8081, and the first screen says what to set up. Ever
 - A stay's charges add up to the cheapest price for its days in closed months.
 - A stay has one charge for each closed month that it has days in, and no others. Each is the price at the end of that month, less the price at the end of the one before.
 - No move in a closed month is added, changed or deleted, and on each closed day a stay keeps its job, machine and rates. No charge or log entry is changed or removed, no machine or job is removed, and no month is reopened.
-- Only an accountant or an admin changes machines, rates or jobs, or closes a month. A foreman changes only their own jobs' stays. One that they record gets its machine's rates at that moment, and they can't change the rates on it. That doesn't stop them deleting an open stay and recording it again at newer rates, or moving one with older rates to new dates.
+- Only an accountant or an admin changes machines, rates or jobs, or closes a month. A foreman changes only their own jobs' stays, and none while its job is finished or its machine retired.
+- Every stay has the rates that its machine has for its first day. The exception is one that an earlier release saved with other rates, while it keeps those and its first day. A foreman only changes a stay's rates by changing its first day.
 
 It's also proved that months are closed whole and in order, and that the first close skips no month that has a stay.
+
+**Changing a machine** (src/machines.stet, with src/change_specs.stet):
+- New rates hold from the day that was entered, or else today, and that day is never a closed one. Earlier days keep their rates. Just that machine's stays that begin on that day or later move to the new ones.
+- If the rates are left alone and no day is entered, no stay and no day's rates change.
 
 **Statements** (src/months.stet and src/stay.stet, with src/month_specs.stet and src/stay_specs.stet):
 - A statement has one line for each stay with days in its month, and no others. Each line has its stay's job and machine, and the figures that its days and rates give. An open month stops at today. A job's total is the sum of its lines.
@@ -40,23 +51,23 @@ It's also proved that months are closed whole and in order, and that the first c
 - They take Stet's store, sign-in and dates on trust, and don't cover finding today's date in the company's time zone.
 - They say nothing of a call that's refused or panics, so they don't show that a valid one is accepted.
 - They end at the server's replies and the functions in share/. What a screen passes to those, and then draws, is only tested.
-- They start from an empty store. If another release saved the data, a start checks that no day is shared, that charges add up, and that each is in its own month. It can't tell whether that release changed a closed month.
+- They start from an empty store. If another release saved the data, a start checks that no day is shared, that charges add up, and that each is in its own month. It can't tell whether that release changed a closed month, and doesn't compare a stay's rates with its machine's.
 
 ## What's only checked or tested
 
 Two rules are checked before each save, and not proved: that no stay is still going on a retired machine or a finished job, and that only an accountant sets someone else's name.
 
-src/seasons.tests plays months of random takings, releases, corrections, deletions, new rates, closes and crashes on the real server, with two machines and two jobs. After each step it compares the server with the wall calendar in src/wall.tests. That tests that a valid move or close is accepted, that a move is saved as it was asked for and logged, retiring and finishing, the list of months, a job's list of stays, and the calendar.
+src/seasons.tests plays months of random takings, releases, corrections, deletions, dated changes of rates, closes and crashes on the real server, with two machines and two jobs. After each step it compares the server with the wall calendar in src/wall.tests. That tests that a valid move, change of rates or close is accepted, that a move is saved as it was asked for, that a machine's first rates hold for earlier days, that rates can't begin after today, the log, retiring and finishing, the list of months, a job's list of stays, and the calendar.
 
-Examples test the 366-day limit, time zones, people who act at the same time, and everything on the screens and in the spreadsheet. That includes a dialog that's left open while things change, jobs and people who share a name, and reaching each tooltip by keyboard.
+Examples test the 366-day limit, time zones, people who act at the same time, and everything on the screens and in the spreadsheet. That includes a dialog that's left open while things change, jobs and people who share a name, and reaching each tooltip by keyboard. src/undated.tests opens a small store that was saved before rates had dates, and reads back its statements.
 
-Who can see what is tested in src/access.tests, which includes that no reply or refusal to a foreman changes when another job's stay is repriced. Only the two functions that fetch whole stays for a foreman are proved to give just their own jobs'. Rates and dates are open to every foreman, so one could work out what another job pays, to the cent unless the rates have changed.
+Who can see what is tested in src/access.tests, which includes that no reply or refusal to a foreman changes when one of another job's stays from before rates had dates is repriced. Only the two functions that fetch whole stays for a foreman are proved to give just their own jobs'. Rates and dates are open to every foreman, so one could work out what another job pays, to the cent for any later stay.
 
 ## The code
 
 Start with share/pricing.stet and src/stay.stet, which work out the charges. src/state.stet has the saved data, src/changes.stet the ways that stays change, and src/access.stet who may see them. The files named for specs and proofs are never run. The other files in src/ are what the screens in site/src/ call. Run `stet accept` after changing a saved type. Amounts are shown in the currency that share/rates.stet names.
 
-The page uses Stet's look, data tables, dialogs, menus, tabs, toasts, tooltips and combobox. The calendar isn't an extra/data_table, since its bars span columns. The machine picker has the combobox's list under a search field of its own, since the page warns of unsaved typing when a whole `Combobox` is removed.
+The page uses Stet's look, data tables, dialogs, menus, tabs, toasts, tooltips and combobox. The calendar isn't an extra/data_table, since its bars span columns, and a machine's dated rates are a plain list, since there's nothing to sort or search. The machine picker has the combobox's list under a search field of its own, since the page warns of unsaved typing when a whole `Combobox` is removed.
 
 ## Putting it online
 Stet's pages are experimental, and `stet doc KNOWN.pages` lists their known bugs.
