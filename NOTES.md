@@ -6,17 +6,19 @@ None.
 ## Rules that must always hold
 1. A machine is charged to only one job on any day.
 2. A stay's price is that of the cheapest mix of days, weeks and months that covers it.
-3. A stay's charges add up to its price for all of its days in closed months. Each closed month that it has days in charges it once: the price so far, less what earlier months charged.
-4. Once a month is closed, nobody can add, change or delete a move within it, not even an accountant. A move is a taking or a release.
+3. A stay's charges and credits, with those of the open months, add up to the cheapest price of its days as now recorded. Each month charges it the price so far, less all that earlier months charged. A deleted stay has no days.
+4. Once a month is closed, no foreman can add, change or delete a move within it. An accountant can, with a reason, and that's a late correction. A move is a taking or a release.
 5. A charge is never changed or removed, and a closed month is never reopened.
 6. Only an accountant sets rates, manages machines and jobs, and closes a month.
 7. Only a job's own foremen, or an accountant, record its moves.
 8. The log of moves is never rewritten.
-9. A month's statement has every stay with days in it. A close saves just those charges, and the statement keeps its figures from then on. So no machine or job is ever removed.
+9. A month's statement has one line for each stay that has days in it or an amount that isn't zero. A close saves just those charges, and the statement keeps its lines, figures, marks and reasons from then on. So no machine or job is ever removed, nor a stay that a closed statement lists.
 10. What a foreman is told about another week, and about the days already paid for, is what the job would be charged at the stay's rates.
-11. A stay is priced, from start to end, at the rates that hold on its first day, whoever records it, whenever, and by whatever corrections. Only a stay that was saved before rates had dates may differ, as README.md says.
-12. No change of rates alters a closed month, and saved data opens with the same statements.
+11. A stay is priced, from start to end, at the rates that hold on its first day, whoever records it, whenever, and by whatever corrections. Only a deleted stay, or one that was saved before rates had dates, may differ, as README.md says.
+12. No late correction or change of rates alters a closed statement or its download, and saved data opens with the same statements.
 13. A foreman can't change what a finished job, or a retired machine's stay, is charged.
+14. A deleted stay can't be changed again.
+15. Only accountants, and the foremen of the job that it's about, see a late correction's reason.
 
 Who may see and do what:
 
@@ -24,14 +26,14 @@ Who may see and do what:
 |-|-|-|
 | A visitor | The sign-in form | Nothing. Everyone is invited |
 | A foreman | Every machine, its rates and their dates, which job has had it when, and that job's number and foremen. The charges and log of their own jobs only | Takes and releases machines for their own jobs, and corrects or deletes those stays, unless the job is finished or the machine retired |
-| An accountant | Everything | All that, for any job. Adds machines and jobs, sets rates, closes months, and invites or disables foremen |
+| An accountant | Everything | All that, for any job. Adds machines and jobs, sets rates, closes months, makes late corrections, and invites or disables foremen |
 | An admin | Everything | All that, and gives out roles |
 
 ## Other rules
 Rates:
 - A monthly rate covers 28 days. The months that the accountant closes are calendar months.
 - A machine's first rates hold for all earlier days.
-- A change of rates holds from today, unless the accountant enters another day. That can't be after today, in a closed month or over 366 days back.
+- A change of rates holds from today, unless the accountant enters another day. That can't be after today or over 366 days back. A day in a closed month makes it a late correction.
 - New rates take the place of any dated that day or later. Stays that begin on that day or later move to them, even on a finished job, and the job's log shows each one whose rates changed. Earlier stays keep theirs. That's also how a mistyped rate is put right.
 - Entering a day counts as a change of rates even if the rates are left as they are, so the present ones can be made to begin earlier. With no day, changing only a tag, name or kind reprices nothing.
 - Correcting a stay's first day gives it that day's rates. The log shows that as a correction.
@@ -52,10 +54,20 @@ Stays:
 
 Months:
 - Months are closed in order, each only after it has ended. The first is the month of the earliest stay, and closing it closes all that came before.
-- A month isn't closed if any of its stays, moves or charges have changed since the accountant saw them. A release in a later month doesn't stop it.
-- A closed statement shows the present names of its jobs and machines, and each stay's last day as it's now known.
-- A release that was forgotten until after a close can't be dated before the first open day.
+- A month isn't closed if any of its stays, moves, charges, marks or reasons have changed since the accountant saw them. A release in a later month doesn't stop it.
+- A closed statement shows the present names of its jobs and machines, and each stay's last day as it's now known, with the two exceptions under "Late corrections".
 - The download is for a spreadsheet, and not for importing into accounts. A job number or tag such as 0012 or 27-01 gets a ' before it. One such as MAR12 doesn't, so Excel may take it for a date.
+
+Late corrections:
+- Recording, releasing, correcting or deleting a stay is a late correction if it adds, moves or removes a move in a closed month. A foreman is refused, and told to ask the accountant.
+- It needs a reason of up to 200 characters, not counting spaces at its ends, and that can't be blank. The form asks for it, and names the month that will take the difference. A reason that comes with any other change is dropped.
+- The job's log shows the reason. A change of rates shows it beside each stay that it reprices, so one that reprices none is in no log.
+- The first open month takes the difference, which may be a credit. A job's or a month's total may be below zero. A line's days, and a month's machine days, count only days in that month.
+- Where a stay's closed days now cost more or less than was charged for them, its line is marked "Late correction", with that difference and the stay's latest reason. The download has those in its last two columns, where a credit is a plain negative number.
+- Once a stay is corrected late, its lines in the months that were closed by then keep the dates that they showed. So does a closed line for a stay that had been moved to a later month.
+- A deleted stay that a closed statement lists keeps its page and its place in its job's list, marked as deleted. Any other is gone, apart from the log.
+- The calendar, what's on site, a job's list of stays and the quote for another week follow the corrected stay.
+- A missed stay can't be recorded for a finished job or a retired machine until that's reopened or brought back.
 
 Machines and jobs:
 - No two machines have the same tag, and no two jobs the same number, whatever their capitals.
