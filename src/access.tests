@@ -12,7 +12,7 @@ import ./main { play }
 import ./months { Review }
 import ./moves { StayDates }
 import ./people { invited }
-import ./undated { play_undated, undated_company }
+import ./undated { play_undated, saved_company }
 
 // This fails if a foreman can see or change another job's data, or use what's only for accountants.
 // It finds each export by itself. The fleet, and where each machine has been, are for everyone.
@@ -47,7 +47,7 @@ test "only staff can tell what a member's email address is" with scenarios {
 test "a foreman can't tell which of another job's older stays was repriced" with scenarios {
   set_time_limit(5m)
   two_worlds.run(play_undated, worlds => {
-    co = undated_company()
+    co = saved_company()
     (one, other) = (co.stay_from(dec(1)), co.stay_from(dec(10)))
     try_to_close([copy co.bo, anonymous()])
     _ = invited("di")  // so that the test learns how a password is set

@@ -5,6 +5,12 @@ import ./account { joined }  // so that stet eval has it
 // Starts the server and runs a scene.
 pub fn play(scene: fn()) { play_in("UTC0", scene) }
 
+// Runs a scene on a data folder that an earlier release left.
+pub fn play_on(saved_files: [(Str, [u8])], scene: fn()) {
+  paths = saved_files.map(file => Text("data/{file.0}"))
+  play_in("UTC0", files: List.filled_by(paths.size, i => (paths[i][..], saved_files[i].1)), scene)
+}
+
 pub fn play_in(time_zone: Str, files: [(Str, [u8])] = [], scene: fn()) {
   settings: [Str] = [
     "ADMIN_EMAIL=admin@example.com",

@@ -11,7 +11,7 @@ import ./account { signed_in }
 import ./company { Company, correct }
 import ./jobs
 import ./machines
-import ./main { play_in }
+import ./main { play_on }
 import ./months
 import ./rate_changes { open_generators_form }
 
@@ -19,12 +19,10 @@ with scenarios
 
 const saved_files = embed "undated_store/"
 
-pub fn play_undated(scene: fn()) {
-  paths = saved_files.map(file => Text("data/{file.0}"))
-  play_in("UTC0", files: List.filled_by(paths.size, i => (paths[i][..], saved_files[i].1)), scene)
-}
+pub fn play_undated(scene: fn()) { play_on(saved_files, scene) }
 
-pub fn undated_company() -> Company {
+// The company in a saved data folder, on January 8, 2027.
+pub fn saved_company() -> Company {
   move_clock(-24h * 52 + 7h)
   cleo = signed_in("cleo")
   (all_jobs, fleet) = (cleo.send(Server.jobs.list()), cleo.send(Server.machines.list()).machines)
@@ -41,7 +39,7 @@ pub fn undated_company() -> Company {
 
 test "data from before rates had dates opens with the same statements" {
   play_undated(() => {
-    co = undated_company()
+    co = saved_company()
     statements = [nov(1), dec(1), jan(1)].map(day => {
       co.cleo.send(Server.months.statement(day.year_month()))
     })
@@ -62,7 +60,7 @@ test "data from before rates had dates opens with the same statements" {
 
 test "a saved stay keeps its rates until its first day is corrected" {
   play_undated(() => {
-    co = undated_company()
+    co = saved_company()
     stay = co.stay_from(dec(1))
     expect co.cost_of(stay) == 200
     longer = correct(co.ann, stay, dec(1), dec(3))
@@ -73,7 +71,7 @@ test "a saved stay keeps its rates until its first day is corrected" {
 
 test "a saved stay keeps its rates until a change of rates covers it" with test_tabs {
   play_undated(() => {
-    co = undated_company()
+    co = saved_company()
     saved = [nov(20), dec(1), dec(10), dec(20), jan(8)].map(day => co.stay_from(day))
     tab = open_generators_form(co)
     tab.type("Tag", "GEN-99")
