@@ -102,14 +102,22 @@ pub fn State.own_log(
 
 pub fn State.all_stays(self, _: Staff) -> List<Stay> { @stays.all().values() }
 
-// The stays that hadn't ended before this day, by their ids.
+// The stays that may have a line in a month that begins on this day, by their ids. One that has
+// been corrected late may have a line in any month.
 pub fn State.stays_since(self, _: Staff, day: Date) -> Map<Text, Stay> {
   claim every id, stay in result { identical(@stay_row(id), some(stay)) }
   claim every id: Text {
-    if @stay_row(id) is some(stay) and day <= (stay.period.last_day else day) { result.has(id) }
+    if @stay_row(id) is some(stay) {
+      if day <= (stay.period.last_day else day) or stay.late_reason is not none { result.has(id) }
+    }
   }
 
-  @stays.all_by(it => it.last_day).from(day.day_number()).to_map()
+  var found = @stays.all_by(it => it.last_day).from(day.day_number()).to_map()
+  for (id, stay) in @stays.all_with_key(it => it.corrected_late, true).to_list() {
+    found[id] = stay
+  }
+
+  found
 }
 
 pub fn State.closing(self, _: Staff, month: time.YearMonth) -> Closing? {

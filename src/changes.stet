@@ -16,7 +16,6 @@ pub fn State.set_period(edit self, user: User, id: Str, period: Period) {
   var stay = @stay_to_change(user, id)
   @check_can_move(stay.period.first_day, period.first_day, field: "first_day")
   @check_can_move(stay.period.last_day, period.last_day, field: "last_day")
-  proof open_days_leave_charges_right(stay, period, @closed_through)
   if period.first_day != stay.period.first_day {
     stay.rates = @machine(stay.machine_id).rates_on(period.first_day)
   }
@@ -64,13 +63,12 @@ pub fn State.change_rates(edit self, _: Staff, machine_id: Str, since: Date, rat
   }
 }
 
-// Charges every stay that has days between the last close and `last_day`, and locks those days.
+// Saves what the month that ends on `last_day` charges each stay, and locks its days.
 pub fn State.close_through(edit self, last_day: Date, take closing: Closing) {
   claim if succeeds {
     @closed_through == last_day and only_adds_charges(old self, self)
   }
 
-  claim if succeeds and (old self).charges_add_up() { @charges_add_up() }
   claim if succeeds and (old self).has_right_charges() and (old self).is_next_close(last_day) {
     @has_right_charges()
   }
@@ -90,9 +88,7 @@ pub fn State.close_through(edit self, last_day: Date, take closing: Closing) {
     }
 
     var stay = @stays.get(id) else continue
-    is_settled = stay.period.last_day is some(day) and @is_closed(day)
-    if is_settled or last_day < stay.period.first_day { continue }
-    stay.charge_through(last_day)
+    stay.charges.push(stay.charge_due(last_day, @closed_through) else continue)
     @stays.put(id, stay)
   }
 

@@ -1,40 +1,23 @@
 // What a month's statement has to show. None of this is run.
 part of months
 
-// It has one line for each stay with days in the month, and no others.
+// It has one line for each stay that should have one, and no others.
 spec fn is_statement_of(lines: [StatementLine], db: State, month: YearMonth, today: Date) -> Bool {
   (every line in lines { is_right_line(line, db, month, today) }) and every id: Text {
-    if db.stay_row(id) is some(stay) and belongs_in(stay, db, month, today) {
+    if db.stay_row(id) is some(stay) and stay.has_line_in(month, db.closed_through, today) {
       lines.count(line => line.stay_id == id) == 1
     }
   }
-}
-
-spec fn belongs_in(stay: Stay, db: State, month: YearMonth, today: Date) -> Bool {
-  end = if db.is_closed(month.last_day()) { month.last_day() } else { min(month.last_day(), today) }
-  max(stay.period.first_day, month.first_day()) <= min(stay.period.last_day else end, end)
 }
 
 spec fn is_right_line(line: StatementLine, db: State, month: YearMonth, today: Date) -> Bool {
   stay = db.stay_row(line.stay_id) else return false
   job = db.jobs.row(stay.job_id)?.details else return false
   machine = db.machines.row(stay.machine_id)?.details else return false
-  belongs_in(stay, db, month, today)
+  stay.has_line_in(month, db.closed_through, today)
     and (line.job_id, line.job_number, line.job_name) == (stay.job_id, job.number, job.name)
-    and (line.tag, line.machine_name, line.period) == (machine.tag, machine.name, stay.period)
-    and is_right_charge(line.charge, stay, db, month, today)
-}
-
-spec fn is_right_charge(
-  charge: MonthlyCharge,
-  stay: Stay,
-  db: State,
-  month: YearMonth,
-  today: Date,
-) -> Bool {
-  charge.month == month
-    and charge.is_closed == db.is_closed(month.last_day())
-    and stay.is_explained_by(charge, today)
+    and (line.tag, line.machine_name, line.charge.month) == (machine.tag, machine.name, month)
+    and stay.is_right_line(line.charge, line.period, db.closed_through, today)
 }
 
 // Each job that has a line has one total, which is the sum of its lines.
@@ -64,11 +47,13 @@ spec fn saves_just(lines: [StatementLine], before: State, after: State, month: Y
 spec fn was_saved(line: StatementLine, before: State, after: State, month: YearMonth) -> Bool {
   was = before.stay_row(line.stay_id) else return false
   now = after.stay_row(line.stay_id) else return false
-  now.charges == was.charges + [Charge { through: month.last_day(), amount: line.charge.amount }]
+  MonthlyCharge { amount, late_correction, .. } = line.charge
+  now.charges == was.charges + [Charge { through: month.last_day(), amount, late_correction }]
 }
 
 // Two statements that a close can't tell apart have the same stays, with the same moves in the
-// month and the same charges. So it locks nothing that the accountant didn't see.
+// month and the same charges, marks and reasons. So it locks nothing that the accountant didn't
+// see.
 pub proof fn a_close_notices_any_change(
   month: YearMonth,
   seen_lines: [StatementLine],
@@ -85,6 +70,7 @@ pub proof fn a_close_notices_any_change(
 spec fn has_match(line: StatementLine, lines: [StatementLine], month: YearMonth) -> Bool {
   any other in lines {
     (other.stay_id, other.charge.amount) == (line.stay_id, line.charge.amount)
+      and other.charge.late_correction == line.charge.late_correction
       and other.period.first_day == line.period.first_day
       and every day: Date {
         if day <= month.last_day() {
@@ -145,7 +131,8 @@ proof fn line_is_in_both(
   claim is_among(line, other_lines)
 
   state.closed_days_fix_the_stay(db.stay_row(id), other_db.stay_row(id), end)
-  prove other_db.stay_row(id) is some(stay) and belongs_in(stay, other_db, month, other_day)
+  prove other_db.stay_row(id) is some(stay)
+    and stay.has_line_in(month, other_db.closed_through, other_day)
   prove other_lines.count(other => other.stay_id == id) == 1
   prove other_lines.first_where(other => other.stay_id == id) is some(other)
     and other.charge == line.charge

@@ -9,7 +9,7 @@ import ../share/rates { Money }
 import ./account
 import ./dates
 import ./state { Closing, State }
-import ./stay { Charge, MonthlyCharge, Stay }
+import ./stay { Charge, LateCorrection, MonthlyCharge }
 
 // A month that has ended is `waiting` while an earlier one is still open.
 pub type MonthStatus = running | waiting | ready | closed
@@ -28,7 +28,12 @@ pub data StatementLine {
 pub data JobTotal { key job_id: Text, days: Int, amount: Money }
 
 // A stay as one month knows it. Its period has no last day if it was released in a later month.
-pub data StayInMonth { key stay_id: Text, period: Period, amount: Money }
+pub data StayInMonth {
+  key stay_id: Text,
+  period: Period,
+  amount: Money,
+  late_correction: LateCorrection?,
+}
 
 // What an accountant agrees to by closing a month.
 pub data Review { month: YearMonth, jobs: List<JobTotal>, stays: List<StayInMonth> }
@@ -52,7 +57,8 @@ export query list(staff: Staff, zone: ServerZone, now: Now, db: State) -> List<M
     MonthSummary { month, status: status_of(db, month, first_open, today) }
   })
 
-  for charge in db.all_stays(staff).flat_map(stay => stay.monthly_charges(today)) {
+  for charge in db.all_stays(staff)
+      .flat_map(stay => stay.monthly_charges(db.closed_through, today)) {
     edit summary = summaries[first.months_until(charge.month)]
     summary.days += charge.days
     summary.amount += charge.amount
@@ -143,7 +149,10 @@ fn first_open_month(db: State, staff: Staff, today: Date) -> YearMonth {
 fn earliest_month(db: State, staff: Staff, today: Date) -> YearMonth {
   claim db.has_no_stay_before(result)
 
-  earliest = db.all_stays(staff).map(stay => stay.period.first_day).min() else today
+  // A stay that has been moved to a later month still has its charges in the earlier ones.
+  days = db.all_stays(staff)
+    .map(stay => min(stay.period.first_day, stay.charges.first()?.through else today))
+  earliest = days.min() else today
   min(earliest, today).year_month()
 }
 
@@ -165,13 +174,14 @@ pub fn lines_of(db: State, staff: Staff, month: YearMonth, today: Date) -> List<
 
     invariant if db.has_right_charges() {
       every id: Text {
-        is_listed =
-          stays.get(id) is some(it) and not _rest.has(id) and belongs_in(it, db, month, today)
+        is_listed = stays.get(id) is some(it)
+          and not _rest.has(id)
+          and it.has_line_in(month, db.closed_through, today)
         lines.count(line => line.stay_id == id) == if is_listed { 1 } else { 0 }
       }
     }
 
-    charge = charge_in(db, stay, month, today) else continue
+    charge = stay.charge_in(month, db.closed_through, today) else continue
     (job, machine) = (db.job(stay.job_id).details, db.machine(stay.machine_id).details)
     lines.push(StatementLine {
       stay_id,
@@ -180,32 +190,16 @@ pub fn lines_of(db: State, staff: Staff, month: YearMonth, today: Date) -> List<
       job_name: job.name,
       tag: machine.tag,
       machine_name: machine.name,
-      period: stay.period,
+      period: stay.period_in(month),
       charge,
     })
   }
 
-  lines.sort_by(line => (line.job_number[..], line.tag[..], line.period.first_day))
+  // The id settles a tie, so that a later correction can't reorder a closed month's lines.
+  lines.sort_by(
+    line => (line.job_number[..], line.tag[..], line.period.first_day, line.stay_id[..])
+  )
   lines
-}
-
-fn charge_in(db: State, stay: Stay, month: YearMonth, today: Date) -> MonthlyCharge? {
-  claim if db.has_right_charges() and stay.is_charged_monthly(db.closed_through) {
-    (result is not none) == belongs_in(stay, db, month, today)
-      and (if result is some(charge) { is_right_charge(charge, stay, db, month, today) })
-  }
-
-  if month.last_day() < stay.period.first_day { return none }
-  charges = stay.monthly_charges(today)
-  spec number = stay.month_number(month)
-  prove if db.has_right_charges() and stay.is_charged_monthly(db.closed_through) {
-    belongs_in(stay, db, month, today) == (0 <= number < charges.size)
-      and (if 0 <= number < charges.size {
-        is_right_charge(charges[number], stay, db, month, today)
-      })
-  }
-
-  charges.first_where(it => it.month == month)
 }
 
 fn review_of(month: YearMonth, lines: [StatementLine]) -> Review {
@@ -233,5 +227,6 @@ fn review_of(month: YearMonth, lines: [StatementLine]) -> Review {
 fn stay_in(month: YearMonth, line: StatementLine) -> StayInMonth {
   var period = line.period
   if period.last_day is some(day) and month.last_day() < day { period.last_day = none }
-  StayInMonth { stay_id: line.stay_id, period, amount: line.charge.amount }
+  MonthlyCharge { amount, late_correction, .. } = line.charge
+  StayInMonth { stay_id: line.stay_id, period, amount, late_correction }
 }

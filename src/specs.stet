@@ -22,7 +22,7 @@ spec fn adds_up(stay: Stay, closed_through: Date?) -> Bool {
 // Each closed month has charged each stay just what was due for that month.
 pub spec fn State.has_right_charges(self) -> Bool {
   @charges_add_up() and (if @closed_through is some(day) { ends_a_month(day) }) and every id: Text {
-    if @stays.row(id) is some(stay) { stay.is_charged_monthly(@closed_through) }
+    if @stays.row(id) is some(stay) { stay.has_right_charges(@closed_through) }
   }
 }
 

@@ -22,7 +22,7 @@ import ../share/records { JobDetails, MachineDetails, Name }
 import ./dates
 import ./log { Event, event_between }
 import ./roles { Role }
-import ./stay { Stay, ends_a_month, open_days_leave_charges_right }
+import ./stay { Stay, ends_a_month }
 
 pub type UserName = Name
 
@@ -69,6 +69,7 @@ pub data StayIndexes {
   machine: store.Index<Text>,
   job: store.Index<Text>,
   last_day: store.Index<Int>,  // a day number, since a proof can't follow a walk by dates
+  corrected_late: store.Index<Bool>,
 }
 
 const end_of_time = Date { year: 9999, month: 12, day: 31 }
@@ -78,6 +79,7 @@ pub StayIndexes is store.Indexes<Text, Stay> {
     @machine.add(stay.machine_id)
     @job.add(stay.job_id)
     @last_day.add((stay.period.last_day else end_of_time).day_number())
+    if stay.late_reason is not none { @corrected_late.add(true) }
   }
 }
 

@@ -172,7 +172,11 @@ test "a close can't leave out a stay" {
 test "a close can't skip a month, or stop partway through one" {
   last_day = each(mar(31), feb(20))
   broken = broken_by("cleo", db => {
-    db.close_through(last_day, by_cleo) catch _ { panic("that day was open") }
+    db.closed_through = last_day
+    _ = db.stays.update("first", stay => stay.charges.push(Charge {
+      through: last_day,
+      amount: 600,
+    }))
   })
 
   expect broken.contains("in its own month")

@@ -1,46 +1,58 @@
 // What each calendar month ought to charge for a stay. None of this is run.
 part of stay
 
-// This depends only on the stay's days and rates, and not on what it has been charged.
-pub spec fn Stay.due_for(self, month: YearMonth) -> Money {
-  pricing.price(@rates, @period.days_through(month.last_day()))
-    - pricing.price(@rates, @days_before(month))
+pub spec fn ends_a_month(day: Date) -> Bool { day == day.year_month().last_day() }
+
+// ## Saved charges
+
+pub spec fn Stay.has_right_charges(self, closed_through: Date?) -> Bool {
+  @kept_bases.size <= @charges.size
+    and (every i in 0..@charges.size { @is_right_charge(i, closed_through) })
+    and (if @late_reason is none { @is_charged_monthly(closed_through) })
 }
 
-pub spec fn Stay.days_before(self, month: YearMonth) -> Days {
-  earlier = month.plus_months(-1) else return 0
-  @period.days_through(earlier.last_day())
+// It's for a whole closed month, which charged the price so far less all that earlier ones had.
+spec fn Stay.is_right_charge(self, number: Int, closed_through: Date?) -> Bool {
+  charge = @charges.get(number) else return false
+  (basis, charged_before) = (@basis_of(number), @charges[..number].sum(it => it.amount))
+  ends_a_month(charge.through)
+    and is_closed(charge.through, closed_through)
+    and (every i in 0..number { @charges[i].through < charge.through })
+    and charge.amount == basis.price_through(charge.through) - charged_before
+    and if charge.late_correction is some(mark) {
+      mark.amount != 0
+        and mark.amount == basis.price_before(charge.through.year_month()) - charged_before
+    } else {
+      basis.price_before(charge.through.year_month()) == charged_before
+    }
+}
+
+spec fn is_closed(day: Date, closed_through: Date?) -> Bool {
+  closed_through is some(end) and day <= end
+}
+
+// Until it's corrected late, it has one charge for each closed month that it has days in, and no
+// others. Each depends only on its days and rates, and not on what it has been charged.
+spec fn Stay.is_charged_monthly(self, closed_through: Date?) -> Bool {
+  @charges.size == (if closed_through is some(day) { @months_through(day) } else { 0 })
+    and @kept_bases.is_empty()
+    and every i, charge in @charges {
+      month = charge.through.year_month()
+      @month_number(month) == i
+        and charge.amount == @basis().price_through(month.last_day()) - @basis().price_before(month)
+    }
 }
 
 // The month in which it begins is number 0.
-pub spec fn Stay.month_number(self, month: YearMonth) -> Int {
+spec fn Stay.month_number(self, month: YearMonth) -> Int {
   @period.first_day.year_month().months_until(month)
 }
 
 // How many calendar months it has days in, up to and including `day`.
-pub spec fn Stay.months_through(self, day: Date) -> Int {
+spec fn Stay.months_through(self, day: Date) -> Int {
   if day < @period.first_day { return 0 }
   @month_number(min(@period.last_day else day, day).year_month()) + 1
 }
-
-// It has one charge for each closed month that it has days in, and no others.
-pub spec fn Stay.is_charged_monthly(self, closed_through: Date?) -> Bool {
-  @charges.size == (if closed_through is some(day) { @months_through(day) } else { 0 })
-    and @has_right_charges()
-}
-
-pub spec fn Stay.has_right_charges(self) -> Bool {
-  every i, charge in @charges { @is_right_charge(i, charge) }
-}
-
-pub spec fn Stay.is_right_charge(self, number: Int, charge: Charge) -> Bool {
-  month = charge.through.year_month()
-  @month_number(month) == number
-    and charge.through == month.last_day()
-    and charge.amount == @due_for(month)
-}
-
-pub spec fn ends_a_month(day: Date) -> Bool { day == day.year_month().last_day() }
 
 // Closing through `last_day` covers no more than one of its months.
 pub spec fn Stay.is_next_close(self, last_close: Date?, last_day: Date) -> Bool {
@@ -50,49 +62,65 @@ pub spec fn Stay.is_next_close(self, last_close: Date?, last_day: Date) -> Bool 
   }
 }
 
-// Each figure is the one that its days and rates give. An open month stops at today.
-pub spec fn Stay.is_explained_by(self, charge: MonthlyCharge, today: Date) -> Bool {
-  end = if charge.is_closed { charge.month.last_day() } else { min(charge.month.last_day(), today) }
-  (before, so_far) = (@days_before(charge.month), @period.days_through(end))
-  charge.days == so_far - before
-    and charge.days_so_far == so_far
-    and charge.mix == pricing.cheapest_mix(@rates, so_far)
-    and charge.price == pricing.price(@rates, so_far)
-    and charge.charged_before == pricing.price(@rates, before)
-    and charge.amount == charge.price - charge.charged_before
+// ## Lines
+
+// A closed month has the lines that it was closed with. An open one, which stops at today, has a
+// line for a stay that has days in it, or that it charges or credits.
+pub spec fn Stay.has_line_in(self, month: YearMonth, closed_through: Date?, today: Date) -> Bool {
+  if is_closed(month.last_day(), closed_through) {
+    return any charge in @charges { charge.through == month.last_day() }
+  }
+
+  end = min(month.last_day(), today)
+  has_days = max(@period.first_day, month.first_day()) <= min(@period.last_day else end, end)
+  month.first_day() <= today
+    and (has_days or @charged_before(month, closed_through) != @basis().price_through(end))
 }
 
-// A charge for an open month is like a closed one's, but only for the days through today.
-spec fn Stay.is_right_draft(self, number: Int, charge: Charge, today: Date) -> Bool {
-  month = charge.through.year_month()
-  @month_number(month) == number
-    and charge.through == min(month.last_day(), today)
-    and charge.amount == @price_through(charge.through) - pricing.price(@rates, @days_before(month))
-}
-
-// Each month takes off what the ones before it charged, so together they come to the price so far.
-proof fn charges_come_to_the_price(stay: Stay, count: Int, next: YearMonth) {
-  require stay.has_right_charges() and 0 <= count <= stay.charges.size
-  require stay.month_number(next) == count
-  claim stay.charges[..count].sum(charge => charge.amount)
-    == pricing.price(stay.rates, stay.days_before(next))
-
-  if count > 0 {
-    charges_come_to_the_price(stay, count - 1, stay.charges[count - 1].through.year_month())
+// All that the months before an open one charge it. The first open month brings that to its price.
+spec fn Stay.charged_before(self, month: YearMonth, closed_through: Date?) -> Money {
+  if month.plus_months(-1) is some(previous) and previous.last_day() == closed_through {
+    @charges.sum(charge => charge.amount)
+  } else {
+    @basis().price_before(month)
   }
 }
 
-// Moving a stay's last day among the open days doesn't change what the closed months were due.
-pub proof fn open_days_leave_charges_right(stay: Stay, period: Period, closed_through: Date?) {
-  claim if closed_through is some(day) and ends_a_month(day) and stay.is_charged_monthly(day) {
-    if period.first_day == stay.period.first_day
-        and goes_past(period, day)
-        and goes_past(stay.period, day) {
-      Stay { ..stay, period }.is_charged_monthly(day)
+pub spec fn Stay.is_right_line(
+  self,
+  line: MonthlyCharge,
+  period: Period,
+  closed_through: Date?,
+  today: Date,
+) -> Bool {
+  end = line.month.last_day()
+  line.is_closed == is_closed(end, closed_through)
+    and if line.is_closed {
+      any i, charge in @charges {
+        (charge.through, charge.amount, charge.late_correction)
+            == (end, line.amount, line.late_correction)
+          and period == @basis_of(i).period
+          and line.charged_before == @charges[..i].sum(it => it.amount)
+          and @basis_of(i).explains(line, end)
+      }
+    } else {
+      period == @period
+        and line.charged_before == @charged_before(line.month, closed_through)
+        and (if line.late_correction is some(mark) { mark.reason == @late_reason })
+        and @basis().explains(line, min(end, today))
     }
-  }
 }
 
-spec fn goes_past(period: Period, day: Date) -> Bool {
-  if period.last_day is some(last) { day < last }
+// Each figure is the one that the days and rates give. The line is marked just if the earlier days
+// cost more or less than was charged for them.
+spec fn Basis.explains(self, line: MonthlyCharge, end: Date) -> Bool {
+  (before, so_far) = (@days_before(line.month), @days_through(end))
+  difference = pricing.price(@rates, before) - line.charged_before
+  line.days == so_far - before
+    and line.days_so_far == so_far
+    and line.mix == pricing.cheapest_mix(@rates, so_far)
+    and line.price == pricing.price(@rates, so_far)
+    and line.amount == line.price - line.charged_before
+    and (line.late_correction is none) == (difference == 0)
+    and (if line.late_correction is some(mark) { mark.amount == difference })
 }

@@ -45,7 +45,10 @@ export query of_job(
 ) -> List<ChargedStay> {
   today = dates.today(zone, now)
   db.own_stays(user, job_id).map(((id, saved)) => {
-    ChargedStay { stay: shown(db, id, saved), charges: saved.monthly_charges(today) }
+    ChargedStay {
+      stay: shown(db, id, saved),
+      charges: saved.monthly_charges(db.closed_through, today),
+    }
   })
 }
 
@@ -63,7 +66,7 @@ export query one(user: User, zone: ServerZone, now: Now, db: State, id: Text) ->
   (saved, today) = (db.own_stay(user, id), dates.today(zone, now))
   StayDetails {
     stay: shown(db, id, saved),
-    charges: saved.monthly_charges(today),
+    charges: saved.monthly_charges(db.closed_through, today),
     job: jobs.shown(db, saved.job_id, db.job(saved.job_id)),
     today,
     is_start_closed: db.is_closed(saved.period.first_day),
