@@ -20,6 +20,15 @@ pub fn Period.overlaps(self, other: Period) -> Bool {
   not @ends_before(other.first_day) and not other.ends_before(@first_day)
 }
 
+// The earliest day on which a move is added or removed by changing to the other period.
+pub fn Period.earliest_change(self, other: Period) -> Date? {
+  if @first_day != other.first_day { return min(@first_day, other.first_day) }
+  if @last_day == other.last_day { return none }
+  (some(day), some(other_day)) =
+    (@last_day, other.last_day) else return @last_day else other.last_day
+  min(day, other_day)
+}
+
 // How many of its days there are, up to and including `day`.
 pub fn Period.days_through(self, day: Date) -> Days {
   // The charges and their proofs both rely on this count, so it's compared with a list of the

@@ -1,6 +1,7 @@
 pub fn date(text: Str) -> Date { Date.parse(text) else panic("that isn't a date") }
 
 // These are days in the winter that runs from 2026 into 2027.
+pub fn oct(day: Int) -> Date { date("2026-10-{day.zero_pad(2)}") }
 pub fn nov(day: Int) -> Date { date("2026-11-{day.zero_pad(2)}") }
 pub fn dec(day: Int) -> Date { date("2026-12-{day.zero_pad(2)}") }
 pub fn jan(day: Int) -> Date { date("2027-01-{day.zero_pad(2)}") }

@@ -52,3 +52,6 @@ h2 > a:hover { text-decoration: underline }
 .alert.notice > * { margin: 0 }
 
 .log p { margin: 0 }
+
+/* Why a late correction was made */
+.reason { overflow-wrap: anywhere; white-space: normal }

@@ -15,7 +15,7 @@ pub fn State.job(self, id: Str) -> Job {
 // The part of a stay that everyone may see.
 pub data Whereabouts { stay_id: Text, machine_id: Text, job_id: Text, period: Period }
 
-// The stays that hadn't ended before this day.
+// The stays that hadn't ended before this day, apart from deleted ones.
 pub fn State.whereabouts_since(self, day: Date) -> List<Whereabouts> {
   @stays
     .all_by(it => it.last_day)
@@ -67,9 +67,19 @@ pub fn State.stay_to_change(self, user: User, id: Str) -> Stay {
 
 // Says why someone may not correct or delete one of their own stays, or gives none if they may.
 pub fn State.why_locked(self, user: User, stay: Stay) -> Text? {
+  if stay.is_deleted { return "This stay has been deleted, so it can't be changed." }
   if user.role >= Role.accountant.rank() { return none }
   reason = try @why_not_in_use(stay)
   "{reason}, so only an accountant can change this stay."
+}
+
+pub fn may_correct_late(user: User) -> Bool { user.role >= Role.accountant.rank() }
+
+// Refuses a foreman who would add or remove a move on a closed day.
+pub fn State.check_may_move(self, user: User, day: Date, field: Str? = none) {
+  if not @is_closed(day) or may_correct_late(user) { return }
+  month = dates.month_in_words(day.year_month())
+  fail calls.invalid("{month} is closed, so ask the accountant to make this change.", field: field)
 }
 
 spec fn State.may_see(self, user: User, stay: Stay) -> Bool {
@@ -108,7 +118,10 @@ pub fn State.stays_since(self, _: Staff, day: Date) -> Map<Text, Stay> {
   claim every id, stay in result { identical(@stay_row(id), some(stay)) }
   claim every id: Text {
     if @stay_row(id) is some(stay) {
-      if day <= (stay.period.last_day else day) or stay.late_reason is not none { result.has(id) }
+      if (not stay.is_deleted and day <= (stay.period.last_day else day))
+          or stay.late_reason is not none {
+        result.has(id)
+      }
     }
   }
 

@@ -1,22 +1,33 @@
 // The only ways in which stays change. Each says what's wrong if the change would break a rule.
+// `reason` is what was typed, and only counts if the change turns out to be a late correction.
 part of state
 
-pub fn State.add_stay(edit self, id: Str, machine_id: Str, job_id: Str, period: Period) {
+pub fn State.add_stay(
+  edit self,
+  id: Str,
+  machine_id: Str,
+  job_id: Str,
+  period: Period,
+  reason: Str?,
+) {
   rates = @machine(machine_id).rates_on(period.first_day)
-  stay = Stay { machine_id, job_id, period, rates }
-  @check_is_open(period.first_day, field: "first_day")
+  late_reason = @note_if_late(period.first_day, reason)
+  stay = Stay { machine_id, job_id, period, rates, late_reason }
   @check_both_in_use(stay)
   @check_machine_is_free(id, stay)
   @stays.insert(id, stay)
 }
 
-pub fn State.set_period(edit self, user: User, id: Str, period: Period) {
+pub fn State.set_period(edit self, user: User, id: Str, period: Period, reason: Str?) {
   claim if succeeds and (old self).has_right_charges() { @has_right_charges() }
 
   var stay = @stay_to_change(user, id)
-  @check_can_move(stay.period.first_day, period.first_day, field: "first_day")
-  @check_can_move(stay.period.last_day, period.last_day, field: "last_day")
-  if period.first_day != stay.period.first_day {
+  day = stay.period.earliest_change(period) else return
+  has_new_start = period.first_day != stay.period.first_day
+  @check_may_move(user, day, field: if has_new_start { "first_day" } else { "last_day" })
+  late_reason = @note_if_late(day, reason)
+  @prepare_to_change(edit stay, late_reason)
+  if has_new_start {
     stay.rates = @machine(stay.machine_id).rates_on(period.first_day)
   }
 
@@ -26,9 +37,16 @@ pub fn State.set_period(edit self, user: User, id: Str, period: Period) {
   @stays.put(id, stay)
 }
 
-pub fn State.remove_stay(edit self, user: User, id: Str) {
-  @check_is_open(@stay_to_change(user, id).period.first_day)
-  @stays.remove(id)
+pub fn State.remove_stay(edit self, user: User, id: Str, reason: Str?) {
+  var stay = @stay_to_change(user, id)
+  @check_may_move(user, stay.period.first_day)
+  late_reason = @note_if_late(stay.period.first_day, reason)
+  if stay.charges.is_empty() {
+    @stays.remove(id)
+  } else {
+    @prepare_to_change(edit stay, late_reason)
+    @stays.put(id, Stay { ..stay, is_deleted: true })
+  }
 }
 
 // Gives a machine these rates from a day on, along with its stays that begin on that day or later.
@@ -58,8 +76,10 @@ pub fn State.change_rates(edit self, _: Staff, machine_id: Str, since: Date, rat
       )
     }
 
-    stay = @stays.get(id) else continue
-    if since <= stay.period.first_day { @stays.put(id, Stay { ..stay, rates }) }
+    var stay = @stays.get(id) else continue
+    if stay.is_deleted or stay.period.first_day < since or stay.rates == rates { continue }
+    @prepare_to_change(edit stay, none)
+    @stays.put(id, Stay { ..stay, rates })
   }
 }
 
@@ -73,7 +93,7 @@ pub fn State.close_through(edit self, last_day: Date, take closing: Closing) {
     @has_right_charges()
   }
 
-  @check_is_open(last_day)
+  if @is_closed(last_day) { fail calls.invalid("That month has already been closed.") }
   spec earlier = @stays
   ids = @stays.keys_in(:all)
   for done, id in ids {
@@ -96,17 +116,28 @@ pub fn State.close_through(edit self, last_day: Date, take closing: Closing) {
   @closed_through = last_day
 }
 
-// A move can be neither taken out of a closed month nor put into one.
-fn State.check_can_move(self, was: Date?, wanted: Date?, field: Str) {
-  if was == wanted { return }
-  if was is some(day) { @check_is_open(day, field: field) }
-  if wanted is some(day) { @check_is_open(day, field: field) }
+// A change that reaches back to a closed day is a late correction. This has the log show its
+// reason, and returns that. It's none for any other change.
+fn State.note_if_late(edit self, day: Date, typed: Str?) -> Reason? {
+  if not @is_closed(day) { return none }
+  month = dates.month_in_words(day.year_month())
+  reason = Reason.of(unicode.trim(typed else "")) else fail calls.invalid(
+    "{month} is closed, so give a reason of up to 200 characters.",
+    field: "reason",
+  )
+
+  @reason_to_log = reason
+  some(reason)
 }
 
-fn State.check_is_open(self, day: Date, field: Str? = none) {
-  if not @is_closed(day) { return }
-  month = dates.month_in_words(day.year_month())
-  fail calls.invalid("{month} is closed, so no move in it can be added or changed.", field: field)
+// Closed statements go on following a stay only while all that changes is its last day, among the
+// open days. One that begins on an open day has closed lines only if it has been moved there.
+fn State.prepare_to_change(self, edit stay: Stay, late_reason: Reason?) {
+  if late_reason is not none or not @is_closed(stay.period.first_day) {
+    stay.kept_bases = stay.closed_bases()
+  }
+
+  if late_reason is not none { stay.late_reason = late_reason }
 }
 
 fn State.check_both_in_use(self, stay: Stay) {

@@ -23,7 +23,7 @@ test "a stay is accepted just when its days are free and open, and each closed d
       :stay_for(first, extra) => {
         is_free = List.filled_by(extra + 1, i => first + i).all(day => not wall.has(day))
         days = Period { first_day: on(first), last_day: on(first + extra) }
-        is_refused = db.add_stay("{number}", "generator", "school", days) fails _
+        is_refused = db.add_stay("{number}", "generator", "school", days, reason: none) fails _
         expect is_refused != (is_free and first >= first_open_day)
         if is_refused { continue }
         for day in first..=first + extra { wall[day] = "{number}" }

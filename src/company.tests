@@ -7,7 +7,7 @@ import ../share/rates { Money, Rates }
 import ../share/records { JobDetails, MachineDetails }
 import ./jobs
 import ./machines { generator }
-import ./months
+import ./months { Statement }
 import ./moves { StayDates }
 import ./people { invited }
 import ./stays
@@ -59,9 +59,13 @@ pub fn record(
   machine_id: Text,
   first_day: Date,
   last_day: Date? = none,
+  reason: Text? = none,
 ) -> StayDates {
   period = Period { first_day, last_day }
-  StayDates { id: person.send(Server.moves.take_machine(job_id, machine_id, period)), period }
+  StayDates {
+    id: person.send(Server.moves.take_machine(job_id, machine_id, period, reason)),
+    period,
+  }
 }
 
 // Finds the school's stay that begins on this day.
@@ -76,9 +80,15 @@ pub fn Company.cost_of(self, stay: StayDates) -> Money {
 }
 
 // Has someone correct a stay's dates, and returns what they'd then see of it.
-pub fn correct(person: TestClient, stay: StayDates, first_day: Date, last_day: Date?) -> StayDates {
+pub fn correct(
+  person: TestClient,
+  stay: StayDates,
+  first_day: Date,
+  last_day: Date?,
+  reason: Text? = none,
+) -> StayDates {
   change = Edit.of(stay.period, Period { first_day, last_day })
-  StayDates { id: stay.id, period: person.send(Server.moves.correct(stay.id, change)) }
+  StayDates { id: stay.id, period: person.send(Server.moves.correct(stay.id, change, reason)) }
 }
 
 // Has the accountant change the generator's rates.
@@ -87,6 +97,15 @@ pub fn Company.set_rates(self, rates: Rates, since: Date? = none) {
   was = (fleet.first_where(it => it.id == @generator) else panic("it's in the fleet")).details
   change = Edit.of(was, MachineDetails { ..was, rates })
   _ = @cleo.send(Server.machines.update(@generator, change, since))
+}
+
+// The statement of the month that this day is in.
+pub fn Company.statement(self, day: Date) -> Statement {
+  @cleo.send(Server.months.statement(day.year_month()))
+}
+
+pub fn Company.amounts_in(self, day: Date) -> List<Money> {
+  @statement(day).lines.map(line => line.charge.amount)
 }
 
 // Closes the month that this day is in.

@@ -44,7 +44,7 @@ test "a foreman corrects a stay's dates, undoes its release, and deletes it" {
   })
 }
 
-test "a move can't be changed in a closed month, or moved into or out of one" {
+test "without a reason, a move can't be changed in a closed month, or moved into or out of one" {
   play(() => {
     co = set_up()
     over = record(co.ann, co.school, co.generator, jan(5), jan(10))

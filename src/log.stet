@@ -19,6 +19,7 @@ pub type Event =
 pub fn event_between(old_stay: Stay?, new_stay: Stay?) -> Event? {
   was = old_stay else return :took((try new_stay).period)
   now = new_stay else return :deleted(was.period)
+  if now.is_deleted and not was.is_deleted { return :deleted(was.period) }
   if was.period == now.period {
     return if was.rates == now.rates { none } else { :repriced_stay(now.period, now.rates) }
   }
@@ -30,7 +31,7 @@ pub fn event_between(old_stay: Stay?, new_stay: Stay?) -> Event? {
   :corrected(was.period, now.period)
 }
 
-pub data Entry { key id: Text, at: Moment, person: Text, tag: Text, event: Event }
+pub data Entry { key id: Text, at: Moment, person: Text, tag: Text, event: Event, reason: Text? }
 
 // `next` is the cursor for the older entries, if there are any.
 pub data LogPage { entries: List<Entry>, next: Text? }
@@ -44,6 +45,7 @@ export query newest(user: User, db: State, job_id: Text, cursor: Text?) -> LogPa
     person: account.name_of(db, saved.user_id),
     tag: db.machines.get(saved.machine_id)?.details.tag else panic("machines are never removed"),
     event: saved.event,
+    reason: saved.reason,
   })
 
   LogPage { entries: page.items, next: page.next }

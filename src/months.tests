@@ -61,13 +61,15 @@ test "a month can't be closed on its last day" {
   })
 }
 
-test "nobody takes or releases a machine in a closed month" {
+test "only an accountant with a reason takes or releases a machine in a closed month" {
   play(() => {
     co = set_up()
     stay = Seen.of(record(co.ann, co.school, co.generator, jan(29)))
     close_month(co.cleo, jan(1))
-    refusal = "January 2027 is closed, so no move in it can be added or changed."
-    for person in [copy co.ann, copy co.cleo] {
+    for (person, refusal) in [
+      (copy co.ann, "January 2027 is closed, so ask the accountant to make this change."),
+      (copy co.cleo, "January 2027 is closed, so give a reason of up to 200 characters."),
+    ] {
       expect record(person, co.school, co.compactor, jan(31)) fails e and e.message == refusal
       expect person.send(Server.moves.release(stay, jan(31))) fails e and e.message == refusal
     }

@@ -1,4 +1,4 @@
-// Taking a machine, releasing it, and correcting mistakes.
+// Taking a machine, releasing it, and correcting mistakes. Only a late correction needs a `reason`.
 import calls { Edit, Seen }
 import time { Date }
 import server/backend { ServerZone, Tx, User }
@@ -18,14 +18,16 @@ export mutation take_machine(
   job_id: Text,
   machine_id: Text,
   period: Period,
+  reason: Text? = none,
 ) -> Text {
   _ = db.own_job(user, job_id)
   today = dates.today(zone, tx.now)
   check_first_day(period.first_day, today)
   if period.last_day is some(last_day) { check_last_day(last_day, today) }
+  db.check_may_move(user, period.first_day, field: "first_day")
 
   id = tx.new_id()
-  db.add_stay(id, machine_id, job_id, period)
+  db.add_stay(id, machine_id, job_id, period, reason)
   id
 }
 
@@ -36,6 +38,7 @@ export mutation release(
   edit tx: Tx,
   seen: Seen<StayDates>,
   last_day: Date,
+  reason: Text? = none,
 ) {
   id = seen.value.id
   stay = db.own_stay(user, id)
@@ -50,7 +53,7 @@ export mutation release(
   }
 
   check_last_day(last_day, dates.today(zone, tx.now))
-  db.set_period(user, id, Period { first_day, last_day })
+  db.set_period(user, id, Period { first_day, last_day }, reason)
 }
 
 // Clearing the last day undoes a release.
@@ -61,20 +64,21 @@ export mutation correct(
   edit tx: Tx,
   id: Text,
   change: Edit<Period>,
+  reason: Text? = none,
 ) -> Period {
   was = db.stay_to_change(user, id).period
   (period, today) = (change.over(was), dates.today(zone, tx.now))
   if period == was { return period }
   if period.first_day != was.first_day { check_first_day(period.first_day, today) }
   if period.last_day is some(day) and day != was.last_day { check_last_day(day, today) }
-  db.set_period(user, id, period)
+  db.set_period(user, id, period, reason)
   period
 }
 
-export mutation delete(user: User, edit db: State, seen: Seen<StayDates>) {
+export mutation delete(user: User, edit db: State, seen: Seen<StayDates>, reason: Text? = none) {
   id = seen.value.id
   seen.check_unchanged(StayDates { id, period: db.own_stay(user, id).period })
-  db.remove_stay(user, id)
+  db.remove_stay(user, id, reason)
 }
 
 // A stay may begin tomorrow, since today belongs to the job that has just released the machine.

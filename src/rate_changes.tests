@@ -3,7 +3,6 @@
 import calls { Edit, Seen }
 import tasks
 import test_tabs { BrowserTab, css }
-import time { Date }
 import server/scenarios
 import ../share/period { date, dec, jan, nov }
 import ../share/rates { Money, Rates }
@@ -70,10 +69,6 @@ fn type_rates(tab: BrowserTab, rates: Rates) {
   tab.type("Monthly rate", "{rates.month}")
 }
 
-fn amounts_in(co: Company, day: Date) -> List<Money> {
-  co.cleo.send(Server.months.statement(day.year_month())).lines.map(line => line.charge.amount)
-}
-
 test "a change of rates reaches back to the first open day, and only to stays that begin since" {
   play(() => {
     co = set_up_in_january()
@@ -90,12 +85,12 @@ test "a change of rates reaches back to the first open day, and only to stays th
       tab.type("These rates hold from", "{day}")
       tab.click("Save")
       expect tab.is_visible(refusal)
-      expect amounts_in(co, dec(1)) == [300, 350]
+      expect co.amounts_in(dec(1)) == [300, 350]
     }
 
     tab.type("These rates hold from", "2026-12-01")
     tab.click("Save")
-    expect amounts_in(co, nov(1)) == [350] and amounts_in(co, dec(1)) == [300, 700]
+    expect co.amounts_in(nov(1)) == [350] and co.amounts_in(dec(1)) == [300, 700]
     expect co.ann.open_tab("/jobs/{co.school}?tab=log").texts(css(".log p")) == [
       "cleo repriced GEN-01 (Dec 10 – Dec 16, 2026) at $200 a day · $700 a week · $2,000 a month",
       "ann took GEN-01 (Dec 10 – Dec 16, 2026)",
@@ -203,7 +198,7 @@ test "if a change of rates races with a close, just one of them is saved" {
       })
 
       expect are_saved[0] != are_saved[1]
-      expect amounts_in(co, dec(1)) == [if are_saved[0] { 200 } else { 400 }]
+      expect co.amounts_in(dec(1)) == [if are_saved[0] { 200 } else { 400 }]
     })
   })
 }

@@ -32,16 +32,16 @@ fn State.has_repriced(self, machine_id: Str, was: Machine?, now: Machine?) -> Bo
   (some(earlier), some(machine)) = (was, now) else return true
   @stays.all_with_key(it => it.machine, machine_id).values().all(stay => {
     rates = machine.rates_on(stay.period.first_day)
-    rates == stay.rates or rates == earlier.rates_on(stay.period.first_day)
+    stay.is_deleted or rates == stay.rates or rates == earlier.rates_on(stay.period.first_day)
   })
 }
 
 // All that the closed months know of a stay. To them, one that's released later is still going on.
 fn State.closed_moves(self, found: Stay?) -> Stay? {
   var stay = try found
-  if not @is_closed(stay.period.first_day) { return none }
+  if stay.is_deleted or not @is_closed(stay.period.first_day) { return none }
   if stay.period.last_day is some(day) and not @is_closed(day) { stay.period.last_day = none }
-  Stay { ..stay, charges: [] }
+  Stay { ..stay, charges: [], late_reason: none, kept_bases: [] }
 }
 
 // `closing` is the last day of the month that this change closes, if it closes one.
@@ -49,6 +49,24 @@ fn keeps_charges(old_stay: Stay?, new_stay: Stay?, closing: Date?) -> Bool {
   (was, now) = (old_stay?.charges else [], new_stay?.charges else [])
   now == was
     or (now.size == was.size + 1 and now[..was.size] == was and now[was.size].through == closing)
+}
+
+// Its lines in closed months are worked out from what they were before, unless all that has changed
+// is a last day among the open days.
+fn State.keeps_closed_lines(self, old_stay: Stay?, new_stay: Stay?) -> Bool {
+  was = old_stay else return true
+  now = new_stay else return was.charges.is_empty()
+  now.kept_bases == was.closed_bases()
+    or (now.kept_bases == was.kept_bases
+      and now.late_reason == was.late_reason
+      and @closed_moves(was) == @closed_moves(now)
+      and (@is_closed(was.period.first_day) or now.basis() == was.basis()))
+}
+
+// All that can happen to a deleted stay is that a close credits it.
+fn stays_deleted(old_stay: Stay?, new_stay: Stay?) -> Bool {
+  was = old_stay else return true
+  not was.is_deleted or (new_stay is some(now) and now == Stay { ..was, charges: now.charges })
 }
 
 // A close affects every stay, and any other change just those that it edits.
@@ -61,10 +79,6 @@ fn all_affected_stays(before: State, after: State, is_right: fn(Stay) -> Bool) -
 }
 
 fn State.is_fully_charged(self, stay: Stay) -> Bool {
-  if @closed_through is some(day) and stay.period.first_day <= day {
-    stay.charges.sum(charge => charge.amount)
-      == pricing.price(stay.rates, stay.period.days_through(day))
-  } else {
-    stay.charges.is_empty()
-  }
+  day = @closed_through else return stay.charges.is_empty()
+  stay.charged() == pricing.price(stay.rates, stay.basis().days_through(day))
 }

@@ -9,11 +9,19 @@ pub State is saved_state.Stored {
 
   // The log is written here, so that no mutation can forget it.
   fn add_to_change(before: State, edit after: State, edit tx: saved_state.Tx) {
+    reason = after.reason_to_log.take()
     var entries = List<(Text, LogEntry)>()
     _ = after.stays.all_changes(before.stays, (_, old_stay, new_stay) => {
       stay = new_stay else old_stay else return true
       event = event_between(old_stay, new_stay) else return true
-      entry = LogEntry { user_id: tx.user_id, at: tx.now, machine_id: stay.machine_id, event }
+      entry = LogEntry {
+        user_id: tx.user_id,
+        at: tx.now,
+        machine_id: stay.machine_id,
+        event,
+        reason,
+      }
+
       entries.push((stay.job_id, entry))
       true
     })
@@ -22,7 +30,17 @@ pub State is saved_state.Stored {
   }
 
   fn rules(before: State, after: State, edit tx: saved_state.Tx) {
-    State { names, machines, jobs, closed_through, stays, closings, log_entries } = after
+    State {
+      names,
+      machines,
+      jobs,
+      closed_through,
+      stays,
+      closings,
+      log_entries,
+      reason_to_log: _,
+    } = after
+
     is_accountant = tx.role >= Role.accountant.rank()
 
     only_own_name = names.all_changes(before.names, (user_id, _, _) => user_id == tx.user_id)
@@ -73,13 +91,27 @@ pub State is saved_state.Stored {
       tx.keeps_rule("only an accountant closes a month, and nobody reopens one", stays_closed)
     proved require kept_closed
 
+    none_revived = stays.all_changes(before.stays, (_, was, now) => stays_deleted(was, now))
+    kept_deleted = tx.keeps_rule("a deleted stay can't be changed again", none_revived)
+    proved require kept_deleted
+
     // This goes by `after`, so that a close can't bring a move of its own into the month.
     same_closed_moves = stays.all_changes(before.stays, (_, old_stay, new_stay) => {
       after.closed_moves(old_stay) == after.closed_moves(new_stay)
     })
 
-    kept_moves = tx.keeps_rule("no move in a closed month is added or changed", same_closed_moves)
+    kept_moves = tx.keeps_rule(
+      "no move in a closed month is added or changed by a foreman, or by a close",
+      same_closed_moves or (is_accountant and not is_closing),
+    )
     proved require kept_moves
+
+    logs_no_reason =
+      log_entries.all_changes(before.log_entries, (_, _, entry) => entry?.reason is none)
+    tx.guard_rule(
+      "the log has the reason for a late correction",
+      same_closed_moves or not logs_no_reason,
+    )
 
     by_first_day = stays.all_changes(before.stays, (_, old_stay, new_stay) => {
       after.has_given_rates(old_stay, new_stay) or after.has_first_days_rates(new_stay)
@@ -95,6 +127,15 @@ pub State is saved_state.Stored {
     })
 
     tx.guard_rule("a charge is only made by a close, and never changes", charges_are_kept)
+
+    same_lines = stays.all_changes(before.stays, (_, old_stay, new_stay) => {
+      before.keeps_closed_lines(old_stay, new_stay)
+    })
+
+    tx.guard_rule("a closed statement keeps its lines", same_lines)
+
+    all_settled = not is_closing or stays.all().values().all(stay => after.is_fully_charged(stay))
+    tx.guard_rule("a close makes every stay's charges add up", all_settled)
 
     kept_log = tx.keeps_rule(
       "the log is never rewritten",
@@ -123,7 +164,9 @@ pub State is saved_state.Stored {
   fn invariants(before: State, after: State, edit checks: saved_state.Checks) {
     no_clashes = after.stays.all_changes(before.stays, (id, old_stay, new_stay) => {
       stay = new_stay else return true
-      if old_stay is some(was) and was.machine_id == stay.machine_id and was.period == stay.period {
+      if old_stay is some(was)
+          and was.machine_id == stay.machine_id
+          and (was.period, was.is_deleted) == (stay.period, stay.is_deleted) {
         return true
       }
 
@@ -133,7 +176,12 @@ pub State is saved_state.Stored {
     kept_apart = checks.keeps_rule("a machine is charged to only one job on any day", no_clashes)
     proved require kept_apart
 
-    add_up = all_affected_stays(before, after, stay => after.is_fully_charged(stay))
+    // After a late correction, they only do so with the first open month's.
+    add_up = all_affected_stays(
+      before,
+      after,
+      stay => stay.late_reason is not none or after.is_fully_charged(stay),
+    )
     checks.guard_rule("a stay's charges add up to its cheapest price", add_up)
 
     as_due = all_affected_stays(before, after, stay => stay.is_charged_as_due(after.closed_through))

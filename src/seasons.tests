@@ -37,6 +37,7 @@ type Step =
 // A step that's listed more often is drawn more often.
 const deck: List<Step> = Step.all.list() + [
   :take_machine, :take_machine, :take_machine, :release, :correct, :correct, :set_rates, :pass_days,
+  :release, :close,
 ]
 
 test "the server agrees with a wall calendar" (seed: u32) {
@@ -45,15 +46,19 @@ test "the server agrees with a wall calendar" (seed: u32) {
 }
 
 // This keeps the drawing honest: it fails if some kind of step stops getting through.
-test "a long season has each kind of call both accepted and refused" {
+test "three long seasons have each kind of call both accepted and refused" {
   set_time_limit(5m)
-  play(() => {
-    outcomes = play_season(1, step_count: 250)
-    for step in Step.all {
-      expect outcomes.has((step, true))
-      expect outcomes.has((step, false)) or step is :pass_days | :crash
-    }
-  })
+  var outcomes = List<(Step, Outcome)>()
+  for seed in 1..=3 {
+    play(() => { outcomes += play_season(seed, step_count: 250) })
+  }
+
+  for step in Step.all {
+    expect outcomes.has((step, :accepted))
+    expect outcomes.has((step, :refused)) or step is :pass_days | :crash
+    expect outcomes.has((step, :accepted_late))
+      == (step is :take_machine | :release | :correct | :delete)
+  }
 }
 
 // Person 0 is job 0's foreman, and person 1 is job 1's.
@@ -66,11 +71,13 @@ type Season {
   people: List<TestClient>,
   job_ids: List<Text>,
   machine_ids: List<Text>,
-  logs: List<List<(Text, Event)>> = [[], []],  // by job, with who did what
+  // by job, with who did what, and why if it was late
+  logs: List<List<(Text, Event, Text?)>> = [[], []],
 }
 
-// Returns each step, and whether it was accepted.
-fn play_season(seed: Int, step_count: Int) -> List<(Step, Bool)> {
+type Outcome = refused | accepted | accepted_late
+
+fn play_season(seed: Int, step_count: Int) -> List<(Step, Outcome)> {
   co = set_up()
   fleet = co.cleo.send(Server.machines.list()).machines
   var season = Season {
@@ -84,11 +91,13 @@ fn play_season(seed: Int, step_count: Int) -> List<(Step, Bool)> {
     machine_ids: fleet.map(it => it.id),
   }
 
-  var outcomes = List<(Step, Bool)>()
+  var outcomes = List<(Step, Outcome)>()
   for _ in 0..step_count {
     step = deck[season.rng.below(deck.size)]
+    reasons_before = season.reasons_logged()
     is_accepted = season.try_step(step) else continue
-    outcomes.push((step, is_accepted))
+    outcomes.push((step, if is_accepted { :accepted } else { :refused }))
+    if season.reasons_logged() > reasons_before { outcomes.push((step, :accepted_late)) }
     for job in 0..2 { season.compare_job(job) }
     season.compare_months()
     month = season.any_month()
@@ -98,6 +107,8 @@ fn play_season(seed: Int, step_count: Int) -> List<(Step, Bool)> {
   for month in 0..=month_of(season.wall.today) { season.compare_month(month) }
   outcomes
 }
+
+fn Season.reasons_logged(self) -> Int { @logs.sum(log => log.count(entry => entry.2 is not none)) }
 
 // ## The steps
 
@@ -122,58 +133,75 @@ fn Season.try_step(edit self, step: Step) -> Bool? {
 }
 
 fn Season.take_machine(edit self) -> Bool {
-  (job, machine, first) = (@rng.below(2), @rng.below(2), @any_day())
+  (job, machine) = (@rng.below(2), @rng.below(2))
+  first = if @rng.below(3) == 0 { @day_when_free(machine) } else { @any_day() }
   last = @any_last_day(first)
   var entry = Entry { id: "", job, machine, first, last }
-  who = @any_person(job)
-  call = Server.moves.take_machine(@job_ids[job], @machine_ids[machine], period_of(entry))
+  is_late = @wall.is_late(none, entry)
+  (who, typed) = (@any_person(job, is_late: is_late), @any_reason())
+  call = Server.moves.take_machine(@job_ids[job], @machine_ids[machine], period_of(entry), typed)
   is_accepted = accepts(() => { entry.id = @people[who].send(call) })
-  expect is_accepted == (@may_change(who, entry) and @wall.allows(none, entry))
+  expect is_accepted
+    == (@may_change(who, entry) and @wall.allows(none, entry) and is_excused(is_late, who, typed))
   if not is_accepted { return false }
-  @logs[job].push((names[who], :took(period_of(entry))))
+  entry.reason = if is_late { typed } else { none }
+  @logs[job].push((names[who], :took(period_of(entry)), entry.reason))
   @wall.entries.push(entry)
   true
 }
 
 fn Season.release(edit self, at: Int) -> Bool {
   was = copy @wall.entries[at]
-  (who, last) = (@any_person(was.job), @any_day())
+  last = if @rng.below(2) == 0 { was.first + @rng.below(5) } else { @any_day() }
   wanted = Entry { ..was, last }
-  is_accepted = accepts(() => @people[who].send(Server.moves.release(seen(was), on(last))))
-  expect is_accepted == (@may_change(who, was) and was.last is none and @wall.allows(was, wanted))
+  is_late = @wall.is_late(was, wanted)
+  (who, typed) = (@any_person(was.job, is_late: is_late), @any_reason())
+  is_accepted = accepts(() => @people[who].send(Server.moves.release(seen(was), on(last), typed)))
+  expect is_accepted
+    == (@may_change(who, was)
+      and was.last is none
+      and @wall.allows(was, wanted)
+      and is_excused(is_late, who, typed))
   if not is_accepted { return false }
-  @logs[was.job].push((names[who], :released(on(last))))
-  @wall.entries[at] = wanted
+  reason = if is_late { typed } else { none }
+  @logs[was.job].push((names[who], :released(on(last)), reason))
+  @wall.change(at, wanted, reason)
   true
 }
 
 fn Season.correct(edit self, at: Int) -> Bool {
   was = copy @wall.entries[at]
-  who = @any_person(was.job)
   first = if @rng.below(2) == 0 { was.first } else { @any_day() }
   wanted = Entry { ..was, first, last: @any_last_day(first) }
-  call = Server.moves.correct(was.id, Edit.of(period_of(was), period_of(wanted)))
+  is_late = @wall.is_late(was, wanted)
+  (who, typed) = (@any_person(was.job, is_late: is_late), @any_reason())
+  call = Server.moves.correct(was.id, Edit.of(period_of(was), period_of(wanted)), typed)
   is_accepted = accepts(() => { _ = @people[who].send(call) })
-  expect is_accepted == (@may_change(who, was) and @wall.allows(was, wanted))
+  expect is_accepted
+    == (@may_change(who, was) and @wall.allows(was, wanted) and is_excused(is_late, who, typed))
   if not is_accepted { return false }
+  reason = if is_late { typed } else { none }
   if wanted.last is some(last) and was.last is none and first == was.first {
-    @logs[was.job].push((names[who], :released(on(last))))
+    @logs[was.job].push((names[who], :released(on(last)), reason))
   } else if wanted != was {
-    @logs[was.job].push((names[who], :corrected(period_of(was), period_of(wanted))))
+    @logs[was.job].push((names[who], :corrected(period_of(was), period_of(wanted)), reason))
   }
 
-  @wall.entries[at] = wanted
+  @wall.change(at, wanted, reason)
   true
 }
 
 fn Season.delete(edit self, at: Int) -> Bool {
   was = copy @wall.entries[at]
-  who = @any_person(was.job)
-  is_accepted = accepts(() => @people[who].send(Server.moves.delete(seen(was))))
-  expect is_accepted == (@may_change(who, was) and @wall.allows(was, none))
+  is_late = @wall.is_late(was, none)
+  (who, typed) = (@any_person(was.job, is_late: is_late), @any_reason())
+  is_accepted = accepts(() => @people[who].send(Server.moves.delete(seen(was), typed)))
+  expect is_accepted
+    == (@may_change(who, was) and @wall.allows(was, none) and is_excused(is_late, who, typed))
   if not is_accepted { return false }
-  @logs[was.job].push((names[who], :deleted(period_of(was))))
-  @wall.entries.remove(at)
+  reason = if is_late { typed } else { none }
+  @logs[was.job].push((names[who], :deleted(period_of(was)), reason))
+  @wall.delete(at, reason)
   true
 }
 
@@ -192,7 +220,7 @@ fn Season.set_rates(edit self) -> Bool {
   @wall.set_rates(machine, since, rates)
   for entry in earlier.entries {
     if @wall.rates_for(entry) == earlier.rates_for(entry) { continue }
-    @logs[entry.job].push((names[who], :repriced_stay(period_of(entry), rates)))
+    @logs[entry.job].push((names[who], :repriced_stay(period_of(entry), rates), none))
   }
 
   true
@@ -204,7 +232,7 @@ fn Season.retire(edit self) -> Bool {
   wanted = not @wall.is_retired[machine]
   call = Server.machines.set_retired(@machine_ids[machine], wanted)
   is_accepted = accepts(() => @people[accountant].send(call))
-  expect is_accepted != @wall.entries.any(it => it.machine == machine and it.last is none)
+  expect is_accepted != @wall.entries.any(it => it.machine == machine and it.is_held())
   if is_accepted { @wall.is_retired[machine] = wanted }
   is_accepted
 }
@@ -214,7 +242,7 @@ fn Season.finish(edit self) -> Bool {
   wanted = not @wall.is_finished[job]
   call = Server.jobs.set_finished(@job_ids[job], wanted)
   is_accepted = accepts(() => @people[accountant].send(call))
-  expect is_accepted != @wall.entries.any(it => it.job == job and it.last is none)
+  expect is_accepted != @wall.entries.any(it => it.job == job and it.is_held())
   if is_accepted { @wall.is_finished[job] = wanted }
   is_accepted
 }
@@ -225,7 +253,7 @@ fn Season.close(edit self) -> Bool {
   review = @people[accountant].send(Server.months.statement(named(month))).review
   is_accepted = accepts(() => @people[who].send(Server.months.close(Seen.of(review))))
   expect is_accepted == (who == accountant and @wall.month_to_close() == month)
-  if is_accepted { @wall.months_closed = month + 1 }
+  if is_accepted { @wall.close(month) }
   is_accepted
 }
 
@@ -253,6 +281,10 @@ fn Season.may_change(self, who: Int, entry: Entry) -> Bool {
   who == accountant or (who == entry.job and @wall.is_in_use(entry))
 }
 
+fn is_excused(is_late: Bool, who: Int, typed: Text?) -> Bool {
+  not is_late or (who == accountant and typed is some(text) and text != "  ")
+}
+
 // ## Drawing
 
 // Half of these are on or beside a day at which some rule changes its answer.
@@ -261,6 +293,14 @@ fn Season.any_day(edit self) -> Int {
   var edges: List<Int> = [@wall.today, @wall.today + 1, month_starts[@wall.months_closed]]
   if @wall.entries.last() is some(entry) { edges += [entry.first, entry.last else @wall.today] }
   max(0, edges[@rng.below(edges.size)] + @rng.below(3) - 1)
+}
+
+// A stay that hasn't ended only fits after all of its machine's others.
+fn Season.day_when_free(self, machine: Int) -> Int {
+  ends = @wall.entries
+    .filter(it => it.machine == machine and not it.is_deleted())
+    .filter_map(it => it.last)
+  (ends.max() else 0) + 1
 }
 
 fn Season.any_last_day(edit self, first: Int) -> Int? {
@@ -279,8 +319,16 @@ fn Season.any_rates(edit self) -> Rates {
 
 fn Season.any_month(edit self) -> Int { @rng.below(month_of(@wall.today) + 1) }
 
-fn Season.any_person(edit self, usual: Int) -> Int {
-  if @rng.below(3) == 0 { @rng.below(names.size) } else { usual }
+fn Season.any_person(edit self, usual: Int, is_late: Bool = false) -> Int {
+  if @rng.below(3) == 0 { @rng.below(names.size) } else if is_late { accountant } else { usual }
+}
+
+fn Season.any_reason(edit self) -> Text? {
+  match @rng.below(8) {
+    0 => none
+    1 => "  "
+    else => "Slip {@rng.below(1000)}"
+  }
 }
 
 // Returns a position on the wall. Half the time it's the newest stay that's still going.
@@ -288,7 +336,7 @@ fn Season.any_entry(edit self) -> Int? {
   if @wall.entries.is_empty() { return none }
   drawn = @rng.below(@wall.entries.size)
   if @rng.below(2) == 0 { return drawn }
-  @wall.entries.find_last_where(it => it.last is none) else drawn
+  @wall.entries.find_last_where(it => it.is_held()) else drawn
 }
 
 // ## Comparing
@@ -298,14 +346,15 @@ fn Season.compare_job(self, job: Int) {
   shown = foreman.send(Server.stays.of_job(@job_ids[job]))
   expect shown.map(it => (it.stay.id, it.stay.machine_id, it.stay.period, it.stay.rates))
     == entries.map(it => (it.id, @machine_ids[it.machine], period_of(it), @wall.rates_for(it)))
+  expect shown.map(it => it.stay.is_deleted) == entries.map(it => it.is_deleted())
   expect shown.flat_map(it => it.charges.map(charge => bill_of(it.stay.id, charge)))
     == entries.flat_map(it => @wall.bills_for(it))
 
   held = foreman.send(Server.stays.on_site()).sites.flat_map(site => site.stays.map(it => it.id))
-  expect held.sorted() == entries.filter(it => it.last is none).map(it => it.id)
+  expect held.sorted() == entries.filter(it => it.is_held()).map(it => it.id)
 
   newest = foreman.send(Server.log.newest(@job_ids[job], none)).entries
-  expect newest.map(it => (it.person, it.event))
+  expect newest.map(it => (it.person, it.event, it.reason))
     == @logs[job].reversed()[..min(30, @logs[job].size)]
 }
 
@@ -328,6 +377,9 @@ fn Season.compare_month(self, month: Int) {
     bills = entries.flat_map(it => @wall.bills_for(it)).filter(it => it.month == month)
     lines = statement.lines.filter(it => it.job_id == job_id).sorted_by(it => it.stay_id[..])
     expect lines.map(it => bill_of(it.stay_id, it.charge)) == bills
+    billed = entries.filter(entry => bills.any(it => it.stay_id == entry.id))
+    expect lines.map(it => it.period)
+      == billed.map(it => period_of(@wall.kept_dates.get((it.id, month)) else it))
     found = statement.review.jobs.first_where(it => it.job_id == job_id)
     expect (found?.days else 0, found?.amount else 0) == total(bills)
   }
@@ -336,6 +388,7 @@ fn Season.compare_month(self, month: Int) {
   for machine, machine_id in @machine_ids {
     entries = @wall.entries.filter(it => {
       it.machine == machine
+        and not it.is_deleted()
         and month_of(it.first) <= month <= month_of(it.last else @wall.today + 31)
     })
 
@@ -370,6 +423,7 @@ fn seen(entry: Entry) -> Seen<StayDates> {
 }
 
 fn bill_of(stay_id: Text, charge: MonthlyCharge) -> Bill {
-  MonthlyCharge { month, days, amount, is_closed, .. } = charge
-  Bill { stay_id, month: named(0).months_until(month), days, amount, is_closed }
+  MonthlyCharge { month, days, days_so_far, amount, is_closed, .. } = charge
+  mark = charge.late_correction.map(it => (it.amount, Text(it.reason)))
+  Bill { stay_id, month: named(0).months_until(month), days, days_so_far, amount, mark, is_closed }
 }

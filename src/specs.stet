@@ -4,19 +4,17 @@ part of state
 // This lets other modules' claims read a stay, though their code can't.
 pub spec fn State.stay_row(self, id: Text) -> Stay? { @stays.row(id) }
 
+// A stay that has been corrected late may be waiting for the first open month to take a difference.
 spec fn State.charges_add_up(self) -> Bool {
   every id: Text {
-    if @stays.row(id) is some(stay) { adds_up(stay, @closed_through) }
+    if @stays.row(id) is some(stay) and stay.late_reason is none { adds_up(stay, @closed_through) }
   }
 }
 
 spec fn adds_up(stay: Stay, closed_through: Date?) -> Bool {
-  if closed_through is some(day) and stay.period.first_day <= day {
-    stay.charges.sum(charge => charge.amount)
-      == pricing.price(stay.rates, stay.period.days_through(day))
-  } else {
-    stay.charges.is_empty()
-  }
+  day = closed_through else return stay.charges.is_empty()
+  stay.charges.sum(charge => charge.amount)
+    == if stay.is_deleted { 0 } else { pricing.price(stay.rates, stay.period.days_through(day)) }
 }
 
 // Each closed month has charged each stay just what was due for that month.
@@ -51,7 +49,7 @@ spec fn State.charges_no_day_twice(self) -> Bool {
 }
 
 spec fn pays_for(stay: Stay, day: Date) -> Bool {
-  stay.period.first_day <= day <= (stay.period.last_day else day)
+  not stay.is_deleted and stay.period.first_day <= day <= (stay.period.last_day else day)
 }
 
 pub proof fn a_new_server_starts_right() {

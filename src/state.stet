@@ -22,7 +22,7 @@ import ../share/records { JobDetails, MachineDetails, Name }
 import ./dates
 import ./log { Event, event_between }
 import ./roles { Role }
-import ./stay { Stay, ends_a_month }
+import ./stay { Reason, Stay, ends_a_month }
 
 pub type UserName = Name
 
@@ -78,14 +78,24 @@ pub StayIndexes is store.Indexes<Text, Stay> {
   fn add_keys(edit self, _id: Text, stay: Stay) {
     @machine.add(stay.machine_id)
     @job.add(stay.job_id)
-    @last_day.add((stay.period.last_day else end_of_time).day_number())
+    if not stay.is_deleted {
+      @last_day.add((stay.period.last_day else end_of_time).day_number())
+    }
+
     if stay.late_reason is not none { @corrected_late.add(true) }
   }
 }
 
 pub data Closing { user_id: Text, at: Moment }
 
-pub data LogEntry { user_id: Text, at: Moment, machine_id: Text, event: Event }
+// It has a reason if it's for a late correction.
+pub data LogEntry {
+  user_id: Text,
+  at: Moment,
+  machine_id: Text,
+  event: Event,
+  reason: Reason? = none,
+}
 
 pub type State {
   // By user id. Show these to others, and not email addresses.
@@ -99,6 +109,9 @@ pub type State {
   closings: store.Table<Date, Closing> = store.Table(),  // by the month's last day
   // by job, with the oldest first
   log_entries: store.Table<(Text, Text), LogEntry> = store.Table(),
+
+  // A late correction leaves its reason here, and the same change moves it into the log.
+  reason_to_log: Reason? = none,
 }
 
 pub State is store.Tables

@@ -1,7 +1,7 @@
 // These tests break each rule in rules.stet on purpose. The mutations never do, so nothing else
 // would notice if a rule were weakened or removed.
 import ../share/period { Period, feb, jan, mar }
-import ./stay { Charge }
+import ./stay { Basis, Charge }
 
 const usual_rates = Rates { day: 100, week: 300, month: 900 }
 
@@ -109,18 +109,80 @@ fn broken_by_editing(make_edit: fn(edit Stay)) -> Text {
   broken_by("cleo", db => { _ = db.stays.update("first", stay => make_edit(edit stay)) })
 }
 
-test "not even an accountant adds, changes or deletes a move in a closed month" {
+fn change_a_closed_move(edit db: State) {
+  match each(0..4) {
+    0 => db.stays.put("new", stay_at("school", jan(2), jan(3)))
+    1 => db.stays.remove("first")
+    2 => {
+      _ = db.stays.update("first", stay => { stay.period.first_day = jan(26) })
+    }
+    else => {
+      _ = db.stays.update("first", stay => { stay.period.last_day = jan(31) })
+    }
+  }
+}
+
+test "no foreman adds, changes or deletes a move in a closed month, even with a reason" {
+  broken = broken_by("ann", db => {
+    change_a_closed_move(edit db)
+    db.reason_to_log = each(none, some("A slip"))
+  })
+
+  expect broken.contains("no move in a closed month")
+}
+
+test "an accountant doesn't without a reason" {
   expect broken_by_editing(stay => { stay.period.last_day = feb(1) }) == ""
   for broken in [
-    broken_by("cleo", db => db.stays.put("new", stay_at("bridge", jan(2), jan(3)))),
-    broken_by("cleo", db => db.stays.remove("first")),
-    broken_by_editing(stay => { stay.period.first_day = jan(26) }),
-    broken_by_editing(stay => { stay.period.last_day = jan(31) }),
+    broken_by("cleo", change_a_closed_move),
     broken_by_editing(stay => { stay.job_id = "bridge" }),
     broken_by_editing(stay => { stay.rates.month = 800 }),
   ] {
-    expect broken.contains("no move in a closed month")
+    expect broken.contains("the log has the reason")
   }
+}
+
+// The school's stay really ended on January 26.
+fn release_late(edit db: State) {
+  db.reason_to_log = "A slip"
+  _ = db.stays.update("first", stay => {
+    stay.kept_bases = stay.closed_bases()
+    (stay.period.last_day, stay.late_reason) = (jan(26), "A slip")
+  })
+}
+
+test "a closed statement keeps its lines" {
+  expect broken_by("cleo", release_late) == ""
+  broken = broken_by("cleo", db => {
+    release_late(edit db)
+    _ = db.stays.update("first", stay => {
+      stay.kept_bases = each([], [Basis { ..stay.basis(), period: Period { first_day: jan(25) } }])
+    })
+  })
+
+  expect broken.contains("keeps its lines")
+}
+
+test "a deleted stay can't be changed again" {
+  var before = starting_state()
+  release_late(edit before)
+  _ = before.stays.update("first", stay => { stay.is_deleted = true })
+  expect broken_from(before, "cleo", close_february) == ""
+  broken = broken_from(before, "cleo", db => {
+    db.reason_to_log = "A slip"
+    _ = db.stays.update("first", stay => {
+      if each(true, false) { stay.is_deleted = false } else { stay.period.last_day = jan(27) }
+    })
+  })
+
+  expect broken.contains("can't be changed again")
+}
+
+test "a close can't leave out a late correction" {
+  var before = starting_state()
+  release_late(edit before)
+  expect broken_from(before, "cleo", close_february) == ""
+  expect broken_from(before, "cleo", db => { db.closed_through = feb(28) }).contains("add up")
 }
 
 test "a charge is only made by a close, and never changes" {

@@ -16,6 +16,7 @@ pub data Stay {
   period: Period,
   rates: Rates,
   charges: List<Charge> = [],
+  is_deleted: Bool = false,     // It's only kept because a closed statement lists it.
   late_reason: Reason? = none,  // that of its latest late correction, if it has ever had one
 
   // What its first charges were worked out from, in their order. The rest follow the stay as it is.
@@ -29,9 +30,11 @@ pub data Charge { through: Date, amount: Money, late_correction: LateCorrection?
 pub data LateCorrection { amount: Money, reason: Reason }
 
 // All that a stay's price depends on.
-pub data Basis { period: Period, rates: Rates }
+pub data Basis { period: Period, rates: Rates, is_deleted: Bool }
 
-pub fn Basis.days_through(self, day: Date) -> Days { @period.days_through(day) }
+pub fn Basis.days_through(self, day: Date) -> Days {
+  if @is_deleted { 0 } else { @period.days_through(day) }
+}
 
 fn Basis.days_before(self, month: YearMonth) -> Days {
   earlier = month.plus_months(-1) else return 0
@@ -44,17 +47,22 @@ fn Basis.price_before(self, month: YearMonth) -> Money {
   pricing.price(@rates, @days_before(month))
 }
 
-pub fn Stay.basis(self) -> Basis { Basis { period: @period, rates: @rates } }
+pub fn Stay.basis(self) -> Basis {
+  Basis { period: @period, rates: @rates, is_deleted: @is_deleted }
+}
 
 fn Stay.basis_of(self, charge_number: Int) -> Basis { @kept_bases.get(charge_number) else @basis() }
 
-// After this, no change to its dates or rates shows in the months that have charged it.
-pub fn Stay.keep_closed_lines(edit self) {
-  @kept_bases = List.filled_by(@charges.size, number => @basis_of(number))
+// What each of its charges was worked out from.
+pub fn Stay.closed_bases(self) -> List<Basis> {
+  List.filled_by(@charges.size, number => @basis_of(number))
 }
 
 pub fn Stay.clashes_with(self, other: Stay) -> Bool {
-  @machine_id == other.machine_id and @period.overlaps(other.period)
+  not @is_deleted
+    and not other.is_deleted
+    and @machine_id == other.machine_id
+    and @period.overlaps(other.period)
 }
 
 pub fn Stay.charged(self) -> Money { @charges.sum(charge => charge.amount) }
@@ -90,7 +98,8 @@ pub fn Stay.monthly_charges(self, closed_through: Date?, today: Date) -> List<Mo
   // Whatever has been corrected, they add up to the price of its days as they're now recorded.
   claim if @has_right_charges(closed_through)
       and (if closed_through is some(end) { ends_a_month(end) and end < today }) {
-    result.sum(charge => charge.amount) == pricing.price(@rates, @period.days_through(today))
+    result.sum(charge => charge.amount)
+      == if @is_deleted { 0 } else { pricing.price(@rates, @period.days_through(today)) }
   }
 
   var charges = List.filled_by(@charges.size, number => @closed_charge(number))
@@ -195,7 +204,8 @@ fn Stay.has_charged_each_month(self, closed_through: Date?) -> Bool {
       @period.first_day.year_month().through(min(@period.last_day else end, end).year_month())
   }
 
-  @kept_bases.is_empty()
+  not @is_deleted
+    and @kept_bases.is_empty()
     and @charges.all(charge => charge.late_correction is none)
     and @charges.map(charge => charge.through.year_month()) == months
 }

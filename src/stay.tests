@@ -45,7 +45,7 @@ test "the months add up to the whole stay, and none is a refund" (
 }
 
 fn Stay.correct_late(edit self, first_day: Date, last_day: Date?) {
-  @keep_closed_lines()
+  @kept_bases = @closed_bases()
   (@period, @late_reason) = (Period { first_day, last_day }, "A slip")
 }
 

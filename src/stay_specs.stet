@@ -35,6 +35,7 @@ spec fn is_closed(day: Date, closed_through: Date?) -> Bool {
 // others. Each depends only on its days and rates, and not on what it has been charged.
 spec fn Stay.is_charged_monthly(self, closed_through: Date?) -> Bool {
   @charges.size == (if closed_through is some(day) { @months_through(day) } else { 0 })
+    and not @is_deleted
     and @kept_bases.is_empty()
     and every i, charge in @charges {
       month = charge.through.year_month()
@@ -72,7 +73,8 @@ pub spec fn Stay.has_line_in(self, month: YearMonth, closed_through: Date?, toda
   }
 
   end = min(month.last_day(), today)
-  has_days = max(@period.first_day, month.first_day()) <= min(@period.last_day else end, end)
+  has_days = not @is_deleted
+    and max(@period.first_day, month.first_day()) <= min(@period.last_day else end, end)
   month.first_day() <= today
     and (has_days or @charged_before(month, closed_through) != @basis().price_through(end))
 }

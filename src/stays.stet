@@ -16,6 +16,7 @@ pub data Stay {
   machine: MachineDetails,
   period: Period,
   rates: Rates,
+  is_deleted: Bool,
 }
 
 pub data Site { job: Job, stays: List<Stay> }
@@ -26,7 +27,8 @@ export query on_site(user: User, zone: ServerZone, now: Now, db: State) -> OnSit
   var sites = List<Site>()
   for (job_id, job) in db.own_jobs(user) {
     if job.is_finished { continue }
-    held = db.own_stays(user, job_id).filter(((_, saved)) => saved.period.last_day is none)
+    held = db.own_stays(user, job_id)
+      .filter(((_, saved)) => saved.period.last_day is none and not saved.is_deleted)
     stays = held.map(((id, saved)) => shown(db, id, saved)).sorted_by(it => it.machine.tag[..])
     sites.push(Site { job: jobs.shown(db, job_id, job), stays })
   }
@@ -77,5 +79,6 @@ export query one(user: User, zone: ServerZone, now: Now, db: State, id: Text) ->
 
 fn shown(db: State, id: Str, saved: stay.Stay) -> Stay {
   machine = db.machine(saved.machine_id).details
-  Stay { id, machine_id: saved.machine_id, machine, period: saved.period, rates: saved.rates }
+  stay.Stay { machine_id, period, rates, is_deleted, .. } = saved
+  Stay { id, machine_id, machine, period, rates, is_deleted }
 }

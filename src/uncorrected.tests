@@ -3,10 +3,13 @@
 // - Ann took the generator for the school as of November 3.
 // - Cleo closed November and December.
 // - The server ran on into January 8, so that it forgot the keys of the scene's calls.
+import calls { Seen }
 import test_tabs { css }
 import server/scenarios
+import ../share/period { jan, nov }
 import ./company { Company }
 import ./main { play_on }
+import ./moves
 import ./undated { saved_company }
 
 with scenarios, test_tabs
@@ -28,4 +31,13 @@ const lines_as_closed: List<Text> = [
 
 test "data from before late corrections opens with the same statements" {
   play_on(saved_files, () => { expect closed_lines(saved_company()) == lines_as_closed })
+}
+
+test "a saved stay that's released late gets a credit, and its statements stay as they were" {
+  play_on(saved_files, () => {
+    co = saved_company()
+    co.cleo.send(Server.moves.release(Seen.of(co.stay_from(nov(3))), nov(7), "Left on the 7th"))
+    expect co.amounts_in(jan(1)) == [-1950]
+    expect closed_lines(co) == lines_as_closed
+  })
 }

@@ -10,25 +10,47 @@ pub const month_starts: List<Int> = [0, 31, 59, 90, 120, 151, 181, 212, 243, 273
 
 pub fn month_of(day: Int) -> Int { month_starts.count(start => start <= day) - 1 }
 
-pub data Entry { id: Text, job: Int, machine: Int, first: Int, last: Int? }
+pub data Entry {
+  id: Text,
+  job: Int,
+  machine: Int,
+  first: Int,
+  last: Int?,
+  reason: Text? = none,
+  rates_if_deleted: Rates? = none,
+}
 
-pub fn Entry.has(self, day: Int) -> Bool { @first <= day <= (@last else day) }
+pub fn Entry.is_deleted(self) -> Bool { @rates_if_deleted is not none }
 
-// What one month charges for one stay.
-pub data Bill { stay_id: Text, month: Int, days: Int, amount: Money, is_closed: Bool }
+pub fn Entry.is_held(self) -> Bool { @last is none and not @is_deleted() }
+
+pub fn Entry.has(self, day: Int) -> Bool { @first <= day <= (@last else day) and not @is_deleted() }
+
+// What one month charges for one stay. `mark` has a late correction's difference and reason.
+pub data Bill {
+  stay_id: Text,
+  month: Int,
+  days: Int = 0,
+  days_so_far: Int,
+  amount: Money = 0,
+  mark: (Money, Text)? = none,
+  is_closed: Bool = false,
+}
 
 pub data Wall {
   today: Int,
   rates: List<List<Rates>>,  // by machine, and then by day
   entries: List<Entry> = [],
   months_closed: Int = 0,
+  closed_bills: List<Bill> = [],                // as they were on the day of each close
+  kept_dates: Map<(Text, Int), Entry> = Map(),  // by a closed bill's stay and month
   is_retired: List<Bool> = [false, false],
   is_finished: List<Bool> = [false, false],
 }
 
 // Whether a stay may be changed from `was` to `wanted`. It's none if it isn't on the wall.
 pub fn Wall.allows(self, was: Entry?, wanted: Entry?) -> Bool {
-  if @closed_moves(was) != @closed_moves(wanted) { return false }
+  if was?.is_deleted() == true { return false }
   entry = wanted else return true
   entry.first <= @today + 1
     and (entry.last else @today) <= @today
@@ -41,8 +63,39 @@ pub fn Wall.is_in_use(self, entry: Entry) -> Bool {
   not @is_retired[entry.machine] and not @is_finished[entry.job]
 }
 
+// Whether a closed month would have refused that change.
+pub fn Wall.is_late(self, was: Entry?, wanted: Entry?) -> Bool {
+  @closed_moves(was) != @closed_moves(wanted)
+}
+
 fn Wall.closed_moves(self, entry: Entry?) -> List<Int> {
   [entry?.first, entry?.last].filter_map(day => day).filter(day => @is_closed(day))
+}
+
+// Writes a stay's new dates on the wall. It's a late correction if it has a reason.
+pub fn Wall.change(edit self, at: Int, wanted: Entry, reason: Text?) {
+  was = copy @entries[at]
+  @entries[at] = Entry { ..wanted, reason: reason else was.reason }
+  if reason is none { return }
+  for month in 0..@months_closed { _ = @kept_dates.get_or_insert((was.id, month), was) }
+}
+
+// A stay that a closed month has billed is struck through, and any other is rubbed out.
+pub fn Wall.delete(edit self, at: Int, reason: Text?) {
+  was = copy @entries[at]
+  @change(at, Entry { ..was, rates_if_deleted: @rates_for(was) }, reason)
+  if not @closed_bills.any(it => it.stay_id == was.id) { @entries.remove(at) }
+}
+
+pub fn Wall.close(edit self, month: Int) {
+  for entry in copy @entries {
+    for bill in @bills_for(entry).filter(it => it.month == month) {
+      @closed_bills.push(Bill { ..bill, is_closed: true })
+      if month < month_of(entry.first) { @kept_dates[(entry.id, month)] = entry }
+    }
+  }
+
+  @months_closed = month + 1
 }
 
 pub fn Wall.is_closed(self, day: Int) -> Bool { month_of(day) < @months_closed }
@@ -57,7 +110,8 @@ fn Wall.has_room_for(self, entry: Entry) -> Bool {
 }
 
 pub fn Wall.first_month(self) -> Int {
-  month_of(min(@entries.map(it => it.first).min() else @today, @today))
+  months = @entries.map(it => month_of(it.first)) + @closed_bills.map(it => it.month)
+  min(months.min() else 11, month_of(@today))
 }
 
 pub fn Wall.month_to_close(self) -> Int? {
@@ -66,25 +120,42 @@ pub fn Wall.month_to_close(self) -> Int? {
 }
 
 // A stay has no rates of its own here. They're read from the square on which it begins.
-pub fn Wall.rates_for(self, entry: Entry) -> Rates { @rates[entry.machine][entry.first] }
+pub fn Wall.rates_for(self, entry: Entry) -> Rates {
+  entry.rates_if_deleted else @rates[entry.machine][entry.first]
+}
 
 pub fn Wall.set_rates(edit self, machine: Int, first_day: Int, rates: Rates) {
   for day in first_day..365 { @rates[machine][day] = rates }
 }
 
-// Goes through a stay's days, and bills each one's month for what that day adds to the price.
+// Goes through a stay's open days, and bills each one's month for what that day adds to the price.
+// The first open month also gets whatever the closed bills have left unpaid, or overpaid.
 pub fn Wall.bills_for(self, entry: Entry) -> List<Bill> {
   prices = prices_by_search(@rates_for(entry), @today + 1)
-  var bills = Map<Int, Bill>(), days = 0
-  for day in 0..=@today {
+  closed = @closed_bills.filter(it => it.stay_id == entry.id)
+  first_open_day = month_starts[@months_closed]
+  var bills = Map<Int, Bill>()
+  var days = List.filled_by(first_open_day, day => day).count(day => entry.has(day))
+  difference = prices[days] - closed.sum(it => it.amount)
+  if difference != 0 {
+    bills[@months_closed] = Bill {
+      stay_id: entry.id,
+      month: @months_closed,
+      days_so_far: days,
+      amount: difference,
+      mark: (difference, entry.reason else panic("it was never corrected late")),
+    }
+  }
+
+  for day in first_open_day..=@today {
     if not entry.has(day) { continue }
-    (month, is_closed) = (month_of(day), @is_closed(day))
-    edit bill =
-      bills.get_or_insert(month, Bill { stay_id: entry.id, month, days: 0, amount: 0, is_closed })
+    month = month_of(day)
+    edit bill = bills.get_or_insert(month, Bill { stay_id: entry.id, month, days_so_far: days })
     bill.days += 1
+    bill.days_so_far += 1
     bill.amount += prices[days + 1] - prices[days]
     days += 1
   }
 
-  bills.values()
+  closed + bills.values()
 }

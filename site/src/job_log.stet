@@ -15,7 +15,9 @@ pub view JobLog(job_id: Text) {
         <li>
           <Avatar name={entry.person}/>
           <div>
-            <p>"{entry.person} {deed(entry)}"</p><small>{locale.date_time(entry.at)}</small>
+            <p>"{entry.person} {deed(entry)}"</p>
+            if entry.reason is some(reason) { <p class="reason">"Late correction: {reason}"</p> }
+            <small>{locale.date_time(entry.at)}</small>
           </div>
         </li>
       }

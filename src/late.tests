@@ -1,0 +1,243 @@
+// Late corrections. The generator's rates are 100 a day, 350 a week and 1,000 a month, and today is
+// January 8, 2027.
+import calls { Seen }
+import tasks
+import time { Date }
+import server/scenarios { kill, start }
+import ../share/period { Period, date, dec, jan, nov, oct }
+import ../share/rates { Money }
+import ./calendar
+import ./company { Company, close_month, correct, record, set_up_in_january }
+import ./jobs
+import ./log
+import ./machines
+import ./main { play }
+import ./months
+import ./moves { StayDates }
+import ./stays
+
+with scenarios
+
+// A line's days, days so far, price, what was charged before, and its charge.
+fn Company.figures_in(self, day: Date) -> List<(Int, Int, Money, Money, Money)> {
+  charges = @statement(day).lines.map(line => line.charge)
+  charges.map(it => (it.days, it.days_so_far, it.price, it.charged_before, it.amount))
+}
+
+fn Company.marks_in(self, day: Date) -> List<Text> {
+  @statement(day).lines
+    .filter_map(line => line.charge.late_correction)
+    .map(it => "{it.amount} {it.reason}")
+}
+
+fn Company.schools_reasons(self) -> List<Text?> {
+  @ann.send(Server.log.newest(@school, none)).entries.map(entry => entry.reason)
+}
+
+// The school has had the generator since November 3, and November is closed.
+pub fn with_forgotten_release() -> (Company, StayDates) {
+  co = set_up_in_january()
+  stay = record(co.ann, co.school, co.generator, nov(3))
+  close_month(co.cleo, nov(1))
+  (co, stay)
+}
+
+test "a forgotten release is credited in the first open month" {
+  play(() => {
+    (co, stay) = with_forgotten_release()
+    november = co.statement(nov(1))
+    expect co.amounts_in(nov(1)) == [1000] and co.amounts_in(dec(1)) == [1300]
+    for reason in [none, some(Text("Left on the 7th"))] {
+      expect co.ann.send(Server.moves.release(Seen.of(stay), nov(7), reason)) fails e
+        and e.message.contains("ask the accountant")
+    }
+
+    expect co.cleo.send(Server.moves.release(Seen.of(stay), nov(7), "   ")) fails e
+      and e.message.contains("give a reason")
+    co.cleo.send(Server.moves.release(Seen.of(stay), nov(7), "Left on the 7th"))
+    kill()
+    start([])
+
+    expect co.figures_in(dec(1)) == [(0, 5, 350, 1000, -650)]
+    expect co.marks_in(dec(1)) == ["-650.00 Left on the 7th"]
+    expect co.statement(jan(1)).lines.is_empty()
+    expect co.statement(nov(1)) == november and november.lines[0].period.last_day is none
+    expect co.schools_reasons() == ["Left on the 7th", none]
+  })
+}
+
+test "the days that were freed go to another job, and a second correction to the next month" {
+  play(() => {
+    (co, stay) = with_forgotten_release()
+    released = correct(co.cleo, stay, nov(3), nov(7), reason: "Left on the 7th")
+    expect record(co.cleo, co.bridge, co.generator, nov(7), nov(20), reason: "Missed") fails e
+      and e.message.contains("is charged to School")
+    _ = record(co.cleo, co.bridge, co.generator, nov(8), nov(21), reason: "Missed")
+    expect co.statement(dec(1)).review.jobs.map(it => (it.days, it.amount)) == [(0, -650), (0, 700)]
+    expect co.bo.send(Server.calendar.of_month(nov(1).year_month())).lanes[1].bookings
+        .map(it => it.period)
+      == [released.period, Period { first_day: nov(8), last_day: nov(21) }]
+    expect co.statement(nov(1)).lines.map(line => line.job_name) == ["School"]
+
+    close_month(co.cleo, dec(1))
+    closed = [co.statement(nov(1)), co.statement(dec(1))]
+    _ = correct(co.cleo, released, nov(3), nov(4), reason: "It was the 4th")
+    expect co.marks_in(jan(1)) == ["-150.00 It was the 4th"]
+    expect co.marks_in(dec(1)) == ["-650.00 Left on the 7th", "700.00 Missed"]
+    expect [co.statement(nov(1)), co.statement(dec(1))] == closed
+    expect co.cleo.send(Server.months.list()).map(it => (it.days, it.amount))
+      == [(28, 1000), (0, 50), (0, -150)]
+  })
+}
+
+test "a correction that's undone before the close leaves no mark" {
+  play(() => {
+    co = set_up_in_january()
+    stay = record(co.ann, co.school, co.generator, nov(25), dec(4))
+    close_month(co.cleo, nov(1))
+    earlier = correct(co.cleo, stay, nov(20), dec(4), reason: "Came sooner")
+    expect co.figures_in(dec(1)) == [(4, 15, 800, 350, 450)]
+    expect co.marks_in(dec(1)) == ["350.00 Came sooner"]
+    _ = correct(co.cleo, earlier, nov(25), dec(4), reason: "No, it didn't")
+    expect co.amounts_in(dec(1)) == [300] and co.marks_in(dec(1)).is_empty()
+    expect co.schools_reasons() == ["No, it didn't", "Came sooner", none]
+  })
+}
+
+test "a stay on the wrong job is deleted and recorded again, even if that job is finished" {
+  play(() => {
+    co = set_up_in_january()
+    stay = record(co.ann, co.school, co.generator, nov(10), nov(12))
+    close_month(co.cleo, nov(1))
+    november = co.statement(nov(1))
+    expect co.ann.send(Server.moves.delete(Seen.of(stay), "Not ours")) fails e
+      and e.message.contains("ask the accountant")
+    co.cleo.send(Server.jobs.set_finished(co.school, true))
+    co.cleo.send(Server.moves.delete(Seen.of(stay), "Wrong job"))
+    _ = record(co.cleo, co.bridge, co.generator, nov(10), nov(12), reason: "Right job")
+
+    expect co.statement(dec(1)).lines.map(it => (it.job_name, it.charge.amount))
+      == [("School", -300), ("Bridge", 300)]
+    expect co.statement(nov(1)) == november and co.amounts_in(nov(1)) == [300]
+    expect co.ann.send(Server.stays.one(stay.id)).charges.map(it => it.amount) == [300, -300]
+    expect correct(co.cleo, stay, nov(1), nov(2), reason: "A slip") fails e
+      and e.message.contains("has been deleted")
+    expect co.cleo.send(Server.moves.delete(Seen.of(stay), "Again")) fails e
+      and e.message.contains("has been deleted")
+  })
+}
+
+test "once a stay has been moved to an open month, its foreman may change it again" {
+  play(() => {
+    co = set_up_in_january()
+    stay = record(co.ann, co.school, co.generator, nov(28), nov(30))
+    close_month(co.cleo, nov(1))
+    var moved = correct(co.cleo, stay, jan(4), jan(5), reason: "Wrong month")
+    expect co.amounts_in(dec(1)) == [-300] and co.amounts_in(jan(1)) == [200]
+    close_month(co.cleo, dec(1))
+    closed = [co.statement(nov(1)), co.statement(dec(1))]
+    if each(false, true) { moved = correct(co.ann, moved, jan(2), jan(2)) }
+    co.ann.send(Server.moves.delete(Seen.of(moved)))
+
+    expect [co.statement(nov(1)), co.statement(dec(1))] == closed
+    expect co.statement(jan(1)).lines.is_empty()
+    expect co.cleo.send(Server.months.list()).map(it => it.amount) == [300, -300, 0]
+  })
+}
+
+test "a missed stay is charged in the first open month, and is gone if it's deleted before that closes" {
+  play(() => {
+    co = set_up_in_january()
+    _ = record(co.ann, co.school, co.generator, nov(10), nov(12))
+    close_month(co.cleo, nov(1))
+    december = co.statement(dec(1))
+    missed = record(co.cleo, co.school, co.generator, oct(5), oct(6), reason: "Missed")
+    expect co.cleo.send(Server.months.close(Seen.of(december.review))) fails e
+      and e.message.contains("changed since")
+    expect [oct(1), nov(1), dec(1)].map(day => co.amounts_in(day)) == [[], [300], [200]]
+
+    co.cleo.send(Server.moves.delete(Seen.of(missed), "Never had it"))
+    expect co.statement(dec(1)) == december and december.lines.is_empty()
+    expect co.ann.send(Server.stays.one(missed.id)) fails e and e.kind is :not_found
+    expect co.schools_reasons() == ["Never had it", "Missed", none]
+  })
+}
+
+test "a closed month's lines keep their order when two of them have the same first day" {
+  play(() => {
+    (co, stay) = with_forgotten_release()
+    co.cleo.send(Server.moves.delete(Seen.of(stay), "A slip"))
+    again = record(co.cleo, co.school, co.generator, nov(3), nov(7), reason: "A slip")
+    close_month(co.cleo, dec(1))
+    december = co.statement(dec(1))
+    _ = correct(co.cleo, again, nov(3), each(nov(4), jan(2)), reason: "Another")
+    expect co.statement(dec(1)) == december and co.amounts_in(dec(1)) == [-1000, 350]
+  })
+}
+
+test "a reason has up to 200 characters, and is dropped if the change isn't late" {
+  play(() => {
+    (co, stay) = with_forgotten_release()
+    released = correct(co.cleo, stay, nov(3), dec(1), reason: "Not needed")
+    expect correct(co.cleo, released, nov(3), nov(7), reason: "é".repeat(201)) fails e
+      and e.message.contains("200 characters")
+    _ = correct(co.cleo, released, nov(3), nov(7), reason: " {"é".repeat(200)} ")
+    expect co.schools_reasons() == ["é".repeat(200), none, none]
+  })
+}
+
+test "the other limits hold for a late correction" {
+  play(() => {
+    (co, stay) = with_forgotten_release()
+    expect correct(co.cleo, stay, date("2026-01-06"), none, reason: "A slip") fails e
+      and e.message.contains("over a year ago")
+    released = correct(co.cleo, stay, date("2026-01-07"), nov(7), reason: "A slip")
+    if each(true, false) {
+      co.cleo.send(Server.jobs.set_finished(co.school, true))
+    } else {
+      co.cleo.send(Server.machines.set_retired(co.generator, true))
+    }
+
+    expect record(co.cleo, co.school, co.generator, nov(10), nov(11), reason: "Missed") fails e
+      and e.message.contains("has been")
+    expect correct(co.cleo, released, nov(3), none, reason: "Still there") fails e
+      and e.message.contains("has been")
+    expect co.cost_of(correct(co.cleo, released, nov(3), nov(4), reason: "A slip")) == 200
+  })
+}
+
+test "a month isn't closed if just a reason has changed since the accountant saw it" {
+  play(() => {
+    (co, stay) = with_forgotten_release()
+    released = correct(co.cleo, stay, nov(3), nov(7), reason: "First")
+    seen = Seen.of(co.statement(dec(1)).review)
+    _ = correct(
+      co.cleo,
+      correct(co.cleo, released, nov(3), nov(8), reason: "Oops"),
+      nov(3),
+      nov(7),
+      reason: "Second",
+    )
+    expect co.cleo.send(Server.months.close(seen)) fails e and e.message.contains("changed since")
+  })
+}
+
+test "a late correction that races with a close is charged once, in a month that's still open" {
+  play(() => {
+    simulate(only: [], () => {
+      (co, stay) = with_forgotten_release()
+      seen = Seen.of(co.statement(dec(1)).review)
+      are_saved = tasks.map_index(2, i => {
+        if i == 0 {
+          co.cleo.post_call(Server.months.close(seen)).status() == 200
+        } else {
+          co.cleo.post_call(Server.moves.release(Seen.of(stay), nov(7), "Left")).status() == 200
+        }
+      })
+
+      expect are_saved[1] and co.cost_of(stay) == 350
+      expect (co.amounts_in(dec(1)), co.amounts_in(jan(1)))
+        == if are_saved[0] { ([1300], [-1950]) } else { ([-650], []) }
+    })
+  })
+}
