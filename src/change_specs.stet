@@ -139,10 +139,9 @@ pub spec fn has_new_rates(
   since: Date,
   rates: Rates,
 ) -> Bool {
-  not after.is_closed(since)
-    and (every id: Text {
-      after.stays.row(id) == repriced(before.stays.row(id), machine_id, since, rates)
-    })
+  (every id: Text {
+    is_repriced(before.stays.row(id), after.stays.row(id), machine_id, since, rates)
+  })
     and every day: Date {
       after.rates_of(machine_id, day)
         == if day < since { before.rates_of(machine_id, day) } else { some(rates) }
@@ -150,10 +149,13 @@ pub spec fn has_new_rates(
 }
 
 // What a change of rates makes of any one stay.
-spec fn repriced(found: Stay?, machine_id: Str, since: Date, rates: Rates) -> Stay? {
-  stay = try found
-  is_covered = stay.machine_id == machine_id and not stay.period.first_day < since
-  if is_covered { Stay { ..stay, rates } } else { stay }
+spec fn is_repriced(was: Stay?, now: Stay?, machine_id: Str, since: Date, rates: Rates) -> Bool {
+  (some(stay), some(changed)) = (was, now) else return was == now
+  is_covered =
+    stay.machine_id == machine_id and not stay.period.first_day < since and not stay.is_deleted
+  if not is_covered { return changed == stay }
+  changed
+    == Stay { ..stay, rates, late_reason: changed.late_reason, kept_bases: changed.kept_bases }
 }
 
 // ## Foremen

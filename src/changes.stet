@@ -50,18 +50,21 @@ pub fn State.remove_stay(edit self, user: User, id: Str, reason: Str?) {
 }
 
 // Gives a machine these rates from a day on, along with its stays that begin on that day or later.
-pub fn State.change_rates(edit self, _: Staff, machine_id: Str, since: Date, rates: Rates) {
+pub fn State.change_rates(
+  edit self,
+  _: Staff,
+  machine_id: Str,
+  since: Date,
+  rates: Rates,
+  reason: Str?,
+) {
   claim if succeeds {
     every id: Text {
-      @stays.row(id) == repriced((old @stays).row(id), machine_id, since, rates)
+      is_repriced((old @stays).row(id), @stays.row(id), machine_id, since, rates)
     }
   }
 
-  if @is_closed(since) {
-    month = dates.month_in_words(since.year_month())
-    fail calls.invalid("{month} is closed, so its rates can't change.", field: "rates_from")
-  }
-
+  late_reason = @note_if_late(since, reason)
   var machine = @machine(machine_id)
   machine.set_rates(since, rates)
   @machines.put(machine_id, machine)
@@ -69,16 +72,17 @@ pub fn State.change_rates(edit self, _: Staff, machine_id: Str, since: Date, rat
   ids = @stays.all_with_key(it => it.machine, machine_id).keys()
   for done, id in ids {
     invariant every key: Text {
-      was = earlier.row(key)
-      identical(
-        @stays.row(key),
-        if ids[..done].has(key) { repriced(was, machine_id, since, rates) } else { was },
-      )
+      (was, now) = (earlier.row(key), @stays.row(key))
+      if ids[..done].has(key) {
+        is_repriced(was, now, machine_id, since, rates)
+      } else {
+        identical(now, was)
+      }
     }
 
     var stay = @stays.get(id) else continue
     if stay.is_deleted or stay.period.first_day < since or stay.rates == rates { continue }
-    @prepare_to_change(edit stay, none)
+    @prepare_to_change(edit stay, late_reason)
     @stays.put(id, Stay { ..stay, rates })
   }
 }

@@ -92,11 +92,11 @@ pub fn correct(
 }
 
 // Has the accountant change the generator's rates.
-pub fn Company.set_rates(self, rates: Rates, since: Date? = none) {
+pub fn Company.set_rates(self, rates: Rates, since: Date? = none, reason: Text? = none) {
   fleet = @cleo.send(Server.machines.list()).machines
   was = (fleet.first_where(it => it.id == @generator) else panic("it's in the fleet")).details
   change = Edit.of(was, MachineDetails { ..was, rates })
-  _ = @cleo.send(Server.machines.update(@generator, change, since))
+  _ = @cleo.send(Server.machines.update(@generator, change, since, reason))
 }
 
 // The statement of the month that this day is in.

@@ -43,7 +43,7 @@ export mutation add(_: Staff, edit db: State, edit tx: Tx, details: MachineDetai
 
 // New rates hold from today, unless `rates_from` gives a day. Giving one counts as a change of
 // rates even if they're the present ones, since that's how a change that was dated too late is put
-// right.
+// right. A day in a closed month needs a `reason`.
 export mutation update(
   staff: Staff,
   zone: ServerZone,
@@ -52,6 +52,7 @@ export mutation update(
   id: Text,
   change: Edit<MachineDetails>,
   rates_from: Date?,
+  reason: Text? = none,
 ) -> MachineDetails {
   // A new tag, name or kind reprices nothing. New rates hold from their day, and not before it.
   claim if succeeds {
@@ -73,7 +74,7 @@ export mutation update(
     }
 
     dates.check_not_too_early(since, today, field: "rates_from")
-    db.change_rates(staff, id, since, details.rates)
+    db.change_rates(staff, id, since, details.rates, reason)
   }
 
   db.machines.put(id, state.Machine { ..db.machine(id), details })

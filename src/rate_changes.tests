@@ -69,7 +69,7 @@ fn type_rates(tab: BrowserTab, rates: Rates) {
   tab.type("Monthly rate", "{rates.month}")
 }
 
-test "a change of rates reaches back to the first open day, and only to stays that begin since" {
+test "with no reason, rates reach back to the first open day, and only to stays that begin since" {
   play(() => {
     co = set_up_in_january()
     _ = record(co.ann, co.school, co.generator, nov(25), dec(4))
@@ -79,7 +79,7 @@ test "a change of rates reaches back to the first open day, and only to stays th
     tab = open_generators_form(co)
     type_rates(tab, doubled)
     for (day, refusal) in [
-      (nov(30), "November 2026 is closed, so its rates can't change."),
+      (nov(30), "Reason: November 2026 is closed, so give a reason of up to 200 characters."),
       (jan(9), "New rates can't begin later than today."),
     ] {
       tab.type("These rates hold from", "{day}")
@@ -95,6 +95,28 @@ test "a change of rates reaches back to the first open day, and only to stays th
       "cleo repriced GEN-01 (Dec 10 – Dec 16, 2026) at $200 a day · $700 a week · $2,000 a month",
       "ann took GEN-01 (Dec 10 – Dec 16, 2026)",
       "ann took GEN-01 (Nov 25 – Dec 4, 2026)",
+    ]
+  })
+}
+
+test "with a reason, a mistyped rate is put right in a closed month" {
+  play(() => {
+    co = set_up_in_january()
+    _ = record(co.ann, co.school, co.generator, nov(2), nov(3))
+    _ = record(co.ann, co.school, co.generator, nov(25))
+    close_month(co.cleo, nov(1))
+    november = co.statement(nov(1))
+    expect co.set_rates(halved, since: nov(20)) fails e and e.message.contains("give a reason")
+    co.set_rates(halved, since: nov(20), reason: "Mistyped")
+
+    expect co.statement(nov(1)) == november and co.amounts_in(nov(1)) == [200, 350]
+    expect co.amounts_in(dec(1)) == [425] and co.amounts_in(jan(1)) == [225]
+    expect co.statement(dec(1)).lines[0].charge.late_correction?.amount == -175
+    expect co.ann.open_tab("/").is_visible("11 more days")
+    expect co.ann.open_tab("/jobs/{co.school}?tab=log").texts(css(".log p"))[..3] == [
+      "cleo repriced GEN-01 (From Nov 25, 2026) at $50 a day · $175 a week · $500 a month",
+      "Late correction: Mistyped",
+      "ann took GEN-01 (From Nov 25, 2026)",
     ]
   })
 }

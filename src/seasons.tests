@@ -57,7 +57,7 @@ test "three long seasons have each kind of call both accepted and refused" {
     expect outcomes.has((step, :accepted))
     expect outcomes.has((step, :refused)) or step is :pass_days | :crash
     expect outcomes.has((step, :accepted_late))
-      == (step is :take_machine | :release | :correct | :delete)
+      == (step is :take_machine | :release | :correct | :delete | :set_rates)
   }
 }
 
@@ -212,15 +212,18 @@ fn Season.set_rates(edit self) -> Bool {
   entered = if @rng.below(4) == 0 { none } else { some(@any_day()) }
   since = entered else @wall.today
   change = Edit.of(was, MachineDetails { ..was, rates })
-  call = Server.machines.update(@machine_ids[machine], change, entered.map(on))
+  (is_late, typed) = (@wall.is_closed(since), @any_reason())
+  call = Server.machines.update(@machine_ids[machine], change, entered.map(on), typed)
   is_accepted = accepts(() => { _ = @people[who].send(call) })
-  expect is_accepted == (who == accountant and since <= @wall.today and not @wall.is_closed(since))
+  expect is_accepted
+    == (who == accountant and since <= @wall.today and is_excused(is_late, who, typed))
   if not is_accepted { return false }
-  earlier = copy @wall
+  (earlier, reason) = (copy @wall, if is_late { typed } else { none })
   @wall.set_rates(machine, since, rates)
-  for entry in earlier.entries {
+  for at, entry in earlier.entries {
     if @wall.rates_for(entry) == earlier.rates_for(entry) { continue }
-    @logs[entry.job].push((names[who], :repriced_stay(period_of(entry), rates), none))
+    @logs[entry.job].push((names[who], :repriced_stay(period_of(entry), rates), reason))
+    @wall.change(at, entry, reason)
   }
 
   true
