@@ -23,6 +23,7 @@ test "each route keeps users apart" with scenarios {
     :shared("/_calls/reset/*"),
     :shared("/_calls/machines/list"),
     :shared("/_calls/calendar/of_month"),
+    :shared("/_calls/moves/late_through"),
     :shared_input("/_calls/moves/take_machine", "machine_id"),  // Any job may take any machine.
   ])
 }

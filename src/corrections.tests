@@ -67,9 +67,11 @@ test "without a reason, a move can't be changed in a closed month, or moved into
 
     expect person.send(Server.moves.delete(Seen.of(across))) fails e
       and e.message.starts_with("January 2027 is closed")
-    expect not person.open_tab("/stays/{over.id}").is_visible("Correct the dates")
 
-    tab = person.open_tab("/stays/{across.id}")
+    tab = co.ann.open_tab("/stays/{over.id}")
+    expect not tab.is_visible("Correct the dates")
+    expect tab.has_text(css("main .alert"), "ask the accountant")
+    tab.visit("/stays/{across.id}")
     expect not tab.is_visible("Delete")
     tab.click("Correct the dates")
     expect tab.is_disabled("First day")

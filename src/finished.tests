@@ -62,11 +62,14 @@ test "the foreman is told why, in place of the buttons" {
     expect site.texts(css("main header button")) == ["Delete", "Correct the dates"]
     expect site.count(css("main .alert")) == 0
 
-    // Not even an accountant can change it after this.
+    // A close leaves it to the accountant too.
     set_ended(co, ending, true)
     close_month(co.cleo, dec(1))
     wait(5s)
-    expect site.count(css("main .alert")) == 0 and site.count(css("main header button")) == 0
+    expect site.texts(css("main .alert"))
+      == ["{reason}, so only an accountant can change this stay."]
+    expect site.count(css("main header button")) == 0
+    expect office.texts(css("main header button")) == ["Delete", "Correct the dates"]
   })
 }
 

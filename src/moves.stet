@@ -9,6 +9,12 @@ import ./state { State }
 // What someone has in front of them when they decide to release or delete a stay.
 pub data StayDates { key id: Text, period: Period }
 
+// The last day for which the caller may make a late correction, so that a form can ask for a
+// reason.
+export query late_through(user: User, db: State) -> Date? {
+  if state.may_correct_late(user) { db.closed_through } else { none }
+}
+
 // The period may have a last day, for a stay that's recorded after it has ended.
 export mutation take_machine(
   user: User,

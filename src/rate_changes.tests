@@ -79,10 +79,11 @@ test "with no reason, rates reach back to the first open day, and only to stays 
     tab = open_generators_form(co)
     type_rates(tab, doubled)
     for (day, refusal) in [
-      (nov(30), "Reason: November 2026 is closed, so give a reason of up to 200 characters."),
+      (nov(30), "November 2026 is closed, so give a reason of up to 200 characters."),
       (jan(9), "New rates can't begin later than today."),
     ] {
       tab.type("These rates hold from", "{day}")
+      if day == nov(30) { tab.type("Reason", " ") }
       tab.click("Save")
       expect tab.is_visible(refusal)
       expect co.amounts_in(dec(1)) == [300, 350]

@@ -61,6 +61,7 @@ pub data StayDetails {
   today: Date,
   is_start_closed: Bool,
   is_end_closed: Bool,
+  may_correct_late: Bool,
   why_locked: Text?,
 }
 
@@ -73,6 +74,7 @@ export query one(user: User, zone: ServerZone, now: Now, db: State, id: Text) ->
     today,
     is_start_closed: db.is_closed(saved.period.first_day),
     is_end_closed: saved.period.last_day is some(day) and db.is_closed(day),
+    may_correct_late: state.may_correct_late(user),
     why_locked: db.why_locked(user, saved),
   }
 }

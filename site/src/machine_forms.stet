@@ -1,9 +1,11 @@
 // The accountant's dialogs for adding a machine and changing one.
 import editing { Draft }
 import locale
+import time { Date }
 import widgets/dialog
 import ../../share/records { MachineDetails, MachineKind }
 import ../../src/machines { Machine }
+import ./late_reason { LateReason }
 import ./layout { Field }
 import ./words
 
@@ -31,6 +33,7 @@ pub view NewMachineDialog(on.close) {
 
 pub view EditMachineDialog(machine: Machine, on.close) {
   var draft = Draft.of(machine.details)
+  var rates_from: Date? = none
 
   <dialog.Dialog aria-label="Change a machine" on.close={on.close()}>
     <form
@@ -43,11 +46,12 @@ pub view EditMachineDialog(machine: Machine, on.close) {
     >
       <h2>"Change {machine.details.tag}"</h2>
       <MachineFields machine={edit @draft}/>
-      <Field label="These rates hold from" name="rates_from" type="date"/>
+      <Field label="These rates hold from" name="rates_from" type="date" value={edit @rates_from}/>
       <p class="muted">
         "Leave that blank for today. Stays that begin on that day or later move to the new rates, "
         "and earlier ones keep theirs."
       </p>
+      <LateReason day={@rates_from}/>
       <footer>
         <button type="button" on.click={on.close()}>"Cancel"</button>
         <button class="primary">"Save"</button>

@@ -6,6 +6,7 @@ import widgets/toasts
 import ../../share/pricing
 import ../../src/moves { StayDates }
 import ../../src/stays { Stay }
+import ./late_reason { LateReason }
 import ./layout { Field }
 import ./words { money }
 
@@ -31,6 +32,7 @@ pub view ReleaseButton(stay: Stay, today: Date) {
         if @typed_day is some(last_day) and stay.period.first_day <= last_day <= today {
           <FinalPrice stay={stay} last_day={last_day}/>
         }
+        <LateReason day={@typed_day}/>
         <footer>
           <button type="button" on.click={@is_open = false}>"Cancel"</button>
           <button class="primary" autofocus>"Release it"</button>

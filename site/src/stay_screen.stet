@@ -34,8 +34,10 @@ view StayScreen(id: Text) at "/stays/{id}" in Shell {
       if @is_on_site and @days > 0 { <ReleaseButton stay={@shown} today={@details.today}/> }
     </div>
   </header>
-  if not @details.is_end_closed and @details.why_locked is some(reason) {
+  if @details.why_locked is some(reason) {
     <p class="alert">{reason}</p>
+  } else if @details.is_end_closed and not @details.may_correct_late {
+    <p class="alert">"This stay's months are closed, so ask the accountant if it's wrong."</p>
   }
   <dl class="stats">
     <div>

@@ -9,6 +9,7 @@ import ../../share/rates { rates_on }
 import ../../src/jobs { Job }
 import ../../src/machines { Machine }
 import ../../src/moves
+import ./late_reason { LateReason }
 import ./layout { Field }
 import ./machine_label { KindIcon }
 import ./words
@@ -124,6 +125,7 @@ view TakeForm(job: Job, machine: Machine, today: Date, on.back, on.close) {
       <Field label="Last day" name="last_day" type="date"/>
     </div>
     <p class="muted">"Leave the last day blank unless the machine has already gone."</p>
+    <LateReason day={@typed_day}/>
     <footer>
       <button type="button" on.click={on.back()}>"Back"</button>
       <button class="primary" autofocus>"Take it"</button>
