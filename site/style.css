@@ -55,3 +55,4 @@ h2 > a:hover { text-decoration: underline }
 
 /* Why a late correction was made */
 .reason { overflow-wrap: anywhere; white-space: normal }
+.late-mark { margin: .25rem 0 0 }

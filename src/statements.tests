@@ -2,8 +2,9 @@
 import calls { Edit, Seen }
 import test_tabs { css }
 import server/scenarios { wait }
-import ../share/period { Period, feb, jan }
-import ./company { Company, close_month, record, set_up }
+import ../share/period { Period, dec, feb, jan, nov }
+import ./company { Company, close_month, correct, record, set_up }
+import ./late { with_forgotten_release }
 import ./main { play }
 import ./moves
 
@@ -110,10 +111,10 @@ test "a statement downloads as a spreadsheet, which is a draft until the month i
 
     // The writer puts quotes around the cells of a row that has a plus sign in it.
     expect tab.downloads()[0].text().replace(`"`, "").lines() == [
-      "Job number,Job,Tag,Machine,First day,Last day,Days this month,Days so far,Priced as,Price so far,Charged before,Charge",
-      "2701,School,CMP-01,Plate compactor,2027-02-28,2027-02-28,1,1,1 day,45.50,0.00,45.50",
-      "2701,School,GEN-01,20 kW generator,2027-01-29,,28,31,1 month + 3 days,1300.00,300.00,1000.00",
-      "2702,Bridge,CMP-01,Plate compactor,2027-01-27,2027-02-01,1,6,1 week,160.00,160.00,0.00",
+      "Job number,Job,Tag,Machine,First day,Last day,Days this month,Days so far,Priced as,Price so far,Charged before,Charge,Late correction,Reason",
+      "2701,School,CMP-01,Plate compactor,2027-02-28,2027-02-28,1,1,1 day,45.50,0.00,45.50,,",
+      "2701,School,GEN-01,20 kW generator,2027-01-29,,28,31,1 month + 3 days,1300.00,300.00,1000.00,,",
+      "2702,Bridge,CMP-01,Plate compactor,2027-01-27,2027-02-01,1,6,1 week,160.00,160.00,0.00,,",
     ]
 
     tab.click("Months")
@@ -121,5 +122,46 @@ test "a statement downloads as a spreadsheet, which is a draft until the month i
     tab.click("Download CSV")
     expect tab.downloads().map(file => file.name)
       == ["equipment-2027-02-draft.csv", "equipment-2027-01.csv"]
+  })
+}
+
+// The month's lines on the screen, and in its download.
+fn read_statement(co: Company, month: Str) -> (List<Text>, List<Text>) {
+  tab = co.cleo.open_tab("/months/{month}")
+  tab.click("Download CSV")
+  rows = tab.texts(css("tbody tr")).filter(row => row.contains("priced as"))
+  file = tab.downloads().last() else panic("it was just downloaded")
+  (rows, file.text().lines()[1..].map(line => Text(line)))
+}
+
+test "a late correction is marked on the statement and in its download, and a closed month's isn't" {
+  play(() => {
+    (co, stay) = with_forgotten_release()
+    november = read_statement(co, "2026-11")
+    released = correct(co.cleo, stay, nov(3), nov(7), reason: "Left on the 7th")
+    december = read_statement(co, "2026-12")
+    expect december.0 == [
+      "GEN-01 20 kW generator Nov 3 – Nov 7, 2026 5 days, priced as 1 week Late correction -$650.00 · Left on the 7th 0 $350.00 $1,000.00 -$650.00",
+    ]
+    expect december.1.map(row => row.replace(`"`, "")) == [
+      "2701,School,GEN-01,20 kW generator,2026-11-03,2026-11-07,0,5,1 week,350.00,1000.00,-650.00,-650.00,Left on the 7th",
+    ]
+    expect co.cleo.open_tab("/months/2026-12").texts(css(".stats dd")) == ["-$650.00", "1", "0"]
+
+    close_month(co.cleo, dec(1))
+    _ = correct(co.cleo, released, nov(3), nov(4), reason: "=1+1")
+    expect read_statement(co, "2026-11") == november and read_statement(co, "2026-12") == december
+    expect read_statement(co, "2027-01").1[0].replace(`"`, "").ends_with(",-150.00,-150.00,'=1+1")
+  })
+}
+
+test "a close doesn't warn of a stay that was deleted before it was released" {
+  play(() => {
+    (co, stay) = with_forgotten_release()
+    co.cleo.send(Server.moves.delete(Seen.of(stay), "Never had it"))
+    tab = co.cleo.open_tab("/months/2026-12")
+    tab.click("Close the month")
+    expect tab.is_visible("Close December 2026 at -$1,000.00?")
+    expect not tab.has_text(css("dialog"), "nobody has released")
   })
 }

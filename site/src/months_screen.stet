@@ -32,7 +32,7 @@ view MonthsScreen() at "/months" in Shell {
   <header>
     <hgroup>
       <h1>"Months"</h1>
-      <p>"Closing a month fixes its charges, and locks every move in it."</p>
+      <p>"Closing a month fixes its charges. A late correction goes to the first open month."</p>
     </hgroup>
   </header>
   <data_table.Table table={@table} label="List of months">

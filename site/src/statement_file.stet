@@ -6,11 +6,20 @@ import ./words
 
 const headings: List<Text> = [
   "Job number", "Job", "Tag", "Machine", "First day", "Last day", "Days this month", "Days so far",
-  "Priced as", "Price so far", "Charged before", "Charge",
+  "Priced as", "Price so far", "Charged before", "Charge", "Late correction", "Reason",
 ]
 
+// People type these, so a spreadsheet mustn't take them for numbers or dates.
+const word_columns: List<Text> = ["Job number", "Job", "Tag", "Machine", "Reason"]
+
 pub fn download(statement: Statement) {
-  var sheet = csv.Writer.for_people(',', [:words, :words, :words, :words])
+  formats = headings.map(heading => if word_columns.has(heading) {
+    csv.ColumnFormat.words
+  } else {
+    :general
+  })
+
+  var sheet = csv.Writer.for_people(',', formats)
   sheet.write_row(headings)
   for line in statement.lines { sheet.write_row(cells(line)) }
 
@@ -35,5 +44,7 @@ fn cells(line: StatementLine) -> List<Text> {
     "{charge.price}",
     "{charge.charged_before}",
     "{charge.amount}",
+    if charge.late_correction is some(late) { "{late.amount}" } else { "" },
+    charge.late_correction?.reason else "",
   ]
 }

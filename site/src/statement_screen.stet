@@ -61,10 +61,10 @@ view CloseButton(statement: Statement) {
   </button>
 }
 
-// A forgotten release is the mistake that a close makes permanent, so this points to it.
+// A forgotten release is the usual mistake in a closed month, so this points to it.
 fn warning(statement: Statement) -> Text {
-  finality = "Nobody will be able to add or change a move in it, and it can't be reopened."
-  held = statement.lines.count(line => line.period.last_day is none)
+  finality = "No foreman will be able to add or change a move in it, and it can't be reopened."
+  held = statement.lines.count(line => line.period.last_day is none and line.charge.days > 0)
   if held == 0 { return finality }
   "{finality} It charges for {held.with_noun("machine", "machines")} that nobody has released, so check that no release was forgotten."
 }

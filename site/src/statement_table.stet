@@ -3,6 +3,7 @@ import fields
 import extra/data_table { column }
 import ../../share/rates { Money }
 import ../../src/months { StatementLine }
+import ./late_mark { LateMark }
 import ./words { money }
 
 data Row {
@@ -46,6 +47,7 @@ pub view StatementTable(lines: List<StatementLine>) {
     column("charged_before", "Charged before", width: 150),
     column("amount", "Charge", width: 130),
   ]
+  live marks = Map.of(lines, line => (line.stay_id, line.charge.late_correction))
   live table = data_table.table(lines.map(row_of), row => row.id, @columns, is_paged: false)
 
   <data_table.GroupedTable
@@ -59,7 +61,10 @@ pub view StatementTable(lines: List<StatementLine>) {
         "tag" => <div class="two-lines">
           <a href="/stays/{row.id}">{row.tag}</a> " " <small>{row.name}</small>
         </div>
-        "dates" => <div class="two-lines">{row.dates} " " <small>{row.working}</small></div>
+        "dates" => <div class="two-lines">
+          {row.dates} " "
+          <small>{row.working}</small> <LateMark correction={@marks.get(row.id) else none}/>
+        </div>
         "price" => "{money(row.price)}"
         "charged_before" => "{money(row.charged_before)}"
         "amount" => "{money(row.amount)}"

@@ -6,6 +6,7 @@ import ../../share/outlook
 import ../../share/rates { Money }
 import ../../src/stay { MonthlyCharge }
 import ../../src/stays
+import ./late_mark { LateMark }
 import ./layout { Shell }
 import ./month_badge { MonthBadge }
 import ./release_dialog { ReleaseButton }
@@ -96,6 +97,7 @@ view ChargesTable(charges: List<MonthlyCharge>) {
     column("charged_before", "Charged before"),
     column("amount", "Charge"),
   ]
+  live marks = Map.of(charges, charge => (charge.month.first_day(), charge.late_correction))
   live table = data_table.table(charges.map(row_of), row => "{row.start}", @columns)
 
   <data_table.Table table={@table} label="Monthly charges" empty="This stay starts tomorrow.">
@@ -103,6 +105,7 @@ view ChargesTable(charges: List<MonthlyCharge>) {
       match field {
         "start" => "{words.month(row.start.year_month())}"
         "is_closed" => <MonthBadge is_closed={row.is_closed}/>
+        "mix" => <div>{row.mix} <LateMark correction={@marks.get(row.start) else none}/></div>
         "price" => "{money(row.price)}"
         "charged_before" => "{money(row.charged_before)}"
         "amount" => <b>{money(row.amount)}</b>
