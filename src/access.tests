@@ -2,11 +2,12 @@ import calls { Edit, Seen }
 import server/access_test { Customer }
 import server/scenarios { Reply, TestClient, anonymous }
 import server/two_worlds
-import ../share/period { Period, dec, feb }
+import ../share/period { Period, dec, feb, nov }
 import ../share/records { JobDetails, MachineDetails }
 import ./account { joined, signed_in }
 import ./company { close_month, correct, record }
 import ./jobs
+import ./late { with_forgotten_release }
 import ./machines { generator }
 import ./main { play }
 import ./months { Review }
@@ -66,6 +67,22 @@ test "a foreman can't tell which of another job's older stays was repriced" with
     }
 
     close_month(co.cleo, dec(1))  // so that the saved charges differ too
+  })
+}
+
+test "a foreman can't tell the reason for another job's late correction" with scenarios {
+  set_time_limit(5m)
+  two_worlds.run(play, worlds => {
+    (co, stay) = with_forgotten_release()
+    try_to_close([copy co.bo, anonymous()])
+    _ = worlds.secretly_either(
+      owner: co.cleo,
+      outsiders: [copy co.bo, anonymous()],
+      () => co.cleo.post_call(Server.moves.release(Seen.of(stay), nov(7), "Left on the 7th")),
+      () => co.cleo.post_call(Server.moves.release(Seen.of(stay), nov(7), "Gone by the 8th")),
+    )
+
+    close_month(co.cleo, dec(1))  // so that a saved charge has the reason too
   })
 }
 

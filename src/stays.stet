@@ -2,6 +2,7 @@
 import time { Date }
 import server/backend { Now, ServerZone, User }
 import ../share/period { Period }
+import ../share/pricing { Days }
 import ../share/rates { Rates }
 import ../share/records { MachineDetails }
 import ./dates
@@ -36,7 +37,9 @@ export query on_site(user: User, zone: ServerZone, now: Now, db: State) -> OnSit
   OnSite { today: dates.today(zone, now), sites }
 }
 
-pub data ChargedStay { stay: Stay, charges: List<MonthlyCharge> }
+// `days` is as it's now recorded. A correction that costs nothing may leave the last charge with
+// others.
+pub data ChargedStay { stay: Stay, days: Days, charges: List<MonthlyCharge> }
 
 export query of_job(
   user: User,
@@ -49,6 +52,7 @@ export query of_job(
   db.own_stays(user, job_id).map(((id, saved)) => {
     ChargedStay {
       stay: shown(db, id, saved),
+      days: saved.basis().days_through(today),
       charges: saved.monthly_charges(db.closed_through, today),
     }
   })
@@ -56,6 +60,7 @@ export query of_job(
 
 pub data StayDetails {
   stay: Stay,
+  days: Days,
   charges: List<MonthlyCharge>,
   job: Job,
   today: Date,
@@ -69,6 +74,7 @@ export query one(user: User, zone: ServerZone, now: Now, db: State, id: Text) ->
   (saved, today) = (db.own_stay(user, id), dates.today(zone, now))
   StayDetails {
     stay: shown(db, id, saved),
+    days: saved.basis().days_through(today),
     charges: saved.monthly_charges(db.closed_through, today),
     job: jobs.shown(db, saved.job_id, db.job(saved.job_id)),
     today,

@@ -1,8 +1,10 @@
+import calls { Seen }
 import test_tabs { css }
 import server/scenarios
-import ../share/period { feb, jan }
-import ./company { close_month, record, set_up }
+import ../share/period { feb, jan, nov }
+import ./company { close_month, correct, record, set_up, set_up_in_january }
 import ./main { play }
+import ./moves
 
 with scenarios, test_tabs
 
@@ -54,5 +56,42 @@ test "a foreman can't see another job's charges" {
     id = record(co.ann, co.school, co.generator, jan(29)).id
     expect co.bo.send(Server.stays.one(id)) fails e and e.kind is :forbidden
     expect co.bo.send(Server.stays.of_job(co.school)) fails e and e.kind is :forbidden
+  })
+}
+
+test "a deleted stay that a closed statement lists keeps its page and its place in the list" {
+  play(() => {
+    co = set_up_in_january()
+    (last_day, dates, price) = each(
+      (some(nov(12)), "Nov 10 – Nov 12, 2026", "$300.00"),
+      (none, "From Nov 10, 2026", "$1,000.00"),
+    )
+    stay = record(co.ann, co.school, co.generator, nov(10), last_day)
+    close_month(co.cleo, nov(1))
+    co.cleo.send(Server.moves.delete(Seen.of(stay), "Wrong job"))
+
+    tab = (if each(true, false) { copy co.ann } else { copy co.cleo }).open_tab("/jobs/{co.school}")
+    expect tab.texts(css(".stats dd")) == ["$0.00", price, "-{price}", "0"]
+    expect tab.texts(css("tbody tr")) == ["GEN-01 20 kW generator {dates} Deleted 0 $0.00"]
+    tab.click("GEN-01")
+    expect tab.texts(css("hgroup .badge")) == ["Deleted"]
+      and tab.count(css("main header button")) == 0
+    expect tab.texts(css(".stats dd")) == ["$0.00", "0", "$0.00"]
+      and not tab.is_visible("Another week")
+    expect tab.texts(css("tbody b")) == [price, "-{price}"]
+    expect tab.texts(css(".late-mark")) == ["Late correction -{price} · Wrong job"]
+    tab.click("On site")
+    expect not tab.is_visible("GEN-01")
+  })
+}
+
+test "a job's list follows a late correction, even one that costs nothing" {
+  play(() => {
+    co = set_up_in_january()
+    stay = record(co.ann, co.school, co.generator, nov(2), nov(6))
+    close_month(co.cleo, nov(1))
+    _ = correct(co.cleo, stay, nov(2), nov(8), reason: "Kept over the weekend")
+    expect co.ann.open_tab("/jobs/{co.school}").texts(css("tbody tr"))
+      == ["GEN-01 20 kW generator Nov 2 – Nov 8, 2026 1 week 7 $350.00"]
   })
 }

@@ -65,7 +65,8 @@ view JobTotals(job_stays: List<ChargedStay>) {
     <div><dt>"In closed months"</dt><dd>{money(@closed)}</dd></div>
     <div><dt>"In open months"</dt><dd>{money(@total - @closed)}</dd></div>
     <div>
-      <dt>"Machines on site"</dt><dd>"{job_stays.count(it => it.stay.period.last_day is none)}"</dd>
+      <dt>"Machines on site"</dt>
+      <dd>"{job_stays.count(it => it.stay.period.last_day is none and not it.stay.is_deleted)}"</dd>
     </div>
   </dl>
 }

@@ -2,6 +2,7 @@
 import fields
 import time { Date }
 import extra/data_table { column }
+import ../../share/pricing
 import ../../share/rates { Money }
 import ../../share/records { MachineKind }
 import ../../src/stays { ChargedStay }
@@ -16,6 +17,7 @@ data StayRow {
   kind: MachineKind,
   first_day: Date,
   dates: Text,
+  is_deleted: Bool,
   days: Int,
   mix: Text,
   price: Money,
@@ -24,7 +26,8 @@ data StayRow {
 StayRow is fields.Fields
 
 fn stay_row(charged: ChargedStay) -> StayRow {
-  (stay, latest) = (charged.stay, charged.charges.last())
+  (stay, days) = (charged.stay, charged.days)
+  mix = pricing.cheapest_mix(stay.rates, days)
   StayRow {
     id: stay.id,
     tag: stay.machine.tag,
@@ -32,9 +35,10 @@ fn stay_row(charged: ChargedStay) -> StayRow {
     kind: stay.machine.kind,
     first_day: stay.period.first_day,
     dates: words.dates(stay.period),
-    days: latest?.days_so_far else 0,
-    mix: latest.map(it => words.mix(it.mix)) else "",
-    price: latest?.price else 0,
+    is_deleted: stay.is_deleted,
+    days,
+    mix: if days == 0 { "" } else { words.mix(mix) },
+    price: mix.cost(stay.rates),
   }
 }
 
@@ -58,7 +62,10 @@ pub view StaysTable(job_stays: List<ChargedStay>) {
           kind={row.kind}
           href="/stays/{row.id}"
         />
-        "first_day" => "{row.dates}"
+        "first_day" => <span>
+          {row.dates}
+          if row.is_deleted { " " <span class="badge">"Deleted"</span> }
+        </span>
         "price" => "{money(row.price)}"
         else => "{@table.cell_text(row, field)}"
       }

@@ -17,9 +17,9 @@ import ./words { money }
 view StayScreen(id: Text) at "/stays/{id}" in Shell {
   live details = await Server.stays.one(id)
   live shown = @details.stay
-  live days = @shown.period.days_through(@details.today)
+  live days = @details.days
   live ahead = outlook.after_days(@shown.rates, @days)
-  live is_on_site = @shown.period.last_day is none
+  live is_on_site = @shown.period.last_day is none and not @shown.is_deleted
 
   <title>"{@shown.machine.tag} at {@details.job.details.name}"</title>
   <header>
@@ -28,6 +28,7 @@ view StayScreen(id: Text) at "/stays/{id}" in Shell {
       <p>
         <a href="/jobs/{@details.job.id}">{@details.job.details.name}</a>
         " · {words.dates(@shown.period)}"
+        if @shown.is_deleted { " " <span class="badge">"Deleted"</span> }
       </p>
     </hgroup>
     <div class="row">
