@@ -119,6 +119,10 @@ test "a close isn't too large to send if 1,000 machines each had a new stay on e
     co = set_up()
     _ = record(co.ann, co.school, co.generator, jan(30), jan(31))
     var review = statement_for(co.cleo, jan(1)).review
+
+    // A late change of rates can mark them all.
+    review.stays[0].late_correction =
+      each(none, some(LateCorrection { amount: -50, reason: "x".repeat(200) }))
     review.stays = List.filled(31_000, copy review.stays[0])
     expect co.cleo.send(Server.months.close(Seen.of(review))) fails e
       and e.message.contains("changed since")

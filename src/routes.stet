@@ -29,8 +29,9 @@ pub fn add(edit router: backend.Router) {
   log.add_routes(edit router)
   machines.add_routes(edit router)
 
-  // A close sends back each of its month's stays, and this has room for about 80,000.
-  router.with(http.Options { max_body: 10_000_000 }, group => months.add_routes(edit group))
+  // A close sends back each of its month's stays, and this has room for about 100,000, even if
+  // each has a late correction with the longest reason.
+  router.with(http.Options { max_body: 100_000_000, memory: 1 << 30 }, group => months.add_routes(edit group))
   moves.add_routes(edit router)
   people.add_routes(edit router)
   reset.add_routes(edit router)

@@ -125,6 +125,7 @@ pub const store_options: saved_state.Options = saved_state.Options {
     names: :confirmed_emails,
     top_role: Role.admin.rank(),  // An admin who leaves can then be removed by another.
   },
+  max_change_bytes: 256 << 20,  // One change saves the largest close that routes.stet lets in.
 }
 
 pub fn State.is_closed(self, day: Date) -> Bool {
