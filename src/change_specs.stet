@@ -7,8 +7,12 @@ part of state
 spec fn harms_no_stay(before: State, after: State, user_id: Str, role: Int) -> Bool {
   keeps_the_past(before, after) and every id: Text {
     (was, now) = (before.stays.row(id), after.stays.row(id))
-    keeps_the_books(was, now, before.closed_through, after.closed_through)
-      and (if role == Role.foreman.rank() and was != now {
+    is_foreman = role == Role.foreman.rank()
+    (if is_foreman or after.closed_through != before.closed_through {
+      keeps_closed_days(was, now, after.closed_through)
+    })
+      and (if was is some(stay) and stay.is_deleted { now?.basis() == stay.basis() })
+      and (if is_foreman and was != now {
         before.answers_to(was, user_id)
           and before.answers_to(now, user_id)
           and not after.has_chosen_rates(was, now)
@@ -20,11 +24,29 @@ spec fn harms_no_stay(before: State, after: State, user_id: Str, role: Int) -> B
 
 // ## Closed months
 
-// No month is reopened, and no closed day changes, even in a month that this change closes.
+// No month is reopened, and no closed statement changes.
 pub spec fn keeps_the_past(before: State, after: State) -> Bool {
   (if before.closed_through is some(was) { after.closed_through is some(now) and was <= now })
     and every id: Text {
-      keeps_closed_days(before.stays.row(id), after.stays.row(id), after.closed_through)
+      (was, now) = (before.stays.row(id), after.stays.row(id))
+      keeps_the_books(was, now, before.closed_through, after.closed_through)
+        and keeps_its_lines(was, now, before.closed_through)
+    }
+}
+
+// Each of its closed lines is worked out from the same days and rates. A change to its closed days
+// fixes the dates that they show, for good.
+pub spec fn keeps_its_lines(was: Stay?, now: Stay?, closed_through: Date?) -> Bool {
+  stay = was else return true
+  kept = now else return stay.charges.is_empty()
+  is_late = not keeps_closed_days(was, now, closed_through)
+  (kept.job_id, kept.machine_id) == (stay.job_id, stay.machine_id)
+    and every i in 0..stay.charges.size {
+      if is_late or i < stay.kept_bases.size {
+        i < kept.kept_bases.size and kept.basis_of(i) == stay.basis_of(i)
+      } else {
+        kept.basis_of(i).differs_only_after(stay.basis_of(i), closed_through)
+      }
     }
 }
 
@@ -62,20 +84,23 @@ pub proof fn the_check_of_moves_is_exact(db: State, was: Stay?, now: Stay?) {
     == keeps_closed_days(was, now, db.closed_through)
 }
 
-pub proof fn closed_days_fix_the_stay(was: Stay?, now: Stay?, end: Date) {
-  require keeps_closed_days(was, now, end)
-  claim if was is some(stay) and stay.period.first_day <= end {
-    now is some(kept)
-      and (kept.job_id, kept.rates) == (stay.job_id, stay.rates)
-      and kept.period.first_day == stay.period.first_day
-      and min(kept.period.last_day else end, end) == min(stay.period.last_day else end, end)
+pub proof fn the_checks_of_lines_are_enough(db: State, was: Stay?, now: Stay?) {
+  claim if stays_deleted(was, now) and db.keeps_closed_lines(was, now) returns true {
+    keeps_its_lines(was, now, db.closed_through)
+  } by {
+    the_check_of_moves_is_exact(db, was, now)
   }
 }
 
 // ## Charges
 
 // Each charge stays as it was, and the only new one is for the month that has just been closed.
-spec fn keeps_the_books(was: Stay?, now: Stay?, last_close: Date?, closed_through: Date?) -> Bool {
+pub spec fn keeps_the_books(
+  was: Stay?,
+  now: Stay?,
+  last_close: Date?,
+  closed_through: Date?,
+) -> Bool {
   (old_charges, charges) = (was?.charges else [], now?.charges else [])
   (every i, charge in old_charges { charges.get(i) == charge })
     and every i in old_charges.size..charges.size {
@@ -106,11 +131,13 @@ pub spec fn only_adds_charges(before: State, after: State) -> Bool {
 // ## Rates
 
 // The only stay that lacks its first day's rates is one that lacked them already, and it still has
-// the same machine, first day and rates. So only another release can have saved it.
+// the same machine, first day and rates. So only another release can have saved it. A deleted stay
+// costs nothing, so it isn't repriced.
 spec fn misprices_no_stay(before: State, after: State) -> Bool {
   every id: Text {
-    if after.stays.row(id) is some(now) and after.is_mispriced(now) {
+    if after.stays.row(id) is some(now) and not now.is_deleted and after.is_mispriced(now) {
       before.stays.row(id) is some(was)
+        and not was.is_deleted
         and before.is_mispriced(was)
         and (was.machine_id, was.period.first_day, was.rates)
           == (now.machine_id, now.period.first_day, now.rates)

@@ -22,6 +22,7 @@ pub fn State.set_period(edit self, user: User, id: Str, period: Period, reason: 
   claim if succeeds and (old self).has_right_charges() { @has_right_charges() }
 
   var stay = @stay_to_change(user, id)
+  spec was = stay
   day = stay.period.earliest_change(period) else return
   has_new_start = period.first_day != stay.period.first_day
   @check_may_move(user, day, field: if has_new_start { "first_day" } else { "last_day" })
@@ -32,6 +33,8 @@ pub fn State.set_period(edit self, user: User, id: Str, period: Period, reason: 
   }
 
   stay.period = period
+  prove stay.is_correction_of(was, @closed_through)
+  proof a_correction_leaves_charges_right(was, stay, @closed_through)
   if period.last_day is none { @check_both_in_use(stay) }
   @check_machine_is_free(id, stay)
   @stays.put(id, stay)
@@ -64,6 +67,16 @@ pub fn State.change_rates(
     }
   }
 
+  claim if succeeds {
+    every id: Text {
+      if (old @stays).row(id) is some(was) and @stays.row(id) is some(now) {
+        now.is_correction_of(was, @closed_through)
+      }
+    }
+  }
+
+  claim if succeeds and (old self).has_right_charges() { @has_right_charges() }
+
   late_reason = @note_if_late(since, reason)
   var machine = @machine(machine_id)
   machine.set_rates(since, rates)
@@ -75,6 +88,9 @@ pub fn State.change_rates(
       (was, now) = (earlier.row(key), @stays.row(key))
       if ids[..done].has(key) {
         is_repriced(was, now, machine_id, since, rates)
+          and (if was is some(stay) and now is some(changed) {
+            changed.is_correction_of(stay, @closed_through)
+          })
       } else {
         identical(now, was)
       }
@@ -90,11 +106,13 @@ pub fn State.change_rates(
 // Saves what the month that ends on `last_day` charges each stay, and locks its days.
 pub fn State.close_through(edit self, last_day: Date, take closing: Closing) {
   claim if succeeds {
-    @closed_through == last_day and only_adds_charges(old self, self)
+    @closed_through == last_day
+      and only_adds_charges(old self, self)
+      and closes_each_stay(old self, self, last_day)
   }
 
   claim if succeeds and (old self).has_right_charges() and (old self).is_next_close(last_day) {
-    @has_right_charges()
+    @has_right_charges() and @all_add_up()
   }
 
   if @is_closed(last_day) { fail calls.invalid("That month has already been closed.") }

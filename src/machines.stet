@@ -63,6 +63,8 @@ export mutation update(
     }
   }
 
+  claim if succeeds and rates_from is some(day) and db.is_closed(day) { reason is not none }
+
   was = db.machine(id).details
   details = change.over(was)
   check_tag_is_free(db, id, details.tag)

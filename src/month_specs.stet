@@ -80,8 +80,8 @@ spec fn has_match(line: StatementLine, lines: [StatementLine], month: YearMonth)
   }
 }
 
-// A closed month's statement has the same stays, jobs and figures after any change, and on any day.
-// The rules prove `keeps_the_past` of every change.
+// A closed month's statement has the same stays, jobs, figures, marks and reasons after any change,
+// and on any day. The rules prove `keeps_the_past` of every change.
 pub proof fn a_closed_statement_never_changes(
   before: State,
   after: State,
@@ -92,51 +92,57 @@ pub proof fn a_closed_statement_never_changes(
   later_day: Date,
 ) {
   require before.is_closed(month.last_day()) and state.keeps_the_past(before, after)
+  require before.has_right_charges() and after.has_right_charges()
   require is_statement_of(lines, before, month, today)
   require is_statement_of(later_lines, after, month, later_day)
 
-  claim every line in lines { is_among(line, later_lines) } by {
-    line_is_in_both(before, after, month, line, today, later_lines, later_day)
+  claim every line in lines {
+    any later in later_lines { reads_the_same(line, later, before, after) }
+  } by {
+    prove later_lines.count(it => it.stay_id == line.stay_id) == 1
+    if later_lines.first_where(it => it.stay_id == line.stay_id) is some(later) {
+      line_is_kept(before, after, month, line, today, later, later_day)
+    }
   }
 
-  claim every line in later_lines { is_among(line, lines) } by {
-    line_is_in_both(after, before, month, line, later_day, lines, today)
+  claim every later in later_lines {
+    any line in lines { line.stay_id == later.stay_id }
+  } by {
+    prove before.stay_row(later.stay_id)?.has_line_in(month, before.closed_through, today) == true
+    prove lines.count(it => it.stay_id == later.stay_id) == 1
   }
 }
 
-spec fn is_among(line: StatementLine, lines: [StatementLine]) -> Bool {
-  any other in lines {
-    (other.stay_id, other.job_id, other.charge) == (line.stay_id, line.job_id, line.charge)
-  }
+// Only the last day that it shows can differ, and not if the change was to the stay's closed days.
+spec fn reads_the_same(
+  line: StatementLine,
+  later: StatementLine,
+  before: State,
+  after: State,
+) -> Bool {
+  (was, now) = (before.stay_row(line.stay_id), after.stay_row(line.stay_id))
+  (later.stay_id, later.job_id, later.charge) == (line.stay_id, line.job_id, line.charge)
+    and later.period.first_day == line.period.first_day
+    and (later.period == line.period or state.keeps_closed_days(was, now, before.closed_through))
 }
 
 // ## Steps toward those claims
 
-proof fn line_is_in_both(
-  db: State,
-  other_db: State,
+proof fn line_is_kept(
+  before: State,
+  after: State,
   month: YearMonth,
   line: StatementLine,
   today: Date,
-  other_lines: [StatementLine],
-  other_day: Date,
+  later: StatementLine,
+  later_day: Date,
 ) {
-  spec (id, end) = (line.stay_id, month.last_day())
+  require before.is_closed(month.last_day()) and state.keeps_the_past(before, after)
+  require before.has_right_charges() and after.has_right_charges()
+  require is_right_line(line, before, month, today)
+  require is_right_line(later, after, month, later_day) and later.stay_id == line.stay_id
 
-  require db.is_closed(end) and other_db.is_closed(end)
-  require state.keeps_closed_days(db.stay_row(id), other_db.stay_row(id), end)
-  require is_right_line(line, db, month, today)
-  require is_statement_of(other_lines, other_db, month, other_day)
-
-  claim is_among(line, other_lines)
-
-  state.closed_days_fix_the_stay(db.stay_row(id), other_db.stay_row(id), end)
-  prove other_db.stay_row(id) is some(stay)
-    and stay.has_line_in(month, other_db.closed_through, other_day)
-  prove other_lines.count(other => other.stay_id == id) == 1
-  prove other_lines.first_where(other => other.stay_id == id) is some(other)
-    and other.charge == line.charge
-    and other.job_id == line.job_id
+  claim reads_the_same(line, later, before, after)
 }
 
 proof fn a_close_saves_its_statement(
@@ -148,7 +154,7 @@ proof fn a_close_saves_its_statement(
 ) {
   require before.has_right_charges() and after.has_right_charges()
   require before.is_next_close(month.last_day()) and after.closed_through == month.last_day()
-  require state.only_adds_charges(before, after)
+  require state.closes_each_stay(before, after, month.last_day())
   require month.last_day() < today and is_statement_of(lines, before, month, today)
   claim saves_just(lines, before, after, month)
 

@@ -31,7 +31,10 @@ pub fn add(edit router: backend.Router) {
 
   // A close sends back each of its month's stays, and this has room for about 100,000, even if
   // each has a late correction with the longest reason.
-  router.with(http.Options { max_body: 100_000_000, memory: 1 << 30 }, group => months.add_routes(edit group))
+  router.with(
+    http.Options { max_body: 100_000_000, memory: 1 << 30 },
+    group => months.add_routes(edit group),
+  )
   moves.add_routes(edit router)
   people.add_routes(edit router)
   reset.add_routes(edit router)

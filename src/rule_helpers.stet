@@ -56,6 +56,7 @@ fn keeps_charges(old_stay: Stay?, new_stay: Stay?, closing: Date?) -> Bool {
 fn State.keeps_closed_lines(self, old_stay: Stay?, new_stay: Stay?) -> Bool {
   was = old_stay else return true
   now = new_stay else return was.charges.is_empty()
+  if (now.job_id, now.machine_id) != (was.job_id, was.machine_id) { return false }
   now.kept_bases == was.closed_bases()
     or (now.kept_bases == was.kept_bases
       and now.late_reason == was.late_reason

@@ -134,7 +134,11 @@ pub State is saved_state.Stored {
 
     tx.guard_rule("a closed statement keeps its lines", same_lines)
 
-    all_settled = not is_closing or stays.all().values().all(stay => after.is_fully_charged(stay))
+    all_settled = not is_closing
+      or stays
+        .all_with_key(it => it.corrected_late, true)
+        .values()
+        .all(stay => after.is_fully_charged(stay))
     tx.guard_rule("a close makes every stay's charges add up", all_settled)
 
     kept_log = tx.keeps_rule(
@@ -146,15 +150,14 @@ pub State is saved_state.Stored {
     // Only the tests that break a rule on purpose skip these.
     if not tx.skips_proof {
       proved require if before.charges_no_day_twice() { after.charges_no_day_twice() }
-      proved require if before.charges_add_up() { after.charges_add_up() }
       proved require if before.has_right_charges() { after.has_right_charges() }
       proved require if before.has_right_charges() and is_closing {
-        closed_through is some(day) and before.is_next_close(day)
+        closed_through is some(day) and before.is_next_close(day) and after.all_add_up()
       }
 
       proved require misprices_no_stay(before, after)
-      proved require if before.charges_add_up() { charges_are_kept }
-      proved require if before.charges_add_up() {
+      proved require if before.has_right_charges() { charges_are_kept and same_lines }
+      proved require if before.has_right_charges() {
         harms_no_stay(before, after, tx.user_id, tx.role)
       }
     }

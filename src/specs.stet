@@ -11,6 +11,12 @@ spec fn State.charges_add_up(self) -> Bool {
   }
 }
 
+spec fn State.all_add_up(self) -> Bool {
+  every id: Text {
+    if @stays.row(id) is some(stay) { adds_up(stay, @closed_through) }
+  }
+}
+
 spec fn adds_up(stay: Stay, closed_through: Date?) -> Bool {
   day = closed_through else return stay.charges.is_empty()
   stay.charges.sum(charge => charge.amount)

@@ -22,7 +22,10 @@ import ../share/records { JobDetails, MachineDetails, Name }
 import ./dates
 import ./log { Event, event_between }
 import ./roles { Role }
-import ./stay { Reason, Stay, ends_a_month }
+import ./stay {
+  Reason, Stay, a_close_charges_one_month, a_correction_leaves_charges_right, ends_a_month,
+  is_whole_month,
+}
 
 pub type UserName = Name
 

@@ -1,7 +1,7 @@
 // These tests break each rule in rules.stet on purpose. The mutations never do, so nothing else
 // would notice if a rule were weakened or removed.
 import ../share/period { Period, feb, jan, mar }
-import ./stay { Basis, Charge }
+import ./stay { Charge }
 
 const usual_rates = Rates { day: 100, week: 300, month: 900 }
 
@@ -156,7 +156,11 @@ test "a closed statement keeps its lines" {
   broken = broken_by("cleo", db => {
     release_late(edit db)
     _ = db.stays.update("first", stay => {
-      stay.kept_bases = each([], [Basis { ..stay.basis(), period: Period { first_day: jan(25) } }])
+      match each(0..3) {
+        0 => stay.kept_bases.clear()
+        1 => stay.kept_bases[0].period.last_day = none
+        else => stay.job_id = "bridge"
+      }
     })
   })
 

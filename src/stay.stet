@@ -1,4 +1,5 @@
 // One machine's time on one job, and what it's charged for that.
+part stay_proofs
 part stay_specs
 
 import time { Date, YearMonth }
@@ -37,6 +38,11 @@ pub fn Basis.days_through(self, day: Date) -> Days {
 }
 
 fn Basis.days_before(self, month: YearMonth) -> Days {
+  // The charges and their specs both call this, so only this claim would notice a mistake in it.
+  claim result
+    == @days_through(month.first_day())
+      - (if not @is_deleted and @period.has(month.first_day()) { 1 } else { 0 })
+
   earlier = month.plus_months(-1) else return 0
   @days_through(earlier.last_day())
 }
@@ -51,7 +57,9 @@ pub fn Stay.basis(self) -> Basis {
   Basis { period: @period, rates: @rates, is_deleted: @is_deleted }
 }
 
-fn Stay.basis_of(self, charge_number: Int) -> Basis { @kept_bases.get(charge_number) else @basis() }
+pub fn Stay.basis_of(self, charge_number: Int) -> Basis {
+  @kept_bases.get(charge_number) else @basis()
+}
 
 // What each of its charges was worked out from.
 pub fn Stay.closed_bases(self) -> List<Basis> {
@@ -70,6 +78,11 @@ pub fn Stay.charged(self) -> Money { @charges.sum(charge => charge.amount) }
 // What an open month charges for the days through `day`, which is in it. That's none if the stay
 // has no line there.
 pub fn Stay.charge_due(self, day: Date, closed_through: Date?) -> Charge? {
+  claim if is_whole_month(closed_through) and not is_closed(day, closed_through) {
+    (result is not none) == @has_line_in(day.year_month(), closed_through, day)
+      and (if result is some(charge) { @is_due(charge, day, closed_through) })
+  }
+
   (basis, month) = (@basis(), day.year_month())
   is_first_open = closed_through is some(end) and end.year_month().months_until(month) == 1
   difference = if is_first_open { basis.price_before(month) - @charged() } else { 0 }
@@ -95,20 +108,123 @@ pub data MonthlyCharge {
 
 // The charges of the closed months, followed by what each open month would charge as of today.
 pub fn Stay.monthly_charges(self, closed_through: Date?, today: Date) -> List<MonthlyCharge> {
+  spec is_sound = @has_right_charges(closed_through) and is_whole_month(closed_through)
+
   // Whatever has been corrected, they add up to the price of its days as they're now recorded.
-  claim if @has_right_charges(closed_through)
-      and (if closed_through is some(end) { ends_a_month(end) and end < today }) {
+  claim if is_sound and not is_closed(today, closed_through) {
     result.sum(charge => charge.amount)
       == if @is_deleted { 0 } else { pricing.price(@rates, @period.days_through(today)) }
   }
 
-  var charges = List.filled_by(@charges.size, number => @closed_charge(number))
+  // They're the lines that the statements have for it, each once.
+  claim if is_sound { @are_lines_in_order(result, closed_through, today) }
+  claim if is_sound {
+    every month: YearMonth {
+      if @has_line_in(month, closed_through, today) {
+        any line in result { line.month == month }
+      }
+    }
+  }
+
+  closed = List.filled_by(@charges.size, number => @closed_charge(number))
+  open = @open_charges(closed_through, today)
+  prove closed.map(it => it.amount) == @charges.map(it => it.amount)
+  prove closed.sum(it => it.amount) == @charges.sum(it => it.amount)
+  prove if is_sound and closed_through is none { @charges.is_empty() } by {
+    if @charges.size > 0 { prove @is_right_charge(0, closed_through) }
+  }
+
+  prove if is_sound {
+    every i, line in closed {
+      line.month.last_day() == @charges[i].through
+        and is_closed(line.month.last_day(), closed_through)
+        and @has_line_in(line.month, closed_through, today)
+        and @is_right_line(line, @basis_of(i).period, closed_through, today)
+    }
+  }
+
+  prove if is_sound { @are_lines_in_order(closed, closed_through, today) }
+  closed + open
+}
+
+fn Stay.open_charges(self, closed_through: Date?, today: Date) -> List<MonthlyCharge> {
+  spec is_whole = is_whole_month(closed_through)
+  spec has_begun = is_whole and not is_closed(today, closed_through)
+  spec paid = if closed_through is none {
+    Money.units(0)
+  } else {
+    @charges.sum(charge => charge.amount)
+  }
+
+  claim if has_begun {
+    result.sum(charge => charge.amount) == @basis().price_through(today) - paid
+  }
+
+  claim if is_whole { @are_open_lines(result, closed_through, today) }
+  claim if is_whole {
+    every month: YearMonth {
+      if not is_closed(month.last_day(), closed_through)
+          and @has_line_in(month, closed_through, today) {
+        any line in result { line.month == month }
+      }
+    }
+  }
+
   first = (closed_through.map(day => day_after(day)) else @period.first_day).year_month()
   last = min(@period.last_day else today, today).year_month()
+  prove if is_whole and closed_through is some(end) { end.year_month().months_until(first) == 1 }
 
   // The first open month may have a late correction for a stay that ended before it.
-  for month in first.through(max(first, last)) {
+  month_count = max(first.months_until(last), 0) + 1
+  var charges = List<MonthlyCharge>()
+  for done in 0..month_count {
+    invariant if has_begun {
+      charges.sum(charge => charge.amount)
+        == if done > 0 and first.plus_months(done - 1) is some(previous) {
+          @basis().price_through(min(previous.last_day(), today)) - paid
+        } else {
+          0
+        }
+    }
+
+    invariant if is_whole { @are_open_lines(charges, closed_through, today) }
+    invariant if is_whole {
+      every line in charges { first.months_until(line.month) < done }
+    }
+
+    invariant if is_whole {
+      every earlier: YearMonth {
+        if 0 <= first.months_until(earlier) < done
+            and @has_line_in(earlier, closed_through, today) {
+          any line in charges { line.month == earlier }
+        }
+      }
+    }
+
+    month = first.plus_months(done) else panic("it's no later than today")
+    prove first.months_until(month) == done
+    prove if is_whole { not is_closed(month.last_day(), closed_through) }
+    prove if has_begun {
+      @charged_before(month, closed_through)
+        == if done > 0 and first.plus_months(done - 1) is some(previous) {
+          @basis().price_through(min(previous.last_day(), today))
+        } else {
+          paid
+        }
+    }
+
     if @open_charge(month, closed_through, today) is some(charge) { charges.push(charge) }
+  }
+
+  prove first.plus_months(month_count - 1) is some(final)
+    and @basis().days_through(min(final.last_day(), today)) == @basis().days_through(today)
+  prove if is_whole {
+    every month: YearMonth {
+      if not is_closed(month.last_day(), closed_through)
+          and @has_line_in(month, closed_through, today) {
+        0 <= first.months_until(month) < month_count
+      }
+    }
   }
 
   charges
@@ -120,8 +236,7 @@ pub fn Stay.charge_in(
   closed_through: Date?,
   today: Date,
 ) -> MonthlyCharge? {
-  claim if @has_right_charges(closed_through)
-      and (if closed_through is some(end) { ends_a_month(end) }) {
+  claim if @has_right_charges(closed_through) and is_whole_month(closed_through) {
     (result is not none) == @has_line_in(month, closed_through, today)
       and (if result is some(line) {
         line.month == month and @is_right_line(line, @period_in(month), closed_through, today)
@@ -149,6 +264,21 @@ fn Stay.closed_charge(self, number: Int) -> MonthlyCharge {
 }
 
 fn Stay.open_charge(self, month: YearMonth, closed_through: Date?, today: Date) -> MonthlyCharge? {
+  claim if is_whole_month(closed_through) and not is_closed(month.last_day(), closed_through) {
+    (result is not none) == @has_line_in(month, closed_through, today)
+      and (if result is some(line) {
+        line.month == month and @is_right_line(line, @period, closed_through, today)
+      })
+  }
+
+  claim if is_whole_month(closed_through)
+      and not is_closed(month.last_day(), closed_through)
+      and month.first_day() <= today {
+    (result?.amount else 0)
+      == @basis().price_through(min(month.last_day(), today))
+        - @charged_before(month, closed_through)
+  }
+
   if today < month.first_day() { return none }
   charge = try @charge_due(min(month.last_day(), today), closed_through)
   @basis().explain(charge, is_closed: false)
@@ -173,9 +303,7 @@ fn Basis.explain(self, charge: Charge, is_closed: Bool) -> MonthlyCharge {
 
 // Whether closing each month in turn could have given it just these charges.
 pub fn Stay.is_charged_as_due(self, closed_through: Date?) -> Bool {
-  claim result
-    == (@has_right_charges(closed_through)
-      and (if closed_through is some(end) { ends_a_month(end) }))
+  claim result == (@has_right_charges(closed_through) and is_whole_month(closed_through))
 
   if @kept_bases.size > @charges.size { return false }
   if @late_reason is none and not @has_charged_each_month(closed_through) { return false }
@@ -198,14 +326,17 @@ pub fn Stay.is_charged_as_due(self, closed_through: Date?) -> Bool {
 
 // Whether just the closed months that it has days in have charged it, each for its own days.
 fn Stay.has_charged_each_month(self, closed_through: Date?) -> Bool {
-  var months = List<YearMonth>()
-  if closed_through is some(end) and @period.first_day <= end {
-    months =
-      @period.first_day.year_month().through(min(@period.last_day else end, end).year_month())
+  first = @period.first_day.year_month()
+  month_count = if closed_through is some(end) and @period.first_day <= end {
+    first.months_until(min(@period.last_day else end, end).year_month()) + 1
+  } else {
+    0
   }
 
-  not @is_deleted
-    and @kept_bases.is_empty()
-    and @charges.all(charge => charge.late_correction is none)
-    and @charges.map(charge => charge.through.year_month()) == months
+  for number, charge in @charges {
+    is_own_month = first.months_until(charge.through.year_month()) == number
+    if not is_own_month or charge.late_correction is not none { return false }
+  }
+
+  @charges.size == month_count and @kept_bases.is_empty() and not @is_deleted
 }

@@ -3,6 +3,10 @@ part of stay
 
 pub spec fn ends_a_month(day: Date) -> Bool { day == day.year_month().last_day() }
 
+pub spec fn is_whole_month(closed_through: Date?) -> Bool {
+  if closed_through is some(day) { ends_a_month(day) }
+}
+
 // ## Saved charges
 
 pub spec fn Stay.has_right_charges(self, closed_through: Date?) -> Bool {
@@ -63,6 +67,19 @@ pub spec fn Stay.is_next_close(self, last_close: Date?, last_day: Date) -> Bool 
   }
 }
 
+// All that may differ is a last day after the closed months.
+pub spec fn Basis.differs_only_after(self, other: Basis, closed_through: Date?) -> Bool {
+  self == other
+    or ((@rates, @is_deleted, @period.first_day)
+        == (other.rates, other.is_deleted, other.period.first_day)
+      and goes_past(@period, closed_through)
+      and goes_past(other.period, closed_through))
+}
+
+spec fn goes_past(period: Period, closed_through: Date?) -> Bool {
+  if period.last_day is some(last) { not is_closed(last, closed_through) }
+}
+
 // ## Lines
 
 // A closed month has the lines that it was closed with. An open one, which stops at today, has a
@@ -85,6 +102,45 @@ spec fn Stay.charged_before(self, month: YearMonth, closed_through: Date?) -> Mo
     @charges.sum(charge => charge.amount)
   } else {
     @basis().price_before(month)
+  }
+}
+
+// What an open month would save if it were closed on `day`.
+pub spec fn Stay.is_due(self, charge: Charge, day: Date, closed_through: Date?) -> Bool {
+  charged_before = @charged_before(day.year_month(), closed_through)
+  difference = @basis().price_before(day.year_month()) - charged_before
+  charge.through == day
+    and charge.amount == @basis().price_through(day) - charged_before
+    and match charge.late_correction {
+      some(mark) => mark.amount == difference and difference != 0 and mark.reason == @late_reason
+      none => difference == 0
+    }
+}
+
+spec fn Stay.are_lines_in_order(
+  self,
+  lines: [MonthlyCharge],
+  closed_through: Date?,
+  today: Date,
+) -> Bool {
+  every i, line in lines {
+    @has_line_in(line.month, closed_through, today)
+      and @is_right_line(line, @basis_of(i).period, closed_through, today)
+      and every j in 0..i { lines[j].month < line.month }
+  }
+}
+
+spec fn Stay.are_open_lines(
+  self,
+  lines: [MonthlyCharge],
+  closed_through: Date?,
+  today: Date,
+) -> Bool {
+  every i, line in lines {
+    not is_closed(line.month.last_day(), closed_through)
+      and @has_line_in(line.month, closed_through, today)
+      and @is_right_line(line, @period, closed_through, today)
+      and every j in 0..i { lines[j].month < line.month }
   }
 }
 
