@@ -36,7 +36,7 @@ pub spec fn keeps_the_past(before: State, after: State) -> Bool {
 
 // Each of its closed lines is worked out from the same days and rates. A change to its closed days
 // fixes the dates that they show, for good.
-pub spec fn keeps_its_lines(was: Stay?, now: Stay?, closed_through: Date?) -> Bool {
+spec fn keeps_its_lines(was: Stay?, now: Stay?, closed_through: Date?) -> Bool {
   stay = was else return true
   kept = now else return stay.charges.is_empty()
   is_late = not keeps_closed_days(was, now, closed_through)
@@ -87,20 +87,13 @@ pub proof fn the_check_of_moves_is_exact(db: State, was: Stay?, now: Stay?) {
 pub proof fn the_checks_of_lines_are_enough(db: State, was: Stay?, now: Stay?) {
   claim if stays_deleted(was, now) and db.keeps_closed_lines(was, now) returns true {
     keeps_its_lines(was, now, db.closed_through)
-  } by {
-    the_check_of_moves_is_exact(db, was, now)
   }
 }
 
 // ## Charges
 
 // Each charge stays as it was, and the only new one is for the month that has just been closed.
-pub spec fn keeps_the_books(
-  was: Stay?,
-  now: Stay?,
-  last_close: Date?,
-  closed_through: Date?,
-) -> Bool {
+spec fn keeps_the_books(was: Stay?, now: Stay?, last_close: Date?, closed_through: Date?) -> Bool {
   (old_charges, charges) = (was?.charges else [], now?.charges else [])
   (every i, charge in old_charges { charges.get(i) == charge })
     and every i in old_charges.size..charges.size {
@@ -117,7 +110,7 @@ pub proof fn the_check_of_charges_is_exact(was: Stay?, now: Stay?, last_close: D
   }
 }
 
-pub spec fn only_adds_charges(before: State, after: State) -> Bool {
+spec fn only_adds_charges(before: State, after: State) -> Bool {
   every id: Text {
     match (before.stays.row(id), after.stays.row(id)) {
       (some(was), some(now)) => now == Stay { ..was, charges: now.charges }

@@ -108,7 +108,6 @@ pub proof fn a_closed_statement_never_changes(
   claim every later in later_lines {
     any line in lines { line.stay_id == later.stay_id }
   } by {
-    prove before.stay_row(later.stay_id)?.has_line_in(month, before.closed_through, today) == true
     prove lines.count(it => it.stay_id == later.stay_id) == 1
   }
 }

@@ -128,11 +128,8 @@ pub fn Stay.monthly_charges(self, closed_through: Date?, today: Date) -> List<Mo
 
   closed = List.filled_by(@charges.size, number => @closed_charge(number))
   open = @open_charges(closed_through, today)
-  prove closed.map(it => it.amount) == @charges.map(it => it.amount)
   prove closed.sum(it => it.amount) == @charges.sum(it => it.amount)
-  prove if is_sound and closed_through is none { @charges.is_empty() } by {
-    if @charges.size > 0 { prove @is_right_charge(0, closed_through) }
-  }
+  prove if is_sound and closed_through is none { @charges.is_empty() }
 
   prove if is_sound {
     every i, line in closed {
@@ -150,11 +147,7 @@ pub fn Stay.monthly_charges(self, closed_through: Date?, today: Date) -> List<Mo
 fn Stay.open_charges(self, closed_through: Date?, today: Date) -> List<MonthlyCharge> {
   spec is_whole = is_whole_month(closed_through)
   spec has_begun = is_whole and not is_closed(today, closed_through)
-  spec paid = if closed_through is none {
-    Money.units(0)
-  } else {
-    @charges.sum(charge => charge.amount)
-  }
+  spec paid = @closed_total(closed_through)
 
   claim if has_begun {
     result.sum(charge => charge.amount) == @basis().price_through(today) - paid
@@ -179,12 +172,8 @@ fn Stay.open_charges(self, closed_through: Date?, today: Date) -> List<MonthlyCh
   var charges = List<MonthlyCharge>()
   for done in 0..month_count {
     invariant if has_begun {
-      charges.sum(charge => charge.amount)
-        == if done > 0 and first.plus_months(done - 1) is some(previous) {
-          @basis().price_through(min(previous.last_day(), today)) - paid
-        } else {
-          0
-        }
+      paid + charges.sum(charge => charge.amount)
+        == @total_after(first, done, closed_through, today)
     }
 
     invariant if is_whole { @are_open_lines(charges, closed_through, today) }
@@ -205,12 +194,7 @@ fn Stay.open_charges(self, closed_through: Date?, today: Date) -> List<MonthlyCh
     prove first.months_until(month) == done
     prove if is_whole { not is_closed(month.last_day(), closed_through) }
     prove if has_begun {
-      @charged_before(month, closed_through)
-        == if done > 0 and first.plus_months(done - 1) is some(previous) {
-          @basis().price_through(min(previous.last_day(), today))
-        } else {
-          paid
-        }
+      @charged_before(month, closed_through) == @total_after(first, done, closed_through, today)
     }
 
     if @open_charge(month, closed_through, today) is some(charge) { charges.push(charge) }

@@ -1,4 +1,4 @@
-// Steps toward the claim that every change leaves a stay's charges right.
+// Steps toward the claim that every change leaves a stay's charges right, and that they add up.
 part of stay
 
 proof fn charges_come_to_the_price(stay: Stay, end: Date) {
@@ -6,6 +6,25 @@ proof fn charges_come_to_the_price(stay: Stay, end: Date) {
   claim stay.charges.sum(charge => charge.amount) == stay.basis().price_through(end)
 
   if stay.charges.size > 0 { prove stay.is_right_charge(stay.charges.size - 1, end) }
+}
+
+spec fn Stay.closed_total(self, closed_through: Date?) -> Money {
+  if closed_through is none { 0 } else { @charges.sum(charge => charge.amount) }
+}
+
+// What it has been charged after this many open months, of which `first` is the earliest.
+spec fn Stay.total_after(
+  self,
+  first: YearMonth,
+  months: Int,
+  closed_through: Date?,
+  today: Date,
+) -> Money {
+  if months > 0 and first.plus_months(months - 1) is some(latest) {
+    @basis().price_through(min(latest.last_day(), today))
+  } else {
+    @closed_total(closed_through)
+  }
 }
 
 // ## A correction
@@ -35,19 +54,7 @@ pub proof fn a_correction_leaves_charges_right(was: Stay, now: Stay, closed_thro
       })
   } by {
     prove every i in 0..now.charges.size { now.is_right_charge(i, closed_through) } by {
-      prove was.is_right_charge(i, closed_through)
       same_days(now.basis_of(i), was.basis_of(i), was.charges[i].through, closed_through)
-    }
-
-    prove if now.late_reason is none { now.is_charged_monthly(closed_through) } by {
-      prove every i, charge in now.charges {
-        month = charge.through.year_month()
-        charge.amount
-          == now.basis().price_through(month.last_day()) - now.basis().price_before(month)
-      } by {
-        prove was.is_right_charge(i, closed_through)
-        same_days(now.basis(), was.basis(), charge.through, closed_through)
-      }
     }
 
     if now.late_reason is none and closed_through is some(end) {
@@ -82,17 +89,12 @@ pub proof fn a_close_charges_one_month(was: Stay, now: Stay, last_close: Date?, 
   claim now.charges.sum(charge => charge.amount) == now.basis().price_through(last_day)
 
   spec (month, count) = (last_day.year_month(), was.charges.size)
-  if last_close is none and count > 0 { prove was.is_right_charge(0, last_close) }
   prove was.charged_before(month, last_close) == was.charges.sum(charge => charge.amount)
-  prove every i in 0..count { now.is_right_charge(i, last_day) } by {
-    prove was.is_right_charge(i, last_close) and now.charges[..i] == was.charges[..i]
-  }
+  prove every i in 0..count { now.is_right_charge(i, last_day) }
 
   prove if now.charges.size > count { now.is_right_charge(count, last_day) } by {
     prove now.charges[..count] == was.charges
-    prove every i in 0..count { now.charges[i].through < last_day } by {
-      prove was.is_right_charge(i, last_close)
-    }
+    prove every i in 0..count { now.charges[i].through < last_day }
   }
 
   prove if was.late_reason is none { now.is_charged_monthly(last_day) } by {
