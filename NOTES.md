@@ -14,7 +14,7 @@ None.
 8. The log of moves is never rewritten.
 9. A month's statement has one line for each stay that has days in it or an amount that isn't zero. A close saves just those charges, and the statement keeps its lines, figures, marks and reasons from then on. So no machine or job is ever removed, nor a stay that a closed statement lists.
 10. What a foreman is told about another week, and about the days already paid for, is what the job would be charged at the stay's rates.
-11. A stay is priced, from start to end, at the rates that hold on its first day, whoever records it, whenever, and by whatever corrections. Only a deleted stay, or one that was saved before rates had dates, may differ, as README.md says.
+11. A stay is priced, from start to end, at the rates that hold on its first day, whoever records it, whenever, and by whatever corrections. Only a deleted stay may differ, or one that was saved before rates had dates, as README.md says.
 12. No late correction or change of rates alters a closed statement or its download, and saved data opens with the same statements.
 13. A foreman can't change what a finished job, or a retired machine's stay, is charged.
 14. A deleted stay can't be changed again.
@@ -34,7 +34,7 @@ Rates:
 - A monthly rate covers 28 days. The months that the accountant closes are calendar months.
 - A machine's first rates hold for all earlier days.
 - A change of rates holds from today, unless the accountant enters another day. That can't be after today or over 366 days back. A day in a closed month makes it a late correction.
-- New rates take the place of any dated that day or later. Stays that begin on that day or later move to them, even on a finished job, and the job's log shows each one whose rates changed. Earlier stays keep theirs. That's also how a mistyped rate is put right.
+- New rates take the place of any dated that day or later. Stays that begin on that day or later move to them, even on a finished job but not if they're deleted, and the job's log shows each one whose rates changed. Earlier stays keep theirs. That's also how a mistyped rate is put right.
 - Entering a day counts as a change of rates even if the rates are left as they are, so the present ones can be made to begin earlier. With no day, changing only a tag, name or kind reprices nothing.
 - Correcting a stay's first day gives it that day's rates. The log shows that as a correction.
 - The form for changing a machine lists its rates with their dates, and the form for taking one shows those of the first day that's entered. The lists of machines show today's.
@@ -55,7 +55,7 @@ Stays:
 Months:
 - Months are closed in order, each only after it has ended. The first is the month of the earliest stay, and closing it closes all that came before.
 - A month isn't closed if any of its stays, moves, charges, marks or reasons have changed since the accountant saw them. A release in a later month doesn't stop it.
-- A closed statement shows the present names of its jobs and machines, and each stay's last day as it's now known, with the two exceptions under "Late corrections".
+- A closed statement shows the present names of its jobs and machines, and each stay's last day as it's now known, except as "Late corrections" says.
 - The download is for a spreadsheet, and not for importing into accounts. A job number or tag such as 0012 or 27-01 gets a ' before it. One such as MAR12 doesn't, so Excel may take it for a date.
 
 Late corrections:
@@ -64,10 +64,10 @@ Late corrections:
 - The job's log shows the reason. A change of rates shows it beside each stay that it reprices, so one that reprices none is in no log.
 - The first open month takes the difference, which may be a credit. A job's or a month's total may be below zero. A line's days, and a month's machine days, count only days in that month.
 - Where a stay's closed days now cost more or less than was charged for them, its line is marked "Late correction", with that difference and the stay's latest reason. The download has those in its last two columns, where a credit is a plain negative number.
-- Once a stay is corrected late, its lines in the months that were closed by then keep the dates that they showed. So does a closed line for a stay that had been moved to a later month.
+- Once a stay is corrected late, its lines in the months that were closed by then keep the dates that they showed. So does a closed line for a stay that had been moved to a later month. Any other line of a month that's closed afterward still shows an ordinary release in a later month.
 - A deleted stay that a closed statement lists keeps its page and its place in its job's list, marked as deleted. Any other is gone, apart from the log.
 - The calendar, what's on site, a job's list of stays and the quote for another week follow the corrected stay.
-- A missed stay can't be recorded for a finished job or a retired machine until that's reopened or brought back.
+- A missed stay can't be recorded for a finished job or a retired machine until the job is reopened or the machine is returned to service.
 
 Machines and jobs:
 - No two machines have the same tag, and no two jobs the same number, whatever their capitals.

@@ -3,7 +3,7 @@
 A contractor's log of its own machines on building sites. Each stay is charged to its job at the cheapest mix of daily, weekly and monthly (28-day) rates, as they stood on its first day.
 
 - **Foremen** take and release machines, and see how many more days are paid for and what another week would add. A calendar shows which job has had each machine, and each job has a log of who recorded what.
-- **The accountant** sets the rates and the day from which they hold, checks each month's statement, closes it, and downloads it as a spreadsheet.
+- **The accountant** sets the rates and the day from which they hold, checks each month's statement, closes it, and downloads it as a spreadsheet. They can also put right a mistake in a closed month, with a reason. That's a *late correction*, and the first open month takes the difference.
 
 [NOTES.md](NOTES.md) has the rules.
 
@@ -13,11 +13,11 @@ A contractor's log of its own machines on building sites. Each stay is charged t
 
 Sign in at http://127.0.0.1:8081, and the first screen says what to set up. Everyone else is invited, and `stet run` prints the mail that it would send. An admin can do all that an accountant can, and can demote or disable another admin. That command and `stet test` need Node 22.15 or later.
 
-## Data from before rates had dates
+## Data from earlier releases
 
-In such data, a machine's present rates count as its first, since its earlier ones weren't saved. A saved stay keeps the rates that it has until its first day is corrected or a change of rates covers it. So it may cost more or less than it would if it were deleted and recorded again, which a foreman can do while its first month is open. To bring a machine's open stays into line, enter its rates again with the days from which they held, oldest first.
+In data from before rates had dates, a machine's present rates count as its first, since its earlier ones weren't saved. A saved stay keeps the rates that it has until its first day is corrected or a change of rates covers it. So it may cost more or less than it would if it were deleted and recorded again, which a foreman can do while its first month is open. For the same reason, a late correction of its first day may leave a difference even after it's undone. To bring a machine's stays into line, enter its rates again with the days from which they held, oldest first.
 
-Once rates have been changed, a release from before they had dates won't start on the data.
+Take a backup before upgrading, since a release from before late corrections may not start on what this one has saved.
 
 ## What's proved
 
@@ -30,38 +30,41 @@ Once rates have been changed, a release from before they had dates won't start o
 
 **Every change that the server can save** (src/rules.stet, with src/specs.stet and src/change_specs.stet). These are also checked before each save:
 - No two stays of a machine share a day.
-- A stay's charges add up to the cheapest price for its days in closed months.
-- A stay has one charge for each closed month that it has days in, and no others. Each is the price at the end of that month, less the price at the end of the one before.
-- No move in a closed month is added, changed or deleted, and on each closed day a stay keeps its job, machine and rates. No charge or log entry is changed or removed, no machine or job is removed, and no month is reopened.
+- Each saved charge is the stay's price through that month, as the stay was then recorded, less all that earlier months had charged it. After each close, every stay's charges add up to the cheapest price of its closed days.
+- Until it's corrected late, a stay has one charge for each closed month that it has days in, and no others, and they always add up to that price.
+- No foreman, and no close, adds, changes or deletes a move in a closed month, or changes a stay's job, machine or rates on a closed day.
+- No charge or log entry is changed or removed, no machine or job is removed, and no month is reopened. A stay that a closed statement lists is never removed, and a deleted one isn't changed again, apart from getting its credit.
 - Only an accountant or an admin changes machines, rates or jobs, or closes a month. A foreman changes only their own jobs' stays, and none while its job is finished or its machine retired.
-- Every stay has the rates that its machine has for its first day. The exception is one that an earlier release saved with other rates, while it keeps those and its first day. A foreman only changes a stay's rates by changing its first day.
+- Every stay has the rates that its machine has for its first day. The exceptions are a deleted one, and one that an earlier release saved with other rates, while it keeps those and its first day. A foreman only changes a stay's rates by changing its first day.
 
 It's also proved that months are closed whole and in order, and that the first close skips no month that has a stay.
 
 **Changing a machine** (src/machines.stet, with src/change_specs.stet):
-- New rates hold from the day that was entered, or else today, and that day is never a closed one. Earlier days keep their rates. Just that machine's stays that begin on that day or later move to the new ones.
+- New rates hold from the day that was entered, or else today, and a closed day can't be entered without a reason. Earlier days keep their rates. Just that machine's stays that begin on that day or later, and aren't deleted, move to the new ones.
 - If the rates are left alone and no day is entered, no stay and no day's rates change.
 
 **Statements** (src/months.stet and src/stay.stet, with src/month_specs.stet and src/stay_specs.stet):
-- A statement has one line for each stay with days in its month, and no others. Each line has its stay's job and machine, and the figures that its days and rates give. An open month stops at today. A job's total is the sum of its lines.
-- A month is only closed after its last day. The close saves just the charges on its statement at that moment, and the month's stays, moves, charges and totals are the ones that the accountant saw.
-- A closed statement keeps its stays, their jobs and their figures, whatever is done later. Names and last days are shown as they're now known.
+- An open month's statement has one line for each stay that has days in it or an amount that isn't zero, and no others. It stops at today. Each line has its stay's job and machine, and the figures that its days and rates give. A job's total is the sum of its lines.
+- A line is marked just if the stay's earlier days cost more or less than was charged for them, and has that difference and the reason that's saved with the stay. That this is the latest one that was typed is only tested.
+- A stay's charges and credits, with those of the open months, add up to the cheapest price of its days as now recorded, or to nothing if it's deleted. They're the lines that the statements have for it. The sum isn't claimed if the server's clock is put back into a closed month.
+- A month is only closed after its last day. The close saves just the charges on its statement at that moment, and the month's stays, moves, charges, marks, reasons and totals are the ones that the accountant saw.
+- A closed statement keeps its stays, their jobs, first days, figures, marks and reasons, whatever is done later, and gains no line. A change to a stay's closed days also fixes the last day that its closed lines show. Until then that's shown as it's now known, and names always are. The order of the lines, and the download, are only tested.
 
 **Where the proofs stop:**
 - They take Stet's store, sign-in and dates on trust, and don't cover finding today's date in the company's time zone.
 - They say nothing of a call that's refused or panics, so they don't show that a valid one is accepted.
 - They end at the server's replies and the functions in share/. What a screen passes to those, and then draws, is only tested.
-- They start from an empty store. If another release saved the data, a start checks that no day is shared, that charges add up, and that each is in its own month. It can't tell whether that release changed a closed month, and doesn't compare a stay's rates with its machine's.
+- They start from an empty store. If another release saved the data, a start checks that no day is shared, that each charge is the price so far less the earlier ones, and that a stay with no late correction has one for each of its closed months. It can't tell whether that release changed a closed month, and doesn't compare a stay's rates with its machine's.
 
 ## What's only checked or tested
 
-Two rules are checked before each save, and not proved: that no stay is still going on a retired machine or a finished job, and that only an accountant sets someone else's name.
+Three rules are checked before each save, and not proved: that a change to a closed month's moves puts a reason in the log, that no stay is still going on a retired machine or a finished job, and that only an accountant sets someone else's name.
 
-src/seasons.tests plays months of random takings, releases, corrections, deletions, dated changes of rates, closes and crashes on the real server, with two machines and two jobs. After each step it compares the server with the wall calendar in src/wall.tests. That tests that a valid move, change of rates or close is accepted, that a move is saved as it was asked for, that a machine's first rates hold for earlier days, that rates can't begin after today, the log, retiring and finishing, the list of months, a job's list of stays, and the calendar.
+src/seasons.tests plays months of random takings, releases, corrections, deletions, dated changes of rates, late corrections of each kind, closes and crashes on the real server, with two machines and two jobs. After each step it compares the server with the wall calendar in src/wall.tests. That tests that a valid move, change of rates or close is accepted, that a move is saved as it was asked for, that a machine's first rates hold for earlier days, that rates can't begin after today, which changes need a reason, the log, retiring and finishing, the list of months, a job's list of stays, and the calendar.
 
-Examples test the 366-day limit, time zones, people who act at the same time, and everything on the screens and in the spreadsheet. That includes a dialog that's left open while things change, jobs and people who share a name, and reaching each tooltip by keyboard. src/undated.tests opens a small store that was saved before rates had dates, and reads back its statements.
+Examples test the 366-day limit, a reason's length, time zones, people who act at the same time, and everything on the screens and in the spreadsheet. That includes a dialog that's left open while things change, jobs and people who share a name, and reaching each tooltip by keyboard. src/undated.tests and src/uncorrected.tests open small stores that were saved before rates had dates and before late corrections, and read back their statements.
 
-Who can see what is tested in src/access.tests, which includes that no reply or refusal to a foreman changes when one of another job's stays from before rates had dates is repriced. Only the two functions that fetch whole stays for a foreman are proved to give just their own jobs'. Rates and dates are open to every foreman, so one could work out what another job pays, to the cent for any later stay.
+Who can see what is tested in src/access.tests, which includes that no reply or refusal to a foreman changes when one of another job's stays from before rates had dates is repriced, or with the reason for another job's late correction. Only the two functions that fetch whole stays for a foreman are proved to give just their own jobs'. Rates and dates are open to every foreman, so one could work out what another job pays, to the cent for any later stay.
 
 ## The code
 
