@@ -64,7 +64,8 @@ Late corrections:
 - The job's log shows the reason. A change of rates shows it beside each stay that it reprices, so one that reprices none is in no log.
 - The first open month takes the difference, which may be a credit. A job's or a month's total may be below zero. A line's days, and a month's machine days, count only days in that month.
 - Where a stay's closed days now cost more or less than was charged for them, its line is marked "Late correction", with that difference and the stay's latest reason. The download has those in its last two columns, where a credit is a plain negative number.
-- Once a stay is corrected late, its lines in the months that were closed by then keep the dates that they showed. So does a closed line for a stay that had been moved to a later month. Any other line of a month that's closed afterward still shows an ordinary release in a later month.
+- Once a stay is corrected late, its lines in the months that were closed by then keep the dates that they showed. A month that's closed afterward still shows an ordinary release in a later month.
+- While a stay that has been moved begins in an open month, its foreman may change it again, and that changes none of its closed lines.
 - A deleted stay that a closed statement lists keeps its page and its place in its job's list, marked as deleted. Any other is gone, apart from the log.
 - The calendar, what's on site, a job's list of stays and the quote for another week follow the corrected stay.
 - A missed stay can't be recorded for a finished job or a retired machine until the job is reopened or the machine is returned to service.

@@ -4,10 +4,10 @@ import calls { Seen }
 import tasks
 import time { Date }
 import server/scenarios { kill, start }
-import ../share/period { Period, date, dec, jan, nov, oct }
+import ../share/period { Period, date, dec, feb, jan, nov, oct }
 import ../share/rates { Money }
 import ./calendar
-import ./company { Company, close_month, correct, record, set_up_in_january }
+import ./company { Company, close_month, correct, record, set_up, set_up_in_january }
 import ./jobs
 import ./log
 import ./machines
@@ -142,6 +142,19 @@ test "once a stay has been moved to an open month, its foreman may change it aga
     expect [co.statement(nov(1)), co.statement(dec(1))] == closed
     expect co.statement(jan(1)).lines.is_empty()
     expect co.cleo.send(Server.months.list()).map(it => it.amount) == [300, -300, 0]
+  })
+}
+
+test "an ordinary release only shows in the months that were closed after a late correction" {
+  play(() => {
+    co = set_up()
+    stay = record(co.ann, co.school, co.generator, nov(28), nov(30))
+    close_month(co.cleo, nov(1))
+    moved = correct(co.cleo, stay, jan(4), none, reason: "Wrong month")
+    for day in [dec(1), jan(1)] { close_month(co.cleo, day) }
+    co.ann.send(Server.moves.release(Seen.of(moved), feb(2)))
+    expect [nov(1), dec(1), jan(1)].map(day => co.statement(day).lines[0].period.last_day)
+      == [nov(30), feb(2), feb(2)]
   })
 }
 

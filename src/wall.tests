@@ -76,7 +76,7 @@ fn Wall.closed_moves(self, entry: Entry?) -> List<Int> {
 pub fn Wall.change(edit self, at: Int, wanted: Entry, reason: Text?) {
   was = copy @entries[at]
   @entries[at] = Entry { ..wanted, reason: reason else was.reason }
-  if reason is none { return }
+  if reason is none and @is_closed(was.first) { return }
   for month in 0..@months_closed { _ = @kept_dates.get_or_insert((was.id, month), was) }
 }
 
@@ -91,7 +91,6 @@ pub fn Wall.close(edit self, month: Int) {
   for entry in copy @entries {
     for bill in @bills_for(entry).filter(it => it.month == month) {
       @closed_bills.push(Bill { ..bill, is_closed: true })
-      if month < month_of(entry.first) { @kept_dates[(entry.id, month)] = entry }
     }
   }
 
