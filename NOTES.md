@@ -1,7 +1,7 @@
 # Notes
 
 ## Open questions about the spec
-None.
+1. Should a foreman be able to carry on a stay that ended on the last day of a closed month? Say School has November 25 to 30, November is closed, and it takes the machine from December 1. Carrying on would remove a release from a closed month, which rule 4 forbids, and the taking has to be accepted all the same. So it starts a new stay, and the job may pay more than for one. The accountant can carry the stay on by giving a reason, and without one gets a new stay too. No closed amount would change, so the owner could choose to make this an exception to rule 4.
 
 ## Rules that must always hold
 1. A machine is charged to only one job on any day.
@@ -19,6 +19,8 @@ None.
 13. A foreman can't change what a finished job, or a retired machine's stay, is charged.
 14. A deleted stay can't be changed again.
 15. Only accountants, and the foremen of the job that it's about, see a late correction's reason.
+16. A stay that has been carried on costs just what it would have if the machine had never been released in between.
+17. No taking is refused because it would carry on a stay.
 
 Who may see and do what:
 
@@ -37,20 +39,26 @@ Rates:
 - New rates take the place of any dated that day or later. Stays that begin on that day or later move to them, even on a finished job but not if they're deleted, and the job's log shows each one whose rates changed. Earlier stays keep theirs. That's also how a mistyped rate is put right.
 - Entering a day counts as a change of rates even if the rates are left as they are, so the present ones can be made to begin earlier. With no day, changing only a tag, name or kind reprices nothing.
 - Correcting a stay's first day gives it that day's rates. The log shows that as a correction.
-- The form for changing a machine lists its rates with their dates, and the form for taking one shows those of the first day that's entered. The lists of machines show today's.
+- The form for changing a machine lists its rates with their dates, and the form for taking one shows those of the first day that's entered, or those of the stay that it carries on. The lists of machines show today's.
 - A rate is from 0.01 to 1,000,000. A week costs at least as much as a day, and a month at least as much as a week.
 - Of two mixes with the same price, the one that covers more days is used.
 
 Stays:
 - Every calendar day counts, with weekends, the day that a machine is taken and the day that it's released.
 - The job that releases a machine pays for the day of a handover. The next job's stay starts the day after.
-- Releasing a machine and taking it again the next day makes two stays, each priced by itself. To carry on with the first, clear its last day.
-- A release can't be dated after today, nor a taking after tomorrow. Tomorrow is for a machine that another job released today.
+- A release can't be dated after today, nor a taking after tomorrow. Tomorrow is for a machine that was released today.
 - A move can't be dated more than 366 days back, which catches a mistyped year.
 - A Release dialog that's left open past midnight keeps the date that it had.
 - A stay that's on the wrong job or machine is deleted and recorded again.
 - There's no quota on moves.
 - Foremen see other jobs' dates and every machine's rates, so that they can find a machine, though it lets them work out what those jobs pay.
+
+Carrying on:
+- A job that takes a machine from the day after its own stay of it ended carries on that stay, whoever records it. The stay keeps its first day and its rates, and gets the last day that was entered, or none.
+- The form says so before it's saved, and gives that stay's first day and rates. The job's log gains one entry, with the days that were entered.
+- The limits on a taking apply to the days that were entered, and a refused one leaves the earlier stay as it was.
+- Nothing else joins stays. A taking after a gap, after another job's stay or after a deleted one starts a new stay. A taking isn't joined to a stay that follows it, a correction joins none, and those already saved remain apart.
+- Carrying on a stay that ended in a closed month is a late correction. So a taking from the first open day only does so if the accountant gives a reason, which the form lets them leave blank. Otherwise it starts a new stay, and the form says why.
 
 Months:
 - Months are closed in order, each only after it has ended. The first is the month of the earliest stay, and closing it closes all that came before.
