@@ -1,0 +1,2 @@
+
+1413256980 13985 5 3 12607
