@@ -2,14 +2,38 @@
 // `reason` is what was typed, and only counts if the change turns out to be a late correction.
 part of state
 
-pub fn State.add_stay(
+// Returns the id of the stay that gets these days. That's `new_id`, unless one is carried on.
+pub fn State.record_taking(
   edit self,
-  id: Str,
+  user: User,
+  new_id: Str,
   machine_id: Str,
   job_id: Str,
   period: Period,
   reason: Str?,
-) {
+) -> Text {
+  (id, earlier) = @stay_to_carry_on(machine_id, job_id, period.first_day) else {
+    @add_stay(new_id, machine_id, job_id, period, reason)
+    return new_id
+  }
+
+  @check_both_in_use(earlier)
+  @set_period(user, id, Period { ..period, first_day: earlier.period.first_day }, reason)
+  @is_carrying_on = true
+  id
+}
+
+// The job's own stay that ended on the day before. Carrying it on removes its release, so one that
+// ended in a closed month is left alone.
+fn State.stay_to_carry_on(self, machine_id: Str, job_id: Str, first_day: Date) -> (Text, Stay)? {
+  ended = @stays.all_with_key(it => it.last_day, first_day.day_number() - 1).to_list()
+  (id, stay) =
+    try ended.first_where(((_, it)) => it.machine_id == machine_id and it.job_id == job_id)
+  if @is_closed(try stay.period.last_day) { return none }
+  (id, stay)
+}
+
+fn State.add_stay(edit self, id: Str, machine_id: Str, job_id: Str, period: Period, reason: Str?) {
   rates = @machine(machine_id).rates_on(period.first_day)
   late_reason = @note_if_late(period.first_day, reason)
   stay = Stay { machine_id, job_id, period, rates, late_reason }

@@ -1,7 +1,7 @@
 // Each job's log of who recorded what, and when. It outlasts a stay that's deleted.
 import time { Date }
 import server/backend { User }
-import ../share/period { Period }
+import ../share/period { Period, day_after }
 import ../share/rates { Rates }
 import ./account
 import ./state { State }
@@ -14,14 +14,19 @@ pub type Event =
   | repriced(Rates)  // only in entries from before rates had dates
   | deleted(Period)
   | repriced_stay(Period, Rates)
+  | carried_on(Period)  // with just the days that it gained
 
 // Says what a change did to a stay. A close only adds a charge, which isn't logged.
-pub fn event_between(old_stay: Stay?, new_stay: Stay?) -> Event? {
+pub fn event_between(old_stay: Stay?, new_stay: Stay?, is_carrying_on: Bool) -> Event? {
   was = old_stay else return :took((try new_stay).period)
   now = new_stay else return :deleted(was.period)
   if now.is_deleted and not was.is_deleted { return :deleted(was.period) }
   if was.period == now.period {
     return if was.rates == now.rates { none } else { :repriced_stay(now.period, now.rates) }
+  }
+
+  if is_carrying_on and was.period.last_day is some(day) {
+    return :carried_on(Period { ..now.period, first_day: day_after(day) })
   }
 
   if now.period.last_day is some(day) and was.period == Period { first_day: now.period.first_day } {

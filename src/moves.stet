@@ -15,7 +15,8 @@ export query late_through(user: User, db: State) -> Date? {
   if state.may_correct_late(user) { db.closed_through } else { none }
 }
 
-// The period may have a last day, for a stay that's recorded after it has ended.
+// The period may have a last day, for a stay that's recorded after it has ended. Returns the
+// stay's id, which is an earlier one's if that's carried on.
 export mutation take_machine(
   user: User,
   zone: ServerZone,
@@ -32,9 +33,7 @@ export mutation take_machine(
   if period.last_day is some(last_day) { check_last_day(last_day, today) }
   db.check_may_move(user, period.first_day, field: "first_day")
 
-  id = tx.new_id()
-  db.add_stay(id, machine_id, job_id, period, reason)
-  id
+  db.record_taking(user, tx.new_id(), machine_id, job_id, period, reason)
 }
 
 export mutation release(

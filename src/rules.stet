@@ -10,10 +10,11 @@ pub State is saved_state.Stored {
   // The log is written here, so that no mutation can forget it.
   fn add_to_change(before: State, edit after: State, edit tx: saved_state.Tx) {
     reason = after.reason_to_log.take()
+    is_carrying_on = replace(edit after.is_carrying_on, false)
     var entries = List<(Text, LogEntry)>()
     _ = after.stays.all_changes(before.stays, (_, old_stay, new_stay) => {
       stay = new_stay else old_stay else return true
-      event = event_between(old_stay, new_stay) else return true
+      event = event_between(old_stay, new_stay, is_carrying_on) else return true
       entry = LogEntry {
         user_id: tx.user_id,
         at: tx.now,
@@ -39,6 +40,7 @@ pub State is saved_state.Stored {
       closings,
       log_entries,
       reason_to_log: _,
+      is_carrying_on: _,
     } = after
 
     is_accountant = tx.role >= Role.accountant.rank()

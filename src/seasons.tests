@@ -53,6 +53,7 @@ test "three long seasons have each kind of call both accepted and refused" {
     play(() => { outcomes += play_season(seed, step_count: 250) })
   }
 
+  expect outcomes.has((:take_machine, :carried_on))
   for step in Step.all {
     expect outcomes.has((step, :accepted))
     expect outcomes.has((step, :refused)) or step is :pass_days | :crash
@@ -75,7 +76,7 @@ type Season {
   logs: List<List<(Text, Event, Text?)>> = [[], []],
 }
 
-type Outcome = refused | accepted | accepted_late
+type Outcome = refused | accepted | accepted_late | carried_on
 
 fn play_season(seed: Int, step_count: Int) -> List<(Step, Outcome)> {
   co = set_up()
@@ -94,10 +95,14 @@ fn play_season(seed: Int, step_count: Int) -> List<(Step, Outcome)> {
   var outcomes = List<(Step, Outcome)>()
   for _ in 0..step_count {
     step = deck[season.rng.below(deck.size)]
-    reasons_before = season.reasons_logged()
+    (reasons_before, stays_before) = (season.reasons_logged(), season.wall.entries.size)
     is_accepted = season.try_step(step) else continue
     outcomes.push((step, if is_accepted { :accepted } else { :refused }))
     if season.reasons_logged() > reasons_before { outcomes.push((step, :accepted_late)) }
+    if step is :take_machine and is_accepted and season.wall.entries.size == stays_before {
+      outcomes.push((step, :carried_on))
+    }
+
     for job in 0..2 { season.compare_job(job) }
     season.compare_months()
     month = season.any_month()
@@ -144,6 +149,13 @@ fn Season.take_machine(edit self) -> Bool {
   expect is_accepted
     == (@may_change(who, entry) and @wall.allows(none, entry) and is_excused(is_late, who, typed))
   if not is_accepted { return false }
+  if @wall.carried_on_by(entry) is some(at) {
+    expect entry.id == @wall.entries[at].id
+    @logs[job].push((names[who], :carried_on(period_of(entry)), none))
+    @wall.change(at, Entry { ..@wall.entries[at], last }, none)
+    return true
+  }
+
   entry.reason = if is_late { typed } else { none }
   @logs[job].push((names[who], :took(period_of(entry)), entry.reason))
   @wall.entries.push(entry)

@@ -115,6 +115,9 @@ pub type State {
 
   // A late correction leaves its reason here, and the same change moves it into the log.
   reason_to_log: Reason? = none,
+
+  // This is cleared in the same way. Without it, carrying on a stay would look like a correction.
+  is_carrying_on: Bool = false,
 }
 
 pub State is store.Tables

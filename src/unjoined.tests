@@ -4,6 +4,7 @@
 // - The server ran on into January 8, so that it forgot the keys of the scene's calls.
 import server/scenarios
 import ../share/period { nov }
+import ./company { record }
 import ./main { play_on }
 import ./undated { saved_company }
 
@@ -16,5 +17,14 @@ test "saved stays that follow one another remain apart" {
     co = saved_company()
     expect [nov(2), nov(6)].map(day => co.cost_of(co.stay_from(day))) == [350, 300]
     expect co.amounts_in(nov(1)) == [350, 300]
+  })
+}
+
+test "a taking carries on just the later of them" {
+  play_on(saved_files, () => {
+    co = saved_company()
+    expect record(co.ann, co.school, co.generator, nov(9), nov(12)).id == co.stay_from(nov(6)).id
+    expect co.statement(nov(1)).lines.map(it => (it.charge.days, it.charge.amount))
+      == [(4, 350), (7, 350)]
   })
 }

@@ -63,6 +63,13 @@ pub fn Wall.is_in_use(self, entry: Entry) -> Bool {
   not @is_retired[entry.machine] and not @is_finished[entry.job]
 }
 
+// Where on the wall the stay is that a taking carries on, if it doesn't start a new one.
+pub fn Wall.carried_on_by(self, taking: Entry) -> Int? {
+  eve = taking.first - 1
+  at = try @entries.find_where(it => it.machine == taking.machine and it.has(eve))
+  if @entries[at].job == taking.job and not @is_closed(eve) { at } else { none }
+}
+
 // Whether a closed month would have refused that change.
 pub fn Wall.is_late(self, was: Entry?, wanted: Entry?) -> Bool {
   @closed_moves(was) != @closed_moves(wanted)

@@ -35,6 +35,10 @@ fn deed(entry: Entry) -> Text {
   tag = entry.tag
   match entry.event {
     :took(period) => "took {tag} ({words.dates(period)})"
+    :carried_on(days) => {
+      until = if days.last_day is some(last) { " to {locale.date(last)}" } else { "" }
+      "carried on the stay of {tag} from {locale.date(days.first_day)}{until}"
+    }
     :released(day) => "released {tag} as of {locale.date(day)}"
     :corrected(was, now) => "corrected {tag}: {words.dates(was)} → {words.dates(now)}"
     :repriced(rates) => "repriced {tag} at {words.all_rates(rates)}"
