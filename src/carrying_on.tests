@@ -11,6 +11,7 @@ import ./company { Company, close_month, correct, record, set_up_in_january }
 import ./jobs
 import ./machines
 import ./main { play }
+import ./months
 import ./moves
 import ./stays
 
@@ -188,6 +189,66 @@ test "a foreman's taking leaves a release on a closed month's last day alone, an
     _ = record(co.ann, co.school, co.generator, dec(1), dec(3), each(none, some("Never left")))
     expect co.schools_stays() == [(nov(27), 4, 350), (dec(1), 3, 300)]
     expect co.statement(nov(1)) == november
+  })
+}
+
+test "the accountant carries such a stay on with a reason, and without one gets a new stay" {
+  play(() => {
+    co = set_up_in_january()
+    co.take_for_school(nov(27), nov(30))
+    close_month(co.cleo, nov(1))
+    november = co.statement(nov(1))
+    reason: Text? = each(some("Never left"), none, some("  "), some("é".repeat(201)))
+    _ = record(co.cleo, co.school, co.generator, dec(1), dec(3), reason)
+    if reason == "Never left" {
+      expect co.schools_stays() == [(nov(27), 7, 350)] and co.lines_in(dec(1)) == [(3, 0)]
+      expect co.schools_log()[..2] == [
+        "cleo carried on the stay of GEN-01 from Dec 1, 2026 to Dec 3, 2026",
+        "Late correction: Never left",
+      ]
+    } else {
+      expect co.schools_stays() == [(nov(27), 4, 350), (dec(1), 3, 300)]
+    }
+
+    expect co.statement(nov(1)) == november
+  })
+}
+
+test "missed days in a closed month carry on a stay, and the first open month takes the difference" {
+  play(() => {
+    co = set_up_in_january()
+    co.take_for_school(nov(2), nov(5))
+    close_month(co.cleo, nov(1))
+    november = co.statement(nov(1))
+    expect record(co.ann, co.school, co.generator, nov(6), nov(10), "Missed") fails e
+      and e.message.contains("ask the accountant")
+    expect record(co.cleo, co.school, co.generator, nov(6), nov(10)) fails e
+      and e.message.contains("give a reason")
+    _ = record(co.cleo, co.school, co.generator, nov(6), nov(10), "Missed")
+
+    expect co.schools_stays() == [(nov(2), 9, 550)] and co.statement(nov(1)) == november
+    expect co.statement(dec(1)).lines.map(it => it.charge.late_correction?.amount) == [200]
+  })
+}
+
+test "a taking that races with a close is accepted, and only carries on a stay in an open month" {
+  play(() => {
+    simulate(only: [], () => {
+      co = set_up_in_january()
+      co.take_for_school(dec(28), dec(31))
+      seen = Seen.of(co.statement(dec(1)).review)
+      days = Period { first_day: jan(1), last_day: jan(3) }
+      are_saved = tasks.map_index(2, i => {
+        if i == 0 {
+          co.cleo.post_call(Server.months.close(seen)).status() == 200
+        } else {
+          co.ann.post_call(Server.moves.take_machine(co.school, co.generator, days)).status() == 200
+        }
+      })
+
+      expect are_saved[1] and co.amounts_in(dec(1)) == [350]
+      expect co.lines_in(jan(1)) == if are_saved[0] { [(3, 300)] } else { [(3, 0)] }
+    })
   })
 }
 

@@ -12,7 +12,7 @@ pub fn State.record_taking(
   period: Period,
   reason: Str?,
 ) -> Text {
-  (id, earlier) = @stay_to_carry_on(machine_id, job_id, period.first_day) else {
+  (id, earlier) = @stay_to_carry_on(user, machine_id, job_id, period.first_day, reason) else {
     @add_stay(new_id, machine_id, job_id, period, reason)
     return new_id
   }
@@ -24,12 +24,20 @@ pub fn State.record_taking(
 }
 
 // The job's own stay that ended on the day before. Carrying it on removes its release, so one that
-// ended in a closed month is left alone.
-fn State.stay_to_carry_on(self, machine_id: Str, job_id: Str, first_day: Date) -> (Text, Stay)? {
+// ended in a closed month is left alone unless this can be a late correction.
+fn State.stay_to_carry_on(
+  self,
+  user: User,
+  machine_id: Str,
+  job_id: Str,
+  first_day: Date,
+  reason: Str?,
+) -> (Text, Stay)? {
   ended = @stays.all_with_key(it => it.last_day, first_day.day_number() - 1).to_list()
   (id, stay) =
     try ended.first_where(((_, it)) => it.machine_id == machine_id and it.job_id == job_id)
-  if @is_closed(try stay.period.last_day) { return none }
+  is_excused = may_correct_late(user) and reason_in(reason) is not none
+  if @is_closed(try stay.period.last_day) and not is_excused { return none }
   (id, stay)
 }
 
@@ -167,7 +175,7 @@ pub fn State.close_through(edit self, last_day: Date, take closing: Closing) {
 fn State.note_if_late(edit self, day: Date, typed: Str?) -> Reason? {
   if not @is_closed(day) { return none }
   month = dates.month_in_words(day.year_month())
-  reason = Reason.of(unicode.trim(typed else "")) else fail calls.invalid(
+  reason = reason_in(typed) else fail calls.invalid(
     "{month} is closed, so give a reason of up to 200 characters.",
     field: "reason",
   )

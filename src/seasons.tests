@@ -149,10 +149,13 @@ fn Season.take_machine(edit self) -> Bool {
   expect is_accepted
     == (@may_change(who, entry) and @wall.allows(none, entry) and is_excused(is_late, who, typed))
   if not is_accepted { return false }
-  if @wall.carried_on_by(entry) is some(at) {
-    expect entry.id == @wall.entries[at].id
-    @logs[job].push((names[who], :carried_on(period_of(entry)), none))
-    @wall.change(at, Entry { ..@wall.entries[at], last }, none)
+  if @wall.carried_on_by(entry, is_excused(is_late: true, who, typed)) is some(at) {
+    was = copy @wall.entries[at]
+    wanted = Entry { ..was, last }
+    reason = if @wall.is_late(was, wanted) { typed } else { none }
+    expect entry.id == was.id
+    @logs[job].push((names[who], :carried_on(period_of(entry)), reason))
+    @wall.change(at, wanted, reason)
     return true
   }
 

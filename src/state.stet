@@ -18,13 +18,12 @@ import server/store
 import ../share/period { Period }
 import ../share/pricing
 import ../share/rates { EarlierRates, Rates, rates_on }
-import ../share/records { JobDetails, MachineDetails, Name }
+import ../share/records { JobDetails, MachineDetails, Name, Reason, reason_in }
 import ./dates
 import ./log { Event, event_between }
 import ./roles { Role }
 import ./stay {
-  Reason, Stay, a_close_charges_one_month, a_correction_leaves_charges_right, ends_a_month,
-  is_whole_month,
+  Stay, a_close_charges_one_month, a_correction_leaves_charges_right, ends_a_month, is_whole_month,
 }
 
 pub type UserName = Name

@@ -6,9 +6,7 @@ import time { Date, YearMonth }
 import ../share/period { Period, day_after }
 import ../share/pricing { Days, Mix }
 import ../share/rates { Money, Rates }
-
-// Why a late correction was made.
-pub type Reason = Text where not it.is_blank() and it.char_count() <= 200
+import ../share/records { Reason }
 
 // `rates` are its machine's on its first day, unless it was saved before rates had dates.
 pub data Stay {

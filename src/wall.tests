@@ -63,11 +63,13 @@ pub fn Wall.is_in_use(self, entry: Entry) -> Bool {
   not @is_retired[entry.machine] and not @is_finished[entry.job]
 }
 
-// Where on the wall the stay is that a taking carries on, if it doesn't start a new one.
-pub fn Wall.carried_on_by(self, taking: Entry) -> Int? {
+// Where on the wall the stay is that a taking carries on, if it doesn't start a new one. A release
+// in a closed month is only rubbed out by an accountant who gives a reason.
+pub fn Wall.carried_on_by(self, taking: Entry, has_accountants_reason: Bool) -> Int? {
   eve = taking.first - 1
   at = try @entries.find_where(it => it.machine == taking.machine and it.has(eve))
-  if @entries[at].job == taking.job and not @is_closed(eve) { at } else { none }
+  if @is_closed(eve) and not has_accountants_reason { return none }
+  if @entries[at].job == taking.job { at } else { none }
 }
 
 // Whether a closed month would have refused that change.
