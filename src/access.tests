@@ -26,6 +26,7 @@ test "each route keeps users apart" with scenarios {
     :shared("/_calls/calendar/of_month"),
     :shared("/_calls/moves/late_through"),
     :shared_input("/_calls/moves/take_machine", "machine_id"),  // Any job may take any machine.
+    :shared_input("/_calls/moves/ended_stays", "machine_id"),
   ])
 }
 
@@ -65,6 +66,10 @@ test "a foreman can't tell which of another job's older stays was repriced" with
       expect record(co.bo, co.bridge, co.generator, day, day) fails e
         and e.message.contains("School")
     }
+
+    // Nor does it try every job with every machine.
+    expect co.bo.send(Server.moves.ended_stays(co.school, co.generator)) fails _
+    expect co.bo.send(Server.moves.ended_stays(co.bridge, co.generator)).stays.is_empty()
 
     close_month(co.cleo, dec(1))  // so that the saved charges differ too
   })

@@ -2,7 +2,8 @@
 import calls { Edit, Seen }
 import time { Date }
 import server/backend { ServerZone, Tx, User }
-import ../share/period { Period }
+import ../share/period { Period, day_after }
+import ../share/rates { Rates }
 import ./dates
 import ./state { State }
 
@@ -13,6 +14,23 @@ pub data StayDates { key id: Text, period: Period }
 // reason.
 export query late_through(user: User, db: State) -> Date? {
   if state.may_correct_late(user) { db.closed_through } else { none }
+}
+
+pub data EndedStay { key last_day: Date, first_day: Date, rates: Rates }
+pub data EndedStays { stays: List<EndedStay>, closed_through: Date?, may_correct_late: Bool }
+
+// A job's stays of one machine that the caller's taking could follow, so that a form can say
+// whether it carries one on.
+export query ended_stays(user: User, db: State, job_id: Text, machine_id: Text) -> EndedStays {
+  may_correct_late = state.may_correct_late(user)
+  stays = db.own_stays(user, job_id).filter_map(((_, stay)) => {
+    if stay.machine_id != machine_id or stay.is_deleted { return none }
+    last_day = try stay.period.last_day
+    if db.is_closed(day_after(last_day)) and not may_correct_late { return none }
+    EndedStay { last_day, first_day: stay.period.first_day, rates: stay.rates }
+  })
+
+  EndedStays { stays, closed_through: db.closed_through, may_correct_late }
 }
 
 // The period may have a last day, for a stay that's recorded after it has ended. Returns the

@@ -1,4 +1,5 @@
 // Taking a machine for a job: first which machine, and then for which days.
+import locale
 import text_search
 import time { Date }
 import widgets/combobox
@@ -6,9 +7,10 @@ import widgets/dialog
 import widgets/toasts
 import ../../share/period { day_after }
 import ../../share/rates { rates_on }
+import ../../share/records { reason_in }
 import ../../src/jobs { Job }
 import ../../src/machines { Machine }
-import ../../src/moves
+import ../../src/moves { EndedStay }
 import ./late_reason { LateReason }
 import ./layout { Field }
 import ./machine_label { KindIcon }
@@ -89,8 +91,20 @@ view MachinePicker(fleet: List<Machine>, on.pick: Machine) {
 view TakeForm(job: Job, machine: Machine, today: Date, on.back, on.close) {
   live first_free_day = machine.booking?.period.last_day.map(day => day_after(day)) else today
   var typed_day: Date? = none
+  var typed_reason = ""
+  live first_day = @typed_day else @first_free_day
+  live ended = Server.moves.ended_stays(job.id, machine.id)
+  live earlier = (@ended?.stays else []).first_where(it => day_after(it.last_day) == @first_day)
+  live needs_reason = @earlier is some(stay) and stay.last_day == @ended?.closed_through
+  live carried_on = if @needs_reason and reason_in(@typed_reason) is none { none } else { @earlier }
   live rates =
-    rates_on(@typed_day else @first_free_day, machine.earlier_rates, machine.details.rates)
+    @carried_on?.rates else rates_on(@first_day, machine.earlier_rates, machine.details.rates)
+
+  // The form waits, so that it can't be sent before it has said that it carries on a stay.
+  if @ended is none {
+    <p class="muted">"Looking for earlier stays…"</p>
+    return
+  }
 
   // allow(unchecked-edit): This adds a stay, and only suggests its first day.
   <form
@@ -104,7 +118,12 @@ view TakeForm(job: Job, machine: Machine, today: Date, on.back, on.close) {
     <p class="two-lines">
       {machine.details.name} " " <small>{words.all_rates(@rates)}</small>
     </p>
-    if machine.booking is some(booking) {
+    if @carried_on is some(stay) {
+      <p class="alert" role="status">
+        "This carries on the stay that began on {locale.date(stay.first_day)}, at its rates of {words.all_rates(stay.rates)}."
+      </p>
+    }
+    if machine.booking is some(booking) and (is_held(machine) or @carried_on is none) {
       <p class="alert warning">
         if is_held(machine) {
           "{booking.job_name} hasn't released it, so you can only record a stay that ended before {words.day(booking.period.first_day)}."
@@ -126,9 +145,31 @@ view TakeForm(job: Job, machine: Machine, today: Date, on.back, on.close) {
     </div>
     <p class="muted">"Leave the last day blank unless the machine has already gone."</p>
     <LateReason day={@typed_day}/>
+    if @needs_reason and @earlier is some(stay) {
+      <ClosedRelease
+        stay={stay}
+        may_correct_late={@ended?.may_correct_late == true}
+        reason={edit @typed_reason}
+      />
+    }
     <footer>
       <button type="button" on.click={on.back()}>"Back"</button>
       <button class="primary" autofocus>"Take it"</button>
     </footer>
   </form>
+}
+
+// The stay before this one ended on the last closed day, so carrying it on is a late correction.
+view ClosedRelease(stay: EndedStay, may_correct_late: Bool, edit reason: Text) {
+  <p class="alert warning" role="status">
+    "The stay before this ended in {words.month(stay.last_day.year_month())}, which is closed. "
+    if may_correct_late {
+      "Give a reason to carry it on as a late correction, or leave that blank to start a new stay."
+    } else {
+      "So this starts a new stay. If the machine never left, ask the accountant to record this."
+    }
+  </p>
+  if may_correct_late {
+    <Field label="Reason" name="reason" autocomplete="off" maxlength="200" value={edit @reason}/>
+  }
 }
