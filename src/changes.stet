@@ -12,6 +12,35 @@ pub fn State.record_taking(
   period: Period,
   reason: Str?,
 ) -> Text {
+  spec taking = Taking { machine_id, job_id, period, is_excused: is_excused(user, reason) }
+
+  // It carries on a stay just if there's one to carry on, and changes no other.
+  claim if succeeds {
+    if (old self).has_stay_to_carry_on(taking) {
+      (old @stays).row(result) is some(was)
+        and (old self).may_carry_on(was, taking)
+        and @stays.row(result) is some(now)
+        and has_only_new_last_day(was, now, period.last_day)
+    } else {
+      result == new_id and (old @stays).row(result) is none and @has_started(new_id, taking)
+    }
+  }
+
+  claim if succeeds {
+    every id: Text {
+      id == result or identical(@stays.row(id), (old @stays).row(id))
+    }
+  }
+
+  // Whether it's accepted depends on the days that were entered, and not on any stay before them.
+  claim if succeeds { (old self).has_room_for(taking) }
+  claim if (old self).has_room_for(taking)
+      and (old self).charges_no_day_twice()
+      and (old self).may_record(user, job_id)
+      and (if (old self).is_closed(period.first_day) { taking.is_excused }) {
+    succeeds
+  }
+
   (id, earlier) = @stay_to_carry_on(user, machine_id, job_id, period.first_day, reason) else {
     @add_stay(new_id, machine_id, job_id, period, reason)
     return new_id
@@ -33,12 +62,25 @@ fn State.stay_to_carry_on(
   first_day: Date,
   reason: Str?,
 ) -> (Text, Stay)? {
+  spec taking = Taking {
+    machine_id,
+    job_id,
+    period: Period { first_day },
+    is_excused: is_excused(user, reason),
+  }
+
+  claim match result {
+    some((id, stay)) => identical(@stays.row(id), some(stay)) and @may_carry_on(stay, taking)
+    none => not @has_stay_to_carry_on(taking)
+  }
+
+  may_be_late = may_correct_late(user) and reason_in(reason) is not none
   ended = @stays.all_with_key(it => it.last_day, first_day.day_number() - 1).to_list()
-  (id, stay) =
-    try ended.first_where(((_, it)) => it.machine_id == machine_id and it.job_id == job_id)
-  is_excused = may_correct_late(user) and reason_in(reason) is not none
-  if @is_closed(try stay.period.last_day) and not is_excused { return none }
-  (id, stay)
+  ended.first_where(((_, stay)) => {
+    (stay.machine_id, stay.job_id) == (machine_id, job_id)
+      and stay.period.last_day is some(day)
+      and (may_be_late or not @is_closed(day))
+  })
 }
 
 fn State.add_stay(edit self, id: Str, machine_id: Str, job_id: Str, period: Period, reason: Str?) {
@@ -52,6 +94,23 @@ fn State.add_stay(edit self, id: Str, machine_id: Str, job_id: Str, period: Peri
 
 pub fn State.set_period(edit self, user: User, id: Str, period: Period, reason: Str?) {
   claim if succeeds and (old self).has_right_charges() { @has_right_charges() }
+  claim if succeeds {
+    every other: Text {
+      other == id or identical(@stays.row(other), (old @stays).row(other))
+    }
+  }
+
+  claim if succeeds
+      and (old @stays).row(id) is some(earlier)
+      and earlier.period.first_day == period.first_day {
+    @stays.row(id) is some(now) and has_only_new_last_day(earlier, now, period.last_day)
+  }
+
+  claim if succeeds and (old @stays).row(id) is some(earlier) and earlier.period != period {
+    (old self).is_free_for(id, Stay { ..earlier, period })
+  }
+
+  claim if (old self).allows_dates(user, id, period, reason) { succeeds }
 
   var stay = @stay_to_change(user, id)
   spec was = stay

@@ -7,6 +7,7 @@ part closing_proofs
 part rule_helpers
 part rules
 part specs
+part taking_specs
 
 import calls
 import time { Date }
