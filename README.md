@@ -2,7 +2,7 @@
 
 A contractor's log of its own machines on building sites. Each stay is charged to its job at the cheapest mix of daily, weekly and monthly (28-day) rates, as they stood on its first day.
 
-- **Foremen** take and release machines, and see how many more days are paid for and what another week would add. A calendar shows which job has had each machine, and each job has a log of who recorded what.
+- **Foremen** take and release machines, and see how many more days are paid for and what another week would add. If a job takes a machine back from the day after it released it, that carries on the same stay. A calendar shows which job has had each machine, and each job has a log of who recorded what.
 - **The accountant** sets the rates and the day from which they hold, checks each month's statement, closes it, and downloads it as a spreadsheet. They can also put right a mistake in a closed month, with a reason. That's a *late correction*, and the first open month takes the difference.
 
 [NOTES.md](NOTES.md) has the rules.
@@ -17,7 +17,9 @@ Sign in at http://127.0.0.1:8081, and the first screen says what to set up. Ever
 
 In data from before rates had dates, a machine's present rates count as its first, since its earlier ones weren't saved. A saved stay keeps the rates that it has until its first day is corrected or a change of rates covers it. So it may cost more or less than it would if it were deleted and recorded again, which a foreman can do while its first month is open. For the same reason, a late correction of its first day may leave a difference even after it's undone. To bring a machine's stays into line, enter its rates again with the days from which they held, oldest first.
 
-Take a backup before upgrading, since a release from before late corrections may not start on what this one has saved.
+Stays that were saved back to back remain apart. To make one of two, delete the later and record its days again.
+
+Take a backup before upgrading, since an earlier release may not start on what this one has saved.
 
 ## What's proved
 
@@ -39,6 +41,11 @@ Take a backup before upgrading, since a release from before late corrections may
 
 It's also proved that months are closed whole and in order, and that the first close skips no month that has a stay.
 
+**Taking a machine** (src/changes.stet, with src/taking_specs.stet):
+- A taking carries on a stay just if the job's own stay of that machine ended on the day before, and isn't deleted. If that day is closed, it also takes an accountant with a reason. Any other taking starts a new stay, with the days that were entered. No other stay changes.
+- A stay that's carried on keeps its first day, rates and charges, and gets the last day that was entered. So it's priced as if it had never been released.
+- A taking is only accepted if its machine is in service and free on the days that were entered, and its job isn't finished. No earlier stay then gets it refused, so long as it comes from the job's foreman or an accountant, and from an accountant with a reason if its first day is closed. That it gets past the limits on its dates, and the three unproved rules below, is only tested. So are its entry in the log, and what the form says of it.
+
 **Changing a machine** (src/machines.stet, with src/change_specs.stet):
 - New rates hold from the day that was entered, or else today, and a closed day can't be entered without a reason. Earlier days keep their rates. Just that machine's stays that begin on that day or later, and aren't deleted, move to the new ones.
 - If the rates are left alone and no day is entered, no stay and no day's rates change.
@@ -52,7 +59,7 @@ It's also proved that months are closed whole and in order, and that the first c
 
 **Where the proofs stop:**
 - They take Stet's store, sign-in and dates on trust, and don't cover finding today's date in the company's time zone.
-- They say nothing of a call that's refused or panics, so they don't show that a valid one is accepted.
+- They say nothing of a call that panics. Apart from a taking, they say nothing of one that's refused either, so they don't show that a valid one is accepted.
 - They end at the server's replies and the functions in share/. What a screen passes to those, and then draws, is only tested.
 - They start from an empty store. If another release saved the data, a start checks that no day is shared, that each charge is the price so far less the earlier ones, and that a stay with no late correction has one for each of its closed months. It can't tell whether that release changed a closed month, and doesn't compare a stay's rates with its machine's.
 
@@ -60,9 +67,9 @@ It's also proved that months are closed whole and in order, and that the first c
 
 Three rules are checked before each save, and not proved: that a change to a closed month's moves puts a reason in the log, that no stay is still going on a retired machine or a finished job, and that only an accountant sets someone else's name.
 
-src/seasons.tests plays months of random takings, releases, corrections, deletions, dated changes of rates, late corrections of each kind, closes and crashes on the real server, with two machines and two jobs. After each step it compares the server with the wall calendar in src/wall.tests. That tests that a valid move, change of rates or close is accepted, that a move is saved as it was asked for, that a machine's first rates hold for earlier days, that rates can't begin after today, which changes need a reason, the log, retiring and finishing, the list of months, a job's list of stays, and the calendar.
+src/seasons.tests plays months of random takings, some of which carry on a stay, releases, corrections, deletions, dated changes of rates, late corrections of each kind, closes and crashes on the real server, with two machines and two jobs. After each step it compares the server with the wall calendar in src/wall.tests. That tests that a valid move, change of rates or close is accepted, that a move is saved as it was asked for, that a machine's first rates hold for earlier days, that rates can't begin after today, which changes need a reason, the log, retiring and finishing, the list of months, a job's list of stays, and the calendar.
 
-Examples test the 366-day limit, a reason's length, time zones, people who act at the same time, and everything on the screens and in the spreadsheet. That includes a dialog that's left open while things change, jobs and people who share a name, and reaching each tooltip by keyboard. src/undated.tests and src/uncorrected.tests open small stores that were saved before rates had dates and before late corrections, and read back their statements.
+Examples test the 366-day limit, a reason's length, time zones, people who act at the same time, and everything on the screens and in the spreadsheet. That includes a dialog that's left open while things change, jobs and people who share a name, and reaching each tooltip by keyboard. src/undated.tests, src/uncorrected.tests and src/unjoined.tests open small stores that were saved before rates had dates, before late corrections and before stays were carried on, and read back their statements.
 
 Who can see what is tested in src/access.tests, which includes that no reply or refusal to a foreman changes when one of another job's stays from before rates had dates is repriced, or with the reason for another job's late correction. Only the two functions that fetch whole stays for a foreman are proved to give just their own jobs'. Rates and dates are open to every foreman, so one could work out what another job pays, to the cent for any later stay.
 
