@@ -37,30 +37,35 @@ Take a backup before upgrading, since an earlier release may not start on what t
 - No foreman, and no close, adds, changes or deletes a move in a closed month, or changes a stay's job, machine or rates on a closed day.
 - No charge or log entry is changed or removed, no machine or job is removed, and no month is reopened. A stay that a closed statement lists is never removed, and a deleted one isn't changed again, apart from getting its credit.
 - Only an accountant or an admin changes machines, rates or jobs, or closes a month. A foreman changes only their own jobs' stays, and none while its job is finished or its machine retired.
-- Every stay has the rates that its machine has for its first day. The exceptions are a deleted one, and one that an earlier release saved with other rates, while it keeps those and its first day. A foreman only changes a stay's rates by changing its first day.
+- Every stay has its machine's rates for its first day, unless it's deleted or is one of the older stays described above. A foreman only changes a stay's rates by changing its first day.
 
 It's also proved that months are closed whole and in order, and that the first close skips no month that has a stay.
 
 **Taking a machine** (src/changes.stet, with src/taking_specs.stet):
-- A taking carries on a stay just if the job's own stay of that machine ended on the day before, and isn't deleted. If that day is closed, it also takes an accountant with a reason. Any other taking starts a new stay, with the days that were entered. No other stay changes.
-- A stay that's carried on keeps its first day, rates and charges, and gets the last day that was entered. So it's priced as if it had never been released.
-- A taking is only accepted if its machine is in service and free on the days that were entered, and its job isn't finished. No earlier stay then gets it refused, so long as it comes from the job's foreman or an accountant, and from an accountant with a reason if its first day is closed. That it gets past the limits on its dates, and the three unproved rules below, is only tested. So are its entry in the log, and what the form says of it.
+- If a job's stay of a machine ended on the day before it takes that machine, the stay is carried on, unless it's deleted. If it ended in a closed month, only an accountant with a reason carries it on. Any other taking starts a new stay, and no other stay changes.
+- A stay that's carried on keeps its first day, rates and charges, and gets the taking's last day. So it's priced as if it had never been released.
+- A taking is only accepted if the machine is in service and free on those days, and the job isn't finished.
+- The step that records a taking never refuses it because it would carry on a stay. That it passes the checks around that step, such as the limits on dates, is only tested.
 
 **Changing a machine** (src/machines.stet, with src/change_specs.stet):
-- New rates hold from the day that was entered, or else today, and a closed day can't be entered without a reason. Earlier days keep their rates. Just that machine's stays that begin on that day or later, and aren't deleted, move to the new ones.
+- New rates hold from the day that was entered, or else today, and earlier days keep theirs. A day in a closed month needs a reason.
+- The machine's stays that begin on that day or later move to the new rates, unless they're deleted. No other stay does.
 - If the rates are left alone and no day is entered, no stay and no day's rates change.
 
 **Statements** (src/months.stet and src/stay.stet, with src/month_specs.stet and src/stay_specs.stet):
 - An open month's statement has one line for each stay that has days in it or an amount that isn't zero, and no others. It stops at today. Each line has its stay's job and machine, and the figures that its days and rates give. A job's total is the sum of its lines.
-- A line is marked just if the stay's earlier days cost more or less than was charged for them, and has that difference and the reason that's saved with the stay. That this is the latest one that was typed is only tested.
-- A stay's charges and credits, with those of the open months, add up to the cheapest price of its days as now recorded, or to nothing if it's deleted. They're the lines that the statements have for it. The sum isn't claimed if the server's clock is put back into a closed month.
+- A line is marked "Late correction" exactly when the stay's earlier days cost more or less than was charged for them. The mark has that difference, and the stay's reason. That it's the latest reason is only tested.
+- A stay's charges and credits, with those of the open months, add up to the cheapest price of its days as now recorded, or to nothing if it's deleted. They're the lines that the statements have for it. They may not add up if the server's clock is put back into a closed month.
 - A month is only closed after its last day. The close saves just the charges on its statement at that moment, and the month's stays, moves, charges, marks, reasons and totals are the ones that the accountant saw.
-- A closed statement keeps its stays, their jobs, first days, figures, marks and reasons, whatever is done later, and gains no line. A change to a stay's closed days also fixes the last day that its closed lines show. Until then that's shown as it's now known, and names always are. The order of the lines, and the download, are only tested.
+- A closed statement keeps its stays, their first days, figures, marks and reasons, whatever is done later, and gains no line. Each line stays with the same job and machine, but shows their present number, tag and names.
+- A closed line's last day can still change, as when the machine is released in an open month. It's fixed for good once the stay's closed days are corrected.
 
 **Where the proofs stop:**
 - They take Stet's store, sign-in and dates on trust, and don't cover finding today's date in the company's time zone.
-- They say nothing of a call that panics. Apart from a taking, they say nothing of one that's refused either, so they don't show that a valid one is accepted.
-- They end at the server's replies and the functions in share/. What a screen passes to those, and then draws, is only tested.
+- They don't show that a valid request is accepted, or that none panics.
+- They don't show that what's saved is what was typed. That a move gets the dates that were entered, that a machine gets the rates that were entered, and what counts as a reason, are only tested. So are the log's entries, and who may give out roles.
+- The statement is the only screen whose figures are proved as the server sends them. What's on site, a stay's page, a job's totals and the list of months use the proved sums, but are only tested.
+- All that the browser does is only tested. That includes what a form says before it's saved, the totals that a screen adds up, the order of a statement's lines, and the download.
 - They start from an empty store. If another release saved the data, a start checks that no day is shared, that each charge is the price so far less the earlier ones, and that a stay with no late correction has one for each of its closed months. It can't tell whether that release changed a closed month, and doesn't compare a stay's rates with its machine's.
 
 ## What's only checked or tested
