@@ -27,3 +27,33 @@ README.md or NOTES.md names each of these gaps, so they aren't counted as bugs. 
 4. **A clock that's put back into a closed month gives wrong totals, and can break the list of months.** School has had the machine since November 3, and November and December are closed. With the clock at December 19, the stay has 47 days and charges of 2,300, where 47 days cost 2,000. At November 24, the list of months panics. This would follow closing months while the clock was wrongly ahead, since they can't be reopened.
 5. **A stay from before rates had dates changes price if it's entered again.** In src/undated_store, a foreman deleted December 1 to 2 and recorded the same days, and 200 became 400.
 6. **A job number such as MAR12 has no ' before it in the download,** so Excel may read it as a date. Excel itself wasn't tried.
+
+## January 8, 2027, at d1c2f38
+
+A second look at the same code, where the first didn't go. It found one small bug, in a form's wording, and no wrong amount. The bug above is still open. The rates and the date are as above.
+
+### What was tried
+- **The built app in Chromium,** with real keys and clicks: half-typed dates, Escape, Back and reloads in the dialogs, two accountants in one machine's or job's form, a phone's width, six locales, distant time zones and odd addresses.
+- **A large month in the browser:** 500 machines and 3,283 lines. Each of six main screens drew within 2 s. The download matched the statement to the cent, and a printout had every line.
+- **Accounts:** accepting, resending, disabling and withdrawing invitations at each rank, changing a password, and ADMIN_EMAIL set to a member's address. Also two admins who demote each other at once, 150 times, and someone who is disabled, demoted or taken off a job while their screen is open.
+- **Two foremen, an accountant and an admin at once:** about 11,700 random requests, of which 3,000 were accepted, among them retiring, finishing and 47 closes. There was a `kill -9` after each of the 12 runs. The list of months, the statements and the jobs' lists agreed with each other and with a brute-force price. Replaying each job's log gave just its stays.
+- **The data folder:** a second server on it, a link to it, and a log that's cut short, damaged or missing. The server ran with all its data, refused to start, or warned of what it dropped.
+- **Not tried:** `stet deploy docker` and out/backup, which need tools that this copy of Stet lacks, and a real mail relay.
+
+### Bugs
+
+**1. The form for taking a machine says that the stay starts tomorrow, when an earlier first day has been entered.**
+- Input: Bridge has the machine for January 7 to 8, so it released it today. School's foreman chooses that machine, and enters a missed stay of December 1 to 4.
+- Right answer: the form doesn't say that this stay starts tomorrow, since it starts on December 1.
+- What it did: it still warned "Today is charged to Bridge, so your stay starts tomorrow." Take it then saved December 1 to 4, at 350. The charge is right, but the foreman is told that the dates they entered won't be used.
+
+### For the owner to decide
+Each was tried. NOTES.md gives the rules behind the first two.
+1. **The limit of 366 days misses the likeliest mistyped year,** which is today's or yesterday's date with last year's number.
+   - With no month closed, a foreman's taking from January 8, 2026 was saved with no question, at 13,200 so far. The list of machines shows it as "From Jan 8", with no year, so it reads as today's.
+   - The same slip in a change of rates repriced a December stay from 350 to 700, and dropped the rates that were dated December 20 from the machine's list.
+   - Once a month is closed, the rules for late corrections stand in the way of both.
+2. **A new machine's mistyped rates outlive the obvious fix.** A machine was added at 3,500 a week and 10,000 a month, and put right at once with the date left blank. The list then showed 350 and 1,000, but a stay recorded from January 2 cost 700, where a week is 350. The taking form did show the wrong rates. Entering an earlier day with the fix avoids it.
+3. **A long statement can't be searched.** It has no search field, and the browser's Find only sees the lines in view. With 60 lines it found a job and a tag, and with 90 it found neither. Scrolling, printing and the download have them all.
+4. **A disabled foreman is still named as the person to ask for a machine,** with no mark, until they're taken off the job.
+5. **A job's form can be refused for a foreman that it doesn't show.** An invited foreman was picked, and their invitation was withdrawn before Save. The name left the form, but each Save got "One of those foremen no longer has an account."
