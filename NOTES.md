@@ -1,7 +1,7 @@
 # Notes
 
 ## Open questions about the spec
-1. Should a foreman be able to carry on a stay that ended on the last day of a closed month? Say School has November 25 to 30, November is closed, and it takes the machine from December 1. Carrying on would remove a release from a closed month, which rule 4 forbids, and the taking has to be accepted all the same. So it starts a new stay, and the job may pay more than for one. The accountant can carry the stay on by giving a reason, and without one gets a new stay too. No closed amount would change, so the owner could choose to make this an exception to rule 4.
+None.
 
 ## Rules that must always hold
 1. A machine is charged to only one job on any day.
@@ -58,7 +58,7 @@ Carrying on:
 - The form says so before it's saved, and gives that stay's first day and rates. The job's log gains one entry, with the days that were entered.
 - The limits on a taking apply to the days that were entered, and a refused one leaves the earlier stay as it was.
 - Nothing else joins stays. A taking after a gap, after another job's stay or after a deleted one starts a new stay. A taking isn't joined to a stay that follows it, a correction joins none, and those already saved remain apart.
-- Carrying on a stay that ended in a closed month is a late correction. So a taking from the first open day only does so if the accountant gives a reason, which the form lets them leave blank. Otherwise it starts a new stay, and the form says why.
+- Carrying on a stay that ended in a closed month is a late correction, so a foreman may not do it, even if the stay ended on that month's last day. A taking from the first open day only does so if the accountant gives a reason, which the form lets them leave blank. Otherwise it starts a new stay, which may cost the job more, and the form says why.
 
 Months:
 - Months are closed in order, each only after it has ended. The first is the month of the earliest stay, and closing it closes all that came before.
