@@ -1,0 +1,75 @@
+// In January, people still type last year's number. The generator costs 100 a day, 350 a week and
+// 1,000 a month, and today is January 8, 2027.
+import calls { Seen }
+import test_tabs { css }
+import server/scenarios { wait }
+import ../share/period { date, dec, jan }
+import ../share/rates { Rates }
+import ./company { correct, record, set_up_in_january }
+import ./main { play }
+import ./moves
+import ./rate_changes { open_generators_form }
+import ./stays
+
+with scenarios, test_tabs
+
+const refusal = "That's over 330 days ago. Check the year."
+const doubled = Rates { day: 200, week: 700, month: 2000 }
+
+test "a taking can be dated 330 days back and no further, and its stay can then grow older" {
+  play(() => {
+    co = set_up_in_january()
+    for day in ["2026-01-08", "2026-02-11"] {
+      expect record(co.ann, co.school, co.generator, date(day)) fails e and e.message == refusal
+    }
+
+    stay = record(co.ann, co.school, co.generator, date("2026-02-12"))
+    expect co.ann.send(Server.stays.one(stay.id)).days == 331 and co.cost_of(stay) == 12_000
+    expect correct(co.ann, stay, date("2026-02-11"), none) fails e and e.message == refusal
+
+    wait(48h)
+    if each(true, false) {
+      co.ann.send(Server.moves.release(Seen.of(stay), jan(8)))
+    } else {
+      _ = correct(co.ann, stay, stay.period.first_day, jan(8))
+    }
+
+    expect co.ann.send(Server.stays.one(stay.id)).days == 331 and co.cost_of(stay) == 12_000
+  })
+}
+
+test "the lists of machines, and the warning that one is held, give the year" {
+  play(() => {
+    co = set_up_in_january()
+    _ = record(co.ann, co.school, co.generator, date("2026-02-12"))
+    tab = co.bo.open_tab("/machines")
+    expect tab.texts(css("tbody .two-lines")) == ["In the yard", "School From Feb 12, 2026 · ann"]
+    tab.click("On site")
+    tab.click("Take a machine for Bridge")
+    expect tab.texts(css("[role=option] small"))[1] == "At School · From Feb 12, 2026 · ann"
+    tab.click(css("[role=option]", showing: "GEN-01"))
+    expect tab.texts(css("dialog .alert")) == [
+      "School hasn't released it, so you can only record a stay that ended before Feb 12, 2026.",
+    ]
+  })
+}
+
+test "rates that are dated over 330 days back reprice nothing, and replace no later ones" {
+  play(() => {
+    co = set_up_in_january()
+    stay = record(co.ann, co.school, co.generator, dec(1), dec(4))
+    co.set_rates(Rates { day: 110, week: 385, month: 1100 }, since: dec(20))
+    for day in ["2026-01-08", "2026-02-11"] {
+      expect co.set_rates(doubled, since: date(day)) fails e and e.message == refusal
+    }
+
+    expect co.cost_of(stay) == 350
+    expect open_generators_form(co).texts(css("dialog li")) == [
+      "First rates $100 a day · $350 a week · $1,000 a month",
+      "From Dec 20, 2026 $110 a day · $385 a week · $1,100 a month",
+    ]
+
+    co.set_rates(doubled, since: date("2026-02-12"))
+    expect co.cost_of(stay) == 700
+  })
+}
