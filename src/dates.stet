@@ -8,6 +8,12 @@ const most_days_back = 366
 pub fn today(company_zone: Zone, now: Moment) -> Date { company_zone.to_local(now).date }
 
 pub fn check_not_too_early(day: Date, today: Date, field: Str) {
+  // Whichever day someone means, up to tomorrow, it's refused if they type an earlier year.
+  claim every meant: Date {
+    is_slip = (day.month, day.day) == (meant.month, meant.day) and day.year < meant.year
+    if is_slip and time.days_between(today, meant) <= 1 { fails }
+  }
+
   if time.days_between(day, today) > most_days_back {
     fail calls.invalid("That's over a year ago. Check the year.", field: field)
   }

@@ -2,12 +2,15 @@
 // 1,000 a month, and today is January 8, 2027.
 import calls { Seen }
 import test_tabs { css }
+import time { Date }
 import server/scenarios { wait }
-import ../share/period { date, dec, jan }
+import ../share/period { date, day_after, dec, jan }
 import ../share/rates { Rates }
-import ./company { correct, record, set_up_in_january }
+import ./account { signed_in }
+import ./company { Company, correct, record, set_up_in_january }
 import ./main { play }
-import ./moves
+import ./moves { StayDates }
+import ./on_site { choose }
 import ./rate_changes { open_generators_form }
 import ./stays
 
@@ -71,5 +74,60 @@ test "rates that are dated over 330 days back reprice nothing, and replace no la
 
     co.set_rates(doubled, since: date("2026-02-12"))
     expect co.cost_of(stay) == 700
+  })
+}
+
+type DateField = taking | release | corrected_first_day | corrected_last_day | rates
+
+// The stay is so old that only the limit stands in the way. The later todays are near a leap day.
+test "no field takes a recent day, or tomorrow, with last year's number" {
+  set_time_limit(2m)
+  play(() => {
+    var co = set_up_in_january()
+    stay = record(co.ann, co.school, co.generator, date("2026-02-12"))
+    today = date(each("2027-04-01", "2028-01-01", "2028-03-01"))
+    wait(24h * time.days_between(jan(8), today), jumps: 1)
+    co.cleo = signed_in("cleo")
+    field = each(DateField.all)
+    for days_ahead in [-30, -2, 0, 1] {
+      meant = day_after(today, days: days_ahead)
+      typed = Date { ..meant, year: meant.year - 1 }
+      expect enter(co, stay, field, typed) fails e and e.message.contains("Check the year")
+    }
+  })
+}
+
+fn enter(co: Company, stay: StayDates, field: DateField, day: Date) {
+  match field {
+    :taking => _ = record(co.cleo, co.school, co.compactor, day)
+    :release => co.cleo.send(Server.moves.release(Seen.of(stay), day))
+    :corrected_first_day => _ = correct(co.cleo, stay, day, none)
+    :corrected_last_day => _ = correct(co.cleo, stay, stay.period.first_day, day)
+    :rates => co.set_rates(doubled, since: day)
+  }
+}
+
+test "no screen gives a stay's first day without its year" {
+  play(() => {
+    co = set_up_in_january()
+    stay = record(co.ann, co.school, co.generator, dec(17))
+    tab = co.cleo.open_tab("/")
+    choose(tab, "Bridge", "gen")
+    var screens: List<Text> = [tab.screen()]
+    tab.click("Back")
+    screens.push(tab.screen())
+    for path in [
+      "/machines",
+      "/stays/{stay.id}",
+      "/jobs/{co.school}",
+      "/jobs/{co.school}?tab=log",
+      "/months/2026-12",
+    ] {
+      screens.push(co.cleo.open_tab(path).screen())
+    }
+
+    for screen in screens {
+      expect screen.contains("Dec 17") and not screen.replace("Dec 17, 2026", "").contains("Dec 17")
+    }
   })
 }
