@@ -35,7 +35,7 @@ Who may see and do what:
 Rates:
 - A monthly rate covers 28 days. The months that the accountant closes are calendar months.
 - A machine's first rates hold for all earlier days.
-- A change of rates holds from today, unless the accountant enters another day. That can't be after today or over 366 days back. A day in a closed month makes it a late correction.
+- A change of rates holds from today, unless the accountant enters another day. That can't be after today or over 330 days back. A day in a closed month makes it a late correction.
 - New rates take the place of any dated that day or later. Stays that begin on that day or later move to them, even on a finished job but not if they're deleted, and the job's log shows each one whose rates changed. Earlier stays keep theirs. That's also how a mistyped rate is put right.
 - Entering a day counts as a change of rates even if the rates are left as they are, so the present ones can be made to begin earlier. With no day, changing only a tag, name or kind reprices nothing.
 - Correcting a stay's first day gives it that day's rates. The log shows that as a correction.
@@ -47,7 +47,8 @@ Stays:
 - Every calendar day counts, with weekends, the day that a machine is taken and the day that it's released.
 - The job that releases a machine pays for the day of a handover. The next job's stay starts the day after.
 - A release can't be dated after today, nor a taking after tomorrow. Tomorrow is for a machine that was released today.
-- A move can't be dated more than 366 days back, which catches a mistyped year.
+- A day that's entered for a move can't be over 330 days back, which catches last year's number. A saved day that's older remains valid, so its stay can still be released, or have its other day corrected.
+- A stay's dates are always shown with their year.
 - A Release dialog that's left open past midnight keeps the date that it had.
 - A stay that's on the wrong job or machine is deleted and recorded again.
 - There's no quota on moves.

@@ -41,6 +41,8 @@ Take a backup before upgrading, since an earlier release may not start on what t
 
 It's also proved that months are closed whole and in order, and that the first close skips no month that has a stay.
 
+**A mistyped year** (src/dates.stet): the check of an entered day refuses just those that are over 330 days back. That includes any day up to tomorrow that's typed with an earlier year. That each request makes this check is only tested.
+
 **Taking a machine** (src/changes.stet, with src/taking_specs.stet):
 - If a job's stay of a machine ended on the day before it takes that machine, the stay is carried on, unless it's deleted. If it ended in a closed month, only an accountant with a reason carries it on. Any other taking starts a new stay, and no other stay changes.
 - A stay that's carried on keeps its first day, rates and charges, and gets the taking's last day. So it's priced as if it had never been released.
@@ -74,7 +76,7 @@ Three rules are checked before each save, and not proved: that a change to a clo
 
 src/seasons.tests plays months of random takings, some of which carry on a stay, releases, corrections, deletions, dated changes of rates, late corrections of each kind, closes and crashes on the real server, with two machines and two jobs. After each step it compares the server with the wall calendar in src/wall.tests. That tests that a valid move, change of rates or close is accepted, that a move is saved as it was asked for, that a machine's first rates hold for earlier days, that rates can't begin after today, which changes need a reason, the log, retiring and finishing, the list of months, a job's list of stays, and the calendar.
 
-Examples test the 366-day limit, a reason's length, time zones, people who act at the same time, and everything on the screens and in the spreadsheet. That includes a dialog that's left open while things change, jobs and people who share a name, and reaching each tooltip by keyboard. src/undated.tests, src/uncorrected.tests and src/unjoined.tests open small stores that were saved before rates had dates, before late corrections and before stays were carried on, and read back their statements.
+Examples test that each field for a day has the 330-day limit, a reason's length, time zones, people who act at the same time, and everything on the screens and in the spreadsheet. That includes a dialog that's left open while things change, jobs and people who share a name, and reaching each tooltip by keyboard. src/undated.tests, src/uncorrected.tests and src/unjoined.tests open small stores that were saved before rates had dates, before late corrections and before stays were carried on, and read back their statements.
 
 Who can see what is tested in src/access.tests, which includes that no reply or refusal to a foreman changes when one of another job's stays from before rates had dates is repriced, or with the reason for another job's late correction. Only the two functions that fetch whole stays for a foreman are proved to give just their own jobs'. Rates and dates are open to every foreman, so one could work out what another job pays, to the cent for any later stay.
 

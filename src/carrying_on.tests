@@ -161,12 +161,12 @@ test "not even the accountant carries on a finished job's or a retired machine's
 test "the limits on dates apply to the days that were entered, and not to the stay's" {
   play(() => {
     co = set_up_in_january()
-    co.take_for_school(date("2026-01-07"), date("2026-01-07"))
+    co.take_for_school(date("2026-02-12"), date("2026-02-12"))
     scenarios.wait(24h)
-    expect co.take_for_school(date("2026-01-08"), jan(10)) fails e
+    expect co.take_for_school(date("2026-02-13"), jan(10)) fails e
       and e.message.contains("later than today")
-    co.take_for_school(date("2026-01-08"), date("2026-01-13"))
-    expect co.schools_stays() == [(date("2026-01-07"), 7, 350)]
+    co.take_for_school(date("2026-02-13"), date("2026-02-18"))
+    expect co.schools_stays() == [(date("2026-02-12"), 7, 350)]
   })
 }
 

@@ -19,7 +19,7 @@ test "a foreman corrects a stay's dates, undoes its release, and deletes it" {
     for (day, refusal) in [
       (feb(22), "can't be before the first"),
       (feb(17), "is charged to Bridge"),
-      (date("2017-02-20"), "over a year ago"),
+      (date("2017-02-20"), "over 330 days ago"),
     ] {
       tab.type("First day", "{day}")
       tab.click("Save")

@@ -3,11 +3,13 @@ import calls
 import time { Date }
 import zone { Zone }
 
-const most_days_back = 366
+const most_days_back = 330
 
 pub fn today(company_zone: Zone, now: Moment) -> Date { company_zone.to_local(now).date }
 
 pub fn check_not_too_early(day: Date, today: Date, field: Str) {
+  claim fails == (time.days_between(day, today) > 330)
+
   // Whichever day someone means, up to tomorrow, it's refused if they type an earlier year.
   claim every meant: Date {
     is_slip = (day.month, day.day) == (meant.month, meant.day) and day.year < meant.year
@@ -15,7 +17,7 @@ pub fn check_not_too_early(day: Date, today: Date, field: Str) {
   }
 
   if time.days_between(day, today) > most_days_back {
-    fail calls.invalid("That's over a year ago. Check the year.", field: field)
+    fail calls.invalid("That's over {most_days_back} days ago. Check the year.", field: field)
   }
 }
 

@@ -202,9 +202,9 @@ test "a reason has up to 200 characters, and is dropped if the change isn't late
 test "the other limits hold for a late correction" {
   play(() => {
     (co, stay) = with_forgotten_release()
-    expect correct(co.cleo, stay, date("2026-01-06"), none, reason: "A slip") fails e
-      and e.message.contains("over a year ago")
-    released = correct(co.cleo, stay, date("2026-01-07"), nov(7), reason: "A slip")
+    expect correct(co.cleo, stay, date("2026-02-11"), none, reason: "A slip") fails e
+      and e.message.contains("over 330 days ago")
+    released = correct(co.cleo, stay, date("2026-02-12"), nov(7), reason: "A slip")
     if each(true, false) {
       co.cleo.send(Server.jobs.set_finished(co.school, true))
     } else {

@@ -40,7 +40,7 @@ test "a date that can't be right is explained" {
     expect record(co.ann, co.school, co.generator, mar(1), mar(2)) fails e
       and e.message.contains("later than today")
     expect record(co.ann, co.school, co.generator, date("2026-02-27")) fails e
-      and e.message.contains("over a year ago")
+      and e.message.contains("over 330 days ago")
     stay = Seen.of(record(co.ann, co.school, co.generator, feb(20)))
     expect co.ann.send(Server.moves.release(stay, feb(19))) fails e
       and e.message == "This stay only began on February 20, 2027."

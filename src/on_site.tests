@@ -70,7 +70,7 @@ test "a machine is taken, released, and taken by the next job from tomorrow" {
     ann.click("Take it")
     expect ann.is_visible("Day 9, priced as 1 week + 2 days")
     wait(5s)
-    expect bo.texts(css("tbody .two-lines")) == ["In the yard", "School From Feb 21 · ann"]
+    expect bo.texts(css("tbody .two-lines")) == ["In the yard", "School From Feb 21, 2027 · ann"]
 
     ann.click("Release GEN-01")
     expect ann.is_visible("A stay of 9 days comes to $550.00, priced as 1 week + 2 days.")
@@ -87,7 +87,7 @@ test "a machine is taken, released, and taken by the next job from tomorrow" {
     bo.click("Take it")
     expect bo.is_visible("Starts tomorrow") and bo.is_visible("$0.00")
     bo.click("Machines")
-    expect bo.texts(css("tbody .two-lines")) == ["In the yard", "Bridge From Mar 2 · bo"]
+    expect bo.texts(css("tbody .two-lines")) == ["In the yard", "Bridge From Mar 2, 2027 · bo"]
   })
 }
 
@@ -117,7 +117,7 @@ test "a foreman whose screen is out of date is told who has the machine" {
     )
     tab.click("Back")
     expect tab.texts(css("[role=option] small"))
-      == ["$45.50 a day · $160 a week · $480 a month", "At Bridge · From Mar 1 · bo"]
+      == ["$45.50 a day · $160 a week · $480 a month", "At Bridge · From Mar 1, 2027 · bo"]
   })
 }
 

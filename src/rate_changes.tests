@@ -122,12 +122,12 @@ test "with a reason, a mistyped rate is put right in a closed month" {
   })
 }
 
-test "a change of rates can be dated 366 days back, and no further" {
+test "a change of rates can be dated 330 days back, and no further" {
   play(() => {
     co = set_up_in_january()
-    expect co.set_rates(doubled, since: date("2026-01-06")) fails e
-      and e.message.contains("over a year ago")
-    co.set_rates(doubled, since: date("2026-01-07"))
+    expect co.set_rates(doubled, since: date("2026-02-11")) fails e
+      and e.message.contains("over 330 days ago")
+    co.set_rates(doubled, since: date("2026-02-12"))
   })
 }
 

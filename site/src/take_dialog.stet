@@ -126,7 +126,7 @@ view TakeForm(job: Job, machine: Machine, today: Date, on.back, on.close) {
     if machine.booking is some(booking) and (is_held(machine) or @carried_on is none) {
       <p class="alert warning">
         if is_held(machine) {
-          "{booking.job_name} hasn't released it, so you can only record a stay that ended before {words.day(booking.period.first_day)}."
+          "{booking.job_name} hasn't released it, so you can only record a stay that ended before {locale.date(booking.period.first_day)}."
         } else {
           "Today is charged to {booking.job_name}, so your stay starts tomorrow."
         }

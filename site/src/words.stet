@@ -33,14 +33,15 @@ pub fn mix(periods: Mix) -> Text {
   parts.join(" + ")
 }
 
-pub fn day(date: Date) -> Text { locale.date(date, :month_and_day) }
+// It has no year, so it's only for beside a date that has one, or for the days just ahead.
+fn day(date: Date) -> Text { locale.date(date, :month_and_day) }
 
 pub fn weekday_and_day(date: Date) -> Text { "{locale.date(date, :short_weekday)}, {day(date)}" }
 
 // Says when a machine will be free, or else whom to ask for it.
 pub fn booking_note(booking: Booking) -> Text {
   if booking.period.last_day is not none { return "Released, and free from tomorrow" }
-  "From {day(booking.period.first_day)} · {foremen(booking.foremen)}"
+  "From {locale.date(booking.period.first_day)} · {foremen(booking.foremen)}"
 }
 
 pub fn month(of: YearMonth) -> Text { locale.date(of.first_day(), :month_and_year) }
