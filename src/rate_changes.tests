@@ -63,7 +63,7 @@ pub fn open_generators_form(co: Company) -> BrowserTab {
   tab
 }
 
-fn type_rates(tab: BrowserTab, rates: Rates) {
+pub fn type_rates(tab: BrowserTab, rates: Rates) {
   tab.type("Daily rate", "{rates.day}")
   tab.type("Weekly rate", "{rates.week}")
   tab.type("Monthly rate", "{rates.month}")

@@ -1,0 +1,65 @@
+// A machine's first rates hold for all earlier days, so a fix to them needs a day. Today is
+// January 8, 2027.
+import calls { Edit }
+import test_tabs { css }
+import server/scenarios
+import ../share/period { dec, jan }
+import ../share/rates { Rates }
+import ../share/records { MachineDetails }
+import ./company { Company, record, set_up_in_january }
+import ./machines { generator }
+import ./main { play }
+import ./rate_changes { open_generators_form, type_rates }
+
+with scenarios, test_tabs
+
+const doubled = Rates { day: 200, week: 700, month: 2000 }
+const refusal = "Enter a day. Earlier days will keep the first rates, so a fix needs a day no later than the machine's first use."
+
+fn add_second_generator(co: Company, rates: Rates) -> (Text, MachineDetails) {
+  details = MachineDetails { ..generator(), tag: "GEN-02", rates }
+  (co.cleo.send(Server.machines.add(details)), details)
+}
+
+test "a fix to a new machine's rates is refused with no day, and a new name isn't" {
+  play(() => {
+    co = set_up_in_january()
+    (id, _) = add_second_generator(co, Rates { day: 100, week: 3500, month: 10_000 })
+    added = co.cleo.send(Server.machines.list())
+    tab = co.cleo.open_tab("/machines")
+    tab.click("Manage GEN-02")
+    tab.click("Change rates or details")
+    tab.type("Name", "Spare")
+    type_rates(tab, generator().rates)
+    tab.click("Save")
+    expect tab.texts(css(".field-error")) == [refusal]
+    expect co.cleo.send(Server.machines.list()) == added
+
+    type_rates(tab, Rates { day: 100, week: 3500, month: 10_000 })
+    tab.click("Save")
+    expect tab.is_visible("Spare") and not tab.is_visible("Save")
+
+    tab.click("Manage GEN-02")
+    tab.click("Change rates or details")
+    type_rates(tab, generator().rates)
+    tab.type("These rates hold from", "2026-12-01")
+    tab.click("Save")
+    expect co.cost_of(record(co.ann, co.school, id, jan(2))) == 350
+  })
+}
+
+test "a real change to an unused machine's rates needs a day, and one to a used machine's doesn't" {
+  play(() => {
+    co = set_up_in_january()
+    expect co.set_rates(doubled) fails e and e.message == refusal
+    expect not open_generators_form(co).screen().contains("blank for today")
+    co.set_rates(doubled, since: jan(8))
+    expect co.cost_of(record(co.ann, co.school, co.generator, dec(1), dec(2))) == 200
+
+    (id, was) = add_second_generator(co, generator().rates)
+    stay = record(co.ann, co.school, id, dec(1), dec(2))
+    change = Edit.of(was, MachineDetails { ..was, rates: doubled })
+    expect co.cleo.send(Server.machines.update(id, change, none)).rates == doubled
+    expect co.cost_of(stay) == 200
+  })
+}
