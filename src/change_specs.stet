@@ -146,6 +146,13 @@ spec fn State.rates_of(self, machine_id: Str, day: Date) -> Rates? {
   @machines.row(machine_id)?.rates_on(day)
 }
 
+// Its rates have never been changed, and no job pays for any of its days.
+pub spec fn State.has_no_history(self, machine_id: Str) -> Bool {
+  @machines.row(machine_id) is some(machine) and machine.earlier_rates.is_empty() and every id: Text {
+    if @stays.row(id) is some(stay) and stay.machine_id == machine_id { stay.is_deleted }
+  }
+}
+
 pub spec fn keeps_all_rates(before: State, after: State, machine_id: Str) -> Bool {
   (every id: Text { after.stays.row(id) == before.stays.row(id) }) and every day: Date {
     after.rates_of(machine_id, day) == before.rates_of(machine_id, day)

@@ -1,14 +1,15 @@
 // A machine's first rates hold for all earlier days, so a fix to them needs a day. Today is
 // January 8, 2027.
-import calls { Edit }
+import calls { Edit, Seen }
 import test_tabs { css }
 import server/scenarios
 import ../share/period { dec, jan }
 import ../share/rates { Rates }
 import ../share/records { MachineDetails }
-import ./company { Company, record, set_up_in_january }
+import ./company { Company, close_month, record, set_up_in_january }
 import ./machines { generator }
 import ./main { play }
+import ./moves
 import ./rate_changes { open_generators_form, type_rates }
 
 with scenarios, test_tabs
@@ -61,5 +62,47 @@ test "a real change to an unused machine's rates needs a day, and one to a used 
     change = Edit.of(was, MachineDetails { ..was, rates: doubled })
     expect co.cleo.send(Server.machines.update(id, change, none)).rates == doubled
     expect co.cost_of(stay) == 200
+  })
+}
+
+type History =
+  | nothing
+  | another_machines_stay
+  | deleted_stay
+  | deleted_closed_stay
+  | stay
+  | stay_from_tomorrow
+  | dated_rates
+
+fn give_history(co: Company, history: History) {
+  match history {
+    :nothing => {}
+    :another_machines_stay => _ = record(co.ann, co.school, co.compactor, dec(1))
+    :deleted_stay | :deleted_closed_stay => {
+      stay = record(co.ann, co.school, co.generator, dec(1), dec(2))
+      if history is :deleted_closed_stay { close_month(co.cleo, dec(1)) }
+      co.cleo.send(Server.moves.delete(Seen.of(stay), "Never had it"))
+    }
+    :stay => _ = record(co.bo, co.bridge, co.generator, dec(1), dec(2))
+    :stay_from_tomorrow => _ = record(co.bo, co.bridge, co.generator, jan(9))
+    :dated_rates => co.set_rates(generator().rates, since: dec(1))
+  }
+}
+
+test "a blank day means today just if the form says so, whatever the machine has been through" {
+  set_time_limit(2m)
+  play(() => {
+    co = set_up_in_january()
+    tab = open_generators_form(co)
+    history = each(History.all)
+    give_history(co, history)
+    scenarios.wait(5s)
+    means_today = history is :stay | :stay_from_tomorrow | :dated_rates
+    expect tab.screen().contains("blank for today") == means_today
+    type_rates(tab, doubled)
+    tab.click("Save")
+    expect tab.is_visible(refusal) != means_today
+    saved = co.cleo.send(Server.machines.list()).machines[1]
+    expect saved.earlier_rates.last()?.replaced_on == if means_today { some(jan(8)) } else { none }
   })
 }

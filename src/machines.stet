@@ -65,6 +65,11 @@ export mutation update(
 
   claim if succeeds and rates_from is some(day) and db.is_closed(day) { reason is not none }
 
+  // Unless a day is entered, a new machine's earlier days never have other rates than it shows.
+  claim if succeeds and rates_from is none and (old db).has_no_history(id) {
+    every day: Date { db.machines.row(id)?.rates_on(day) == result.rates }
+  }
+
   was = db.machine(id).details
   details = change.over(was)
   check_tag_is_free(db, id, details.tag)

@@ -230,8 +230,13 @@ fn Season.set_rates(edit self) -> Bool {
   (is_late, typed) = (@wall.is_closed(since), @any_reason())
   call = Server.machines.update(@machine_ids[machine], change, entered.map(on), typed)
   is_accepted = accepts(() => { _ = @people[who].send(call) })
-  expect is_accepted
-    == (who == accountant and since <= @wall.today and is_excused(is_late, who, typed))
+  if entered is none and rates == was.rates {
+    expect is_accepted == (who == accountant)
+    return is_accepted
+  }
+
+  is_dated_well = if entered is none { not @wall.is_new(machine) } else { since <= @wall.today }
+  expect is_accepted == (who == accountant and is_dated_well and is_excused(is_late, who, typed))
   if not is_accepted { return false }
   (earlier, reason) = (copy @wall, if is_late { typed } else { none })
   @wall.set_rates(machine, since, rates)

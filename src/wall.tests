@@ -40,6 +40,7 @@ pub data Bill {
 pub data Wall {
   today: Int,
   rates: List<List<Rates>>,  // by machine, and then by day
+  has_new_rates: List<Bool> = [false, false],
   entries: List<Entry> = [],
   months_closed: Int = 0,
   closed_bills: List<Bill> = [],                // as they were on the day of each close
@@ -134,6 +135,12 @@ pub fn Wall.rates_for(self, entry: Entry) -> Rates {
 
 pub fn Wall.set_rates(edit self, machine: Int, first_day: Int, rates: Rates) {
   for day in first_day..365 { @rates[machine][day] = rates }
+  @has_new_rates[machine] = true
+}
+
+// Whether new rates for it could be a fix to its first ones, so that they need a day.
+pub fn Wall.is_new(self, machine: Int) -> Bool {
+  not @has_new_rates[machine] and @entries.all(it => it.machine != machine or it.is_deleted())
 }
 
 // Goes through a stay's open days, and bills each one's month for what that day adds to the price.
