@@ -36,6 +36,7 @@ Rates:
 - A monthly rate covers 28 days. The months that the accountant closes are calendar months.
 - A machine's first rates hold for all earlier days.
 - A change of rates holds from today, unless the accountant enters another day. That can't be after today or over 330 days back. A day in a closed month makes it a late correction.
+- While a machine has only its first rates, and no stay but deleted ones, new rates with no day are refused. The form and the refusal say that earlier days keep the first rates, so a fix needs a day no later than its first use. Once a day has been entered for its rates, even for the same ones, it no longer has only its first.
 - New rates take the place of any dated that day or later. Stays that begin on that day or later move to them, even on a finished job but not if they're deleted, and the job's log shows each one whose rates changed. Earlier stays keep theirs. That's also how a mistyped rate is put right.
 - Entering a day counts as a change of rates even if the rates are left as they are, so the present ones can be made to begin earlier. With no day, changing only a tag, name or kind reprices nothing.
 - Correcting a stay's first day gives it that day's rates. The log shows that as a correction.

@@ -13,6 +13,10 @@ A contractor's log of its own machines on building sites. Each stay is charged t
 
 Sign in at http://127.0.0.1:8081, and the first screen says what to set up. Everyone else is invited, and `stet run` prints the mail that it would send. An admin can do all that an accountant can, and can demote or disable another admin. That command and `stet test` need Node 22.15 or later.
 
+## Fixing mistyped rates
+
+A machine's first rates hold for all days before its first change. So to fix them, enter a day no later than the machine's first use. The app insists on a day only while the machine has just its first rates, and no stay but deleted ones. For any other machine a blank day still means today, and the mistake stays in force for earlier days.
+
 ## Data from earlier releases
 
 In data from before rates had dates, a machine's present rates count as its first, since its earlier ones weren't saved. A saved stay keeps the rates that it has until its first day is corrected or a change of rates covers it. So it may cost more or less than it would if it were deleted and recorded again, which a foreman can do while its first month is open. For the same reason, a late correction of its first day may leave a difference even after it's undone. To bring a machine's stays into line, enter its rates again with the days from which they held, oldest first.
@@ -51,6 +55,7 @@ It's also proved that months are closed whole and in order, and that the first c
 
 **Changing a machine** (src/machines.stet, with src/change_specs.stet):
 - New rates hold from the day that was entered, or else today, and earlier days keep theirs. A day in a closed month needs a reason.
+- If the machine has only its first rates, and no stay but deleted ones, its rates don't change unless a day is entered.
 - The machine's stays that begin on that day or later move to the new rates, unless they're deleted. No other stay does.
 - If the rates are left alone and no day is entered, no stay and no day's rates change.
 

@@ -148,9 +148,11 @@ spec fn State.rates_of(self, machine_id: Str, day: Date) -> Rates? {
 
 // Its rates have never been changed, and no job pays for any of its days.
 pub spec fn State.has_no_history(self, machine_id: Str) -> Bool {
-  @machines.row(machine_id) is some(machine) and machine.earlier_rates.is_empty() and every id: Text {
-    if @stays.row(id) is some(stay) and stay.machine_id == machine_id { stay.is_deleted }
-  }
+  @machines.row(machine_id) is some(machine)
+    and machine.earlier_rates.is_empty()
+    and every id: Text {
+      if @stays.row(id) is some(stay) and stay.machine_id == machine_id { stay.is_deleted }
+    }
 }
 
 pub spec fn keeps_all_rates(before: State, after: State, machine_id: Str) -> Bool {

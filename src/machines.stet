@@ -9,12 +9,14 @@ import ./bookings { Booking }
 import ./dates
 import ./state { State }
 
-// `booking` is its latest stay, unless that ended before today.
+// `booking` is its latest stay, unless that ended before today. New rates need a day while it
+// `is_new`.
 pub data Machine {
   key id: Text,
   details: MachineDetails,
   earlier_rates: List<EarlierRates>,
   is_retired: Bool,
+  is_new: Bool,
   booking: Booking?,
 }
 
@@ -25,13 +27,13 @@ export query list(user: User, zone: ServerZone, now: Now, db: State) -> Fleet {
   current = bookings.by_machine(db, user, db.whereabouts_since(today))
   machines = db.machines
     .all_by(it => it.tag)
-    .map(row => shown(row.key(), row.value(), current.get(row.key())?.last()))
+    .map(row => shown(db, row.key(), row.value(), current.get(row.key())?.last()))
   Fleet { today, machines }
 }
 
-fn shown(id: Str, saved: state.Machine, booking: Booking?) -> Machine {
+fn shown(db: State, id: Str, saved: state.Machine, booking: Booking?) -> Machine {
   state.Machine { details, earlier_rates, is_retired } = saved
-  Machine { id, details, earlier_rates, is_retired, booking }
+  Machine { id, details, earlier_rates, is_retired, is_new: db.is_new_machine(id), booking }
 }
 
 export mutation add(_: Staff, edit db: State, edit tx: Tx, details: MachineDetails) -> Text {
@@ -74,6 +76,14 @@ export mutation update(
   details = change.over(was)
   check_tag_is_free(db, id, details.tag)
   if details.rates != was.rates or rates_from is not none {
+    // A fix to its first rates looks just like a real change, so this doesn't guess.
+    if rates_from is none and db.is_new_machine(id) {
+      fail calls.invalid(
+        "Enter a day. Earlier days will keep the first rates, so a fix needs a day no later than the machine's first use.",
+        field: "rates_from",
+      )
+    }
+
     today = dates.today(zone, tx.now)
     since = rates_from else today
     if since > today {

@@ -39,6 +39,7 @@ test "an accountant adds a machine, and changes its rates" with test_tabs {
     tab.click("Manage CMP-01")
     tab.click("Change rates or details")
     tab.type("Weekly rate", "175")
+    tab.type("These rates hold from", "2027-03-01")
     tab.click("Save")
     expect tab.texts(css("tbody tr"))
       == ["CMP-01 Plate compactor Compactor In the yard $45.50 $175.00 $480.00"]

@@ -128,7 +128,7 @@ test "a foreman who is taking a machine sees a change to its rates" {
     choose(tab, "School", "gen")
     var dearer = generator()
     dearer.rates.day = 300
-    _ = co.cleo.send(Server.machines.update(co.generator, Edit.of(generator(), dearer), none))
+    _ = co.cleo.send(Server.machines.update(co.generator, Edit.of(generator(), dearer), mar(1)))
     wait(5s)
     expect tab.has_text(css("dialog"), "$300 a day")
     tab.click("Take it")

@@ -22,7 +22,7 @@ const halved = Rates { day: 50, week: 175, month: 500 }
 test "a stay that's recorded late gets the rates of its first day" {
   play(() => {
     co = set_up_in_january()
-    co.set_rates(doubled)
+    co.set_rates(doubled, since: jan(8))
     tab = co.ann.open_tab("/")
     choose(tab, "School", "gen")
     expect tab.is_visible("$200 a day · $700 a week · $2,000 a month")

@@ -48,8 +48,13 @@ pub view EditMachineDialog(machine: Machine, on.close) {
       <MachineFields machine={edit @draft}/>
       <Field label="These rates hold from" name="rates_from" type="date" value={edit @rates_from}/>
       <p class="muted">
-        "Leave that blank for today. Stays that begin on that day or later move to the new rates, "
-        "and earlier ones keep theirs."
+        if machine.is_new {
+          "New rates need a day, and earlier days will keep the first rates. "
+          "To fix a mistake, enter a day no later than the machine's first use."
+        } else {
+          "Leave that blank for today. Stays that begin on that day or later move to the new rates, "
+          "and earlier ones keep theirs."
+        }
       </p>
       <LateReason day={@rates_from}/>
       <footer>
