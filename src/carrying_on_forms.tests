@@ -13,14 +13,14 @@ import ./undated { play_undated, saved_company }
 
 with scenarios, test_tabs
 
-const usual_rates = "$100 a day · $350 a week · $1,000 a month"
-const doubled_rates = "$200 a day · $700 a week · $2,000 a month"
+pub const usual_rates = "$100 a day · $350 a week · $1,000 a month"
+pub const doubled_rates = "$200 a day · $700 a week · $2,000 a month"
 
 fn carries_on(first_day: Str) -> Text {
   "This carries on the stay that began on {first_day}, at its rates of {usual_rates}."
 }
 
-fn open_form(person: TestClient, job: Str, first_day: Date, last_day: Date) -> BrowserTab {
+pub fn open_form(person: TestClient, job: Str, first_day: Date, last_day: Date) -> BrowserTab {
   tab = person.open_tab("/")
   choose(tab, job, "gen")
   tab.type("First day", "{first_day}")

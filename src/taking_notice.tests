@@ -1,0 +1,116 @@
+// Things may change while a taking is on its way. It's saved as its form said, or else its sender
+// is told how it differs. Today is January 8, 2027.
+import calls { Seen }
+import test_tabs { BrowserTab, css }
+import server/scenarios { wait }
+import ../share/period { dec, jan }
+import ../share/rates { Money, Rates }
+import ./carrying_on_forms { doubled_rates, open_form, usual_rates }
+import ./company { Company, close_month, correct, record, set_up_in_january }
+import ./main { play }
+import ./moves { StayDates }
+import ./stays
+
+with scenarios, test_tabs
+
+const doubled = Rates { day: 200, week: 700, month: 2000 }
+const halved = Rates { day: 50, week: 175, month: 500 }
+const differs = "GEN-01 is charged to School, but not as the form said."
+
+const kept_apart =
+  "December 2026 is closed, which kept it apart from the stay before. The accountant can join them."
+
+// Sends the form, and has something else happen before the request arrives.
+fn send_slowly(tab: BrowserTab, meanwhile: fn()) {
+  tab.set_network(:late_request(5s), only: "take_machine")
+  tab.click("Take it")
+  meanwhile()
+  wait(6s)
+}
+
+fn toasts(tab: BrowserTab) -> List<Text> {
+  tab.texts(css("[data-kind]")).map(text => text.replace(" ×", ""))
+}
+
+fn costs(co: Company, job_id: Text) -> List<Money> {
+  all_stays = co.cleo.send(Server.stays.of_job(job_id)).sorted_by(it => it.stay.period.first_day)
+  all_stays.map(it => it.charges.sum(charge => charge.amount))
+}
+
+test "a foreman is told that a close kept two stays apart, until they dismiss that" {
+  play(() => {
+    co = set_up_in_january()
+    _ = record(co.ann, co.school, co.generator, dec(28), dec(31))
+    tab = open_form(co.ann, "School", jan(1), jan(3))
+    expect tab.has_text(css("dialog"), "This carries on the stay that began on Dec 28, 2026")
+    send_slowly(tab, () => close_month(co.cleo, dec(1)))
+    expect costs(co, co.school) == [350, 300]
+    notice = "{differs} A new stay was started on Jan 1, 2027, at {usual_rates}. {kept_apart}"
+    expect toasts(tab) == [notice]
+
+    wait(1m)
+    tab.click("Machines")
+    expect toasts(tab) == [notice]
+    tab.click("Dismiss")
+    wait(1s)
+    expect toasts(tab).is_empty()
+
+    co.cleo.send(Server.moves.delete(Seen.of(co.stay_from(jan(1)))))
+    _ = record(co.cleo, co.school, co.generator, jan(1), jan(3), reason: "Never left")
+    expect costs(co, co.school) == [350]
+  })
+}
+
+test "with no close, there's one stay and only the usual message" {
+  play(() => {
+    co = set_up_in_january()
+    _ = record(co.ann, co.school, co.generator, dec(28), dec(31))
+    tab = open_form(co.ann, "School", jan(1), jan(3))
+    send_slowly(tab, () => {})
+    expect costs(co, co.school) == [350] and toasts(tab) == ["GEN-01 is charged to School."]
+    wait(1m)
+    expect toasts(tab).is_empty()
+  })
+}
+
+// The school has December 1 to 4, and the rates are doubled from December 3.
+fn with_december_stay() -> (Company, StayDates) {
+  co = set_up_in_january()
+  stay = record(co.ann, co.school, co.generator, dec(1), dec(4))
+  co.set_rates(doubled, since: dec(3))
+  (co, stay)
+}
+
+test "a foreman is told that a correction made theirs a new stay" {
+  play(() => {
+    (co, stay) = with_december_stay()
+    tab = open_form(co.ann, "School", dec(5), dec(8))
+    send_slowly(tab, () => { _ = correct(co.cleo, stay, dec(1), dec(3)) })
+    expect costs(co, co.school) == [300, 700]
+    expect toasts(tab) == ["{differs} A new stay was started on Dec 5, 2026, at {doubled_rates}."]
+  })
+}
+
+test "a foreman is told that a correction made theirs carry on a stay" {
+  play(() => {
+    (co, stay) = with_december_stay()
+    shorter = correct(co.cleo, stay, dec(1), dec(3))
+    tab = open_form(co.ann, "School", dec(5), dec(8))
+    send_slowly(tab, () => { _ = correct(co.cleo, shorter, dec(1), dec(4)) })
+    expect costs(co, co.school) == [450] and co.ann.send(Server.stays.one(stay.id)).days == 8
+    expect toasts(tab)
+      == ["{differs} The stay that began on Dec 1, 2026 was carried on, at {usual_rates}."]
+  })
+}
+
+test "a foreman is told that the rates changed" {
+  play(() => {
+    (co, _) = with_december_stay()
+    tab = open_form(co.bo, "Bridge", dec(5), dec(8))
+    send_slowly(tab, () => co.set_rates(halved, since: dec(3)))
+    expect costs(co, co.bridge) == [175]
+    expect toasts(tab) == [
+      "GEN-01 is charged to Bridge, but not as the form said. A new stay was started on Dec 5, 2026, at $50 a day · $175 a week · $500 a month.",
+    ]
+  })
+}
