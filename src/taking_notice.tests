@@ -1,7 +1,7 @@
 // Things may change while a taking is on its way. It's saved as its form said, or else its sender
 // is told how it differs. Today is January 8, 2027.
 import calls { Seen }
-import test_tabs { BrowserTab, css }
+import test_tabs { BrowserTab, becomes_true, css }
 import server/scenarios { wait }
 import ../share/period { dec, jan }
 import ../share/rates { Money, Rates }
@@ -112,5 +112,77 @@ test "a foreman is told that the rates changed" {
     expect toasts(tab) == [
       "GEN-01 is charged to Bridge, but not as the form said. A new stay was started on Dec 5, 2026, at $50 a day · $175 a week · $500 a month.",
     ]
+  })
+}
+
+type Meanwhile =
+  | nothing
+  | close
+  | new_last_day
+  | new_first_day
+  | deletion
+  | rates_for_both
+  | rates_for_new_stays
+
+fn let_happen(event: Meanwhile, co: Company, stay: StayDates) {
+  (first_day, last_day, reason) = (stay.period.first_day, stay.period.last_day, "A slip")
+  match event {
+    :nothing => {}
+    :close => if co.statement(dec(1)).status is :ready { close_month(co.cleo, dec(1)) }
+    :new_last_day => {
+      _ = correct(co.cleo, stay, first_day, dec(if last_day == dec(31) { 30 } else { 31 }), reason)
+    }
+    :new_first_day => _ = correct(co.cleo, stay, dec(24), last_day, reason)
+    :deletion => co.cleo.send(Server.moves.delete(Seen.of(stay), reason))
+    :rates_for_both => co.set_rates(doubled, dec(20), reason)
+    :rates_for_new_stays => co.set_rates(doubled, jan(1))
+  }
+}
+
+// This compares the form's own words with what was saved. On each of these networks the page hears
+// of the change too late, and the last has it send the taking twice.
+test "whatever happens meanwhile, the sender is told just if the form's words didn't come true" {
+  set_time_limit(5m)
+  play(() => {
+    co = set_up_in_january()
+    stay = record(co.ann, co.school, co.generator, dec(26), dec(each(30, 31)))
+    if each(false, true) { close_month(co.cleo, dec(1)) }
+    tab = open_form(co.ann, "School", jan(1), jan(3))
+    form_said = copy tab.texts(css("dialog"))[0]
+    event = each(Meanwhile.all)
+    match each("slow", "offline", "lost reply") {
+      "slow" => send_slowly(tab, () => let_happen(event, co, stay))
+      "offline" => {
+        tab.set_network(:offline)
+        let_happen(event, co, stay)
+        tab.click("Take it")
+        tab.set_network(:ok)
+      }
+      else => {
+        let_happen(event, co, stay)
+        tab.set_network(:lost_reply(1), only: "take_machine")
+        tab.click("Take it")
+      }
+    }
+
+    expect becomes_true(30s, () => not toasts(tab).is_empty())
+    all_stays = co.ann.send(Server.stays.of_job(co.school)).map(it => it.stay)
+    saved = all_stays.first_where(it => it.period.has(jan(1))) else panic("it wasn't saved")
+    rates = if saved.rates == doubled { doubled_rates } else { usual_rates }
+    began = "began on Dec {saved.period.first_day.day}, 2026"
+    (came_true, deed) = if saved.period.first_day == jan(1) {
+      (not form_said.contains("This carries on"), "A new stay was started on Jan 1, 2027")
+    } else {
+      (form_said.contains(began), "The stay that {began} was carried on")
+    }
+
+    is_kept_apart = all_stays.any(it => it.period.last_day == dec(31) and not it.is_deleted)
+    expected = if came_true and form_said.contains(rates) {
+      "GEN-01 is charged to School."
+    } else {
+      "{differs} {deed}, at {rates}.{if is_kept_apart { " {kept_apart}" } else { "" }}"
+    }
+
+    expect toasts(tab) == [expected]
   })
 }
