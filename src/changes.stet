@@ -75,12 +75,35 @@ fn State.stay_to_carry_on(
   }
 
   may_be_late = may_correct_late(user) and reason_in(reason) is not none
-  ended = @stays.all_with_key(it => it.last_day, first_day.day_number() - 1).to_list()
-  ended.first_where(((_, stay)) => {
-    (stay.machine_id, stay.job_id) == (machine_id, job_id)
-      and stay.period.last_day is some(day)
-      and (may_be_late or not @is_closed(day))
+  @ended_just_before(machine_id, job_id, first_day).first_where(((_, stay)) => {
+    stay.period.last_day is some(day) and (may_be_late or not @is_closed(day))
   })
+}
+
+// Whether this stay would have carried on another, but for a close.
+pub fn State.is_kept_apart(self, stay: Stay) -> Bool {
+  claim result == any id: Text {
+    @stays.row(id) is some(other)
+      and (other.machine_id, other.job_id) == (stay.machine_id, stay.job_id)
+      and not other.is_deleted
+      and other.period.last_day is some(last)
+      and time.days_between(last, stay.period.first_day) == 1
+      and @is_closed(last)
+  }
+
+  ended = @ended_just_before(stay.machine_id, stay.job_id, stay.period.first_day)
+  ended.any(((_, earlier)) => earlier.period.last_day is some(day) and @is_closed(day))
+}
+
+fn State.ended_just_before(self, machine_id: Str, job_id: Str, day: Date) -> List<(Text, Stay)> {
+  claim every row in result {
+    identical(@stays.row(row.0), some(row.1))
+      and not row.1.is_deleted
+      and (if row.1.period.last_day is some(last) { time.days_between(last, day) == 1 })
+  }
+
+  ended = @stays.all_with_key(it => it.last_day, day.day_number() - 1).to_list()
+  ended.filter(((_, stay)) => (stay.machine_id, stay.job_id) == (machine_id, job_id))
 }
 
 fn State.add_stay(edit self, id: Str, machine_id: Str, job_id: Str, period: Period, reason: Str?) {

@@ -63,7 +63,7 @@ pub fn record(
 ) -> StayDates {
   period = Period { first_day, last_day }
   StayDates {
-    id: person.send(Server.moves.take_machine(job_id, machine_id, period, reason)),
+    id: person.send(Server.moves.take_machine(job_id, machine_id, period, reason)).stay_id,
     period,
   }
 }

@@ -33,8 +33,13 @@ export query ended_stays(user: User, db: State, job_id: Text, machine_id: Text) 
   EndedStays { stays, closed_through: db.closed_through, may_correct_late }
 }
 
-// The period may have a last day, for a stay that's recorded after it has ended. Returns the
-// stay's id, which is an earlier one's if that's carried on.
+// What a taking's form says of its stay. The page compares that with what was saved.
+pub data Terms { is_carried_on: Bool, first_day: Date, rates: Rates }
+
+// It `is_kept_apart` if it started a new stay only because the one before ended in a closed month.
+pub data Taken { stay_id: Text, terms: Terms, is_kept_apart: Bool }
+
+// The period may have a last day, for a stay that's recorded after it has ended.
 export mutation take_machine(
   user: User,
   zone: ServerZone,
@@ -44,14 +49,30 @@ export mutation take_machine(
   machine_id: Text,
   period: Period,
   reason: Text? = none,
-) -> Text {
+) -> Taken {
+  // The answer describes the stay that has these days, as it's saved.
+  claim if succeeds {
+    db.stay_row(result.stay_id) is some(saved)
+      and (saved.machine_id, saved.job_id) == (machine_id, job_id)
+      and saved.period.has(period.first_day)
+      and (result.terms.first_day, result.terms.rates) == (saved.period.first_day, saved.rates)
+      and result.terms.is_carried_on == ((old db).stay_row(result.stay_id) is not none)
+  }
+
   _ = db.own_job(user, job_id)
   today = dates.today(zone, tx.now)
   check_first_day(period.first_day, today)
   if period.last_day is some(last_day) { check_last_day(last_day, today) }
   db.check_may_move(user, period.first_day, field: "first_day")
 
-  db.record_taking(user, tx.new_id(), machine_id, job_id, period, reason)
+  stay_id = db.record_taking(user, tx.new_id(), machine_id, job_id, period, reason)
+  stay = db.own_stay(user, stay_id)
+  is_carried_on = stay.period.first_day != period.first_day
+  Taken {
+    stay_id,
+    terms: Terms { is_carried_on, first_day: stay.period.first_day, rates: stay.rates },
+    is_kept_apart: not is_carried_on and db.is_kept_apart(stay),
+  }
 }
 
 export mutation release(

@@ -145,7 +145,7 @@ fn Season.take_machine(edit self) -> Bool {
   is_late = @wall.is_late(none, entry)
   (who, typed) = (@any_person(job, is_late: is_late), @any_reason())
   call = Server.moves.take_machine(@job_ids[job], @machine_ids[machine], period_of(entry), typed)
-  is_accepted = accepts(() => { entry.id = @people[who].send(call) })
+  is_accepted = accepts(() => { entry.id = @people[who].send(call).stay_id })
   expect is_accepted
     == (@may_change(who, entry) and @wall.allows(none, entry) and is_excused(is_late, who, typed))
   if not is_accepted { return false }

@@ -9,6 +9,7 @@ import ./carrying_on_forms { doubled_rates, open_form, usual_rates }
 import ./company { Company, close_month, correct, record, set_up_in_january }
 import ./main { play }
 import ./moves { StayDates }
+import ./on_site { choose }
 import ./stays
 
 with scenarios, test_tabs
@@ -111,6 +112,26 @@ test "a foreman is told that the rates changed" {
     expect costs(co, co.bridge) == [175]
     expect toasts(tab) == [
       "GEN-01 is charged to Bridge, but not as the form said. A new stay was started on Dec 5, 2026, at $50 a day · $175 a week · $500 a month.",
+    ]
+  })
+}
+
+test "the notice comes even if the form has gone by the time that the answer does" {
+  play(() => {
+    (co, _) = with_december_stay()
+    tab = co.bo.open_tab("/machines")
+    tab.click("On site")
+    choose(tab, "Bridge", "gen")
+    co.set_rates(halved, since: dec(3))
+    tab.set_network(:lost_reply(1000))
+    tab.click("Take it")
+    wait(40s)
+    if each(true, false) { tab.press("escape") } else { tab.back() }
+    tab.set_network(:ok)
+    wait(2m)
+    expect not tab.is_visible("Take it")
+    expect toasts(tab) == [
+      "GEN-01 is charged to Bridge, but not as the form said. A new stay was started on Jan 8, 2027, at $50 a day · $175 a week · $500 a month.",
     ]
   })
 }

@@ -10,7 +10,7 @@ import ../../share/rates { rates_on }
 import ../../share/records { reason_in }
 import ../../src/jobs { Job }
 import ../../src/machines { Machine }
-import ../../src/moves { EndedStay }
+import ../../src/moves { EndedStay, Taken, Terms }
 import ./late_reason { LateReason }
 import ./layout { Field }
 import ./machine_label { KindIcon }
@@ -109,8 +109,22 @@ view TakeForm(job: Job, machine: Machine, today: Date, on.back, on.close) {
   // allow(unchecked-edit): This adds a stay, and only suggests its first day.
   <form
     on.submit={
-      _ = await Server.moves.take_machine(job.id, machine.id, form)
-      toasts.show("{machine.details.tag} is charged to {job.details.name}.", kind: :success)
+      // The form will have followed any change by the time that the answer comes.
+      said = Terms {
+        is_carried_on: @carried_on is not none,
+        first_day: @carried_on?.first_day else @first_day,
+        rates: @rates,
+      }
+
+      taken = await Server.moves.take_machine(job.id, machine.id, form)
+      charged = "{machine.details.tag} is charged to {job.details.name}"
+      if taken.terms == said {
+        toasts.show("{charged}.", kind: :success)
+      } else {
+        notice = "{charged}, but not as the form said. {what_was_saved(taken)}"
+        toasts.show(notice, kind: :warning, duration: 0s)
+      }
+
       on.close()
     }
   >
@@ -157,6 +171,18 @@ view TakeForm(job: Job, machine: Machine, today: Date, on.back, on.close) {
       <button class="primary" autofocus>"Take it"</button>
     </footer>
   </form>
+}
+
+fn what_was_saved(taken: Taken) -> Text {
+  (day, rates) = (locale.date(taken.terms.first_day), words.all_rates(taken.terms.rates))
+  if taken.terms.is_carried_on {
+    return "The stay that began on {day} was carried on, at {rates}."
+  }
+
+  started = "A new stay was started on {day}, at {rates}."
+  if not taken.is_kept_apart { return started }
+  month = words.month(day_after(taken.terms.first_day, days: -1).year_month())
+  "{started} {month} is closed, which kept it apart from the stay before. The accountant can join them."
 }
 
 // The stay before this one ended on the last closed day, so carrying it on is a late correction.
