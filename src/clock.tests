@@ -1,0 +1,64 @@
+// While the server's clock shows a closed day, the first open day counts as today.
+import calls { Seen }
+import test_tabs { css }
+import time { Date }
+import server/scenarios { move_clock }
+import ../share/period { dec, jan, nov }
+import ./company { Company, close_month, record, set_up_in_january }
+import ./main { play }
+import ./months
+import ./moves { StayDates }
+import ./stays
+
+with scenarios, test_tabs
+
+// On January 8, 2027, the school has had the generator since November 3, and 2026 is closed.
+fn with_closed_year() -> (Company, StayDates) {
+  co = set_up_in_january()
+  stay = record(co.ann, co.school, co.generator, nov(3))
+  close_month(co.cleo, nov(1))
+  close_month(co.cleo, dec(1))
+  (co, stay)
+}
+
+fn set_clock(from: Date, to: Date) { move_clock(24h * time.days_between(from, to)) }
+
+test "a stay's charges add up while the clock is in a closed month, and once it's put right" {
+  play(() => {
+    (co, stay) = with_closed_year()
+    wrong_day = each(dec(19), nov(24), dec(31))
+    set_clock(from: jan(8), to: wrong_day)
+    expect co.cleo.open_tab("/months").texts(css("tbody tr")) == [
+      "January 2027 Open 1 $50.00",
+      "December 2026 Closed 31 $1,300.00",
+      "November 2026 Closed 28 $1,000.00",
+    ]
+
+    tab = co.ann.open_tab("/")
+    expect tab.is_visible("Friday, January 1, 2027")
+    expect tab.texts(css(".so-far strong")) == ["$2,350.00"]
+    tab.click("Details of GEN-01")
+    expect tab.texts(css(".stats dd"))[..2] == ["$2,350.00", "60"] and co.cost_of(stay) == 2350
+    expect close_month(co.cleo, jan(1)) fails e
+      and e.message == "January 2027 can't be closed until it has ended."
+
+    set_clock(from: wrong_day, to: jan(8))
+    expect co.ann.send(Server.stays.one(stay.id)).days == 67 and co.cost_of(stay) == 2700
+  })
+}
+
+test "while the clock is in a closed month, a foreman can only release as of the first open day" {
+  play(() => {
+    (co, stay) = with_closed_year()
+    set_clock(from: jan(8), to: each(dec(19), nov(24)))
+    tab = co.ann.open_tab("/")
+    tab.click("Release GEN-01")
+    expect tab.value("Last day") == "2027-01-01"
+    expect co.ann.send(Server.moves.release(Seen.of(stay), dec(31))) fails e
+      and e.message.contains("December 2026 is closed")
+    expect co.ann.send(Server.moves.release(Seen.of(stay), jan(2))) fails e
+      and e.message.contains("later than today")
+    tab.click("Release it")
+    expect tab.is_visible("This job has no machines.") and co.cost_of(stay) == 2350
+  })
+}
