@@ -4,6 +4,7 @@ import test_tabs { css }
 import time { Date }
 import server/scenarios { move_clock }
 import ../share/period { dec, jan, nov }
+import ./account { signed_in }
 import ./company { Company, close_month, record, set_up_in_january }
 import ./main { play }
 import ./months
@@ -21,13 +22,16 @@ fn with_closed_year() -> (Company, StayDates) {
   (co, stay)
 }
 
-fn set_clock(from: Date, to: Date) { move_clock(24h * time.days_between(from, to)) }
+fn set_clock(edit co: Company, from: Date, to: Date) {
+  move_clock(24h * time.days_between(from, to))
+  (co.cleo, co.ann) = (signed_in("cleo"), signed_in("ann"))  // 30 days either way ends a session.
+}
 
 test "a stay's charges add up while the clock is in a closed month, and once it's put right" {
   play(() => {
-    (co, stay) = with_closed_year()
+    var (co, stay) = with_closed_year()
     wrong_day = each(dec(19), nov(24), dec(31))
-    set_clock(from: jan(8), to: wrong_day)
+    set_clock(edit co, from: jan(8), to: wrong_day)
     expect co.cleo.open_tab("/months").texts(css("tbody tr")) == [
       "January 2027 Open 1 $50.00",
       "December 2026 Closed 31 $1,300.00",
@@ -42,15 +46,15 @@ test "a stay's charges add up while the clock is in a closed month, and once it'
     expect close_month(co.cleo, jan(1)) fails e
       and e.message == "January 2027 can't be closed until it has ended."
 
-    set_clock(from: wrong_day, to: jan(8))
+    set_clock(edit co, from: wrong_day, to: jan(8))
     expect co.ann.send(Server.stays.one(stay.id)).days == 67 and co.cost_of(stay) == 2700
   })
 }
 
 test "while the clock is in a closed month, a foreman can only release as of the first open day" {
   play(() => {
-    (co, stay) = with_closed_year()
-    set_clock(from: jan(8), to: each(dec(19), nov(24)))
+    var (co, stay) = with_closed_year()
+    set_clock(edit co, from: jan(8), to: each(dec(19), nov(24)))
     tab = co.ann.open_tab("/")
     tab.click("Release GEN-01")
     expect tab.value("Last day") == "2027-01-01"

@@ -3,7 +3,7 @@
 import calls { CallError, Edit, Seen }
 import random { Rng }
 import time { Date, YearMonth }
-import server/scenarios { TestClient, kill, start, wait }
+import server/scenarios { TestClient, kill, move_clock, start, wait }
 import ../share/period { Period }
 import ../share/rates { Money, Rates }
 import ../share/records { MachineDetails }
@@ -32,6 +32,7 @@ type Step =
   | finish
   | close
   | pass_days
+  | set_clock
   | crash
 
 // A step that's listed more often is drawn more often.
@@ -56,7 +57,7 @@ test "three long seasons have each kind of call both accepted and refused" {
   expect outcomes.has((:take_machine, :carried_on))
   for step in Step.all {
     expect outcomes.has((step, :accepted))
-    expect outcomes.has((step, :refused)) or step is :pass_days | :crash
+    expect outcomes.has((step, :refused)) or step is :pass_days | :set_clock | :crash
     expect outcomes.has((step, :accepted_late))
       == (step is :take_machine | :release | :correct | :delete | :set_rates)
   }
@@ -74,6 +75,7 @@ type Season {
   machine_ids: List<Text>,
   // by job, with who did what, and why if it was late
   logs: List<List<(Text, Event, Text?)>> = [[], []],
+  wrong_clock: (Int, Int)? = none,  // the day that it shows, and the right one
 }
 
 type Outcome = refused | accepted | accepted_late | carried_on
@@ -117,7 +119,7 @@ fn Season.reasons_logged(self) -> Int { @logs.sum(log => log.count(entry => entr
 
 // ## The steps
 
-// Returns whether the step was accepted, or none if there's no stay to try it on.
+// Returns whether the step was accepted, or none if there's nothing to try it on.
 fn Season.try_step(edit self, step: Step) -> Bool? {
   match step {
     :take_machine => @take_machine()
@@ -129,6 +131,7 @@ fn Season.try_step(edit self, step: Step) -> Bool? {
     :finish => @finish()
     :close => @close()
     :pass_days => @pass_days()
+    :set_clock => if @wrong_clock is none { @put_clock_back() } else { @put_clock_right() }
     :crash => {
       kill()
       start([])
@@ -280,7 +283,32 @@ fn Season.close(edit self) -> Bool {
   is_accepted
 }
 
+// While it shows a closed day, the first open day counts as today.
+fn Season.put_clock_back(edit self) -> Bool? {
+  if @wall.months_closed == 0 { return none }
+  first_open_day = month_starts[@wall.months_closed]
+  shown = first_open_day - 1 - @rng.below(60)
+  @move_clock_by(shown - @wall.today)
+  @wrong_clock = (shown, @wall.today)
+  @wall.today = first_open_day
+  true
+}
+
+fn Season.put_clock_right(edit self) -> Bool? {
+  (shown, right) = try @wrong_clock.take()
+  @move_clock_by(right - shown)
+  @wall.today = right
+  true
+}
+
+fn Season.move_clock_by(edit self, days: Int) {
+  move_clock(24h * days)
+  @people = names.map(name => signed_in(name))  // 30 days either way ends a session.
+}
+
 fn Season.pass_days(edit self) -> Bool {
+  _ = @put_clock_right()
+
   // It stops on each month's last day, which is when a close would be just too early.
   days = min(1 + @rng.below(12), month_starts[month_of(@wall.today + 1) + 1] - 1 - @wall.today)
   if month_of(@wall.today + days) == 11 { return true }  // The wall only has room for 2027.

@@ -106,10 +106,11 @@ pub data MonthlyCharge {
 
 // The charges of the closed months, followed by what each open month would charge as of today.
 pub fn Stay.monthly_charges(self, closed_through: Date?, today: Date) -> List<MonthlyCharge> {
+  proved require not is_closed(today, closed_through)
   spec is_sound = @has_right_charges(closed_through) and is_whole_month(closed_through)
 
   // Whatever has been corrected, they add up to the price of its days as they're now recorded.
-  claim if is_sound and not is_closed(today, closed_through) {
+  claim if is_sound {
     result.sum(charge => charge.amount)
       == if @is_deleted { 0 } else { pricing.price(@rates, @period.days_through(today)) }
   }

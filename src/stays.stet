@@ -48,6 +48,10 @@ export query of_job(
   db: State,
   job_id: Text,
 ) -> List<ChargedStay> {
+  claim if succeeds and db.has_right_charges() {
+    every charged in result { adds_up(charged.stay, charged.days, charged.charges) }
+  }
+
   today = dates.today(zone, now)
   db.own_stays(user, job_id).map(((id, saved)) => {
     ChargedStay {
@@ -71,6 +75,8 @@ pub data StayDetails {
 }
 
 export query one(user: User, zone: ServerZone, now: Now, db: State, id: Text) -> StayDetails {
+  claim if succeeds and db.has_right_charges() { adds_up(result.stay, result.days, result.charges) }
+
   (saved, today) = (db.own_stay(user, id), dates.today(zone, now))
   StayDetails {
     stay: shown(db, id, saved),
@@ -83,6 +89,11 @@ export query one(user: User, zone: ServerZone, now: Now, db: State, id: Text) ->
     may_correct_late: state.may_correct_late(user),
     why_locked: db.why_locked(user, saved),
   }
+}
+
+// Whatever the clock says, the charges that are shown come to the price of the days that are shown.
+spec fn adds_up(stay: Stay, days: Days, charges: [MonthlyCharge]) -> Bool {
+  charges.sum(charge => charge.amount) == pricing.price(stay.rates, days)
 }
 
 fn shown(db: State, id: Str, saved: stay.Stay) -> Stay {

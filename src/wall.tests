@@ -53,8 +53,8 @@ pub data Wall {
 pub fn Wall.allows(self, was: Entry?, wanted: Entry?) -> Bool {
   if was?.is_deleted() == true { return false }
   entry = wanted else return true
-  entry.first <= @today + 1
-    and (entry.last else @today) <= @today
+  (entry.first <= @today + 1 or entry.first == was?.first)
+    and ((entry.last else @today) <= @today or entry.last == was?.last)
     and entry.first <= (entry.last else entry.first)
     and (@is_in_use(entry) or (was is not none and entry.last is not none))
     and @has_room_for(entry)
