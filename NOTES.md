@@ -6,7 +6,7 @@ None.
 ## Rules that must always hold
 1. A machine is charged to only one job on any day.
 2. A stay's price is that of the cheapest mix of days, weeks and months that covers it.
-3. A stay's charges and credits, with those of the open months, add up to the cheapest price of its days as now recorded. Each month charges it the price so far, less all that earlier months charged. A deleted stay has no days.
+3. A stay's charges and credits, with those of the open months, add up to the cheapest price of its days as now recorded. Each month charges it the price so far, less all that earlier months charged. A deleted stay has no days. This holds even if the clock is put back into a closed month.
 4. Once a month is closed, no foreman can add, change or delete a move within it. An accountant can, with a reason, and that's a late correction. A move is a taking or a release.
 5. A charge is never changed or removed, and a closed month is never reopened.
 6. Only an accountant sets rates, manages machines and jobs, and closes a month.
@@ -67,6 +67,7 @@ Carrying on:
 
 Months:
 - Months are closed in order, each only after it has ended. The first is the month of the earliest stay, and closing it closes all that came before.
+- While the clock shows a closed day, the first open day counts as today, as README.md says. Later moves and rates that are already saved are kept. The log and a close are still stamped with the clock's own time.
 - A month isn't closed if any of its stays, moves, charges, marks or reasons have changed since the accountant saw them. A release in a later month doesn't stop it.
 - A closed statement shows the present names of its jobs and machines, and each stay's last day as it's now known, except as "Late corrections" says.
 - The download is for a spreadsheet, and not for importing into accounts. A job number or tag such as 0012 or 27-01 gets a ' before it. One such as MAR12 doesn't, so Excel may take it for a date.

@@ -17,6 +17,10 @@ Sign in at http://127.0.0.1:8081, and the first screen says what to set up. Ever
 
 A machine's first rates hold for all days before its first change. So to fix them, enter a day no later than the machine's first use. The app insists on a day only while the machine has just its first rates, and no stay but deleted ones. For any other machine a blank day still means today, and the mistake stays in force for earlier days.
 
+## If the clock is wrong
+
+While the server's clock shows a day in a closed month, the first open day counts as today, on every screen and for every limit. So charges stop at that day, and its month can't be closed, until the clock is put right or catches up. A jump of over 30 days signs everyone out.
+
 ## Data from earlier releases
 
 In data from before rates had dates, a machine's present rates count as its first, since its earlier ones weren't saved. A saved stay keeps the rates that it has until its first day is corrected or a change of rates covers it. So it may cost more or less than it would if it were deleted and recorded again, which a foreman can do while its first month is open. For the same reason, a late correction of its first day may leave a difference even after it's undone. To bring a machine's stays into line, enter its rates again with the days from which they held, oldest first.
@@ -63,8 +67,10 @@ It's also proved that months are closed whole and in order, and that the first c
 **Statements** (src/months.stet and src/stay.stet, with src/month_specs.stet and src/stay_specs.stet):
 - An open month's statement has one line for each stay that has days in it or an amount that isn't zero, and no others. It stops at today. Each line has its stay's job and machine, and the figures that its days and rates give. A job's total is the sum of its lines.
 - A line is marked "Late correction" exactly when the stay's earlier days cost more or less than was charged for them. The mark has that difference, and the stay's reason. That it's the latest reason is only tested.
-- A stay's charges and credits, with those of the open months, add up to the cheapest price of its days as now recorded, or to nothing if it's deleted. They're the lines that the statements have for it. They may not add up if the server's clock is put back into a closed month.
-- A month is only closed after its last day. The close saves just the charges on its statement at that moment, and the month's stays, moves, charges, marks, reasons and totals are the ones that the accountant saw.
+- A stay's charges and credits, with those of the open months, add up to the cheapest price of its days as now recorded, or to nothing if it's deleted. They're the lines that the statements have for it. That holds even if the server's clock is put back into a closed month.
+- The charges that the server sends for a stay's page, and for a job's list of stays, add up to the cheapest price of the days that it sends with them.
+- Today is the clock's day, or the first open day while the clock shows a closed one.
+- A month is only closed once the clock has passed its last day. The close saves just the charges on its statement at that moment, and the month's stays, moves, charges, marks, reasons and totals are the ones that the accountant saw.
 - A closed statement keeps its stays, their first days, figures, marks and reasons, whatever is done later, and gains no line. Each line stays with the same job and machine, but shows their present number, tag and names.
 - A closed line's last day can still change, as when the machine is released in an open month. It's fixed for good once the stay's closed days are corrected.
 
@@ -72,7 +78,7 @@ It's also proved that months are closed whole and in order, and that the first c
 - They take Stet's store, sign-in and dates on trust, and don't cover finding today's date in the company's time zone.
 - They don't show that a valid request is accepted, or that none panics.
 - They don't show that what's saved is what was typed. That a move gets the dates that were entered, that a machine gets the rates that were entered, and what counts as a reason, are only tested. So are the log's entries, and who may give out roles.
-- The statement is the only screen whose figures are proved as the server sends them. What's on site, a stay's page, a job's totals and the list of months use the proved sums, but are only tested.
+- The statement is the only screen whose figures are all proved as the server sends them. What's on site, the list of months, and the rest of a stay's page and a job's use the proved sums, but are only tested.
 - All that the browser does is only tested. That includes what a form says before it's saved, the totals that a screen adds up, the order of a statement's lines, and the download.
 - They start from an empty store. If another release saved the data, a start checks that no day is shared, that each charge is the price so far less the earlier ones, and that a stay with no late correction has one for each of its closed months. It can't tell whether that release changed a closed month, and doesn't compare a stay's rates with its machine's.
 
@@ -80,7 +86,7 @@ It's also proved that months are closed whole and in order, and that the first c
 
 Three rules are checked before each save, and not proved: that a change to a closed month's moves puts a reason in the log, that no stay is still going on a retired machine or a finished job, and that only an accountant sets someone else's name.
 
-src/seasons.tests plays months of random takings, some of which carry on a stay, releases, corrections, deletions, dated changes of rates, late corrections of each kind, closes and crashes on the real server, with two machines and two jobs. After each step it compares the server with the wall calendar in src/wall.tests. That tests that a valid move, change of rates or close is accepted, that a move is saved as it was asked for, that a machine's first rates hold for earlier days, that rates can't begin after today, which changes need a reason, the log, retiring and finishing, the list of months, a job's list of stays, and the calendar.
+src/seasons.tests plays months of random takings, some of which carry on a stay, releases, corrections, deletions, dated changes of rates, late corrections of each kind, closes, clocks that are put back and crashes on the real server, with two machines and two jobs. After each step it compares the server with the wall calendar in src/wall.tests. That tests that a valid move, change of rates or close is accepted, that a move is saved as it was asked for, that a machine's first rates hold for earlier days, that rates can't begin after today, which changes need a reason, the log, retiring and finishing, the list of months, a job's list of stays, and the calendar.
 
 Examples test that each field for a day has the 330-day limit, a reason's length, time zones, people who act at the same time, and everything on the screens and in the spreadsheet. That includes a dialog that's left open while things change, a change while a taking is on its way, jobs and people who share a name, and reaching each tooltip by keyboard. src/undated.tests, src/uncorrected.tests and src/unjoined.tests open small stores that were saved before rates had dates, before late corrections and before stays were carried on, and read back their statements.
 

@@ -15,8 +15,8 @@ pub data Rates { day: Rate, week: Rate, month: Rate }
 // Rates that a machine had until the day on which the next ones began.
 pub data EarlierRates { key replaced_on: Date, rates: Rates }
 
-// `earlier` has the oldest first. A change is never dated after today, so the latest rates are
-// always the present ones.
+// `earlier` has the oldest first. A change is never dated after the day on which it's made, so
+// `present` holds for every later day.
 pub fn rates_on(day: Date, earlier: [EarlierRates], present: Rates) -> Rates {
   claim if earlier.is_empty() { result == present }
 

@@ -3,7 +3,6 @@ import time { Date, YearMonth }
 import server/backend { Now, ServerZone, User }
 import ../share/records { MachineDetails }
 import ./bookings { Booking }
-import ./dates
 import ./state { State }
 
 pub data Lane { key machine_id: Text, machine: MachineDetails, bookings: List<Booking> }
@@ -17,7 +16,7 @@ export query of_month(
   db: State,
   wanted: YearMonth?,
 ) -> Calendar {
-  today = dates.today(zone, now)
+  today = db.today(zone, now)
   month = min(wanted else today.year_month(), today.year_month())
   stays =
     db.whereabouts_since(month.first_day()).filter(it => it.period.first_day <= month.last_day())

@@ -3,12 +3,13 @@ import calls { Seen }
 import test_tabs { css }
 import time { Date }
 import server/scenarios { move_clock }
-import ../share/period { dec, jan, nov }
+import ../share/period { date, dec, jan, nov }
+import ../share/rates { Rates }
 import ./account { signed_in }
 import ./company { Company, close_month, record, set_up_in_january }
 import ./main { play }
-import ./months
 import ./moves { StayDates }
+import ./on_site { choose }
 import ./stays
 
 with scenarios, test_tabs
@@ -64,5 +65,28 @@ test "while the clock is in a closed month, a foreman can only release as of the
       and e.message.contains("later than today")
     tab.click("Release it")
     expect tab.is_visible("This job has no machines.") and co.cost_of(stay) == 2350
+  })
+}
+
+test "the lists of machines, a taking and a change of rates go by the first open day too" {
+  play(() => {
+    var (co, stay) = with_closed_year()
+    co.cleo.send(Server.moves.release(Seen.of(stay), dec(20), "Forgotten"))
+    co.set_rates(Rates { day: 200, week: 700, month: 2000 }, since: jan(5))
+    set_clock(edit co, from: jan(8), to: nov(24))
+    tab = co.ann.open_tab("/machines")
+    expect tab.texts(css("tbody tr"))[1].ends_with("In the yard $100.00 $350.00 $1,000.00")
+    tab.click("On site")
+    choose(tab, "School", "gen")
+    expect tab.value("First day") == "2027-01-01"
+    tab.click("Back")
+    expect tab.texts(css("[role=option] small"))[1] == "$100 a day · $350 a week · $1,000 a month"
+
+    halved = Rates { day: 50, week: 175, month: 500 }
+    expect co.set_rates(halved, since: date("2026-02-04"), reason: "A slip") fails e
+      and e.message.contains("over 330 days ago")
+    co.set_rates(halved)
+    expect co.cost_of(record(co.ann, co.school, co.generator, jan(1))) == 50
+    expect co.cost_of(stay) == 2000
   })
 }

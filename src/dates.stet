@@ -5,7 +5,8 @@ import zone { Zone }
 
 const most_days_back = 330
 
-pub fn today(company_zone: Zone, now: Moment) -> Date { company_zone.to_local(now).date }
+// Use `State.today`, which allows for a clock that has been put back.
+pub fn day_on_clock(company_zone: Zone, now: Moment) -> Date { company_zone.to_local(now).date }
 
 pub fn check_not_too_early(day: Date, today: Date, field: Str) {
   claim fails == (time.days_between(day, today) > 330)

@@ -3,7 +3,7 @@ import calls { Edit }
 import time { Date }
 import unicode
 import server/backend { Now, ServerZone, Staff, Tx, User }
-import ../share/rates { EarlierRates }
+import ../share/rates { EarlierRates, Rates }
 import ../share/records { MachineDetails }
 import ./bookings { Booking }
 import ./dates
@@ -15,6 +15,7 @@ pub data Machine {
   key id: Text,
   details: MachineDetails,
   earlier_rates: List<EarlierRates>,
+  todays_rates: Rates,  // These are only earlier ones if the clock has been put back.
   is_retired: Bool,
   is_new: Bool,
   booking: Booking?,
@@ -23,17 +24,18 @@ pub data Machine {
 pub data Fleet { today: Date, machines: List<Machine> }
 
 export query list(user: User, zone: ServerZone, now: Now, db: State) -> Fleet {
-  today = dates.today(zone, now)
+  today = db.today(zone, now)
   current = bookings.by_machine(db, user, db.whereabouts_since(today))
   machines = db.machines
     .all_by(it => it.tag)
-    .map(row => shown(db, row.key(), row.value(), current.get(row.key())?.last()))
+    .map(row => shown(db, row.key(), row.value(), current.get(row.key())?.last(), today))
   Fleet { today, machines }
 }
 
-fn shown(db: State, id: Str, saved: state.Machine, booking: Booking?) -> Machine {
+fn shown(db: State, id: Str, saved: state.Machine, booking: Booking?, today: Date) -> Machine {
   state.Machine { details, earlier_rates, is_retired } = saved
-  Machine { id, details, earlier_rates, is_retired, is_new: db.is_new_machine(id), booking }
+  (todays_rates, is_new) = (saved.rates_on(today), db.is_new_machine(id))
+  Machine { id, details, earlier_rates, todays_rates, is_retired, is_new, booking }
 }
 
 export mutation add(_: Staff, edit db: State, edit tx: Tx, details: MachineDetails) -> Text {
@@ -61,7 +63,7 @@ export mutation update(
     if rates_from is none and result.rates == (old db).machines.row(id)?.details.rates {
       state.keeps_all_rates(old db, db, id)
     } else {
-      state.has_new_rates(old db, db, id, rates_from else dates.today(zone, tx.now), result.rates)
+      state.has_new_rates(old db, db, id, rates_from else db.today(zone, tx.now), result.rates)
     }
   }
 
@@ -84,7 +86,7 @@ export mutation update(
       )
     }
 
-    today = dates.today(zone, tx.now)
+    today = db.today(zone, tx.now)
     since = rates_from else today
     if since > today {
       fail calls.invalid("New rates can't begin later than today.", field: "rates_from")

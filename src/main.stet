@@ -11,6 +11,7 @@ import server/config
 import server/earlier_pages
 import server/http
 import server/saved_state
+import ./dates
 import ./months
 import ./people
 import ./routes
@@ -18,6 +19,9 @@ import ./state { database }
 
 // Only this export is proved to wait for a month's end, and to close just what the accountant saw.
 claim never uses state.State.close_through except [months.close]
+
+// No screen or limit goes by a clock that shows a closed day.
+claim never uses dates.day_on_clock except [state.State.today]
 
 fn main() {
   system.private_file_modes()  // so that this machine's other users can't read what it saves

@@ -51,7 +51,7 @@ pub data MonthSummary { month: YearMonth, status: MonthStatus, days: Int = 0, am
 
 // Every month from the earliest stay's to this one.
 export query list(staff: Staff, zone: ServerZone, now: Now, db: State) -> List<MonthSummary> {
-  today = dates.today(zone, now)
+  today = db.today(zone, now)
   (first, first_open) = (earliest_month(db, staff, today), first_open_month(db, staff, today))
   var summaries = first.through(today.year_month()).map(month => {
     MonthSummary { month, status: status_of(db, month, first_open, today) }
@@ -68,7 +68,7 @@ export query list(staff: Staff, zone: ServerZone, now: Now, db: State) -> List<M
 }
 
 export query ready_to_close(staff: Staff, zone: ServerZone, now: Now, db: State) -> YearMonth? {
-  today = dates.today(zone, now)
+  today = db.today(zone, now)
   month = first_open_month(db, staff, today)
   if status_of(db, month, month, today) is :ready { month } else { none }
 }
@@ -81,7 +81,7 @@ export query statement(
   month: YearMonth,
 ) -> Statement {
   claim if succeeds and db.has_right_charges() {
-    is_statement_of(result.lines, db, month, dates.today(zone, now))
+    is_statement_of(result.lines, db, month, db.today(zone, now))
   }
 
   claim if succeeds {
@@ -92,7 +92,7 @@ export query statement(
     result.review.stays == result.lines.map(line => stay_in(month, line))
   }
 
-  today = dates.today(zone, now)
+  today = db.today(zone, now)
   lines = lines_of(db, staff, month, today)
   closed_by = db.closing(staff, month)
     .map(it => Signature { name: account.name_of(db, it.user_id), at: it.at })
@@ -109,18 +109,20 @@ export mutation close(
 ) {
   // It closes the month that was asked for, and only after that month has ended.
   claim if succeeds { db.closed_through == seen.value.month.last_day() }
-  claim if succeeds { seen.value.month.last_day() < dates.today(zone, tx.now) }
+  claim if succeeds {
+    seen.value.month.last_day() < dates.day_on_clock(zone, tx.now)
+  }
 
   // It saves just what the statement shows, and that is what the accountant saw.
   claim if succeeds and (old db).has_right_charges() {
-    if lines_of(old db, staff, seen.value.month, dates.today(zone, tx.now)) returns shown {
+    if lines_of(old db, staff, seen.value.month, (old db).today(zone, tx.now)) returns shown {
       are_totals_of(seen.value.jobs, shown)
         and seen.value.stays == shown.map(line => stay_in(seen.value.month, line))
         and saves_just(shown, old db, db, seen.value.month)
     }
   }
 
-  (month, today) = (seen.value.month, dates.today(zone, tx.now))
+  (month, today) = (seen.value.month, db.today(zone, tx.now))
   (name, first_open) = (dates.month_in_words(month), first_open_month(db, staff, today))
   match status_of(db, month, first_open, today) {
     :closed => fail calls.invalid("{name} has already been closed.")

@@ -60,7 +60,7 @@ export mutation take_machine(
   }
 
   _ = db.own_job(user, job_id)
-  today = dates.today(zone, tx.now)
+  today = db.today(zone, tx.now)
   check_first_day(period.first_day, today)
   if period.last_day is some(last_day) { check_last_day(last_day, today) }
   db.check_may_move(user, period.first_day, field: "first_day")
@@ -96,7 +96,7 @@ export mutation release(
     fail calls.invalid("This stay only began on {dates.in_words(first_day)}.", field: "last_day")
   }
 
-  check_last_day(last_day, dates.today(zone, tx.now))
+  check_last_day(last_day, db.today(zone, tx.now))
   db.set_period(user, id, Period { first_day, last_day }, reason)
 }
 
@@ -111,7 +111,7 @@ export mutation correct(
   reason: Text? = none,
 ) -> Period {
   was = db.stay_to_change(user, id).period
-  (period, today) = (change.over(was), dates.today(zone, tx.now))
+  (period, today) = (change.over(was), db.today(zone, tx.now))
   if period == was { return period }
   if period.first_day != was.first_day { check_first_day(period.first_day, today) }
   if period.last_day is some(day) and day != was.last_day { check_last_day(day, today) }

@@ -12,11 +12,12 @@ part taking_specs
 import calls
 import time { Date }
 import unicode
+import zone { Zone }
 import server/backend { Staff, User }
 import server/members
 import server/saved_state
 import server/store
-import ../share/period { Period }
+import ../share/period { Period, day_after }
 import ../share/pricing
 import ../share/rates { EarlierRates, Rates, rates_on }
 import ../share/records { JobDetails, MachineDetails, Name, Reason, reason_in }
@@ -139,4 +140,17 @@ pub fn State.is_closed(self, day: Date) -> Bool {
   claim result != (@closed_through is none or (@closed_through is some(end) and end < day))
 
   @closed_through is some(last) and day <= last
+}
+
+// A closed month has ended, whatever the clock says.
+pub fn State.today(self, company_zone: Zone, now: Moment) -> Date {
+  spec on_clock = dates.day_on_clock(company_zone, now)
+
+  claim not @is_closed(result) and on_clock <= result
+  claim every day: Date {
+    if on_clock <= day < result { @is_closed(day) }
+  }
+
+  shown = dates.day_on_clock(company_zone, now)
+  if @closed_through is some(last) and shown <= last { day_after(last) } else { shown }
 }

@@ -5,7 +5,6 @@ import ../share/period { Period }
 import ../share/pricing { Days }
 import ../share/rates { Rates }
 import ../share/records { MachineDetails }
-import ./dates
 import ./jobs { Job }
 import ./state { State }
 import ./stay { MonthlyCharge }
@@ -34,7 +33,7 @@ export query on_site(user: User, zone: ServerZone, now: Now, db: State) -> OnSit
     sites.push(Site { job: jobs.shown(db, job_id, job), stays })
   }
 
-  OnSite { today: dates.today(zone, now), sites }
+  OnSite { today: db.today(zone, now), sites }
 }
 
 // `days` is as it's now recorded. A correction that costs nothing may leave the last charge with
@@ -52,7 +51,7 @@ export query of_job(
     every charged in result { adds_up(charged.stay, charged.days, charged.charges) }
   }
 
-  today = dates.today(zone, now)
+  today = db.today(zone, now)
   db.own_stays(user, job_id).map(((id, saved)) => {
     ChargedStay {
       stay: shown(db, id, saved),
@@ -77,7 +76,7 @@ pub data StayDetails {
 export query one(user: User, zone: ServerZone, now: Now, db: State, id: Text) -> StayDetails {
   claim if succeeds and db.has_right_charges() { adds_up(result.stay, result.days, result.charges) }
 
-  (saved, today) = (db.own_stay(user, id), dates.today(zone, now))
+  (saved, today) = (db.own_stay(user, id), db.today(zone, now))
   StayDetails {
     stay: shown(db, id, saved),
     days: saved.basis().days_through(today),

@@ -38,9 +38,9 @@ fn row_of(machine: Machine) -> Row {
     is_retired: machine.is_retired,
     place: if machine.is_retired { "Retired" } else { booking?.job_name else "In the yard" },
     booking_note: booking.map(words.booking_note) else "",
-    day: details.rates.day,
-    week: details.rates.week,
-    month: details.rates.month,
+    day: machine.todays_rates.day,
+    week: machine.todays_rates.week,
+    month: machine.todays_rates.month,
   }
 }
 

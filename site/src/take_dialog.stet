@@ -79,7 +79,7 @@ view MachinePicker(fleet: List<Machine>, on.pick: Machine) {
             if machine.booking is some(booking) {
               "At {booking.job_name} · {words.booking_note(booking)}"
             } else {
-              "{words.all_rates(machine.details.rates)}"
+              "{words.all_rates(machine.todays_rates)}"
             }
           </small>
         </div>
