@@ -23,7 +23,7 @@ fn with_closed_year() -> (Company, StayDates) {
   (co, stay)
 }
 
-fn set_clock(edit co: Company, from: Date, to: Date) {
+pub fn set_clock(edit co: Company, from: Date, to: Date) {
   move_clock(24h * time.days_between(from, to))
   (co.cleo, co.ann) = (signed_in("cleo"), signed_in("ann"))  // 30 days either way ends a session.
 }
