@@ -48,7 +48,7 @@ Rates:
 Stays:
 - Every calendar day counts, with weekends, the day that a machine is taken and the day that it's released.
 - The job that releases a machine pays for the day of a handover. The next job's stay starts the day after.
-- A release can't be dated after today, nor a taking after tomorrow. Tomorrow is for a machine that was released today.
+- A release can't be dated after today, nor a taking after tomorrow. Tomorrow is for a machine that was released today, and the form says that the stay starts tomorrow only while that's its first day.
 - A day that's entered for a move can't be over 330 days back, which catches last year's number. A saved day that's older remains valid, so its stay can still be released, or have its other day corrected.
 - A stay's dates are always shown with their year.
 - A Release dialog that's left open past midnight keeps the date that it had.
@@ -67,7 +67,7 @@ Carrying on:
 
 Months:
 - Months are closed in order, each only after it has ended. The first is the month of the earliest stay, and closing it closes all that came before.
-- While the clock shows a closed day, the first open day counts as today, as README.md says. Later moves and rates that are already saved are kept. The log and a close are still stamped with the clock's own time.
+- While the clock shows a closed day, the first open day counts as today, as README.md says. Later moves and rates that are already saved are kept. A stay that then starts after tomorrow is shown with its date, and with no quote for another week. The log and a close are still stamped with the clock's own time.
 - A month isn't closed if any of its stays, moves, charges, marks or reasons have changed since the accountant saw them. A release in a later month doesn't stop it.
 - A closed statement shows the present names of its jobs and machines, and each stay's last day as it's now known, except as "Late corrections" says.
 - The download is for a spreadsheet, and not for importing into accounts. A job number or tag such as 0012 or 27-01 gets a ' before it. One such as MAR12 doesn't, so Excel may take it for a date.

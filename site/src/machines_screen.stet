@@ -1,6 +1,7 @@
 // The fleet, with where each machine is and what it costs.
 import fields
 import icons { Icon }
+import time { Date }
 import extra/data_table { DataTable, column }
 import widgets/menus
 import ../../share/rates { Money }
@@ -27,7 +28,7 @@ data Row {
 
 Row is fields.Fields
 
-fn row_of(machine: Machine) -> Row {
+fn row_of(machine: Machine, today: Date) -> Row {
   details = machine.details
   booking = if machine.is_retired { none } else { machine.booking }
   Row {
@@ -37,7 +38,7 @@ fn row_of(machine: Machine) -> Row {
     kind: details.kind,
     is_retired: machine.is_retired,
     place: if machine.is_retired { "Retired" } else { booking?.job_name else "In the yard" },
-    booking_note: booking.map(words.booking_note) else "",
+    booking_note: booking.map(it => words.booking_note(it, today)) else "",
     day: machine.todays_rates.day,
     week: machine.todays_rates.week,
     month: machine.todays_rates.month,
@@ -61,8 +62,8 @@ fn columns() -> List<data_table.Column> {
 view MachinesScreen() at "/machines" in Shell {
   live fleet = await Server.machines.list()
   live is_accountant = await Server.account.is_accountant()
-  live table =
-    data_table.table(@fleet.machines.map(row_of), row => row.id, columns(), default_sort: "tag")
+  live rows = @fleet.machines.map(machine => row_of(machine, @fleet.today))
+  live table = data_table.table(@rows, row => row.id, columns(), default_sort: "tag")
   var is_adding = false
   var editing_id: Text? = none
 

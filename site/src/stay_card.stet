@@ -25,11 +25,11 @@ pub view StayCard(stay: Stay, today: Date) {
         <strong>{money(@ahead.price_so_far)}</strong> " " <small>"so far"</small>
       </p>
     </header>
-    <WeekAhead ahead={@ahead} today={today}/>
+    if has_week_ahead(stay, today) { <WeekAhead ahead={@ahead} today={today}/> }
     <footer>
       <p class="muted">
         if @days == 0 {
-          "Starts tomorrow"
+          "Starts {words.coming_day(stay.period.first_day, today)}"
         } else {
           "Day {@days}, priced as {words.mix(@ahead.mix)}"
         }
@@ -43,6 +43,9 @@ pub view StayCard(stay: Stay, today: Date) {
     </footer>
   </article>
 }
+
+// The quote counts from tomorrow, so it would be wrong for a stay that starts later.
+pub fn has_week_ahead(stay: Stay, today: Date) -> Bool { stay.period.first_day <= day_after(today) }
 
 pub view WeekAhead(ahead: Outlook, today: Date) {
   <dl class="outlook">

@@ -10,7 +10,7 @@ import ./late_mark { LateMark }
 import ./layout { Shell }
 import ./month_badge { MonthBadge }
 import ./release_dialog { ReleaseButton }
-import ./stay_card { WeekAhead }
+import ./stay_card { WeekAhead, has_week_ahead }
 import ./stay_corrections { Corrections }
 import ./words { money }
 
@@ -54,12 +54,15 @@ view StayScreen(id: Text) at "/stays/{id}" in Shell {
       <dd>{money(@shown.rates.day * @days - @ahead.price_so_far)}</dd>
     </div>
   </dl>
-  if @is_on_site {
+  if @is_on_site and has_week_ahead(@shown, @details.today) {
     <div class="card week-ahead"><WeekAhead ahead={@ahead} today={@details.today}/></div>
   }
   <section>
     <hgroup><h2>"Charges"</h2><p>"At {words.all_rates(@shown.rates)}"</p></hgroup>
-    <ChargesTable charges={@details.charges}/>
+    <ChargesTable
+      charges={@details.charges}
+      start={words.coming_day(@shown.period.first_day, @details.today)}
+    />
   </section>
 }
 
@@ -88,7 +91,7 @@ fn row_of(charge: MonthlyCharge) -> Row {
   }
 }
 
-view ChargesTable(charges: List<MonthlyCharge>) {
+view ChargesTable(charges: List<MonthlyCharge>, start: Text) {
   live columns = [
     column("start", "Month"),
     column("is_closed", "Status", cell_class: "card-top"),
@@ -101,7 +104,7 @@ view ChargesTable(charges: List<MonthlyCharge>) {
   live marks = Map.of(charges, charge => (charge.month.first_day(), charge.late_correction))
   live table = data_table.table(charges.map(row_of), row => "{row.start}", @columns)
 
-  <data_table.Table table={@table} label="Monthly charges" empty="This stay starts tomorrow.">
+  <data_table.Table table={@table} label="Monthly charges" empty="This stay starts {start}.">
     view cell(row, field) {
       match field {
         "start" => "{words.month(row.start.year_month())}"

@@ -33,7 +33,11 @@ pub view TakeDialog(job: Job, on.close) {
       } else {
         <div class="stack">
           <h2>"Take a machine for {job.details.name}"</h2>
-          <MachinePicker fleet={fleet.machines} on.pick={@chosen_id = value.id}/>
+          <MachinePicker
+            fleet={fleet.machines}
+            today={fleet.today}
+            on.pick={@chosen_id = value.id}
+          />
           <div class="row"><button class="end" on.click={on.close()}>"Cancel"</button></div>
         </div>
       }
@@ -53,7 +57,7 @@ fn is_found_by(machine: Machine, search: Str) -> Bool {
 }
 
 // A machine that a job still has is offered last, since an earlier stay may need recording.
-view MachinePicker(fleet: List<Machine>, on.pick: Machine) {
+view MachinePicker(fleet: List<Machine>, today: Date, on.pick: Machine) {
   var search = ""
   live matches =
     fleet.filter(it => not it.is_retired and is_found_by(it, @search)).sorted_by(is_held)
@@ -77,7 +81,7 @@ view MachinePicker(fleet: List<Machine>, on.pick: Machine) {
           <b>{machine.details.tag}</b> " {machine.details.name} "
           <small>
             if machine.booking is some(booking) {
-              "At {booking.job_name} · {words.booking_note(booking)}"
+              "At {booking.job_name} · {words.booking_note(booking, today)}"
             } else {
               "{words.all_rates(machine.todays_rates)}"
             }
@@ -91,14 +95,23 @@ view MachinePicker(fleet: List<Machine>, on.pick: Machine) {
 view TakeForm(job: Job, machine: Machine, today: Date, on.back, on.close) {
   live first_free_day = machine.booking?.period.last_day.map(day => day_after(day)) else today
   var typed_day: Date? = none
+  var is_day_blank = false
   var typed_reason = ""
   live first_day = @typed_day else @first_free_day
+  live starts_tomorrow = not @is_day_blank and @first_day == day_after(today)
   live ended = Server.moves.ended_stays(job.id, machine.id)
   live earlier = (@ended?.stays else []).first_where(it => day_after(it.last_day) == @first_day)
   live needs_reason = @earlier is some(stay) and stay.last_day == @ended?.closed_through
   live carried_on = if @needs_reason and reason_in(@typed_reason) is none { none } else { @earlier }
   live rates =
     @carried_on?.rates else rates_on(@first_day, machine.earlier_rates, machine.details.rates)
+
+  // While the field is blank, the rest of the form keeps to the date that it had.
+  fn enter_first_day(text: Str) {
+    day = Date.parse(text)
+    @is_day_blank = day is none
+    if day is not none { @typed_day = day }
+  }
 
   // The form waits, so that it can't be sent before it has said that it carries on a stay.
   if @ended is none {
@@ -137,22 +150,24 @@ view TakeForm(job: Job, machine: Machine, today: Date, on.back, on.close) {
         "This carries on the stay that began on {locale.date(stay.first_day)}, at its rates of {words.all_rates(stay.rates)}."
       </p>
     }
-    if machine.booking is some(booking) and (is_held(machine) or @carried_on is none) {
-      <p class="alert warning">
-        if is_held(machine) {
+    if machine.booking is some(booking) {
+      if is_held(machine) {
+        <p class="alert warning">
           "{booking.job_name} hasn't released it, so you can only record a stay that ended before {locale.date(booking.period.first_day)}."
-        } else {
+        </p>
+      } else if booking.period.last_day == today and @starts_tomorrow and @carried_on is none {
+        <p class="alert warning">
           "Today is charged to {booking.job_name}, so your stay starts tomorrow."
-        }
-      </p>
+        </p>
+      }
     }
     <div class="fields">
       <Field
         label="First day"
         name="first_day"
         type="date"
-        value={@first_free_day}
-        on.input={@typed_day = value}
+        value="{@first_free_day}"
+        on.input={enter_first_day(value)}
         required
       />
       <Field label="Last day" name="last_day" type="date"/>

@@ -1,7 +1,7 @@
 // How amounts and dates are written on the screens.
 import locale
 import time { Date, YearMonth }
-import ../../share/period { Period }
+import ../../share/period { Period, day_after }
 import ../../share/pricing { Mix }
 import ../../share/rates { Money, Rates, currency }
 import ../../src/bookings { Booking }
@@ -38,9 +38,17 @@ fn day(date: Date) -> Text { locale.date(date, :month_and_day) }
 
 pub fn weekday_and_day(date: Date) -> Text { "{locale.date(date, :short_weekday)}, {day(date)}" }
 
+// It's only later than tomorrow if the clock has been put back.
+pub fn coming_day(date: Date, today: Date) -> Text {
+  if date == day_after(today) { "tomorrow" } else { locale.date(date) }
+}
+
 // Says when a machine will be free, or else whom to ask for it.
-pub fn booking_note(booking: Booking) -> Text {
-  if booking.period.last_day is not none { return "Released, and free from tomorrow" }
+pub fn booking_note(booking: Booking, today: Date) -> Text {
+  if booking.period.last_day is some(last) {
+    return "Released, and free from {coming_day(day_after(last), today)}"
+  }
+
   "From {locale.date(booking.period.first_day)} · {foremen(booking.foremen)}"
 }
 
