@@ -238,7 +238,7 @@ fn Season.set_rates(edit self) -> Bool {
     return is_accepted
   }
 
-  is_dated_well = if entered is none { not @wall.is_new(machine) } else { since <= @wall.today }
+  is_dated_well = if entered is none { not @wall.is_new(machine) } else { @wall.may_enter(since) }
   expect is_accepted == (who == accountant and is_dated_well and is_excused(is_late, who, typed))
   if not is_accepted { return false }
   (earlier, reason) = (copy @wall, if is_late { typed } else { none })

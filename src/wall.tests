@@ -53,11 +53,15 @@ pub data Wall {
 pub fn Wall.allows(self, was: Entry?, wanted: Entry?) -> Bool {
   if was?.is_deleted() == true { return false }
   entry = wanted else return true
-  (entry.first <= @today + 1 or entry.first == was?.first)
-    and ((entry.last else @today) <= @today or entry.last == was?.last)
+  (entry.first == was?.first or @may_enter(entry.first, days_ahead: 1))
+    and (entry.last == was?.last or @may_enter(entry.last else @today))
     and entry.first <= (entry.last else entry.first)
     and (@is_in_use(entry) or (was is not none and entry.last is not none))
     and @has_room_for(entry)
+}
+
+pub fn Wall.may_enter(self, day: Int, days_ahead: Int = 0) -> Bool {
+  @today - 330 <= day <= @today + days_ahead
 }
 
 pub fn Wall.is_in_use(self, entry: Entry) -> Bool {
