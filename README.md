@@ -54,7 +54,7 @@ It's also proved that months are closed whole and in order, and that the first c
 **Taking a machine** (src/changes.stet, with src/taking_specs.stet):
 - If a job's stay of a machine ended on the day before it takes that machine, the stay is carried on, unless it's deleted. If it ended in a closed month, only an accountant with a reason carries it on. Any other taking starts a new stay, and no other stay changes.
 - A stay that's carried on keeps its first day, rates and charges, and gets the taking's last day. So it's priced as if it had never been released.
-- The server's answer to a taking says whether it carried on a stay, and gives that stay's first day and rates as they were saved. Comparing those with the form, and telling the sender, is only tested.
+- The step that describes a saved taking gives its stay's first day and rates as they were saved. The rest of the answer, comparing it with the form, and telling the sender are only tested.
 - A taking is only accepted if the machine is in service and free on those days, and the job isn't finished.
 - The step that records a taking never refuses it because it would carry on a stay. That it passes the checks around that step, such as the limits on dates, is only tested.
 
@@ -86,9 +86,9 @@ It's also proved that months are closed whole and in order, and that the first c
 
 Three rules are checked before each save, and not proved: that a change to a closed month's moves puts a reason in the log, that no stay is still going on a retired machine or a finished job, and that only an accountant sets someone else's name.
 
-src/seasons.tests plays months of random takings, some of which carry on a stay, releases, corrections, deletions, dated changes of rates, late corrections of each kind, closes, clocks that are put back and crashes on the real server, with two machines and two jobs. After each step it compares the server with the wall calendar in src/wall.tests. That tests that a valid move, change of rates or close is accepted, that a move is saved as it was asked for, that a machine's first rates hold for earlier days, that rates can't begin after today, which changes need a reason, the log, retiring and finishing, the list of months, a job's list of stays, and the calendar.
+src/seasons.tests plays months of random takings, some of which carry on a stay, releases, corrections, deletions, dated changes of rates, late corrections of each kind, closes, clocks that are put back and crashes on the real server, with two machines and two jobs. After each step it compares the server with the wall calendar in src/wall.tests. That tests that a valid move, change of rates or close is accepted, that a move is saved as it was asked for, the answer to a taking, that a machine's first rates hold for earlier days, that rates can't begin after today, which changes need a reason, the log, retiring and finishing, the list of months, a job's list of stays, and the calendar.
 
-Examples test that each field for a day has the 330-day limit, a reason's length, time zones, people who act at the same time, and everything on the screens and in the spreadsheet. That includes a dialog that's left open while things change, a change while a taking is on its way, jobs and people who share a name, and reaching each tooltip by keyboard. src/undated.tests, src/uncorrected.tests and src/unjoined.tests open small stores that were saved before rates had dates, before late corrections and before stays were carried on, and read back their statements.
+Examples test the 330-day limit in each field for a day, a reason's length, time zones, people who act at the same time, and everything on the screens and in the spreadsheet. That includes a dialog that's left open while things change, a change while a taking is on its way, jobs and people who share a name, and reaching each tooltip by keyboard. src/undated.tests, src/uncorrected.tests and src/unjoined.tests open small stores that were saved before rates had dates, before late corrections and before stays were carried on, and read back their statements.
 
 Who can see what is tested in src/access.tests, which includes that no reply or refusal to a foreman changes when one of another job's stays from before rates had dates is repriced, or with the reason for another job's late correction. Only the two functions that fetch whole stays for a foreman are proved to give just their own jobs'. Rates and dates are open to every foreman, so one could work out what another job pays, to the cent for any later stay.
 

@@ -97,7 +97,9 @@ spec fn State.may_see(self, user: User, stay: Stay) -> Bool {
 // A job's stays, with their ids.
 pub fn State.own_stays(self, user: User, job_id: Str) -> List<(Text, Stay)> {
   claim if succeeds {
-    every row in result { row.1.job_id == job_id and @may_see(user, row.1) }
+    every row in result {
+      identical(@stays.row(row.0), some(row.1)) and row.1.job_id == job_id and @may_see(user, row.1)
+    }
   }
 
   _ = @own_job(user, job_id)

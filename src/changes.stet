@@ -175,11 +175,7 @@ pub fn State.change_rates(
   rates: Rates,
   reason: Str?,
 ) {
-  claim if succeeds {
-    every id: Text {
-      is_repriced((old @stays).row(id), @stays.row(id), machine_id, since, rates)
-    }
-  }
+  claim if succeeds { has_new_rates(old self, self, machine_id, since, rates) }
 
   claim if succeeds {
     every id: Text {

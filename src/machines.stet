@@ -94,7 +94,6 @@ export mutation update(
 
     dates.check_not_too_early(since, today, field: "rates_from")
     db.change_rates(staff, id, since, details.rates, reason)
-    prove state.has_new_rates(old db, db, id, since, details.rates)
   }
 
   db.machines.put(id, state.Machine { ..db.machine(id), details })

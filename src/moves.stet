@@ -50,15 +50,6 @@ export mutation take_machine(
   period: Period,
   reason: Text? = none,
 ) -> Taken {
-  // The answer describes the stay that has these days, as it's saved.
-  claim if succeeds {
-    db.stay_row(result.stay_id) is some(saved)
-      and (saved.machine_id, saved.job_id) == (machine_id, job_id)
-      and saved.period.has(period.first_day)
-      and (result.terms.first_day, result.terms.rates) == (saved.period.first_day, saved.rates)
-      and result.terms.is_carried_on == ((old db).stay_row(result.stay_id) is not none)
-  }
-
   _ = db.own_job(user, job_id)
   today = db.today(zone, tx.now)
   check_first_day(period.first_day, today)
@@ -66,8 +57,17 @@ export mutation take_machine(
   db.check_may_move(user, period.first_day, field: "first_day")
 
   stay_id = db.record_taking(user, tx.new_id(), machine_id, job_id, period, reason)
+  describe_taking(db, user, stay_id, period)
+}
+
+fn describe_taking(db: State, user: User, stay_id: Str, entered: Period) -> Taken {
+  claim if succeeds {
+    db.stay_row(stay_id) is some(saved)
+      and (result.terms.first_day, result.terms.rates) == (saved.period.first_day, saved.rates)
+  }
+
   stay = db.own_stay(user, stay_id)
-  is_carried_on = stay.period.first_day != period.first_day
+  is_carried_on = stay.period.first_day != entered.first_day
   Taken {
     stay_id,
     terms: Terms { is_carried_on, first_day: stay.period.first_day, rates: stay.rates },

@@ -15,7 +15,7 @@ import ./log { Event }
 import ./machines
 import ./main { play }
 import ./months { MonthStatus }
-import ./moves { StayDates }
+import ./moves { StayDates, Taken }
 import ./stay { MonthlyCharge }
 import ./stays
 import ./wall { Bill, Entry, Wall, month_of, month_starts }
@@ -148,11 +148,19 @@ fn Season.take_machine(edit self) -> Bool {
   is_late = @wall.is_late(none, entry)
   (who, typed) = (@any_person(job, is_late: is_late), @any_reason())
   call = Server.moves.take_machine(@job_ids[job], @machine_ids[machine], period_of(entry), typed)
-  is_accepted = accepts(() => { entry.id = @people[who].send(call).stay_id })
+  var answer: Taken? = none
+  is_accepted = accepts(() => { answer = @people[who].send(call) })
   expect is_accepted
     == (@may_change(who, entry) and @wall.allows(none, entry) and is_excused(is_late, who, typed))
-  if not is_accepted { return false }
-  if @wall.carried_on_by(entry, is_excused(is_late: true, who, typed)) is some(at) {
+  taken = answer else return false
+  entry.id = taken.stay_id
+  carried_on = @wall.carried_on_by(entry, is_excused(is_late: true, who, typed))
+  saved = carried_on.map(at => @wall.entries[at]) else entry
+  expect (taken.terms.is_carried_on, taken.terms.first_day, taken.terms.rates)
+    == (carried_on is not none, on(saved.first), @wall.rates_for(saved))
+  expect taken.is_kept_apart
+    == (carried_on is none and @wall.carried_on_by(entry, has_accountants_reason: true) is not none)
+  if carried_on is some(at) {
     was = copy @wall.entries[at]
     wanted = Entry { ..was, last }
     reason = if @wall.is_late(was, wanted) { typed } else { none }
