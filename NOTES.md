@@ -21,7 +21,7 @@ None.
 15. Only accountants, and the foremen of the job that it's about, see a late correction's reason.
 16. A stay that has been carried on costs just what it would have if the machine had never been released in between.
 17. No taking is refused because it would carry on a stay.
-18. A taking is saved as its form said, or its sender is told how it differs.
+18. A taking is saved as its form said, or its sender is told how it differs. That notice isn't saved, so it's lost if the page is reloaded or closed, even before the answer has come.
 
 Who may see and do what:
 
@@ -60,7 +60,7 @@ Carrying on:
 - A job that takes a machine from the day after its own stay of it ended carries on that stay, whoever records it. The stay keeps its first day and its rates, and gets the last day that was entered, or none.
 - The form says so before it's saved, and gives that stay's first day and rates. The job's log gains one entry, with the days that were entered.
 - A taking is saved by the stays, rates and closes that there are when it arrives. If it then differs from what its form said when it was sent, in whether it carries on a stay, that stay's first day, or its rates, the sender gets a notice in place of the usual message. It says whether a stay was started or carried on, with its first day and rates. If a close kept two stays apart, it says so, and that the accountant can join them.
-- That notice remains until it's dismissed, or the page is reloaded or closed. Someone who does that before the answer has come gets neither message.
+- That notice remains until it's dismissed.
 - The limits on a taking apply to the days that were entered, and a refused one leaves the earlier stay as it was.
 - Nothing else joins stays. A taking after a gap, after another job's stay or after a deleted one starts a new stay. A taking isn't joined to a stay that follows it, a correction joins none, and those already saved remain apart.
 - Carrying on a stay that ended in a closed month is a late correction, so a foreman may not do it, even if the stay ended on that month's last day. A taking from the first open day only does so if the accountant gives a reason, which the form lets them leave blank. Otherwise it starts a new stay, which may cost the job more, and the form says why.
