@@ -10,6 +10,7 @@ import ./company { Company, close_month, record, set_up_in_january }
 import ./main { play }
 import ./moves { StayDates }
 import ./on_site { choose }
+import ./rate_changes { open_generators_form }
 import ./stays
 
 with scenarios, test_tabs
@@ -90,3 +91,30 @@ test "the lists of machines, a taking and a change of rates go by the first open
     expect co.cost_of(stay) == 2000
   })
 }
+
+test "the list of machines shows today's rates, while a machine's form edits its latest" {
+  play(() => {
+    var co = set_up_in_january()
+    _ = record(co.ann, co.school, co.generator, dec(1), dec(2))
+    close_month(co.cleo, dec(1))
+    co.set_rates(Rates { day: 200, week: 700, month: 2000 }, since: jan(5))
+    set_clock(edit co, from: jan(8), to: dec(19))
+    expect generators_row(co).ends_with("$100.00 $350.00 $1,000.00")
+
+    tab = open_generators_form(co)
+    expect tab.value("Daily rate") == "200.00"
+    expect tab.texts(css("dialog li")) == [
+      "First rates $100 a day · $350 a week · $1,000 a month",
+      "From Jan 5, 2027 $200 a day · $700 a week · $2,000 a month",
+    ]
+
+    tab.type("Name", "Big generator")
+    tab.click("Save")
+    expect generators_row(co)
+      == "GEN-01 Big generator Generator In the yard $100.00 $350.00 $1,000.00"
+    set_clock(edit co, from: dec(19), to: jan(8))
+    expect generators_row(co).ends_with("$200.00 $700.00 $2,000.00")
+  })
+}
+
+fn generators_row(co: Company) -> Text { co.cleo.open_tab("/machines").texts(css("tbody tr"))[1] }

@@ -97,3 +97,19 @@ test "a form that's open during a close names the next month" {
     expect co.amounts_in(jan(1)) == [-1950]
   })
 }
+
+test "a form's reason of 201 characters is refused, and one of 200 is saved" {
+  play(() => {
+    (co, _) = with_forgotten_release()
+    tab = co.cleo.open_tab("/")
+    tab.click("Release GEN-01")
+    tab.type("Last day", "{nov(7)}")
+    tab.type("Reason", "x".repeat(201))
+    tab.click("Release it")
+    expect tab.is_visible("November 2026 is closed, so give a reason of up to 200 characters.")
+    expect co.amounts_in(dec(1)) == [1300]
+    tab.type("Reason", "x".repeat(200))
+    tab.click("Release it")
+    expect co.amounts_in(dec(1)) == [-650]
+  })
+}

@@ -3,9 +3,9 @@ import calls { Edit }
 import test_tabs { BrowserTab, css }
 import server/scenarios { wait }
 import ./machines { generator }
-import ../share/period { feb, mar }
+import ../share/period { feb, jan, mar }
 import ./account { joined, signed_in }
-import ./company { record, set_up }
+import ./company { record, set_up, set_up_in_january }
 import ./main { play }
 
 with scenarios, test_tabs
@@ -154,5 +154,22 @@ test "a retired machine isn't offered" {
     tab = co.ann.open_tab("/")
     tab.click("Take a machine for School")
     expect tab.texts(css("[role=option] b")) == ["CMP-01"]
+  })
+}
+
+test "a machine that's still held is offered last, and a search narrows the list" {
+  play(() => {
+    co = set_up_in_january()
+    _ = record(co.bo, co.bridge, co.compactor, jan(4))
+    _ = record(co.bo, co.bridge, co.generator, jan(7), jan(8))
+    tab = co.ann.open_tab("/")
+    tab.click("Take a machine for School")
+    expect tab.texts(css("[role=option] b")) == ["GEN-01", "CMP-01"]
+    expect tab.texts(css("[role=option] small"))[0]
+      == "At Bridge · Released, and free from tomorrow"
+    tab.type("Find a machine", "plate")
+    expect tab.texts(css("[role=option] b")) == ["CMP-01"]
+    tab.type("Find a machine", "crane")
+    expect tab.count(css("[role=option] b")) == 0 and tab.is_visible("No machines were found.")
   })
 }

@@ -1,6 +1,8 @@
-import test_tabs { open_tab }
+import test_tabs { css, open_tab }
 import server/scenarios { TestClient, anonymous, checkpoint }
-import ./account { mailed_code, signed_in }
+import ../share/period { jan }
+import ./account { mailed_code, sign_in_by_form, signed_in }
+import ./company { record, set_up_in_january }
 import ./main { play }
 import ./people
 import ./reset
@@ -56,5 +58,20 @@ test "an admin can disable another, even the first, but not themselves" with sce
     ann.send(Server.people.set_disabled(id_of(ann, "admin"), true))
     expect first.send(Server.people.list()) fails e and e.kind is :signed_out
     expect ann.send(Server.people.set_disabled(ann_id, true)) fails e and e.kind is :forbidden
+  })
+}
+
+test "a disabled foreman can only sign in once enabled again" with scenarios, test_tabs {
+  play(() => {
+    co = set_up_in_january()
+    _ = record(co.ann, co.school, co.generator, jan(4))
+    (office, tab) = (co.cleo.open_tab("/people"), open_tab("/", browser: "phone"))
+    office.click("Disable ann@example.com")
+    sign_in_by_form(tab, "ann", "a-password")
+    expect tab.texts(css(".form-error")) == ["That account has been disabled."]
+
+    office.click("Enable ann@example.com")
+    sign_in_by_form(tab, "ann", "a-password")
+    expect tab.texts(css(".stay-card header")) == ["GEN-01 20 kW generator $350.00 so far"]
   })
 }

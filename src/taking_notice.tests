@@ -3,10 +3,11 @@
 import calls { Seen }
 import test_tabs { BrowserTab, becomes_true, css }
 import server/scenarios { wait }
-import ../share/period { dec, jan }
+import ../share/period { dec, jan, nov }
 import ../share/rates { Money, Rates }
 import ./carrying_on_forms { doubled_rates, open_form, usual_rates }
 import ./company { Company, close_month, correct, record, set_up_in_january }
+import ./log
 import ./main { play }
 import ./moves { StayDates }
 import ./on_site { choose }
@@ -36,6 +37,10 @@ fn toasts(tab: BrowserTab) -> List<Text> {
 fn costs(co: Company, job_id: Text) -> List<Money> {
   all_stays = co.cleo.send(Server.stays.of_job(job_id)).sorted_by(it => it.stay.period.first_day)
   all_stays.map(it => it.charges.sum(charge => charge.amount))
+}
+
+fn reasons(co: Company) -> List<Text?> {
+  co.ann.send(Server.log.newest(co.school, none)).entries.map(entry => entry.reason)
 }
 
 test "a foreman is told that a close kept two stays apart, until they dismiss that" {
@@ -205,5 +210,76 @@ test "whatever happens meanwhile, the sender is told just if the form's words di
     }
 
     expect toasts(tab) == [expected]
+  })
+}
+
+test "a reason goes when the first day moves off the first open day, and comes back with it" {
+  play(() => {
+    co = set_up_in_january()
+    _ = record(co.ann, co.school, co.generator, nov(27), nov(30))
+    close_month(co.cleo, nov(1))
+    tab = open_form(co.cleo, "School", dec(1), dec(3))
+    tab.type("Reason", "Never left")
+    expect tab.has_text(css("dialog"), "This carries on the stay that began on Nov 27, 2026")
+    expect tab.count(css("dialog .alert")) == 2
+    tab.type("First day", "{dec(2)}")
+    expect not tab.is_visible("Reason") and tab.count(css("dialog .alert")) == 0
+
+    goes_back = each(false, true)
+    if goes_back {
+      tab.type("First day", "{dec(1)}")
+      expect tab.value("Reason") == "Never left"
+    }
+
+    tab.click("Take it")
+    expect toasts(tab) == ["GEN-01 is charged to School."]
+    expect (costs(co, co.school), co.amounts_in(dec(1)), reasons(co))
+      == if goes_back {
+        ([350], [0], ["Never left", none])
+      } else {
+        ([350, 200], [200], [none, none])
+      }
+  })
+}
+
+test "while the first day is blank, the form keeps to the day that it had" {
+  play(() => {
+    (co, _) = with_december_stay()
+    tab = open_form(co.ann, "School", dec(5), dec(8))
+    tab.type("First day", "")
+    expect tab.texts(css("dialog .alert"))
+      == ["This carries on the stay that began on Dec 1, 2026, at its rates of {usual_rates}."]
+    expect tab.texts(css("dialog .two-lines small")) == [usual_rates]
+    tab.type("First day", "{dec(6)}")
+    expect tab.count(css("dialog .alert")) == 0
+    expect tab.texts(css("dialog .two-lines small")) == [doubled_rates]
+    tab.click("Take it")
+    expect toasts(tab) == ["GEN-01 is charged to School."] and co.amounts_in(dec(1)) == [350, 600]
+  })
+}
+
+test "an accountant who gave no reason is told too that a close kept two stays apart" {
+  play(() => {
+    co = set_up_in_january()
+    _ = record(co.ann, co.school, co.generator, dec(28), dec(31))
+    tab = open_form(co.cleo, "School", jan(1), jan(3))
+    send_slowly(tab, () => close_month(co.cleo, dec(1)))
+    expect costs(co, co.school) == [350, 300]
+    expect toasts(tab)
+      == ["{differs} A new stay was started on Jan 1, 2027, at {usual_rates}. {kept_apart}"]
+  })
+}
+
+test "if the stay before is deleted meanwhile, no close is blamed and the reason is dropped" {
+  play(() => {
+    co = set_up_in_january()
+    stay = record(co.ann, co.school, co.generator, nov(27), nov(30))
+    close_month(co.cleo, nov(1))
+    tab = open_form(co.cleo, "School", dec(1), dec(3))
+    tab.type("Reason", "Never left")
+    send_slowly(tab, () => co.cleo.send(Server.moves.delete(Seen.of(stay), "Wrong job")))
+    expect toasts(tab) == ["{differs} A new stay was started on Dec 1, 2026, at {usual_rates}."]
+    expect co.amounts_in(nov(1)) == [350] and co.amounts_in(dec(1)) == [-350, 300]
+    expect reasons(co) == [none, "Wrong job", none]
   })
 }
