@@ -2,7 +2,11 @@
 // `reason` is what was typed, and only counts if the change turns out to be a late correction.
 part of state
 
-// Returns the id of the stay that gets these days. That's `new_id`, unless one is carried on.
+// What a taking did. It's `kept_apart` if it started a new stay only because the one before ended
+// in a closed month.
+pub type Outcome = started | kept_apart | carried_on
+
+// Returns the id of the stay that gets these days, which is `new_id` unless one is carried on.
 pub fn State.record_taking(
   edit self,
   user: User,
@@ -11,26 +15,28 @@ pub fn State.record_taking(
   job_id: Str,
   period: Period,
   reason: Str?,
-) -> Text {
+) -> (Text, Outcome) {
   spec taking = Taking { machine_id, job_id, period, is_excused: is_excused(user, reason) }
 
   // It carries on a stay just if there's one to carry on, and changes no other.
   claim if succeeds {
     if (old self).has_stay_to_carry_on(taking) {
-      (old @stays).row(result) is some(was)
+      (old @stays).row(result.0) is some(was)
         and (old self).may_carry_on(was, taking)
-        and @stays.row(result) is some(now)
+        and @stays.row(result.0) is some(now)
         and has_only_new_last_day(was, now, period.last_day)
     } else {
-      result == new_id and (old @stays).row(result) is none and @has_started(new_id, taking)
+      result.0 == new_id and (old @stays).row(result.0) is none and @has_started(new_id, taking)
     }
   }
 
   claim if succeeds {
     every id: Text {
-      id == result or identical(@stays.row(id), (old @stays).row(id))
+      id == result.0 or identical(@stays.row(id), (old @stays).row(id))
     }
   }
+
+  claim if succeeds { result.1 == (old self).right_outcome(taking) }
 
   // Whether it's accepted depends on the days that were entered, and not on any stay before them.
   claim if succeeds { (old self).has_room_for(taking) }
@@ -41,69 +47,35 @@ pub fn State.record_taking(
     succeeds
   }
 
-  (id, earlier) = @stay_to_carry_on(user, machine_id, job_id, period.first_day, reason) else {
+  (id, earlier) = @stay_before(machine_id, job_id, period.first_day) else {
     @add_stay(new_id, machine_id, job_id, period, reason)
-    return new_id
+    return (new_id, :started)
+  }
+
+  // Carrying it on removes its release, so in a closed month that has to be a late correction.
+  may_be_late = may_correct_late(user) and reason_in(reason) is not none
+  if earlier.period.last_day is some(day) and @is_closed(day) and not may_be_late {
+    @add_stay(new_id, machine_id, job_id, period, reason)
+    return (new_id, :kept_apart)
   }
 
   @check_both_in_use(earlier)
   @set_period(user, id, Period { ..period, first_day: earlier.period.first_day }, reason)
   @is_carrying_on = true
-  id
+  (id, :carried_on)
 }
 
-// The job's own stay that ended on the day before. Carrying it on removes its release, so one that
-// ended in a closed month is left alone unless this can be a late correction.
-fn State.stay_to_carry_on(
-  self,
-  user: User,
-  machine_id: Str,
-  job_id: Str,
-  first_day: Date,
-  reason: Str?,
-) -> (Text, Stay)? {
-  spec taking = Taking {
-    machine_id,
-    job_id,
-    period: Period { first_day },
-    is_excused: is_excused(user, reason),
-  }
+// The job's own stay of the machine that ended on the day before, with its id.
+fn State.stay_before(self, machine_id: Str, job_id: Str, first_day: Date) -> (Text, Stay)? {
+  spec taking = Taking { machine_id, job_id, period: Period { first_day }, is_excused: false }
 
   claim match result {
-    some((id, stay)) => identical(@stays.row(id), some(stay)) and @may_carry_on(stay, taking)
-    none => not @has_stay_to_carry_on(taking)
+    some((id, stay)) => identical(@stays.row(id), some(stay)) and follows(taking, stay)
+    none => not @has_stay_before(taking)
   }
 
-  may_be_late = may_correct_late(user) and reason_in(reason) is not none
-  @ended_just_before(machine_id, job_id, first_day).first_where(((_, stay)) => {
-    stay.period.last_day is some(day) and (may_be_late or not @is_closed(day))
-  })
-}
-
-// Whether this stay would have carried on another, but for a close.
-pub fn State.is_kept_apart(self, stay: Stay) -> Bool {
-  claim result == any id: Text {
-    @stays.row(id) is some(other)
-      and (other.machine_id, other.job_id) == (stay.machine_id, stay.job_id)
-      and not other.is_deleted
-      and other.period.last_day is some(last)
-      and time.days_between(last, stay.period.first_day) == 1
-      and @is_closed(last)
-  }
-
-  ended = @ended_just_before(stay.machine_id, stay.job_id, stay.period.first_day)
-  ended.any(((_, earlier)) => earlier.period.last_day is some(day) and @is_closed(day))
-}
-
-fn State.ended_just_before(self, machine_id: Str, job_id: Str, day: Date) -> List<(Text, Stay)> {
-  claim every row in result {
-    identical(@stays.row(row.0), some(row.1))
-      and not row.1.is_deleted
-      and (if row.1.period.last_day is some(last) { time.days_between(last, day) == 1 })
-  }
-
-  ended = @stays.all_with_key(it => it.last_day, day.day_number() - 1).to_list()
-  ended.filter(((_, stay)) => (stay.machine_id, stay.job_id) == (machine_id, job_id))
+  ended = @stays.all_with_key(it => it.last_day, first_day.day_number() - 1).to_list()
+  ended.first_where(((_, stay)) => (stay.machine_id, stay.job_id) == (machine_id, job_id))
 }
 
 fn State.add_stay(edit self, id: Str, machine_id: Str, job_id: Str, period: Period, reason: Str?) {

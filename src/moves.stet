@@ -5,7 +5,7 @@ import server/backend { ServerZone, Tx, User }
 import ../share/period { Period, day_after }
 import ../share/rates { Rates }
 import ./dates
-import ./state { State }
+import ./state { Outcome, State }
 
 // What someone has in front of them when they decide to release or delete a stay.
 pub data StayDates { key id: Text, period: Period }
@@ -36,7 +36,7 @@ export query ended_stays(user: User, db: State, job_id: Text, machine_id: Text) 
 // What a taking's form says of its stay. The page compares that with what was saved.
 pub data Terms { is_carried_on: Bool, first_day: Date, rates: Rates }
 
-// It `is_kept_apart` if it started a new stay only because the one before ended in a closed month.
+// A taking's `Outcome` as the page gets it, with the stay as it was saved.
 pub data Taken { stay_id: Text, terms: Terms, is_kept_apart: Bool }
 
 // The period may have a last day, for a stay that's recorded after it has ended.
@@ -56,22 +56,26 @@ export mutation take_machine(
   if period.last_day is some(last_day) { check_last_day(last_day, today) }
   db.check_may_move(user, period.first_day, field: "first_day")
 
-  stay_id = db.record_taking(user, tx.new_id(), machine_id, job_id, period, reason)
-  describe_taking(db, user, stay_id, period)
+  (stay_id, outcome) = db.record_taking(user, tx.new_id(), machine_id, job_id, period, reason)
+  describe_taking(db, user, stay_id, outcome)
 }
 
-fn describe_taking(db: State, user: User, stay_id: Str, entered: Period) -> Taken {
+// This is a step of its own so that it can have the claim. With that on `take_machine`, the proofs
+// of the store's rules give up.
+fn describe_taking(db: State, user: User, stay_id: Str, outcome: Outcome) -> Taken {
   claim if succeeds {
     db.stay_row(stay_id) is some(saved)
       and (result.terms.first_day, result.terms.rates) == (saved.period.first_day, saved.rates)
+      and result.terms.is_carried_on == (outcome is :carried_on)
+      and result.is_kept_apart == (outcome is :kept_apart)
   }
 
   stay = db.own_stay(user, stay_id)
-  is_carried_on = stay.period.first_day != entered.first_day
+  is_carried_on = outcome is :carried_on
   Taken {
     stay_id,
     terms: Terms { is_carried_on, first_day: stay.period.first_day, rates: stay.rates },
-    is_kept_apart: not is_carried_on and db.is_kept_apart(stay),
+    is_kept_apart: outcome is :kept_apart,
   }
 }
 

@@ -117,7 +117,8 @@ pub type State {
   // A late correction leaves its reason here, and the same change moves it into the log.
   reason_to_log: Reason? = none,
 
-  // This is cleared in the same way. Without it, carrying on a stay would look like a correction.
+  // `record_taking` leaves its outcome for the log in the same way. The log is written from the
+  // rows before and after a change, and in those, carrying on a stay looks just like a correction.
   is_carrying_on: Bool = false,
 }
 

@@ -47,11 +47,27 @@ spec fn State.has_stay_to_carry_on(self, taking: Taking) -> Bool {
 }
 
 spec fn State.may_carry_on(self, stay: Stay, taking: Taking) -> Bool {
+  follows(taking, stay)
+    and stay.period.last_day is some(last)
+    and (taking.is_excused or not @is_closed(last))
+}
+
+spec fn State.has_stay_before(self, taking: Taking) -> Bool {
+  any id: Text { @stays.row(id) is some(stay) and follows(taking, stay) }
+}
+
+// The same job had the same machine until the day before.
+spec fn follows(taking: Taking, stay: Stay) -> Bool {
   (stay.machine_id, stay.job_id) == (taking.machine_id, taking.job_id)
     and not stay.is_deleted
     and stay.period.last_day is some(last)
     and time.days_between(last, taking.period.first_day) == 1
-    and (taking.is_excused or not @is_closed(last))
+}
+
+// Only a close stops a taking from carrying on a stay that it follows.
+spec fn State.right_outcome(self, taking: Taking) -> Outcome {
+  if @has_stay_to_carry_on(taking) { return :carried_on }
+  if @has_stay_before(taking) { :kept_apart } else { :started }
 }
 
 // It has the days and rates that it would have had without the earlier release, and so that price.
