@@ -4,15 +4,15 @@ import server/scenarios { Reply, TestClient, anonymous }
 import server/two_worlds
 import ../share/period { Period, dec, feb, nov }
 import ../share/records { JobDetails, MachineDetails }
-import ./account { joined, signed_in }
-import ./company { close_month, correct, record }
+import ./account { joined }
+import ./helpers/company { close_month, correct, generator, record, with_forgotten_release }
+import ./helpers/users { invited, signed_in }
 import ./jobs
-import ./late { with_forgotten_release }
-import ./machines { generator }
+import ./machines
 import ./main { play }
 import ./months { Review }
 import ./moves { StayDates }
-import ./people { invited }
+import ./people
 import ./undated { play_undated, saved_company }
 
 // This fails if a foreman can see or change another job's data, or use what's only for accountants.

@@ -1,10 +1,10 @@
 import test_tabs { BrowserTab, css }
 import server/scenarios { wait }
-import ./machines
 import ../share/period { feb, jan }
 import ../share/records { JobDetails }
-import ./company { record, set_up }
+import ./helpers/company { record, set_up }
 import ./jobs
+import ./machines
 import ./main { play }
 
 with scenarios, test_tabs

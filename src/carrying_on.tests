@@ -7,13 +7,12 @@ import time { Date }
 import server/scenarios { kill, start }
 import ../share/period { Period, date, dec, jan, nov }
 import ../share/rates { Money, Rates }
-import ./company { Company, close_month, correct, record, set_up_in_january }
+import ./helpers/company { Company, close_month, correct, record, set_up_in_january }
 import ./jobs
 import ./machines
 import ./main { play }
 import ./months
 import ./moves
-import ./stays
 
 with scenarios, test_tabs
 
@@ -22,19 +21,8 @@ fn Company.take_for_school(self, first_day: Date, last_day: Date? = none) {
   _ = record(@ann, @school, @generator, first_day, last_day)
 }
 
-// Each of the school's stays, with its first day, its number of days and its cost.
-fn Company.schools_stays(self) -> List<(Date, Int, Money)> {
-  @ann.send(Server.stays.of_job(@school)).map(it => {
-    (it.stay.period.first_day, Int(it.days), it.charges.sum(charge => charge.amount))
-  })
-}
-
 fn Company.schools_log(self) -> List<Text> {
   @ann.open_tab("/jobs/{@school}?tab=log").texts(css(".log p"))
-}
-
-fn Company.lines_in(self, day: Date) -> List<(Int, Money)> {
-  @statement(day).lines.map(line => (line.charge.days, line.charge.amount))
 }
 
 test "a taking from the day after the job's own stay carries it on, as one stay everywhere" {

@@ -4,8 +4,7 @@ import test_tabs { BrowserTab, css }
 import time { Date }
 import server/scenarios { TestClient, wait }
 import ../share/period { dec, jan, nov }
-import ../share/rates { Rates }
-import ./company { close_month, record, set_up_in_january }
+import ./helpers/company { close_month, doubled, record, set_up_in_january, with_december_stay }
 import ./main { play }
 import ./moves
 import ./on_site { choose }
@@ -58,9 +57,7 @@ test "a machine that's released today and taken from tomorrow is back on site, i
 
 test "the form shows the stay's rates, and the machine's after a gap" {
   play(() => {
-    co = set_up_in_january()
-    stay = record(co.ann, co.school, co.generator, dec(1), dec(4))
-    co.set_rates(Rates { day: 200, week: 700, month: 2000 }, since: dec(3))
+    (co, stay) = with_december_stay()
     tab = open_form(each(co.ann, co.cleo), "School", dec(6), dec(8))
     expect notices(tab).is_empty() and quoted_rates(tab) == doubled_rates
     tab.type("First day", "{dec(5)}")
@@ -118,7 +115,7 @@ test "from the first open day, the accountant's form carries on a stay just if i
     co = set_up_in_january()
     stay = record(co.ann, co.school, co.generator, nov(27), nov(30))
     close_month(co.cleo, nov(1))
-    co.set_rates(Rates { day: 200, week: 700, month: 2000 }, since: dec(1))
+    co.set_rates(doubled, since: dec(1))
     tab = open_form(co.cleo, "School", dec(1), dec(3))
     expect notices(tab) == [
       "The stay before this ended in November 2026, which is closed. Give a reason to carry it on as a late correction, or leave that blank to start a new stay.",

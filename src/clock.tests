@@ -1,12 +1,11 @@
 // While the server's clock shows a closed day, the first open day counts as today.
 import calls { Seen }
 import test_tabs { css }
-import time { Date }
-import server/scenarios { move_clock }
+import server/scenarios
 import ../share/period { date, dec, jan, nov }
-import ../share/rates { Rates }
-import ./account { signed_in }
-import ./company { Company, close_month, record, set_up_in_january }
+import ./helpers/company {
+  Company, close_month, doubled, halved, record, set_up_in_january, with_forgotten_release,
+}
 import ./main { play }
 import ./moves { StayDates }
 import ./on_site { choose }
@@ -17,23 +16,16 @@ with scenarios, test_tabs
 
 // On January 8, 2027, the school has had the generator since November 3, and 2026 is closed.
 fn with_closed_year() -> (Company, StayDates) {
-  co = set_up_in_january()
-  stay = record(co.ann, co.school, co.generator, nov(3))
-  close_month(co.cleo, nov(1))
+  (co, stay) = with_forgotten_release()
   close_month(co.cleo, dec(1))
   (co, stay)
-}
-
-pub fn set_clock(edit co: Company, from: Date, to: Date) {
-  move_clock(24h * time.days_between(from, to))
-  (co.cleo, co.ann) = (signed_in("cleo"), signed_in("ann"))  // 30 days either way ends a session.
 }
 
 test "a stay's charges add up while the clock is in a closed month, and once it's put right" {
   play(() => {
     var (co, stay) = with_closed_year()
     wrong_day = each(dec(19), nov(24), dec(31))
-    set_clock(edit co, from: jan(8), to: wrong_day)
+    co.set_clock(from: jan(8), to: wrong_day)
     expect co.cleo.open_tab("/months").texts(css("tbody tr")) == [
       "January 2027 Open 1 $50.00",
       "December 2026 Closed 31 $1,300.00",
@@ -48,7 +40,7 @@ test "a stay's charges add up while the clock is in a closed month, and once it'
     expect close_month(co.cleo, jan(1)) fails e
       and e.message == "January 2027 can't be closed until it has ended."
 
-    set_clock(edit co, from: wrong_day, to: jan(8))
+    co.set_clock(from: wrong_day, to: jan(8))
     expect co.ann.send(Server.stays.one(stay.id)).days == 67 and co.cost_of(stay) == 2700
   })
 }
@@ -56,7 +48,7 @@ test "a stay's charges add up while the clock is in a closed month, and once it'
 test "while the clock is in a closed month, a foreman can only release as of the first open day" {
   play(() => {
     var (co, stay) = with_closed_year()
-    set_clock(edit co, from: jan(8), to: each(dec(19), nov(24)))
+    co.set_clock(from: jan(8), to: each(dec(19), nov(24)))
     tab = co.ann.open_tab("/")
     tab.click("Release GEN-01")
     expect tab.value("Last day") == "2027-01-01"
@@ -73,8 +65,8 @@ test "the lists of machines, a taking and a change of rates go by the first open
   play(() => {
     var (co, stay) = with_closed_year()
     co.cleo.send(Server.moves.release(Seen.of(stay), dec(20), "Forgotten"))
-    co.set_rates(Rates { day: 200, week: 700, month: 2000 }, since: jan(5))
-    set_clock(edit co, from: jan(8), to: nov(24))
+    co.set_rates(doubled, since: jan(5))
+    co.set_clock(from: jan(8), to: nov(24))
     tab = co.ann.open_tab("/machines")
     expect tab.texts(css("tbody tr"))[1].ends_with("In the yard $100.00 $350.00 $1,000.00")
     tab.click("On site")
@@ -83,7 +75,6 @@ test "the lists of machines, a taking and a change of rates go by the first open
     tab.click("Back")
     expect tab.texts(css("[role=option] small"))[1] == "$100 a day · $350 a week · $1,000 a month"
 
-    halved = Rates { day: 50, week: 175, month: 500 }
     expect co.set_rates(halved, since: date("2026-02-04"), reason: "A slip") fails e
       and e.message.contains("over 330 days ago")
     co.set_rates(halved)
@@ -97,8 +88,8 @@ test "the list of machines shows today's rates, while a machine's form edits its
     var co = set_up_in_january()
     _ = record(co.ann, co.school, co.generator, dec(1), dec(2))
     close_month(co.cleo, dec(1))
-    co.set_rates(Rates { day: 200, week: 700, month: 2000 }, since: jan(5))
-    set_clock(edit co, from: jan(8), to: dec(19))
+    co.set_rates(doubled, since: jan(5))
+    co.set_clock(from: jan(8), to: dec(19))
     expect generators_row(co).ends_with("$100.00 $350.00 $1,000.00")
 
     tab = open_generators_form(co)
@@ -112,7 +103,7 @@ test "the list of machines shows today's rates, while a machine's form edits its
     tab.click("Save")
     expect generators_row(co)
       == "GEN-01 Big generator Generator In the yard $100.00 $350.00 $1,000.00"
-    set_clock(edit co, from: dec(19), to: jan(8))
+    co.set_clock(from: dec(19), to: jan(8))
     expect generators_row(co).ends_with("$200.00 $700.00 $2,000.00")
   })
 }

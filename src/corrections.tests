@@ -2,7 +2,7 @@ import calls { Edit, Seen }
 import test_tabs { BrowserTab, css }
 import server/scenarios
 import ../share/period { Period, date, feb, jan, mar }
-import ./company { close_month, record, set_up }
+import ./helpers/company { close_month, record, set_up }
 import ./main { play }
 import ./moves
 

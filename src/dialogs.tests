@@ -5,8 +5,7 @@ import test_tabs { css }
 import server/scenarios { wait }
 import ../share/period { Period, feb, mar }
 import ../share/rates { Rates }
-import ./company { Company, record, set_up }
-import ./machines { generator }
+import ./helpers/company { Company, generator, record, set_up }
 import ./main { play }
 import ./moves { StayDates }
 import ./on_site { choose }

@@ -4,7 +4,7 @@ import tasks
 import test_tabs { css }
 import server/scenarios { wait }
 import ../share/period { Period, dec }
-import ./company { Company, close_month, correct, record, set_up_in_january }
+import ./helpers/company { Company, close_month, correct, record, set_up_in_january }
 import ./jobs
 import ./machines
 import ./main { play }

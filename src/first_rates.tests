@@ -6,15 +6,14 @@ import server/scenarios
 import ../share/period { dec, jan }
 import ../share/rates { Rates }
 import ../share/records { MachineDetails }
-import ./company { Company, close_month, record, set_up_in_january }
-import ./machines { generator }
+import ./helpers/company { Company, close_month, doubled, generator, record, set_up_in_january }
+import ./machines
 import ./main { play }
 import ./moves
 import ./rate_changes { open_generators_form, type_rates }
 
 with scenarios, test_tabs
 
-const doubled = Rates { day: 200, week: 700, month: 2000 }
 const refusal = "Enter a day. Earlier days will keep the first rates, so a fix needs a day no later than the machine's first use."
 
 fn add_second_generator(co: Company, rates: Rates) -> (Text, MachineDetails) {

@@ -1,7 +1,7 @@
 import test_tabs { css }
 import server/scenarios
 import ../share/period { feb, mar }
-import ./company { record, set_up }
+import ./helpers/company { record, set_up }
 import ./main { play }
 import ./moves
 import ./people

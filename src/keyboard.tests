@@ -2,7 +2,7 @@
 import test_tabs { css }
 import server/scenarios
 import ../share/period { feb }
-import ./company { record, set_up }
+import ./helpers/company { record, set_up }
 import ./main { play }
 
 with scenarios, test_tabs

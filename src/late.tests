@@ -7,13 +7,14 @@ import server/scenarios { kill, start }
 import ../share/period { Period, date, dec, feb, jan, nov, oct }
 import ../share/rates { Money }
 import ./calendar
-import ./company { Company, close_month, correct, record, set_up, set_up_in_january }
+import ./helpers/company {
+  Company, close_month, correct, record, set_up, set_up_in_january, with_forgotten_release,
+}
 import ./jobs
-import ./log
 import ./machines
 import ./main { play }
 import ./months
-import ./moves { StayDates }
+import ./moves
 import ./stays
 
 with scenarios
@@ -28,18 +29,6 @@ fn Company.marks_in(self, day: Date) -> List<Text> {
   @statement(day).lines
     .filter_map(line => line.charge.late_correction)
     .map(it => "{it.amount} {it.reason}")
-}
-
-fn Company.schools_reasons(self) -> List<Text?> {
-  @ann.send(Server.log.newest(@school, none)).entries.map(entry => entry.reason)
-}
-
-// The school has had the generator since November 3, and November is closed.
-pub fn with_forgotten_release() -> (Company, StayDates) {
-  co = set_up_in_january()
-  stay = record(co.ann, co.school, co.generator, nov(3))
-  close_month(co.cleo, nov(1))
-  (co, stay)
 }
 
 test "a forgotten release is credited in the first open month" {

@@ -2,8 +2,7 @@
 import test_tabs { BrowserTab, css }
 import server/scenarios { wait }
 import ../share/period { dec, jan, nov }
-import ./company { close_month }
-import ./late { with_forgotten_release }
+import ./helpers/company { close_month, with_forgotten_release }
 import ./main { play }
 import ./on_site { choose }
 import ./rate_changes { open_generators_form }

@@ -2,8 +2,7 @@ import calls { Edit, Seen }
 import test_tabs { css }
 import server/scenarios
 import ../share/period { feb, jan }
-import ./company { close_month, record, set_up }
-import ./machines { generator }
+import ./helpers/company { close_month, generator, record, set_up }
 import ./main { play }
 import ./moves
 

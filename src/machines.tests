@@ -1,21 +1,13 @@
 import test_tabs { BrowserTab, css }
 import server/scenarios { anonymous }
 import ../share/period { Period, feb, mar }
-import ../share/rates { Rates }
-import ./account { joined, signed_in }
-import ./company { record, set_up }
+import ./account { joined }
+import ./helpers/company { generator, record, set_up }
+import ./helpers/users { signed_in }
 import ./main { play }
 import ./moves
 
 with scenarios
-
-pub fn generator() -> MachineDetails {
-  MachineDetails {
-    tag: "GEN-01",
-    name: "20 kW generator",
-    rates: Rates { day: 100, week: 350, month: 1000 },
-  }
-}
 
 fn fill_in(tab: BrowserTab, tag: Str, day: Str, week: Str, month: Str) {
   tab.type("Tag", tag)

@@ -1,4 +1,4 @@
-// Scenes run the real main on a simulated network, disk and clock. company.tests sets one up.
+// Scenes run the real main on a simulated network, disk and clock. helpers/ has what they share.
 import server/scenarios
 import ./account { joined }  // so that stet eval has it
 

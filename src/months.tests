@@ -1,22 +1,14 @@
 import calls { Edit }
 import tasks
-import server/scenarios { TestClient, kill, start }
+import server/scenarios { kill, start }
 import ../share/period { feb, jan, mar }
 import ../share/records { MachineDetails }
-import ./company { close_month, record, set_up }
-import ./machines { generator }
+import ./helpers/company { close_month, generator, record, set_up }
+import ./machines
 import ./main { play, play_in }
 import ./moves
 
 with scenarios
-
-fn statement_for(accountant: TestClient, day: Date) -> Statement {
-  accountant.send(Server.months.statement(day.year_month()))
-}
-
-fn amounts_in(accountant: TestClient, day: Date) -> List<Money> {
-  statement_for(accountant, day).lines.map(line => line.charge.amount)
-}
 
 test "a stay's charges add up to its cheapest price, through two closes and a crash" {
   play(() => {
@@ -30,10 +22,10 @@ test "a stay's charges add up to its cheapest price, through two closes and a cr
     co.ann.send(Server.moves.release(Seen.of(stay), mar(1)))
 
     // The generator's 32 days are a month and a week, which cost 1,350.
-    expect amounts_in(co.cleo, jan(1)) == [300, 91]
-    expect amounts_in(co.cleo, feb(1)) == [1000]
-    expect amounts_in(co.cleo, mar(1)) == [50]
-    expect statement_for(co.cleo, feb(1)).status is :closed
+    expect co.amounts_in(jan(1)) == [300, 91]
+    expect co.amounts_in(feb(1)) == [1000]
+    expect co.amounts_in(mar(1)) == [50]
+    expect co.statement(feb(1)).status is :closed
   })
 }
 
@@ -41,8 +33,9 @@ test "months are closed in order, once each, and only by an accountant" {
   play(() => {
     co = set_up()
     _ = record(co.ann, co.school, co.generator, jan(29))
-    january = Seen.of(statement_for(co.cleo, jan(1)).review)
-    expect statement_for(co.ann, jan(1)) fails e and e.kind is :forbidden
+    january = Seen.of(co.statement(jan(1)).review)
+    expect co.ann.send(Server.months.statement(jan(1).year_month())) fails e
+      and e.kind is :forbidden
     expect co.ann.send(Server.months.close(january)) fails e and e.kind is :forbidden
     expect close_month(co.cleo, feb(1)) fails e
       and e.message == "The next month to close is January 2027."
@@ -100,7 +93,7 @@ test "a month is closed just when its moves are the ones that the accountant saw
     co = set_up()
     (was, now) = (any_period(), any_period())
     stay = record(co.ann, co.school, co.generator, was.first_day, was.last_day)
-    seen = Seen.of(statement_for(co.cleo, feb(1)).review)
+    seen = Seen.of(co.statement(feb(1)).review)
     _ = co.ann.send(Server.moves.correct(stay.id, Edit.of(was, now)))
     is_swapped = was == now and each(false, true)
     if is_swapped {
@@ -118,7 +111,7 @@ test "a close isn't too large to send if 1,000 machines each had a new stay on e
   play(() => {
     co = set_up()
     _ = record(co.ann, co.school, co.generator, jan(30), jan(31))
-    var review = statement_for(co.cleo, jan(1)).review
+    var review = co.statement(jan(1)).review
 
     // A late change of rates can mark them all.
     review.stays[0].late_correction =
@@ -134,7 +127,7 @@ test "if a move races with a close, just one of them is saved" {
     simulate(only: [], () => {
       co = set_up()
       stay = Seen.of(record(co.ann, co.school, co.generator, feb(20)))
-      seen = Seen.of(statement_for(co.cleo, feb(1)).review)
+      seen = Seen.of(co.statement(feb(1)).review)
       replies = tasks.map_index(2, i => {
         if i == 0 {
           co.cleo.post_call(Server.months.close(seen))
@@ -143,9 +136,9 @@ test "if a move races with a close, just one of them is saved" {
         }
       })
 
-      is_closed = statement_for(co.cleo, feb(1)).status is :closed
+      is_closed = co.statement(feb(1)).status is :closed
       expect replies.map(reply => reply.status() == 200) == [is_closed, not is_closed]
-      expect amounts_in(co.cleo, feb(1)) == [if is_closed { 550 } else { 200 }]
+      expect co.amounts_in(feb(1)) == [if is_closed { 550 } else { 200 }]
     })
   })
 }

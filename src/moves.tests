@@ -1,7 +1,7 @@
 import tasks
 import server/scenarios { anonymous, kill, start }
 import ../share/period { date, feb, mar }
-import ./company { record, set_up }
+import ./helpers/company { record, set_up }
 import ./main { play, play_in }
 
 with scenarios

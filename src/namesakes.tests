@@ -3,10 +3,10 @@ import test_tabs { BrowserTab, css }
 import server/scenarios
 import ../share/period { feb }
 import ../share/records { JobDetails, MachineDetails }
-import ./account { signed_in }
-import ./company { record }
+import ./helpers/company { generator, record }
+import ./helpers/users { signed_in }
 import ./jobs
-import ./machines { generator }
+import ./machines
 import ./main { play }
 import ./people
 

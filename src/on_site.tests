@@ -2,10 +2,11 @@
 import calls { Edit }
 import test_tabs { BrowserTab, css }
 import server/scenarios { wait }
-import ./machines { generator }
 import ../share/period { feb, jan, mar }
-import ./account { joined, signed_in }
-import ./company { record, set_up, set_up_in_january }
+import ./account { joined }
+import ./helpers/company { generator, record, set_up, set_up_in_january }
+import ./helpers/users { signed_in }
+import ./machines
 import ./main { play }
 
 with scenarios, test_tabs

@@ -5,19 +5,18 @@ import tasks
 import test_tabs { BrowserTab, css }
 import server/scenarios
 import ../share/period { date, dec, jan, nov }
-import ../share/rates { Money, Rates }
+import ../share/rates { Rates }
 import ../share/records { MachineDetails }
-import ./company { Company, close_month, correct, record, set_up_in_january }
-import ./machines { generator }
+import ./helpers/company {
+  Company, close_month, correct, doubled, generator, halved, record, set_up_in_january,
+}
+import ./machines
 import ./main { play }
 import ./months
 import ./moves
 import ./on_site { choose }
 
 with scenarios, test_tabs
-
-const doubled = Rates { day: 200, week: 700, month: 2000 }
-const halved = Rates { day: 50, week: 175, month: 500 }
 
 test "a stay that's recorded late gets the rates of its first day" {
   play(() => {
@@ -210,7 +209,7 @@ test "if a change of rates races with a close, just one of them is saved" {
     simulate(only: [], () => {
       co = set_up_in_january()
       _ = record(co.ann, co.school, co.generator, dec(1), dec(2))
-      seen = Seen.of(co.cleo.send(Server.months.statement(dec(1).year_month())).review)
+      seen = Seen.of(co.statement(dec(1)).review)
       change = Edit.of(generator(), MachineDetails { ..generator(), rates: doubled })
       are_saved = tasks.map_index(2, i => {
         if i == 0 {

@@ -7,9 +7,9 @@ import server/scenarios { TestClient, kill, move_clock, start, wait }
 import ../share/period { Period }
 import ../share/rates { Money, Rates }
 import ../share/records { MachineDetails }
-import ./account { signed_in }
 import ./calendar
-import ./company { set_up }
+import ./helpers/company { set_up }
+import ./helpers/users { signed_in }
 import ./jobs
 import ./log { Event }
 import ./machines

@@ -3,8 +3,7 @@ import calls { Edit, Seen }
 import test_tabs { css }
 import server/scenarios { wait }
 import ../share/period { Period, dec, feb, jan, nov }
-import ./company { Company, close_month, correct, record, set_up }
-import ./late { with_forgotten_release }
+import ./helpers/company { Company, close_month, correct, record, set_up, with_forgotten_release }
 import ./main { play }
 import ./moves
 

@@ -2,7 +2,7 @@ import calls { Seen }
 import test_tabs { css }
 import server/scenarios
 import ../share/period { feb, jan, nov }
-import ./company { close_month, correct, record, set_up, set_up_in_january }
+import ./helpers/company { close_month, correct, record, set_up, set_up_in_january }
 import ./main { play }
 import ./moves
 

@@ -4,10 +4,10 @@ import calls { Seen }
 import test_tabs { BrowserTab, becomes_true, css }
 import server/scenarios { wait }
 import ../share/period { dec, jan, nov }
-import ../share/rates { Money, Rates }
 import ./carrying_on_forms { doubled_rates, open_form, usual_rates }
-import ./company { Company, close_month, correct, record, set_up_in_january }
-import ./log
+import ./helpers/company {
+  Company, close_month, correct, doubled, halved, record, set_up_in_january, with_december_stay,
+}
 import ./main { play }
 import ./moves { StayDates }
 import ./on_site { choose }
@@ -15,8 +15,6 @@ import ./stays
 
 with scenarios, test_tabs
 
-const doubled = Rates { day: 200, week: 700, month: 2000 }
-const halved = Rates { day: 50, week: 175, month: 500 }
 const differs = "GEN-01 is charged to School, but not as the form said."
 
 const kept_apart =
@@ -34,15 +32,6 @@ fn toasts(tab: BrowserTab) -> List<Text> {
   tab.texts(css("[data-kind]")).map(text => text.replace(" ×", ""))
 }
 
-fn costs(co: Company, job_id: Text) -> List<Money> {
-  all_stays = co.cleo.send(Server.stays.of_job(job_id)).sorted_by(it => it.stay.period.first_day)
-  all_stays.map(it => it.charges.sum(charge => charge.amount))
-}
-
-fn reasons(co: Company) -> List<Text?> {
-  co.ann.send(Server.log.newest(co.school, none)).entries.map(entry => entry.reason)
-}
-
 test "a foreman is told that a close kept two stays apart, until they dismiss that" {
   play(() => {
     co = set_up_in_january()
@@ -50,7 +39,7 @@ test "a foreman is told that a close kept two stays apart, until they dismiss th
     tab = open_form(co.ann, "School", jan(1), jan(3))
     expect tab.has_text(css("dialog"), "This carries on the stay that began on Dec 28, 2026")
     send_slowly(tab, () => close_month(co.cleo, dec(1)))
-    expect costs(co, co.school) == [350, 300]
+    expect co.schools_stays() == [(dec(28), 4, 350), (jan(1), 3, 300)]
     notice = "{differs} A new stay was started on Jan 1, 2027, at {usual_rates}. {kept_apart}"
     expect toasts(tab) == [notice]
 
@@ -63,7 +52,7 @@ test "a foreman is told that a close kept two stays apart, until they dismiss th
 
     co.cleo.send(Server.moves.delete(Seen.of(co.stay_from(jan(1)))))
     _ = record(co.cleo, co.school, co.generator, jan(1), jan(3), reason: "Never left")
-    expect costs(co, co.school) == [350]
+    expect co.schools_stays() == [(dec(28), 7, 350)]
   })
 }
 
@@ -73,18 +62,11 @@ test "with no close, there's one stay and only the usual message" {
     _ = record(co.ann, co.school, co.generator, dec(28), dec(31))
     tab = open_form(co.ann, "School", jan(1), jan(3))
     send_slowly(tab, () => {})
-    expect costs(co, co.school) == [350] and toasts(tab) == ["GEN-01 is charged to School."]
+    expect co.schools_stays() == [(dec(28), 7, 350)]
+      and toasts(tab) == ["GEN-01 is charged to School."]
     wait(1m)
     expect toasts(tab).is_empty()
   })
-}
-
-// The school has December 1 to 4, and the rates are doubled from December 3.
-fn with_december_stay() -> (Company, StayDates) {
-  co = set_up_in_january()
-  stay = record(co.ann, co.school, co.generator, dec(1), dec(4))
-  co.set_rates(doubled, since: dec(3))
-  (co, stay)
 }
 
 test "a foreman is told that a correction made theirs a new stay" {
@@ -92,7 +74,7 @@ test "a foreman is told that a correction made theirs a new stay" {
     (co, stay) = with_december_stay()
     tab = open_form(co.ann, "School", dec(5), dec(8))
     send_slowly(tab, () => { _ = correct(co.cleo, stay, dec(1), dec(3)) })
-    expect costs(co, co.school) == [300, 700]
+    expect co.schools_stays() == [(dec(1), 3, 300), (dec(5), 4, 700)]
     expect toasts(tab) == ["{differs} A new stay was started on Dec 5, 2026, at {doubled_rates}."]
   })
 }
@@ -103,7 +85,8 @@ test "a foreman is told that a correction made theirs carry on a stay" {
     shorter = correct(co.cleo, stay, dec(1), dec(3))
     tab = open_form(co.ann, "School", dec(5), dec(8))
     send_slowly(tab, () => { _ = correct(co.cleo, shorter, dec(1), dec(4)) })
-    expect costs(co, co.school) == [450] and co.ann.send(Server.stays.one(stay.id)).days == 8
+    expect co.schools_stays() == [(dec(1), 8, 450)]
+      and co.ann.send(Server.stays.one(stay.id)).days == 8
     expect toasts(tab)
       == ["{differs} The stay that began on Dec 1, 2026 was carried on, at {usual_rates}."]
   })
@@ -114,7 +97,8 @@ test "a foreman is told that the rates changed" {
     (co, _) = with_december_stay()
     tab = open_form(co.bo, "Bridge", dec(5), dec(8))
     send_slowly(tab, () => co.set_rates(halved, since: dec(3)))
-    expect costs(co, co.bridge) == [175]
+    expect co.statement(dec(1)).lines.map(it => (it.job_name, it.charge.amount))
+      == [("School", 350), ("Bridge", 175)]
     expect toasts(tab) == [
       "GEN-01 is charged to Bridge, but not as the form said. A new stay was started on Dec 5, 2026, at $50 a day · $175 a week · $500 a month.",
     ]
@@ -233,12 +217,13 @@ test "a reason goes when the first day moves off the first open day, and comes b
 
     tab.click("Take it")
     expect toasts(tab) == ["GEN-01 is charged to School."]
-    expect (costs(co, co.school), co.amounts_in(dec(1)), reasons(co))
-      == if goes_back {
-        ([350], [0], ["Never left", none])
-      } else {
-        ([350, 200], [200], [none, none])
-      }
+    if goes_back {
+      expect co.schools_stays() == [(nov(27), 7, 350)] and co.amounts_in(dec(1)) == [0]
+      expect co.schools_reasons() == ["Never left", none]
+    } else {
+      expect co.schools_stays() == [(nov(27), 4, 350), (dec(2), 2, 200)]
+      expect co.amounts_in(dec(1)) == [200] and co.schools_reasons() == [none, none]
+    }
   })
 }
 
@@ -264,7 +249,7 @@ test "an accountant who gave no reason is told too that a close kept two stays a
     _ = record(co.ann, co.school, co.generator, dec(28), dec(31))
     tab = open_form(co.cleo, "School", jan(1), jan(3))
     send_slowly(tab, () => close_month(co.cleo, dec(1)))
-    expect costs(co, co.school) == [350, 300]
+    expect co.schools_stays() == [(dec(28), 4, 350), (jan(1), 3, 300)]
     expect toasts(tab)
       == ["{differs} A new stay was started on Jan 1, 2027, at {usual_rates}. {kept_apart}"]
   })
@@ -280,6 +265,6 @@ test "if the stay before is deleted meanwhile, no close is blamed and the reason
     send_slowly(tab, () => co.cleo.send(Server.moves.delete(Seen.of(stay), "Wrong job")))
     expect toasts(tab) == ["{differs} A new stay was started on Dec 1, 2026, at {usual_rates}."]
     expect co.amounts_in(nov(1)) == [350] and co.amounts_in(dec(1)) == [-350, 300]
-    expect reasons(co) == [none, "Wrong job", none]
+    expect co.schools_reasons() == [none, "Wrong job", none]
   })
 }

@@ -2,8 +2,7 @@
 import test_tabs { css }
 import server/scenarios
 import ../share/period { day_after, dec, jan }
-import ./clock { set_clock }
-import ./company { close_month, record, set_up_in_january }
+import ./helpers/company { close_month, record, set_up_in_january }
 import ./main { play }
 import ./on_site { choose }
 
@@ -54,7 +53,7 @@ test "no screen takes a later day for tomorrow" {
     day = jan(each(2, 3))
     stay = record(co.ann, co.school, co.compactor, day)
     _ = record(co.bo, co.bridge, co.generator, day_after(day, days: -1), day_after(day, days: -1))
-    set_clock(edit co, from: jan(8), to: dec(19))
+    co.set_clock(from: jan(8), to: dec(19))
 
     var screens = ["/", "/stays/{stay.id}", "/machines"].map(path => co.ann.open_tab(path).screen())
     tab = co.ann.open_tab("/machines")

@@ -7,7 +7,7 @@ import calls { Seen }
 import test_tabs { css }
 import server/scenarios
 import ../share/period { jan, nov }
-import ./company { Company }
+import ./helpers/company { Company }
 import ./main { play_on }
 import ./moves
 import ./undated { saved_company }

@@ -7,12 +7,11 @@ import test_tabs { css }
 import server/scenarios { move_clock }
 import ../share/period { dec, jan, nov }
 import ../share/rates { Rates }
-import ./account { signed_in }
-import ./company { Company, correct }
+import ./helpers/company { Company, correct }
+import ./helpers/users { signed_in }
 import ./jobs
 import ./machines
 import ./main { play_on }
-import ./months
 import ./rate_changes { open_generators_form }
 
 with scenarios
@@ -40,10 +39,7 @@ pub fn saved_company() -> Company {
 test "data from before rates had dates opens with the same statements" {
   play_undated(() => {
     co = saved_company()
-    statements = [nov(1), dec(1), jan(1)].map(day => {
-      co.cleo.send(Server.months.statement(day.year_month()))
-    })
-
+    statements = [nov(1), dec(1), jan(1)].map(day => co.statement(day))
     expect statements.map(it => it.status) == [:closed, :ready, :running]
     lines = statements.flat_map(it => it.lines)
     expect lines.map(it => (it.tag, it.period.first_day, it.charge.amount)) == [

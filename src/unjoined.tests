@@ -4,7 +4,7 @@
 // - The server ran on into January 8, so that it forgot the keys of the scene's calls.
 import server/scenarios
 import ../share/period { nov }
-import ./company { record }
+import ./helpers/company { record }
 import ./main { play_on }
 import ./undated { saved_company }
 
@@ -24,7 +24,6 @@ test "a taking carries on just the later of them" {
   play_on(saved_files, () => {
     co = saved_company()
     expect record(co.ann, co.school, co.generator, nov(9), nov(12)).id == co.stay_from(nov(6)).id
-    expect co.statement(nov(1)).lines.map(it => (it.charge.days, it.charge.amount))
-      == [(4, 350), (7, 350)]
+    expect co.lines_in(nov(1)) == [(4, 350), (7, 350)]
   })
 }

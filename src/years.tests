@@ -6,8 +6,8 @@ import time { Date }
 import server/scenarios { wait }
 import ../share/period { date, day_after, dec, jan }
 import ../share/rates { Rates }
-import ./account { signed_in }
-import ./company { Company, correct, record, set_up_in_january }
+import ./helpers/company { Company, correct, doubled, record, set_up_in_january }
+import ./helpers/users { signed_in }
 import ./main { play }
 import ./moves { StayDates }
 import ./on_site { choose }
@@ -17,7 +17,6 @@ import ./stays
 with scenarios, test_tabs
 
 const refusal = "That's over 330 days ago. Check the year."
-const doubled = Rates { day: 200, week: 700, month: 2000 }
 
 test "a taking can be dated 330 days back and no further, and its stay can then grow older" {
   play(() => {
