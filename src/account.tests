@@ -1,6 +1,7 @@
 // Scenes get their users from `joined` and `join_by_form`, and from helpers/users.tests.
 import test_tabs { BrowserTab, css, open_tab }
 import server/scenarios { Reply, TestClient, anonymous, as_user, checkpoint }
+import ./helpers/screens { sign_in_by_form }
 import ./helpers/users { invited, mailed_code }
 import ./main { play }
 
@@ -29,12 +30,6 @@ pub fn join_by_form(tab: BrowserTab, name: Str) {
   tab.click("Join")
   tab.type("Code", mailed_code(name, since))
   tab.click("Join")
-}
-
-pub fn sign_in_by_form(tab: BrowserTab, name: Str, password: Str) {
-  tab.type("Email", "{name}@example.com")
-  tab.type("Password", password)
-  tab.click("Sign in")
 }
 
 test "signing in takes the right password, which its owner can change" with scenarios, test_tabs {

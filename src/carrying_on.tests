@@ -8,6 +8,7 @@ import server/scenarios { kill, start }
 import ../share/period { Period, date, dec, jan, nov }
 import ../share/rates { Money, Rates }
 import ./helpers/company { Company, close_month, correct, record, set_up_in_january }
+import ./helpers/screens { schools_log }
 import ./jobs
 import ./machines
 import ./main { play }
@@ -19,10 +20,6 @@ with scenarios, test_tabs
 // Has Ann take the generator for the school.
 fn Company.take_for_school(self, first_day: Date, last_day: Date? = none) {
   _ = record(@ann, @school, @generator, first_day, last_day)
-}
-
-fn Company.schools_log(self) -> List<Text> {
-  @ann.open_tab("/jobs/{@school}?tab=log").texts(css(".log p"))
 }
 
 test "a taking from the day after the job's own stay carries it on, as one stay everywhere" {
@@ -37,7 +34,7 @@ test "a taking from the day after the job's own stay carries it on, as one stay 
     calendar = co.bo.open_tab("/calendar")
     for _ in 0..2 { calendar.click("Earlier") }
     expect calendar.texts(css(".bar")) == ["School"]
-    expect co.schools_log() == [
+    expect schools_log(co) == [
       "ann carried on the stay of GEN-01 from Nov 6, 2026 to Nov 8, 2026",
       "ann took GEN-01 (Nov 2 – Nov 5, 2026)",
     ]
@@ -54,7 +51,7 @@ test "the accountant carries a stay on into the next month" {
     _ = record(co.cleo, co.school, co.generator, jan(1), jan(3))
     expect co.schools_stays() == [(dec(28), 7, 350)]
     expect co.lines_in(dec(1)) == [(4, 350)] and co.lines_in(jan(1)) == [(3, 0)]
-    expect co.schools_log()[0].starts_with("cleo carried on")
+    expect schools_log(co)[0].starts_with("cleo carried on")
   })
 }
 
@@ -105,7 +102,7 @@ test "a taking that would share a day is refused, and leaves the stay and the lo
     }
 
     expect co.schools_stays() == [(dec(1), 4, 350)]
-    expect co.schools_log() == ["ann took GEN-01 (Dec 1 – Dec 4, 2026)"]
+    expect schools_log(co) == ["ann took GEN-01 (Dec 1 – Dec 4, 2026)"]
     co.take_for_school(dec(5), dec(9))
     expect co.schools_stays() == [(dec(1), 9, 550)]
   })
@@ -123,7 +120,7 @@ test "a taking isn't joined to the stay that follows it, and a correction joins 
       == [(dec(1), 6, 350), (dec(7), 2, 200), (dec(14), 2, 200), (dec(16), 4, 350)]
 
     _ = correct(co.ann, co.stay_from(dec(7)), dec(7), dec(13))
-    expect co.schools_stays().size == 4 and co.schools_log()[0].starts_with("ann corrected")
+    expect co.schools_stays().size == 4 and schools_log(co)[0].starts_with("ann corrected")
   })
 }
 
@@ -190,7 +187,7 @@ test "the accountant carries such a stay on with a reason, and without one gets 
     _ = record(co.cleo, co.school, co.generator, dec(1), dec(3), reason)
     if reason == "Never left" {
       expect co.schools_stays() == [(nov(27), 7, 350)] and co.lines_in(dec(1)) == [(3, 0)]
-      expect co.schools_log()[..2] == [
+      expect schools_log(co)[..2] == [
         "cleo carried on the stay of GEN-01 from Dec 1, 2026 to Dec 3, 2026",
         "Late correction: Never left",
       ]

@@ -6,10 +6,9 @@ import ../share/period { date, dec, jan, nov }
 import ./helpers/company {
   Company, close_month, doubled, halved, record, set_up_in_january, with_forgotten_release,
 }
+import ./helpers/screens { choose, doubled_text, open_generators_form, usual_text }
 import ./main { play }
 import ./moves { StayDates }
-import ./on_site { choose }
-import ./rate_changes { open_generators_form }
 import ./stays
 
 with scenarios, test_tabs
@@ -73,7 +72,7 @@ test "the lists of machines, a taking and a change of rates go by the first open
     choose(tab, "School", "gen")
     expect tab.value("First day") == "2027-01-01"
     tab.click("Back")
-    expect tab.texts(css("[role=option] small"))[1] == "$100 a day · $350 a week · $1,000 a month"
+    expect tab.texts(css("[role=option] small"))[1] == usual_text
 
     expect co.set_rates(halved, since: date("2026-02-04"), reason: "A slip") fails e
       and e.message.contains("over 330 days ago")
@@ -94,10 +93,8 @@ test "the list of machines shows today's rates, while a machine's form edits its
 
     tab = open_generators_form(co)
     expect tab.value("Daily rate") == "200.00"
-    expect tab.texts(css("dialog li")) == [
-      "First rates $100 a day · $350 a week · $1,000 a month",
-      "From Jan 5, 2027 $200 a day · $700 a week · $2,000 a month",
-    ]
+    expect tab.texts(css("dialog li"))
+      == ["First rates {usual_text}", "From Jan 5, 2027 {doubled_text}"]
 
     tab.type("Name", "Big generator")
     tab.click("Save")

@@ -6,9 +6,9 @@ import server/scenarios { wait }
 import ../share/period { Period, feb, mar }
 import ../share/rates { Rates }
 import ./helpers/company { Company, generator, record, set_up }
+import ./helpers/screens { choose, quoted_rates }
 import ./main { play }
 import ./moves { StayDates }
-import ./on_site { choose }
 import ./stays
 
 with scenarios, test_tabs
@@ -111,7 +111,7 @@ test "a stay is saved at the rates that its form shows, however its first day go
     }
 
     wait(5s)
-    quote = copy tab.texts(css("dialog .two-lines small"))[0]
+    quote = quoted_rates(tab)
     tab.click("Take it")
     saved = co.ann.send(Server.stays.of_job(co.school))[0].stay
     expect quote.starts_with("${saved.rates.day.units / 100} a day")

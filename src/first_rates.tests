@@ -7,10 +7,10 @@ import ../share/period { dec, jan }
 import ../share/rates { Rates }
 import ../share/records { MachineDetails }
 import ./helpers/company { Company, close_month, doubled, generator, record, set_up_in_january }
+import ./helpers/screens { open_generators_form, type_rates }
 import ./machines
 import ./main { play }
 import ./moves
-import ./rate_changes { open_generators_form, type_rates }
 
 with scenarios, test_tabs
 

@@ -3,9 +3,8 @@ import test_tabs { BrowserTab, css }
 import server/scenarios { wait }
 import ../share/period { dec, jan, nov }
 import ./helpers/company { close_month, with_forgotten_release }
+import ./helpers/screens { choose, open_generators_form }
 import ./main { play }
-import ./on_site { choose }
-import ./rate_changes { open_generators_form }
 
 with scenarios, test_tabs
 

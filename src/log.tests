@@ -1,8 +1,9 @@
 import calls { Edit, Seen }
-import test_tabs { css }
+import test_tabs
 import server/scenarios
 import ../share/period { feb, jan }
 import ./helpers/company { close_month, generator, record, set_up }
+import ./helpers/screens { log_lines }
 import ./main { play }
 import ./moves
 
@@ -28,7 +29,7 @@ test "a job's log has every change to its stays, and no other job's" {
 
     tab = co.ann.open_tab("/jobs/{co.school}")
     tab.click("Log")
-    expect tab.texts(css(".log p")) == [
+    expect log_lines(tab) == [
       "ann deleted a stay of CMP-01 (Feb 5, 2027)",
       "ann took CMP-01 (Feb 5, 2027)",
       "cleo repriced GEN-01 (Feb 1 – Feb 9, 2027) at $120 a day · $350 a week · $1,000 a month",
@@ -48,8 +49,8 @@ test "a long log comes a page at a time" {
     }
 
     tab = co.ann.open_tab("/jobs/{co.school}?tab=log")
-    expect tab.count(css(".log p")) == 30
+    expect log_lines(tab).size == 30
     tab.click("Older")
-    expect tab.texts(css(".log p")) == ["ann took GEN-01 (Jan 1, 2027)"]
+    expect log_lines(tab) == ["ann took GEN-01 (Jan 1, 2027)"]
   })
 }

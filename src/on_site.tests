@@ -1,10 +1,11 @@
 // The first screen, where foremen do their work.
 import calls { Edit }
-import test_tabs { BrowserTab, css }
+import test_tabs { css }
 import server/scenarios { wait }
 import ../share/period { feb, jan, mar }
 import ./account { joined }
 import ./helpers/company { generator, record, set_up, set_up_in_january }
+import ./helpers/screens { choose }
 import ./helpers/users { signed_in }
 import ./machines
 import ./main { play }
@@ -52,12 +53,6 @@ test "someone with no jobs is told what to do" {
     expect joined("ann").open_tab("/").has_text(css("main"), "Ask the accountant")
     expect signed_in("admin").open_tab("/").is_visible("Getting started")
   })
-}
-
-pub fn choose(tab: BrowserTab, job: Str, search: Str) {
-  tab.click("Take a machine for {job}")
-  tab.type("Find a machine", search)
-  tab.click(css("[role=option]"))
 }
 
 test "a machine is taken, released, and taken by the next job from tomorrow" {

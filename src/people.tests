@@ -1,8 +1,8 @@
 import test_tabs { css, open_tab }
 import server/scenarios { anonymous, checkpoint }
 import ../share/period { jan }
-import ./account { sign_in_by_form }
 import ./helpers/company { record, set_up_in_january }
+import ./helpers/screens { sign_in_by_form }
 import ./helpers/users { id_of, invited, mailed_code, signed_in }
 import ./main { play }
 import ./people

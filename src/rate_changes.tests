@@ -2,19 +2,21 @@
 // day, 350 a week and 1,000 a month, and today is January 8, 2027.
 import calls { Edit, Seen }
 import tasks
-import test_tabs { BrowserTab, css }
+import test_tabs { css }
 import server/scenarios
 import ../share/period { date, dec, jan, nov }
 import ../share/rates { Rates }
 import ../share/records { MachineDetails }
 import ./helpers/company {
-  Company, close_month, correct, doubled, generator, halved, record, set_up_in_january,
+  close_month, correct, doubled, generator, halved, record, set_up_in_january,
+}
+import ./helpers/screens {
+  choose, doubled_text, halved_text, open_generators_form, schools_log, type_rates, usual_text,
 }
 import ./machines
 import ./main { play }
 import ./months
 import ./moves
-import ./on_site { choose }
 
 with scenarios, test_tabs
 
@@ -24,10 +26,10 @@ test "a stay that's recorded late gets the rates of its first day" {
     co.set_rates(doubled, since: jan(8))
     tab = co.ann.open_tab("/")
     choose(tab, "School", "gen")
-    expect tab.is_visible("$200 a day · $700 a week · $2,000 a month")
+    expect tab.is_visible(doubled_text)
     tab.type("First day", "2026-12-01")
     tab.type("Last day", "2026-12-02")
-    expect tab.is_visible("$100 a day · $350 a week · $1,000 a month")
+    expect tab.is_visible(usual_text)
     tab.click("Take it")
     expect co.cost_of(co.stay_from(dec(1))) == 200
     expect co.cost_of(record(co.ann, co.school, co.generator, jan(8), jan(8))) == 200
@@ -55,19 +57,6 @@ test "correcting a stay's first day gives it that day's rates" {
   })
 }
 
-pub fn open_generators_form(co: Company) -> BrowserTab {
-  tab = co.cleo.open_tab("/machines")
-  tab.click("Manage GEN-01")
-  tab.click("Change rates or details")
-  tab
-}
-
-pub fn type_rates(tab: BrowserTab, rates: Rates) {
-  tab.type("Daily rate", "{rates.day}")
-  tab.type("Weekly rate", "{rates.week}")
-  tab.type("Monthly rate", "{rates.month}")
-}
-
 test "with no reason, rates reach back to the first open day, and only to stays that begin since" {
   play(() => {
     co = set_up_in_january()
@@ -91,8 +80,8 @@ test "with no reason, rates reach back to the first open day, and only to stays 
     tab.type("These rates hold from", "2026-12-01")
     tab.click("Save")
     expect co.amounts_in(nov(1)) == [350] and co.amounts_in(dec(1)) == [300, 700]
-    expect co.ann.open_tab("/jobs/{co.school}?tab=log").texts(css(".log p")) == [
-      "cleo repriced GEN-01 (Dec 10 – Dec 16, 2026) at $200 a day · $700 a week · $2,000 a month",
+    expect schools_log(co) == [
+      "cleo repriced GEN-01 (Dec 10 – Dec 16, 2026) at {doubled_text}",
       "ann took GEN-01 (Dec 10 – Dec 16, 2026)",
       "ann took GEN-01 (Nov 25 – Dec 4, 2026)",
     ]
@@ -113,8 +102,8 @@ test "with a reason, a mistyped rate is put right in a closed month" {
     expect co.amounts_in(dec(1)) == [425] and co.amounts_in(jan(1)) == [225]
     expect co.statement(dec(1)).lines[0].charge.late_correction?.amount == -175
     expect co.ann.open_tab("/").is_visible("11 more days")
-    expect co.ann.open_tab("/jobs/{co.school}?tab=log").texts(css(".log p"))[..3] == [
-      "cleo repriced GEN-01 (From Nov 25, 2026) at $50 a day · $175 a week · $500 a month",
+    expect schools_log(co)[..3] == [
+      "cleo repriced GEN-01 (From Nov 25, 2026) at {halved_text}",
       "Late correction: Mistyped",
       "ann took GEN-01 (From Nov 25, 2026)",
     ]
@@ -147,10 +136,8 @@ test "a change of rates replaces any later one, and a new name changes nothing" 
 
     co.set_rates(Rates { day: 120, week: 420, month: 1200 }, since: dec(1))
     expect both.map(stay => co.cost_of(stay)) == [240, 240]
-    expect open_generators_form(co).texts(css("dialog li")) == [
-      "First rates $100 a day · $350 a week · $1,000 a month",
-      "From Dec 1, 2026 $120 a day · $420 a week · $1,200 a month",
-    ]
+    expect open_generators_form(co).texts(css("dialog li"))
+      == ["First rates {usual_text}", "From Dec 1, 2026 $120 a day · $420 a week · $1,200 a month"]
   })
 }
 
@@ -161,9 +148,9 @@ test "each set of rates holds from its own day, and a second change on a day rep
     co.set_rates(Rates { ..doubled, day: 20 }, since: jan(5))
     co.set_rates(doubled, since: jan(5))
     expect open_generators_form(co).texts(css("dialog li")) == [
-      "First rates $100 a day · $350 a week · $1,000 a month",
-      "From Dec 10, 2026 $50 a day · $175 a week · $500 a month",
-      "From Jan 5, 2027 $200 a day · $700 a week · $2,000 a month",
+      "First rates {usual_text}",
+      "From Dec 10, 2026 {halved_text}",
+      "From Jan 5, 2027 {doubled_text}",
     ]
 
     tab = co.ann.open_tab("/")

@@ -1,6 +1,7 @@
 import test_tabs { open_tab }
 import server/scenarios { anonymous, checkpoint }
-import ./account { joined, sign_in_by_form }
+import ./account { joined }
+import ./helpers/screens { sign_in_by_form }
 import ./helpers/users { mailed_code }
 import ./main { play }
 

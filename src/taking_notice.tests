@@ -4,13 +4,14 @@ import calls { Seen }
 import test_tabs { BrowserTab, becomes_true, css }
 import server/scenarios { wait }
 import ../share/period { dec, jan, nov }
-import ./carrying_on_forms { doubled_rates, open_form, usual_rates }
 import ./helpers/company {
   Company, close_month, correct, doubled, halved, record, set_up_in_january, with_december_stay,
 }
+import ./helpers/screens {
+  choose, doubled_text, halved_text, notices, open_take_form, quoted_rates, toasts, usual_text,
+}
 import ./main { play }
 import ./moves { StayDates }
-import ./on_site { choose }
 import ./stays
 
 with scenarios, test_tabs
@@ -28,19 +29,15 @@ fn send_slowly(tab: BrowserTab, meanwhile: fn()) {
   wait(6s)
 }
 
-fn toasts(tab: BrowserTab) -> List<Text> {
-  tab.texts(css("[data-kind]")).map(text => text.replace(" ×", ""))
-}
-
 test "a foreman is told that a close kept two stays apart, until they dismiss that" {
   play(() => {
     co = set_up_in_january()
     _ = record(co.ann, co.school, co.generator, dec(28), dec(31))
-    tab = open_form(co.ann, "School", jan(1), jan(3))
+    tab = open_take_form(co.ann, "School", jan(1), jan(3))
     expect tab.has_text(css("dialog"), "This carries on the stay that began on Dec 28, 2026")
     send_slowly(tab, () => close_month(co.cleo, dec(1)))
     expect co.schools_stays() == [(dec(28), 4, 350), (jan(1), 3, 300)]
-    notice = "{differs} A new stay was started on Jan 1, 2027, at {usual_rates}. {kept_apart}"
+    notice = "{differs} A new stay was started on Jan 1, 2027, at {usual_text}. {kept_apart}"
     expect toasts(tab) == [notice]
 
     wait(1m)
@@ -60,7 +57,7 @@ test "with no close, there's one stay and only the usual message" {
   play(() => {
     co = set_up_in_january()
     _ = record(co.ann, co.school, co.generator, dec(28), dec(31))
-    tab = open_form(co.ann, "School", jan(1), jan(3))
+    tab = open_take_form(co.ann, "School", jan(1), jan(3))
     send_slowly(tab, () => {})
     expect co.schools_stays() == [(dec(28), 7, 350)]
       and toasts(tab) == ["GEN-01 is charged to School."]
@@ -72,10 +69,10 @@ test "with no close, there's one stay and only the usual message" {
 test "a foreman is told that a correction made theirs a new stay" {
   play(() => {
     (co, stay) = with_december_stay()
-    tab = open_form(co.ann, "School", dec(5), dec(8))
+    tab = open_take_form(co.ann, "School", dec(5), dec(8))
     send_slowly(tab, () => { _ = correct(co.cleo, stay, dec(1), dec(3)) })
     expect co.schools_stays() == [(dec(1), 3, 300), (dec(5), 4, 700)]
-    expect toasts(tab) == ["{differs} A new stay was started on Dec 5, 2026, at {doubled_rates}."]
+    expect toasts(tab) == ["{differs} A new stay was started on Dec 5, 2026, at {doubled_text}."]
   })
 }
 
@@ -83,24 +80,24 @@ test "a foreman is told that a correction made theirs carry on a stay" {
   play(() => {
     (co, stay) = with_december_stay()
     shorter = correct(co.cleo, stay, dec(1), dec(3))
-    tab = open_form(co.ann, "School", dec(5), dec(8))
+    tab = open_take_form(co.ann, "School", dec(5), dec(8))
     send_slowly(tab, () => { _ = correct(co.cleo, shorter, dec(1), dec(4)) })
     expect co.schools_stays() == [(dec(1), 8, 450)]
       and co.ann.send(Server.stays.one(stay.id)).days == 8
     expect toasts(tab)
-      == ["{differs} The stay that began on Dec 1, 2026 was carried on, at {usual_rates}."]
+      == ["{differs} The stay that began on Dec 1, 2026 was carried on, at {usual_text}."]
   })
 }
 
 test "a foreman is told that the rates changed" {
   play(() => {
     (co, _) = with_december_stay()
-    tab = open_form(co.bo, "Bridge", dec(5), dec(8))
+    tab = open_take_form(co.bo, "Bridge", dec(5), dec(8))
     send_slowly(tab, () => co.set_rates(halved, since: dec(3)))
     expect co.statement(dec(1)).lines.map(it => (it.job_name, it.charge.amount))
       == [("School", 350), ("Bridge", 175)]
     expect toasts(tab) == [
-      "GEN-01 is charged to Bridge, but not as the form said. A new stay was started on Dec 5, 2026, at $50 a day · $175 a week · $500 a month.",
+      "GEN-01 is charged to Bridge, but not as the form said. A new stay was started on Dec 5, 2026, at {halved_text}.",
     ]
   })
 }
@@ -120,7 +117,7 @@ test "the notice comes even if the form has gone by the time that the answer doe
     wait(2m)
     expect not tab.is_visible("Take it")
     expect toasts(tab) == [
-      "GEN-01 is charged to Bridge, but not as the form said. A new stay was started on Jan 8, 2027, at $50 a day · $175 a week · $500 a month.",
+      "GEN-01 is charged to Bridge, but not as the form said. A new stay was started on Jan 8, 2027, at {halved_text}.",
     ]
   })
 }
@@ -157,7 +154,7 @@ test "whatever happens meanwhile, the sender is told just if the form's words di
     co = set_up_in_january()
     stay = record(co.ann, co.school, co.generator, dec(26), dec(each(30, 31)))
     if each(false, true) { close_month(co.cleo, dec(1)) }
-    tab = open_form(co.ann, "School", jan(1), jan(3))
+    tab = open_take_form(co.ann, "School", jan(1), jan(3))
     form_said = copy tab.texts(css("dialog"))[0]
     event = each(Meanwhile.all)
     match each("slow", "offline", "lost reply") {
@@ -178,7 +175,7 @@ test "whatever happens meanwhile, the sender is told just if the form's words di
     expect becomes_true(30s, () => not toasts(tab).is_empty())
     all_stays = co.ann.send(Server.stays.of_job(co.school)).map(it => it.stay)
     saved = all_stays.first_where(it => it.period.has(jan(1))) else panic("it wasn't saved")
-    rates = if saved.rates == doubled { doubled_rates } else { usual_rates }
+    rates = if saved.rates == doubled { doubled_text } else { usual_text }
     began = "began on Dec {saved.period.first_day.day}, 2026"
     (came_true, deed) = if saved.period.first_day == jan(1) {
       (not form_said.contains("This carries on"), "A new stay was started on Jan 1, 2027")
@@ -202,12 +199,12 @@ test "a reason goes when the first day moves off the first open day, and comes b
     co = set_up_in_january()
     _ = record(co.ann, co.school, co.generator, nov(27), nov(30))
     close_month(co.cleo, nov(1))
-    tab = open_form(co.cleo, "School", dec(1), dec(3))
+    tab = open_take_form(co.cleo, "School", dec(1), dec(3))
     tab.type("Reason", "Never left")
     expect tab.has_text(css("dialog"), "This carries on the stay that began on Nov 27, 2026")
-    expect tab.count(css("dialog .alert")) == 2
+    expect notices(tab).size == 2
     tab.type("First day", "{dec(2)}")
-    expect not tab.is_visible("Reason") and tab.count(css("dialog .alert")) == 0
+    expect not tab.is_visible("Reason") and notices(tab).is_empty()
 
     goes_back = each(false, true)
     if goes_back {
@@ -230,14 +227,14 @@ test "a reason goes when the first day moves off the first open day, and comes b
 test "while the first day is blank, the form keeps to the day that it had" {
   play(() => {
     (co, _) = with_december_stay()
-    tab = open_form(co.ann, "School", dec(5), dec(8))
+    tab = open_take_form(co.ann, "School", dec(5), dec(8))
     tab.type("First day", "")
-    expect tab.texts(css("dialog .alert"))
-      == ["This carries on the stay that began on Dec 1, 2026, at its rates of {usual_rates}."]
-    expect tab.texts(css("dialog .two-lines small")) == [usual_rates]
+    expect notices(tab)
+      == ["This carries on the stay that began on Dec 1, 2026, at its rates of {usual_text}."]
+    expect quoted_rates(tab) == usual_text
     tab.type("First day", "{dec(6)}")
-    expect tab.count(css("dialog .alert")) == 0
-    expect tab.texts(css("dialog .two-lines small")) == [doubled_rates]
+    expect notices(tab).is_empty()
+    expect quoted_rates(tab) == doubled_text
     tab.click("Take it")
     expect toasts(tab) == ["GEN-01 is charged to School."] and co.amounts_in(dec(1)) == [350, 600]
   })
@@ -247,11 +244,11 @@ test "an accountant who gave no reason is told too that a close kept two stays a
   play(() => {
     co = set_up_in_january()
     _ = record(co.ann, co.school, co.generator, dec(28), dec(31))
-    tab = open_form(co.cleo, "School", jan(1), jan(3))
+    tab = open_take_form(co.cleo, "School", jan(1), jan(3))
     send_slowly(tab, () => close_month(co.cleo, dec(1)))
     expect co.schools_stays() == [(dec(28), 4, 350), (jan(1), 3, 300)]
     expect toasts(tab)
-      == ["{differs} A new stay was started on Jan 1, 2027, at {usual_rates}. {kept_apart}"]
+      == ["{differs} A new stay was started on Jan 1, 2027, at {usual_text}. {kept_apart}"]
   })
 }
 
@@ -260,10 +257,10 @@ test "if the stay before is deleted meanwhile, no close is blamed and the reason
     co = set_up_in_january()
     stay = record(co.ann, co.school, co.generator, nov(27), nov(30))
     close_month(co.cleo, nov(1))
-    tab = open_form(co.cleo, "School", dec(1), dec(3))
+    tab = open_take_form(co.cleo, "School", dec(1), dec(3))
     tab.type("Reason", "Never left")
     send_slowly(tab, () => co.cleo.send(Server.moves.delete(Seen.of(stay), "Wrong job")))
-    expect toasts(tab) == ["{differs} A new stay was started on Dec 1, 2026, at {usual_rates}."]
+    expect toasts(tab) == ["{differs} A new stay was started on Dec 1, 2026, at {usual_text}."]
     expect co.amounts_in(nov(1)) == [350] and co.amounts_in(dec(1)) == [-350, 300]
     expect co.schools_reasons() == [none, "Wrong job", none]
   })

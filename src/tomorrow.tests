@@ -3,8 +3,8 @@ import test_tabs { css }
 import server/scenarios
 import ../share/period { day_after, dec, jan }
 import ./helpers/company { close_month, record, set_up_in_january }
+import ./helpers/screens { choose }
 import ./main { play }
-import ./on_site { choose }
 
 with scenarios, test_tabs
 

@@ -3,16 +3,16 @@
 // - Ann recorded the school's stays that are listed below, and Cleo closed November.
 // - Cleo then doubled the generator's rates, and moved just the stay of December 20 to them.
 // - The server ran on into January 8, so that it forgot the keys of the scene's calls.
-import test_tabs { css }
+import test_tabs
 import server/scenarios { move_clock }
 import ../share/period { dec, jan, nov }
 import ../share/rates { Rates }
 import ./helpers/company { Company, correct }
+import ./helpers/screens { doubled_text, open_generators_form, schools_log }
 import ./helpers/users { signed_in }
 import ./jobs
 import ./machines
 import ./main { play_on }
-import ./rate_changes { open_generators_form }
 
 with scenarios
 
@@ -79,11 +79,11 @@ test "a saved stay keeps its rates until a change of rates covers it" with test_
 
     co.set_rates(Rates { day: 120, week: 420, month: 1200 }, since: dec(10))
     expect saved.map(stay => co.cost_of(stay)) == [200, 200, 240, 240, 120]
-    expect co.ann.open_tab("/jobs/{co.school}?tab=log").texts(css(".log p"))[..4] == [
+    expect schools_log(co)[..4] == [
       "cleo repriced GEN-99 (From Jan 8, 2027) at $120 a day · $420 a week · $1,200 a month",
       "cleo repriced GEN-99 (Dec 20 – Dec 21, 2026) at $120 a day · $420 a week · $1,200 a month",
       "cleo repriced GEN-99 (Dec 10 – Dec 11, 2026) at $120 a day · $420 a week · $1,200 a month",
-      "cleo repriced GEN-99 at $200 a day · $700 a week · $2,000 a month",
+      "cleo repriced GEN-99 at {doubled_text}",
     ]
   })
 }

@@ -7,11 +7,10 @@ import server/scenarios { wait }
 import ../share/period { date, day_after, dec, jan }
 import ../share/rates { Rates }
 import ./helpers/company { Company, correct, doubled, record, set_up_in_january }
+import ./helpers/screens { choose, notices, open_generators_form, usual_text }
 import ./helpers/users { signed_in }
 import ./main { play }
 import ./moves { StayDates }
-import ./on_site { choose }
-import ./rate_changes { open_generators_form }
 import ./stays
 
 with scenarios, test_tabs
@@ -50,7 +49,7 @@ test "the lists of machines, and the warning that one is held, give the year" {
     tab.click("Take a machine for Bridge")
     expect tab.texts(css("[role=option] small"))[1] == "At School · From Feb 12, 2026 · ann"
     tab.click(css("[role=option]", showing: "GEN-01"))
-    expect tab.texts(css("dialog .alert")) == [
+    expect notices(tab) == [
       "School hasn't released it, so you can only record a stay that ended before Feb 12, 2026.",
     ]
   })
@@ -66,10 +65,8 @@ test "rates that are dated over 330 days back reprice nothing, and replace no la
     }
 
     expect co.cost_of(stay) == 350
-    expect open_generators_form(co).texts(css("dialog li")) == [
-      "First rates $100 a day · $350 a week · $1,000 a month",
-      "From Dec 20, 2026 $110 a day · $385 a week · $1,100 a month",
-    ]
+    expect open_generators_form(co).texts(css("dialog li"))
+      == ["First rates {usual_text}", "From Dec 20, 2026 $110 a day · $385 a week · $1,100 a month"]
 
     co.set_rates(doubled, since: date("2026-02-12"))
     expect co.cost_of(stay) == 700
