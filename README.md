@@ -88,7 +88,7 @@ Three rules are checked before each save, and not proved: that a change to a clo
 
 src/seasons.tests plays months of random takings, some of which carry on a stay, releases, corrections, deletions, dated changes of rates, late corrections of each kind, closes, clocks that are put back and crashes on the real server, with two machines and two jobs. After each step it compares the server with the wall calendar in src/wall.tests. That tests that a valid move, change of rates or close is accepted, that a move is saved as it was asked for, the answer to a taking, that a machine's first rates hold for earlier days, that rates can't begin after today, which changes need a reason, the log, retiring and finishing, the list of months, a job's list of stays, and the calendar.
 
-Examples test the 330-day limit in each field for a day, a reason's length, time zones, people who act at the same time, and everything on the screens and in the spreadsheet. That includes a dialog that's left open while things change, a change while a taking is on its way, jobs and people who share a name, and reaching each tooltip by keyboard. src/undated.tests, src/uncorrected.tests and src/unjoined.tests open small stores that were saved before rates had dates, before late corrections and before stays were carried on, and read back their statements.
+Examples test the 330-day limit in each field for a day, a reason's length, time zones, people who act at the same time, and everything on the screens and in the spreadsheet. That includes a dialog that's left open while things change, a change while a taking is on its way, jobs and people who share a name, and reaching each tooltip by keyboard. src/older_data.tests opens small stores that were saved before rates had dates, before late corrections and before stays were carried on, and reads back their statements.
 
 Who can see what is tested in src/access.tests, which includes that no reply or refusal to a foreman changes when one of another job's stays from before rates had dates is repriced, or with the reason for another job's late correction. Only the two functions that fetch whole stays for a foreman are proved to give just their own jobs'. Rates and dates are open to every foreman, so one could work out what another job pays, to the cent for any later stay.
 

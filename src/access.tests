@@ -6,14 +6,14 @@ import ../share/period { Period, dec, feb, nov }
 import ../share/records { JobDetails, MachineDetails }
 import ./account { joined }
 import ./helpers/company { close_month, correct, generator, record, with_forgotten_release }
+import ./helpers/older_stores { before_dated_rates, saved_company }
 import ./helpers/users { invited, signed_in }
 import ./jobs
 import ./machines
-import ./main { play }
+import ./main { play, play_on }
 import ./months { Review }
 import ./moves { StayDates }
 import ./people
-import ./undated { play_undated, saved_company }
 
 // This fails if a foreman can see or change another job's data, or use what's only for accountants.
 // It finds each export by itself. The fleet, and where each machine has been, are for everyone.
@@ -46,10 +46,12 @@ test "only staff can tell what a member's email address is" with scenarios {
   })
 }
 
+fn play_before_dated_rates(scene: fn()) { play_on(before_dated_rates, scene) }
+
 // Any other stay's rates follow from its first day and its machine's, which every foreman sees.
 test "a foreman can't tell which of another job's older stays was repriced" with scenarios {
   set_time_limit(5m)
-  two_worlds.run(play_undated, worlds => {
+  two_worlds.run(play_before_dated_rates, worlds => {
     co = saved_company()
     (one, other) = (co.stay_from(dec(1)), co.stay_from(dec(10)))
     try_to_close([copy co.bo, anonymous()])

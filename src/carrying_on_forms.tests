@@ -4,12 +4,12 @@ import test_tabs { css }
 import server/scenarios { wait }
 import ../share/period { dec, jan, nov }
 import ./helpers/company { close_month, doubled, record, set_up_in_january, with_december_stay }
+import ./helpers/older_stores { before_dated_rates, saved_company }
 import ./helpers/screens {
   choose, doubled_text, notices, open_take_form, quoted_rates, schools_log, usual_text,
 }
-import ./main { play }
+import ./main { play, play_on }
 import ./moves
-import ./undated { play_undated, saved_company }
 
 with scenarios, test_tabs
 
@@ -53,7 +53,7 @@ test "the form shows the stay's rates, and the machine's after a gap" {
 }
 
 test "the form shows the rates of a stay that was saved before rates had dates" {
-  play_undated(() => {
+  play_on(before_dated_rates, () => {
     co = saved_company()
     tab = open_take_form(co.ann, "School", dec(3), dec(3))
     expect notices(tab).has(carries_on("Dec 1, 2026")) and quoted_rates(tab) == usual_text
