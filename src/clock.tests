@@ -2,7 +2,7 @@
 import calls { Seen }
 import test_tabs { css }
 import server/scenarios
-import ../share/period { date, dec, jan, nov }
+import ../share/period { date, day_after, dec, jan, nov }
 import ./helpers/company {
   Company, close_month, doubled, halved, record, set_up_in_january, with_forgotten_release,
 }
@@ -106,3 +106,31 @@ test "the list of machines shows today's rates, while a machine's form edits its
 }
 
 fn generators_row(co: Company) -> Text { co.cleo.open_tab("/machines").texts(css("tbody tr"))[1] }
+
+// With December closed and the clock put back, today is January 1, and a move can be days ahead.
+test "no screen takes a later day for tomorrow" {
+  set_time_limit(2m)
+  play(() => {
+    var co = set_up_in_january()
+    _ = record(co.ann, co.school, co.generator, dec(1), dec(2))
+    close_month(co.cleo, dec(1))
+    day = jan(each(2, 3))
+    stay = record(co.ann, co.school, co.compactor, day)
+    _ = record(co.bo, co.bridge, co.generator, day_after(day, days: -1), day_after(day, days: -1))
+    co.set_clock(from: jan(8), to: dec(19))
+
+    var screens = ["/", "/stays/{stay.id}", "/machines"].map(path => co.ann.open_tab(path).screen())
+    tab = co.ann.open_tab("/machines")
+    tab.click("On site")
+    tab.click("Take a machine for School")
+    screens.push(tab.texts(css("dialog"))[0])
+    tab.click(css("[role=option]", showing: "GEN-01"))
+    tab.type("First day", "2027-01-02")
+    expect tab.is_visible("Today is charged to Bridge, so your stay starts tomorrow.")
+      == (day == jan(2))
+    for screen in screens {
+      expect screen.lower_ascii().contains("tomorrow") == (day == jan(2))
+      expect screen.contains("Jan 3, 2027") == (day == jan(3))
+    }
+  })
+}

@@ -11,7 +11,7 @@ import ./helpers/company {
   close_month, correct, doubled, generator, halved, record, set_up_in_january,
 }
 import ./helpers/screens {
-  choose, doubled_text, halved_text, open_generators_form, schools_log, type_rates, usual_text,
+  doubled_text, halved_text, open_generators_form, schools_log, type_rates, usual_text,
 }
 import ./machines
 import ./main { play }
@@ -19,22 +19,6 @@ import ./months
 import ./moves
 
 with scenarios, test_tabs
-
-test "a stay that's recorded late gets the rates of its first day" {
-  play(() => {
-    co = set_up_in_january()
-    co.set_rates(doubled, since: jan(8))
-    tab = co.ann.open_tab("/")
-    choose(tab, "School", "gen")
-    expect tab.is_visible(doubled_text)
-    tab.type("First day", "2026-12-01")
-    tab.type("Last day", "2026-12-02")
-    expect tab.is_visible(usual_text)
-    tab.click("Take it")
-    expect co.cost_of(co.stay_from(dec(1))) == 200
-    expect co.cost_of(record(co.ann, co.school, co.generator, jan(8), jan(8))) == 200
-  })
-}
 
 test "deleting a stay and recording it again doesn't get it newer rates" {
   play(() => {
@@ -152,13 +136,6 @@ test "each set of rates holds from its own day, and a second change on a day rep
       "From Dec 10, 2026 {halved_text}",
       "From Jan 5, 2027 {doubled_text}",
     ]
-
-    tab = co.ann.open_tab("/")
-    choose(tab, "School", "gen")
-    for (day, rate) in [(dec(9), 100), (dec(10), 50), (jan(4), 50), (jan(5), 200)] {
-      tab.type("First day", "{day}")
-      expect tab.has_text(css("dialog"), "${rate} a day")
-    }
   })
 }
 

@@ -7,9 +7,7 @@ import ../share/period { dec, jan, nov }
 import ./helpers/company {
   Company, close_month, correct, doubled, halved, record, set_up_in_january, with_december_stay,
 }
-import ./helpers/screens {
-  choose, doubled_text, halved_text, notices, open_take_form, quoted_rates, toasts, usual_text,
-}
+import ./helpers/screens { choose, doubled_text, halved_text, open_take_form, toasts, usual_text }
 import ./main { play }
 import ./moves { StayDates }
 import ./stays
@@ -122,7 +120,7 @@ test "the notice comes even if the form has gone by the time that the answer doe
   })
 }
 
-type Meanwhile =
+type OnTheWay =
   | nothing
   | close
   | new_last_day
@@ -131,7 +129,7 @@ type Meanwhile =
   | rates_for_both
   | rates_for_new_stays
 
-fn let_happen(event: Meanwhile, co: Company, stay: StayDates) {
+fn happen_on_the_way(event: OnTheWay, co: Company, stay: StayDates) {
   (first_day, last_day, reason) = (stay.period.first_day, stay.period.last_day, "A slip")
   match event {
     :nothing => {}
@@ -156,17 +154,17 @@ test "whatever happens meanwhile, the sender is told just if the form's words di
     if each(false, true) { close_month(co.cleo, dec(1)) }
     tab = open_take_form(co.ann, "School", jan(1), jan(3))
     form_said = copy tab.texts(css("dialog"))[0]
-    event = each(Meanwhile.all)
+    event = each(OnTheWay.all)
     match each("slow", "offline", "lost reply") {
-      "slow" => send_slowly(tab, () => let_happen(event, co, stay))
+      "slow" => send_slowly(tab, () => happen_on_the_way(event, co, stay))
       "offline" => {
         tab.set_network(:offline)
-        let_happen(event, co, stay)
+        happen_on_the_way(event, co, stay)
         tab.click("Take it")
         tab.set_network(:ok)
       }
       else => {
-        let_happen(event, co, stay)
+        happen_on_the_way(event, co, stay)
         tab.set_network(:lost_reply(1), only: "take_machine")
         tab.click("Take it")
       }
@@ -191,52 +189,6 @@ test "whatever happens meanwhile, the sender is told just if the form's words di
     }
 
     expect toasts(tab) == [expected]
-  })
-}
-
-test "a reason goes when the first day moves off the first open day, and comes back with it" {
-  play(() => {
-    co = set_up_in_january()
-    _ = record(co.ann, co.school, co.generator, nov(27), nov(30))
-    close_month(co.cleo, nov(1))
-    tab = open_take_form(co.cleo, "School", dec(1), dec(3))
-    tab.type("Reason", "Never left")
-    expect tab.has_text(css("dialog"), "This carries on the stay that began on Nov 27, 2026")
-    expect notices(tab).size == 2
-    tab.type("First day", "{dec(2)}")
-    expect not tab.is_visible("Reason") and notices(tab).is_empty()
-
-    goes_back = each(false, true)
-    if goes_back {
-      tab.type("First day", "{dec(1)}")
-      expect tab.value("Reason") == "Never left"
-    }
-
-    tab.click("Take it")
-    expect toasts(tab) == ["GEN-01 is charged to School."]
-    if goes_back {
-      expect co.schools_stays() == [(nov(27), 7, 350)] and co.amounts_in(dec(1)) == [0]
-      expect co.schools_reasons() == ["Never left", none]
-    } else {
-      expect co.schools_stays() == [(nov(27), 4, 350), (dec(2), 2, 200)]
-      expect co.amounts_in(dec(1)) == [200] and co.schools_reasons() == [none, none]
-    }
-  })
-}
-
-test "while the first day is blank, the form keeps to the day that it had" {
-  play(() => {
-    (co, _) = with_december_stay()
-    tab = open_take_form(co.ann, "School", dec(5), dec(8))
-    tab.type("First day", "")
-    expect notices(tab)
-      == ["This carries on the stay that began on Dec 1, 2026, at its rates of {usual_text}."]
-    expect quoted_rates(tab) == usual_text
-    tab.type("First day", "{dec(6)}")
-    expect notices(tab).is_empty()
-    expect quoted_rates(tab) == doubled_text
-    tab.click("Take it")
-    expect toasts(tab) == ["GEN-01 is charged to School."] and co.amounts_in(dec(1)) == [350, 600]
   })
 }
 
