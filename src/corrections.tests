@@ -1,3 +1,4 @@
+// Correcting a stay's dates, and deleting it. late_corrections.tests does so in closed months.
 import calls { Edit, Seen }
 import test_tabs { BrowserTab, css }
 import server/scenarios

@@ -1,3 +1,4 @@
+// Closing months, on the server. statements.tests has their screens.
 import calls { Edit }
 import tasks
 import server/scenarios { kill, start }

@@ -1,8 +1,9 @@
+// Taking and releasing a machine, on the server. corrections.tests has correcting and deleting.
 import tasks
 import server/scenarios { anonymous, kill, start }
-import ../share/period { date, feb, mar }
+import ../share/period { feb, mar }
 import ./helpers/company { record, set_up }
-import ./main { play, play_in }
+import ./main { play }
 
 with scenarios
 
@@ -29,33 +30,6 @@ test "a forgotten stay can be recorded in a gap, but not across another" {
     expect record(co.bo, co.bridge, co.generator, feb(1), feb(20)) fails e and e.kind is :invalid
     expect record(co.bo, co.bridge, co.generator, feb(1)) fails e and e.kind is :invalid
     _ = record(co.bo, co.bridge, co.generator, feb(1), feb(9))
-  })
-}
-
-test "a date that can't be right is explained" {
-  play(() => {
-    co = set_up()
-    expect record(co.ann, co.school, co.generator, mar(3)) fails e
-      and e.message.contains("later than tomorrow")
-    expect record(co.ann, co.school, co.generator, mar(1), mar(2)) fails e
-      and e.message.contains("later than today")
-    expect record(co.ann, co.school, co.generator, date("2026-02-27")) fails e
-      and e.message.contains("over 330 days ago")
-    stay = Seen.of(record(co.ann, co.school, co.generator, feb(20)))
-    expect co.ann.send(Server.moves.release(stay, feb(19))) fails e
-      and e.message == "This stay only began on February 20, 2027."
-    expect co.ann.send(Server.moves.release(stay, date("9999-12-31"))) fails e
-      and e.message.contains("later than today")
-  })
-}
-
-test "today is the day in the company's time zone" {
-  // In Hawaii it's still the evening of February 28.
-  play_in("HST10", () => {
-    co = set_up()
-    stay = Seen.of(record(co.ann, co.school, co.generator, feb(20)))
-    expect co.ann.send(Server.moves.release(stay, mar(1))) fails e and e.kind is :invalid
-    co.ann.send(Server.moves.release(stay, feb(28)))
   })
 }
 

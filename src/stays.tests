@@ -1,3 +1,4 @@
+// A stay's page, and a job's. stay.tests has the sums behind them.
 import calls { Seen }
 import test_tabs { css }
 import server/scenarios

@@ -1,19 +1,50 @@
-// In January, people still type last year's number. The generator costs 100 a day, 350 a week and
-// 1,000 a month, and today is January 8, 2027.
+// Which days may be entered, and how they're shown. clock.tests has those of a wrong clock.
 import calls { Seen }
 import test_tabs { css }
 import time { Date }
 import server/scenarios { wait }
-import ../share/period { date, day_after, dec, jan }
+import ../share/period { date, day_after, dec, feb, jan, mar }
 import ../share/rates { Rates }
-import ./helpers/company { Company, correct, doubled, record, set_up_in_january }
+import ./helpers/company { Company, correct, doubled, record, set_up, set_up_in_january }
 import ./helpers/screens { choose, notices, open_generators_form, usual_text }
 import ./helpers/users { signed_in }
-import ./main { play }
+import ./main { play, play_in }
 import ./moves { StayDates }
 import ./stays
 
 with scenarios, test_tabs
+
+// ## Today and tomorrow
+
+test "a date that can't be right is explained" {
+  play(() => {
+    co = set_up()
+    expect record(co.ann, co.school, co.generator, mar(3)) fails e
+      and e.message.contains("later than tomorrow")
+    expect record(co.ann, co.school, co.generator, mar(1), mar(2)) fails e
+      and e.message.contains("later than today")
+    expect record(co.ann, co.school, co.generator, date("2026-02-27")) fails e
+      and e.message.contains("over 330 days ago")
+    stay = Seen.of(record(co.ann, co.school, co.generator, feb(20)))
+    expect co.ann.send(Server.moves.release(stay, feb(19))) fails e
+      and e.message == "This stay only began on February 20, 2027."
+    expect co.ann.send(Server.moves.release(stay, date("9999-12-31"))) fails e
+      and e.message.contains("later than today")
+  })
+}
+
+test "today is the day in the company's time zone" {
+  // In Hawaii it's still the evening of February 28.
+  play_in("HST10", () => {
+    co = set_up()
+    stay = Seen.of(record(co.ann, co.school, co.generator, feb(20)))
+    expect co.ann.send(Server.moves.release(stay, mar(1))) fails e and e.kind is :invalid
+    co.ann.send(Server.moves.release(stay, feb(28)))
+  })
+}
+
+// ## The limit of 330 days
+// In January, people still type last year's number.
 
 const refusal = "That's over 330 days ago. Check the year."
 
@@ -36,22 +67,6 @@ test "a taking can be dated 330 days back and no further, and its stay can then 
     }
 
     expect co.ann.send(Server.stays.one(stay.id)).days == 331 and co.cost_of(stay) == 12_000
-  })
-}
-
-test "the lists of machines, and the warning that one is held, give the year" {
-  play(() => {
-    co = set_up_in_january()
-    _ = record(co.ann, co.school, co.generator, date("2026-02-12"))
-    tab = co.bo.open_tab("/machines")
-    expect tab.texts(css("tbody .two-lines")) == ["In the yard", "School From Feb 12, 2026 · ann"]
-    tab.click("On site")
-    tab.click("Take a machine for Bridge")
-    expect tab.texts(css("[role=option] small"))[1] == "At School · From Feb 12, 2026 · ann"
-    tab.click(css("[role=option]", showing: "GEN-01"))
-    expect notices(tab) == [
-      "School hasn't released it, so you can only record a stay that ended before Feb 12, 2026.",
-    ]
   })
 }
 
@@ -101,6 +116,24 @@ fn enter(co: Company, stay: StayDates, field: DateField, day: Date) {
     :corrected_last_day => _ = correct(co.cleo, stay, stay.period.first_day, day)
     :rates => co.set_rates(doubled, since: day)
   }
+}
+
+// ## A stay's dates are shown with their year
+
+test "the lists of machines, and the warning that one is held, give the year" {
+  play(() => {
+    co = set_up_in_january()
+    _ = record(co.ann, co.school, co.generator, date("2026-02-12"))
+    tab = co.bo.open_tab("/machines")
+    expect tab.texts(css("tbody .two-lines")) == ["In the yard", "School From Feb 12, 2026 · ann"]
+    tab.click("On site")
+    tab.click("Take a machine for Bridge")
+    expect tab.texts(css("[role=option] small"))[1] == "At School · From Feb 12, 2026 · ann"
+    tab.click(css("[role=option]", showing: "GEN-01"))
+    expect notices(tab) == [
+      "School hasn't released it, so you can only record a stay that ended before Feb 12, 2026.",
+    ]
+  })
 }
 
 test "no screen gives a stay's first day without its year" {
