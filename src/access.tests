@@ -4,7 +4,7 @@ import server/scenarios { Reply, TestClient, anonymous }
 import server/two_worlds
 import ../share/period { Period, dec, feb, nov }
 import ../share/records { JobDetails, MachineDetails }
-import ./account { joined }
+import ./account
 import ./helpers/company { close_month, correct, generator, record, with_forgotten_release }
 import ./helpers/older_stores { before_dated_rates, saved_company }
 import ./helpers/users { invited, signed_in }
@@ -117,7 +117,7 @@ const only_for_admins = """
 // prints a line to add here, and a release waits for that.
 fn set_up_users(name: Str) -> Customer {
   ((newcomer, user_id), signed_out, admin) =
-    (invited(name), joined("old-{name}"), signed_in("admin"))
+    (invited(name), invited("old-{name}").0, signed_in("admin"))
   expect signed_out.post("/_calls/sign_out", "").status() == 204
   ((clerk, _), (leaver, leaver_id)) =
     (invited("clerk-{name}", :accountant), invited("left-{name}", :accountant))

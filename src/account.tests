@@ -1,40 +1,13 @@
-// Scenes get their users from `joined` and `join_by_form`, and from helpers/users.tests.
-import test_tabs { BrowserTab, css, open_tab }
-import server/scenarios { Reply, TestClient, anonymous, as_user, checkpoint }
+import test_tabs { css, open_tab }
+import server/scenarios { anonymous }
 import ./helpers/screens { sign_in_by_form }
-import ./helpers/users { invited, mailed_code }
+import ./helpers/users { invited }
 import ./main { play }
-
-pub fn joined(name: Str) -> TestClient {
-  if not anyone_may_join { return invited(name).0 }
-  since = checkpoint()
-  _ = post_join(name, none)
-  as_user(name).with_login(post_join(name, mailed_code(name, since)))
-}
-
-fn post_join(name: Str, code: Text?) -> Reply {
-  anonymous().post_call(Server.account.join(name, "{name}@example.com", "a-password", code))
-}
-
-pub fn join_by_form(tab: BrowserTab, name: Str) {
-  if not anyone_may_join {
-    _ = invited(name)
-    return sign_in_by_form(tab, name, "a-password")
-  }
-
-  tab.click("Create an account")
-  tab.type("Email", "{name}@example.com")
-  tab.type("Name", name)
-  tab.type("Password", "a-password")
-  since = checkpoint()
-  tab.click("Join")
-  tab.type("Code", mailed_code(name, since))
-  tab.click("Join")
-}
 
 test "signing in takes the right password, which its owner can change" with scenarios, test_tabs {
   play(() => {
-    (_, tab) = (joined("ann"), open_tab("/"))
+    _ = invited("ann")
+    tab = open_tab("/")
     sign_in_by_form(tab, "ann", "a-wrong-one")
     expect tab.is_visible("Those details don't match an account.")
     sign_in_by_form(tab, "ann", "a-password")
@@ -46,22 +19,25 @@ test "signing in takes the right password, which its owner can change" with scen
   })
 }
 
-test "nobody joins without the code that was mailed to their address" with scenarios {
-  play(() => {
-    since = checkpoint()
-    _ = post_join("ann", none)
-    code = if anyone_may_join { mailed_code("ann", since) } else { "" }
-    refusal = if anyone_may_join { "That code is wrong" } else { "You need an invitation" }
-    expect post_join("bo", code).contains(refusal)
-    expect anonymous().send(Server.account.sign_in("bo@example.com", "a-password")) fails _
-  })
-}
-
 test "a visitor is offered only signing in and a forgotten password" with scenarios, test_tabs {
   play(() => {
     tab = open_tab("/")
     expect tab.texts(css("label")) == ["Email", "Password"]
     expect tab.texts(css("button, a"))
       == ["Charge It to the Job", "Sign in", "Forgot your password?"]
+  })
+}
+
+test "a request to join is refused, with or without a code, and adds no account" with scenarios {
+  play(() => {
+    code: Text? = each(none, some(""), some("123456"))
+    expect anonymous().send(Server.account.join("bo", "bo@example.com", "a-password", code)) fails e
+      and e.kind is :forbidden
+      and e.message == "You need an invitation to join."
+
+    // This is written out, since renaming a parameter would change its field too.
+    request = `{"name":"bo","email":"bo@example.com","password":"a-password","code":null}`
+    expect anonymous().post("/_calls/account/join", request).contains("You need an invitation")
+    expect anonymous().send(Server.account.sign_in("bo@example.com", "a-password")) fails _
   })
 }

@@ -1,9 +1,8 @@
 import test_tabs { BrowserTab, css }
 import server/scenarios { anonymous }
 import ../share/period { Period, feb, mar }
-import ./account { joined }
 import ./helpers/company { generator, record, set_up }
-import ./helpers/users { signed_in }
+import ./helpers/users { invited, signed_in }
 import ./main { play }
 import ./moves
 
@@ -60,7 +59,7 @@ test "a mistake in a new machine is explained" with test_tabs {
 test "a foreman sees the rates but can't set them, and a visitor sees nothing" with test_tabs {
   play(() => {
     id = signed_in("admin").send(Server.machines.add(generator()))
-    ann = joined("ann")
+    ann = invited("ann").0
     tab = ann.open_tab("/machines")
     expect tab.has_text(css("tbody"), "$350.00")
     expect not tab.is_visible("Add a machine") and not tab.is_visible("Manage GEN-01")

@@ -2,9 +2,8 @@
 import test_tabs { css }
 import server/scenarios { wait }
 import ../share/period { feb }
-import ./account { joined }
 import ./helpers/company { record, set_up }
-import ./helpers/users { signed_in }
+import ./helpers/users { invited, signed_in }
 import ./main { play }
 
 with scenarios, test_tabs
@@ -47,7 +46,7 @@ test "a screen that's left open overnight moves on to the next day" {
 
 test "someone with no jobs is told what to do" {
   play(() => {
-    expect joined("ann").open_tab("/").has_text(css("main"), "Ask the accountant")
+    expect invited("ann").0.open_tab("/").has_text(css("main"), "Ask the accountant")
     expect signed_in("admin").open_tab("/").is_visible("Getting started")
   })
 }
