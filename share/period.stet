@@ -62,7 +62,10 @@ spec fn follows(day: Date, next: Date) -> Bool {
     }
 }
 
-pub fn day_after(day: Date, days: Int = 1) -> Date {
+pub fn day_after(day: Date) -> Date { days_from(day, 1) }
+pub fn day_before(day: Date) -> Date { days_from(day, -1) }
+
+pub fn days_from(day: Date, days: Int) -> Date {
   claim time.days_between(day, result) == days
 
   day.plus_days(days) else panic("the app's dates are all close to today")

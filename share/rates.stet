@@ -16,9 +16,9 @@ pub data Rates { day: Rate, week: Rate, month: Rate }
 pub data EarlierRates { key replaced_on: Date, rates: Rates }
 
 // `earlier` has the oldest first. A change is never dated after the day on which it's made, so
-// `present` holds for every later day.
-pub fn rates_on(day: Date, earlier: [EarlierRates], present: Rates) -> Rates {
-  claim if earlier.is_empty() { result == present }
+// `latest` holds for every later day.
+pub fn rates_on(day: Date, earlier: [EarlierRates], latest: Rates) -> Rates {
+  claim if earlier.is_empty() { result == latest }
 
-  earlier.first_where(it => day < it.replaced_on)?.rates else present
+  earlier.first_where(it => day < it.replaced_on)?.rates else latest
 }

@@ -25,14 +25,6 @@ pub fn State.whereabouts_since(self, day: Date) -> List<Whereabouts> {
 
 pub fn State.unreleased(self) -> List<Whereabouts> { @whereabouts_since(end_of_time) }
 
-// Whether it has only its first rates, and no stay but deleted ones.
-pub fn State.is_new_machine(self, id: Str) -> Bool {
-  claim result == @has_no_history(id)
-
-  @machines.get(id)?.earlier_rates.is_empty() == true
-    and @stays.all_with_key(it => it.machine, id).all(row => row.value().is_deleted)
-}
-
 fn whereabouts(stay_id: Str, stay: Stay) -> Whereabouts {
   Whereabouts { stay_id, machine_id: stay.machine_id, job_id: stay.job_id, period: stay.period }
 }

@@ -3,7 +3,8 @@
 // even while no mutation takes advantage of it.
 part of state
 
-// A stay is none before it's added, and after it's deleted.
+// A stay is none before it's added, and after it's removed. A deleted one that has charges is kept,
+// with `is_deleted`.
 spec fn harms_no_stay(before: State, after: State, user_id: Str, role: Int) -> Bool {
   keeps_the_past(before, after) and every id: Text {
     (was, now) = (before.stays.row(id), after.stays.row(id))
@@ -85,7 +86,7 @@ pub proof fn the_check_of_moves_is_exact(db: State, was: Stay?, now: Stay?) {
 }
 
 pub proof fn the_checks_of_lines_are_enough(db: State, was: Stay?, now: Stay?) {
-  claim if stays_deleted(was, now) and db.keeps_closed_lines(was, now) returns true {
+  claim if remains_deleted(was, now) and db.keeps_closed_lines(was, now) returns true {
     keeps_its_lines(was, now, db.closed_through)
   }
 }

@@ -194,7 +194,7 @@ pub fn State.close_through(edit self, last_day: Date, take closing: Closing) {
   }
 
   claim if succeeds and (old self).has_right_charges() and (old self).is_next_close(last_day) {
-    @has_right_charges() and @all_add_up()
+    @has_right_charges() and @all_are_settled()
   }
 
   if @is_closed(last_day) { fail calls.invalid("That month has already been closed.") }

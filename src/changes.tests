@@ -1,6 +1,6 @@
 // Random moves and closes are compared with a wall calendar, on which each day has room for one
 // stay. The proofs would pass if every move were refused, and this wouldn't.
-import ../share/period { day_after, jan }
+import ../share/period { days_from, jan }
 
 // Days are counted from January 1, 2027.
 type Day = Int where 0 <= it < 100
@@ -9,7 +9,7 @@ type Step = stay_for(Day, ExtraDays) | close
 
 const month_ends = [30, 58, 89, 119, 150]
 
-fn on(day: Int) -> Date { day_after(jan(1), days: day) }
+fn on(day: Int) -> Date { days_from(jan(1), day) }
 
 test "a stay is accepted just when its days are free and open, and each closed day is charged" (
   steps: List<Step>,

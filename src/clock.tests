@@ -2,7 +2,7 @@
 import calls { Seen }
 import test_tabs { css }
 import server/scenarios
-import ../share/period { date, day_after, dec, jan, nov }
+import ../share/period { date, day_before, dec, jan, nov }
 import ./helpers/company {
   Company, close_month, doubled, halved, record, set_up_in_january, with_forgotten_release,
 }
@@ -116,7 +116,7 @@ test "no screen takes a later day for tomorrow" {
     close_month(co.cleo, dec(1))
     day = jan(each(2, 3))
     stay = record(co.ann, co.school, co.compactor, day)
-    _ = record(co.bo, co.bridge, co.generator, day_after(day, days: -1), day_after(day, days: -1))
+    _ = record(co.bo, co.bridge, co.generator, day_before(day), day_before(day))
     co.set_clock(from: jan(8), to: dec(19))
 
     var screens = ["/", "/stays/{stay.id}", "/machines"].map(path => co.ann.open_tab(path).screen())

@@ -15,7 +15,7 @@ proof fn a_close_leaves_charges_right(was: Stay, now: Stay, last_close: Date?, l
   require was_closed(was, now, last_close, last_day)
 
   about was_closed(was, now, last_close, last_day)
-  claim now.has_right_charges(last_day) and adds_up(now, last_day)
+  claim now.has_right_charges(last_day) and is_settled(now, last_day)
 
   a_close_charges_one_month(was, now, last_close, last_day)
 }

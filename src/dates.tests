@@ -3,7 +3,7 @@ import calls { Seen }
 import test_tabs { css }
 import time { Date }
 import server/scenarios { wait }
-import ../share/period { date, day_after, dec, feb, jan, mar }
+import ../share/period { date, days_from, dec, feb, jan, mar }
 import ../share/rates { Rates }
 import ./helpers/company { Company, correct, doubled, record, set_up, set_up_in_january }
 import ./helpers/screens { choose, notices, open_generators_form, usual_text }
@@ -101,7 +101,7 @@ test "no field takes a recent day, or tomorrow, with last year's number" {
     co.cleo = signed_in("cleo")
     field = each(DateField.all)
     for days_ahead in [-30, -2, 0, 1] {
-      meant = day_after(today, days: days_ahead)
+      meant = days_from(today, days_ahead)
       typed = Date { ..meant, year: meant.year - 1 }
       expect enter(co, stay, field, typed) fails e and e.message.contains("Check the year")
     }

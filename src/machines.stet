@@ -15,7 +15,7 @@ pub data Machine {
   key id: Text,
   details: MachineDetails,
   earlier_rates: List<EarlierRates>,
-  todays_rates: Rates,  // These are only earlier ones if the clock has been put back.
+  todays_rates: Rates,  // These are the latest, in `details`, unless the clock has been put back.
   is_retired: Bool,
   is_new: Bool,
   booking: Booking?,
@@ -46,7 +46,7 @@ export mutation add(_: Staff, edit db: State, edit tx: Tx, details: MachineDetai
 }
 
 // New rates hold from today, unless `rates_from` gives a day. Giving one counts as a change of
-// rates even if they're the present ones, since that's how a change that was dated too late is put
+// rates even if they're the latest ones, since that's how a change that was dated too late is put
 // right. A day in a closed month needs a `reason`.
 export mutation update(
   staff: Staff,

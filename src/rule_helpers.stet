@@ -1,5 +1,5 @@
 // The longer conditions of the rules in rules.stet. A stay is none before it's added, and after
-// it's deleted.
+// it's removed. Deleting one only removes it if it has no charges, and otherwise sets `is_deleted`.
 part of state
 
 fn State.is_foremans(self, found: Stay?, user_id: Str) -> Bool {
@@ -65,7 +65,7 @@ fn State.keeps_closed_lines(self, old_stay: Stay?, new_stay: Stay?) -> Bool {
 }
 
 // All that can happen to a deleted stay is that a close credits it.
-fn stays_deleted(old_stay: Stay?, new_stay: Stay?) -> Bool {
+fn remains_deleted(old_stay: Stay?, new_stay: Stay?) -> Bool {
   was = old_stay else return true
   not was.is_deleted or (new_stay is some(now) and now == Stay { ..was, charges: now.charges })
 }

@@ -87,13 +87,13 @@ pub State is saved_state.Stored {
 
     is_closing = closed_through != before.closed_through
     only_moves_on = closed_through is some(day) and not before.is_closed(day) and is_accountant
-    stays_closed =
+    remains_closed =
       (not is_closing or only_moves_on) and closings.all_old_rows(before.closings, _ => false)
     kept_closed =
-      tx.keeps_rule("only an accountant closes a month, and nobody reopens one", stays_closed)
+      tx.keeps_rule("only an accountant closes a month, and nobody reopens one", remains_closed)
     proved require kept_closed
 
-    none_revived = stays.all_changes(before.stays, (_, was, now) => stays_deleted(was, now))
+    none_revived = stays.all_changes(before.stays, (_, was, now) => remains_deleted(was, now))
     kept_deleted = tx.keeps_rule("a deleted stay can't be changed again", none_revived)
     proved require kept_deleted
 
@@ -154,7 +154,7 @@ pub State is saved_state.Stored {
       proved require if before.charges_no_day_twice() { after.charges_no_day_twice() }
       proved require if before.has_right_charges() { after.has_right_charges() }
       proved require if before.has_right_charges() and is_closing {
-        closed_through is some(day) and before.is_next_close(day) and after.all_add_up()
+        closed_through is some(day) and before.is_next_close(day) and after.all_are_settled()
       }
 
       proved require misprices_no_stay(before, after)
@@ -178,8 +178,8 @@ pub State is saved_state.Stored {
       after.clashes(id, stay).is_empty()
     })
 
-    kept_apart = checks.keeps_rule("a machine is charged to only one job on any day", no_clashes)
-    proved require kept_apart
+    kept_one_job = checks.keeps_rule("a machine is charged to only one job on any day", no_clashes)
+    proved require kept_one_job
 
     // After a late correction, they only do so with the first open month's.
     add_up = all_affected_stays(

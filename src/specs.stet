@@ -4,30 +4,36 @@ part of state
 // This lets other modules' claims read a stay, though their code can't.
 pub spec fn State.stay_row(self, id: Text) -> Stay? { @stays.row(id) }
 
-// A stay that has been corrected late may be waiting for the first open month to take a difference.
-spec fn State.charges_add_up(self) -> Bool {
-  every id: Text {
-    if @stays.row(id) is some(stay) and stay.late_reason is none { adds_up(stay, @closed_through) }
-  }
-}
-
-spec fn State.all_add_up(self) -> Bool {
-  every id: Text {
-    if @stays.row(id) is some(stay) { adds_up(stay, @closed_through) }
-  }
-}
-
-spec fn adds_up(stay: Stay, closed_through: Date?) -> Bool {
+// Its saved charges add up to the cheapest price of its closed days.
+spec fn is_settled(stay: Stay, closed_through: Date?) -> Bool {
   day = closed_through else return stay.charges.is_empty()
   stay.charges.sum(charge => charge.amount)
     == if stay.is_deleted { 0 } else { pricing.price(stay.rates, stay.period.days_through(day)) }
 }
 
+// A stay that has been corrected late may be waiting for the first open month to take a difference.
+spec fn State.uncorrected_are_settled(self) -> Bool {
+  every id: Text {
+    if @stays.row(id) is some(stay) and stay.late_reason is none {
+      is_settled(stay, @closed_through)
+    }
+  }
+}
+
+// A close leaves even those settled.
+spec fn State.all_are_settled(self) -> Bool {
+  every id: Text {
+    if @stays.row(id) is some(stay) { is_settled(stay, @closed_through) }
+  }
+}
+
 // Each closed month has charged each stay just what was due for that month.
 pub spec fn State.has_right_charges(self) -> Bool {
-  @charges_add_up() and (if @closed_through is some(day) { ends_a_month(day) }) and every id: Text {
-    if @stays.row(id) is some(stay) { stay.has_right_charges(@closed_through) }
-  }
+  @uncorrected_are_settled()
+    and (if @closed_through is some(day) { ends_a_month(day) })
+    and every id: Text {
+      if @stays.row(id) is some(stay) { stay.has_right_charges(@closed_through) }
+    }
 }
 
 // Closing through `last_day` skips no month.
@@ -63,5 +69,7 @@ pub proof fn a_new_server_starts_right() {
 }
 
 pub proof fn the_check_of_sums_is_exact(db: State, stay: Stay) {
-  claim if db.is_fully_charged(stay) returns passes { passes == adds_up(stay, db.closed_through) }
+  claim if db.is_fully_charged(stay) returns passes {
+    passes == is_settled(stay, db.closed_through)
+  }
 }

@@ -30,7 +30,7 @@ import ./stay {
 
 pub type UserName = Name
 
-// `details` has its present rates.
+// `details` has its latest rates. Use `rates_on` for those of a day, even today.
 pub data Machine {
   details: MachineDetails,
   is_retired: Bool = false,
@@ -108,7 +108,7 @@ pub type State {
   pub jobs: store.Table<Text, Job, store.InMemory, JobIndexes> = store.Table(),
   pub readonly closed_through: Date? = none,  // the last day of the latest closed month
 
-  // The tables from here on are private, so other modules can only read them through access.stet.
+  // The tables from here on are private, so other modules only get their rows from access.stet.
   stays: store.Table<Text, Stay, store.InMemory, StayIndexes> = store.Table(),
   closings: store.Table<Date, Closing> = store.Table(),  // by the month's last day
   // by job, with the oldest first
@@ -154,4 +154,12 @@ pub fn State.today(self, company_zone: Zone, now: Moment) -> Date {
 
   shown = dates.day_on_clock(company_zone, now)
   if @closed_through is some(last) and shown <= last { day_after(last) } else { shown }
+}
+
+// Whether it has only its first rates, and no stay but deleted ones.
+pub fn State.is_new_machine(self, id: Str) -> Bool {
+  claim result == @has_no_history(id)
+
+  @machines.get(id)?.earlier_rates.is_empty() == true
+    and @stays.all_with_key(it => it.machine, id).all(row => row.value().is_deleted)
 }

@@ -9,7 +9,7 @@ import ./jobs { Job }
 import ./state { State }
 import ./stay { MonthlyCharge }
 
-// `rates` are those that it's priced at, and the ones in `machine` are today's.
+// `rates` are those that it's priced at, and `machine` has the machine's latest.
 pub data Stay {
   key id: Text,
   machine_id: Text,
@@ -48,7 +48,9 @@ export query of_job(
   job_id: Text,
 ) -> List<ChargedStay> {
   claim if succeeds and db.has_right_charges() {
-    every charged in result { adds_up(charged.stay, charged.days, charged.charges) }
+    every charged in result {
+      shows_right_total(charged.stay, charged.days, charged.charges)
+    }
   }
 
   today = db.today(zone, now)
@@ -74,7 +76,9 @@ pub data StayDetails {
 }
 
 export query one(user: User, zone: ServerZone, now: Now, db: State, id: Text) -> StayDetails {
-  claim if succeeds and db.has_right_charges() { adds_up(result.stay, result.days, result.charges) }
+  claim if succeeds and db.has_right_charges() {
+    shows_right_total(result.stay, result.days, result.charges)
+  }
 
   (saved, today) = (db.own_stay(user, id), db.today(zone, now))
   StayDetails {
@@ -91,7 +95,7 @@ export query one(user: User, zone: ServerZone, now: Now, db: State, id: Text) ->
 }
 
 // Whatever the clock says, the charges that are shown come to the price of the days that are shown.
-spec fn adds_up(stay: Stay, days: Days, charges: [MonthlyCharge]) -> Bool {
+spec fn shows_right_total(stay: Stay, days: Days, charges: [MonthlyCharge]) -> Bool {
   charges.sum(charge => charge.amount) == pricing.price(stay.rates, days)
 }
 

@@ -2,7 +2,7 @@
 import locale
 import time { Date }
 import ../../share/outlook { Outlook }
-import ../../share/period { day_after }
+import ../../share/period { day_after, days_from }
 import ../../src/stays { Stay }
 import ./machine_label { MachineLabel }
 import ./release_dialog { ReleaseButton }
@@ -60,7 +60,7 @@ pub view WeekAhead(ahead: Outlook, today: Date) {
         if ahead.paid_days_left == 0 {
           "Tomorrow adds {money(ahead.next_days[0])}"
         } else {
-          "Through {words.weekday_and_day(day_after(today, days: ahead.paid_days_left))}"
+          "Through {words.weekday_and_day(days_from(today, ahead.paid_days_left))}"
         }
       </dd>
     </div>
@@ -71,13 +71,13 @@ pub view WeekAhead(ahead: Outlook, today: Date) {
       } else {
         <dd>"+{money(ahead.another_week)}"</dd>
       }
-      <dd class="muted">"Through {words.weekday_and_day(day_after(today, days: 7))}"</dd>
+      <dd class="muted">"Through {words.weekday_and_day(days_from(today, 7))}"</dd>
     </div>
   </dl>
   <ol class="next-days" aria-label="What each of the next seven days adds">
     for i, extra in ahead.next_days key i {
       <li class.paid={i < ahead.paid_days_left} class.costs={extra > 0}>
-        <span>{locale.date(day_after(today, days: i + 1), :short_weekday)}</span>
+        <span>{locale.date(days_from(today, i + 1), :short_weekday)}</span>
         " "
         <b>
           if i < ahead.paid_days_left { "Paid" } else { "{words.short_money(extra)}" }

@@ -86,7 +86,7 @@ fn FirstDay.date(self, machine: Machine, today: Date) -> Date {
 }
 
 fn first_free_day(machine: Machine, today: Date) -> Date {
-  machine.booking?.period.last_day.map(day => day_after(day)) else today
+  machine.booking?.period.last_day.map(day_after) else today
 }
 
 pub fn is_held(machine: Machine) -> Bool {

@@ -3,7 +3,7 @@
 import locale
 import time { Date }
 import widgets/toasts
-import ../../share/period { day_after }
+import ../../share/period { day_after, day_before }
 import ../../share/rates { rates_on }
 import ../../share/records { reason_in }
 import ../../src/jobs { Job }
@@ -51,6 +51,6 @@ fn what_was_saved(taken: Taken) -> Text {
 
   started = "A new stay was started on {day}, at {rates}."
   if not taken.is_kept_apart { return started }
-  month = words.month(day_after(taken.terms.first_day, days: -1).year_month())
+  month = words.month(day_before(taken.terms.first_day).year_month())
   "{started} {month} is closed, which kept it apart from the stay before. The accountant can join them."
 }
