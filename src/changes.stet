@@ -61,7 +61,7 @@ pub fn State.record_taking(
 
   @check_both_in_use(earlier)
   @set_period(user, id, Period { ..period, first_day: earlier.period.first_day }, reason)
-  @is_carrying_on = true
+  @is_carrying_on = true  // for the log
   (id, :carried_on)
 }
 
